@@ -1,0 +1,142 @@
+// The lexicographer's table: the sound symbols, which of them are alike, and the marks for stress
+// and for syllable breaks.
+import unicode
+
+// A syllabic sound is a consonant that can make a syllable without a vowel.
+pub type Role = vowel | consonant | syllabic
+
+// A sound only has a meaning in the table that it came from.
+pub type Sound { id: Size, pub readonly role: Role }
+
+pub data Marks { syllable_break: Char = '.', primary: Char = 'ˈ', secondary: Char = 'ˌ' }
+
+pub type Symbols {
+  pub readonly marks: Marks = Marks {},
+  spellings: List<Text> = [],  // This is indexed by a sound's id.
+  sounds: Map<Text, Sound> = Map(),
+  longest_spelling: Size = 0,
+  similar: Set<(Size, Size)> = Set(),
+}
+
+pub type TableProblem =
+  | unknown_keyword(Text)
+  | listed_twice(Text)
+  | not_listed(Text)
+  | has_mark(Text)
+  | lone_diacritic(Text)
+  | bad_break
+  | bad_stress
+
+pub data TableError { line_number: Int, problem: TableProblem }
+
+pub fn TableProblem.message(self) -> Text {
+  match self {
+    :unknown_keyword(word) =>
+      "\"{word}\" isn't one of vowels, consonants, syllabic, similar, break and stress"
+    :listed_twice(symbol) => "\"{symbol}\" is listed twice"
+    :not_listed(symbol) => "\"{symbol}\" isn't listed as a sound above this line"
+    :has_mark(symbol) => "the symbol \"{symbol}\" contains a stress mark or one of . - , ( )"
+    :lone_diacritic(symbol) => "the diacritic in \" {symbol}\" has to be listed with its letter"
+    :bad_break => "break takes either . or -"
+    :bad_stress => "stress takes two different characters, other than . - , ( )"
+  }
+}
+
+pub fn Symbols.read(text: Str) -> Symbols {
+  var symbols = Symbols {}
+  normalized = unicode.nfc(text.trim_prefix("\u{feff}"))
+  for index, line in normalized.lines() {
+    words = unicode.words(line)
+    if words.is_empty() or words[0].starts_with("#") { continue }
+    symbols.apply(words[0], words[1..]) catch problem {
+      fail TableError { line_number: index + 1, problem }
+    }
+  }
+
+  symbols
+}
+
+fn Symbols.apply(edit self, keyword: Str, values: [Str]) {
+  match keyword {
+    "vowels" => for value in values { @add_sound(value, :vowel) }
+    "consonants" => for value in values { @add_sound(value, :consonant) }
+    "syllabic" => for value in values { @add_sound(value, :syllabic) }
+    "similar" => @add_similar(values)
+    "break" => @set_break(values)
+    "stress" => @set_stress(values)
+    else => fail TableProblem.unknown_keyword(keyword)
+  }
+}
+
+fn Symbols.add_sound(edit self, spelling: Str, role: Role) {
+  if @sounds.has(spelling) { fail TableProblem.listed_twice(spelling) }
+  check_spelling(spelling, @marks)
+  @sounds[spelling] = Sound { id: @spellings.size, role }
+  @spellings.push(spelling)
+  @longest_spelling = max(@longest_spelling, spelling.size)
+}
+
+fn Symbols.add_similar(edit self, spellings: [Str]) {
+  var ids = List<Size>()
+  for spelling in spellings {
+    sound = @sounds.get(spelling) else fail TableProblem.not_listed(spelling)
+    ids.push(sound.id)
+  }
+
+  for first in ids {
+    for second in ids { @similar.add((first, second)) }
+  }
+}
+
+fn Symbols.set_break(edit self, values: [Str]) {
+  @marks.syllable_break = match values {
+    ["."] => '.'
+    ["-"] => '-'
+    else => fail TableProblem.bad_break
+  }
+}
+
+fn Symbols.set_stress(edit self, values: [Str]) {
+  [first, second] = values else fail TableProblem.bad_stress
+  if first == second { fail TableProblem.bad_stress }
+  @marks.primary = stress_mark(first)
+  @marks.secondary = stress_mark(second)
+  for spelling in @spellings { check_spelling(spelling, @marks) }
+}
+
+fn stress_mark(word: Str) -> Char {
+  [mark] = word.char_list() else fail TableProblem.bad_stress
+  if is_punctuation(mark) or is_diacritic(mark) { fail TableProblem.bad_stress }
+  mark
+}
+
+// No symbol contains a mark, so a form that's cut at a mark is never cut inside a symbol.
+fn check_spelling(spelling: Str, marks: Marks) {
+  letters = spelling.char_list()
+  if letters.any(c => is_punctuation(c) or c == marks.primary or c == marks.secondary) {
+    fail TableProblem.has_mark(spelling)
+  }
+
+  if letters.first() is some(first) and is_diacritic(first) {
+    fail TableProblem.lone_diacritic(spelling)
+  }
+}
+
+fn is_punctuation(c: Char) -> Bool { c is '.' | '-' | ',' | '(' | ')' }
+
+fn is_diacritic(c: Char) -> Bool { unicode.category(c) is :nonspacing_mark }
+
+// Returns the sound with the longest symbol that `letters` starts with. They have to be in NFC.
+pub fn Symbols.first_sound(self, letters: Str) -> Sound? {
+  for size in reverse 1..min(@longest_spelling, letters.size) + 1 {
+    if letters.slice(0, size) is some(start) and @sounds.get(start) is some(sound) { return sound }
+  }
+
+  none
+}
+
+pub fn Symbols.spelling(self, sound: Sound) -> Str { @spellings[sound.id] }
+
+pub fn Symbols.are_similar(self, first: Sound, second: Sound) -> Bool {
+  @similar.has((first.id, second.id))
+}

@@ -1,0 +1,50 @@
+import ./fixtures { ipa, respelling }
+
+fn Symbols.sound(self, letters: Str) -> Sound { @first_sound(letters) else panic("not a symbol") }
+
+test "the longest symbol is matched" {
+  symbols = ipa()
+  for (letters, symbol) in [("tʃɪp", "tʃ"), ("tɪp", "t"), ("aɪən", "aɪə"), ("t̬ə", "t̬")] {
+    expect symbols.spelling(symbols.sound(letters)) == symbol
+  }
+
+  expect symbols.first_sound("q") is none
+  expect symbols.first_sound("") is none
+}
+
+test "sounds are similar only if they share a line" {
+  symbols = ipa()
+  expect symbols.are_similar(symbols.sound("ə"), symbols.sound("ɪ"))
+  expect symbols.are_similar(symbols.sound("ʊ"), symbols.sound("ə"))
+  expect not symbols.are_similar(symbols.sound("ɪ"), symbols.sound("ʊ"))
+}
+
+test "a table can choose its marks" {
+  expect ipa().marks == Marks {}
+  expect respelling().marks == Marks { syllable_break: '-' }
+  expect Symbols.read("\u{feff}stress \" %\r\n").marks == Marks { primary: '"', secondary: '%' }
+}
+
+test "a mistake in a table is reported with its line" {
+  cases: List<(Text, TableProblem)> = [
+    ("vowel e", :unknown_keyword("vowel")),
+    ("consonants a", :listed_twice("a")),
+    ("vowels \u{101} a\u{304}", :listed_twice("\u{101}")),
+    ("similar a e", :not_listed("e")),
+    ("vowels a.i", :has_mark("a.i")),
+    ("vowels ˈe", :has_mark("ˈe")),
+    ("stress a b", :has_mark("a")),
+    ("vowels \u{304}", :lone_diacritic("\u{304}")),
+    ("break /", :bad_break),
+    ("stress '", :bad_stress),
+    ("stress ' '", :bad_stress),
+    ("stress ' ,", :bad_stress),
+    ("stress '' %", :bad_stress),
+  ]
+  for (line, problem) in cases {
+    expect Symbols.read("# A table\nvowels a\n\n{line}") fails TableError {
+      line_number: 4,
+      problem,
+    }
+  }
+}
