@@ -1,0 +1,121 @@
+// A form is a pronunciation as it's printed, with its hyphens and parentheses.
+import ./flag { Flag }
+import ./symbols { Marks }
+
+// One printed character.
+pub type Sign = letter(Char) | syllable_break | primary_mark | secondary_mark
+
+pub type Piece = fixed(Sign) | optional(List<Sign>)
+
+// Each hyphen stands for one or more syllables of the full form.
+pub data Hyphens { before: Bool, after: Bool }
+
+pub data Form { hyphens: Hyphens, pieces: List<Piece> }
+
+pub fn Form.read(text: Str, marks: Marks) -> Form {
+  hyphens = Hyphens { before: text.starts_with("-"), after: text.ends_with("-") }
+  pieces = read_pieces(text.trim_prefix("-").trim_suffix("-"), marks)
+  if pieces.is_empty() { fail Flag.no_sounds }
+  form = Form { hyphens, pieces }
+  if has_stray_break(form.fullest_reading()) { fail Flag.stray_break }
+  form
+}
+
+fn read_pieces(text: Str, marks: Marks) -> List<Piece> {
+  var pieces = List<Piece>(), open_group: List<Sign>? = none
+  for c in text.chars {
+    if c == '(' {
+      if open_group is not none { fail Flag.bad_parentheses }
+      open_group = List<Sign>()
+    } else if c == ')' {
+      signs = open_group.take() else fail Flag.bad_parentheses
+      if signs.is_empty() { fail Flag.bad_parentheses }
+      pieces.push(:optional(signs))
+    } else if edit open_group is some(signs) {
+      signs.push(Sign.read(c, marks))
+    } else {
+      pieces.push(:fixed(Sign.read(c, marks)))
+    }
+  }
+
+  if open_group is not none { fail Flag.bad_parentheses }
+  pieces
+}
+
+fn Sign.read(c: Char, marks: Marks) -> Sign {
+  if c == marks.syllable_break { return :syllable_break }
+  if c == marks.primary { return :primary_mark }
+  if c == marks.secondary { return :secondary_mark }
+  :letter(c)
+}
+
+fn has_stray_break(signs: [Sign]) -> Bool {
+  for at, sign in signs {
+    if sign is not :syllable_break { continue }
+    if at == 0 or at == signs.size - 1 or signs[at - 1] is :syllable_break { return true }
+  }
+
+  false
+}
+
+pub fn Form.is_fragment(self) -> Bool { @hyphens.before or @hyphens.after }
+
+// Returns the signs with every optional part included.
+pub fn Form.fullest_reading(self) -> List<Sign> {
+  var reading = List<Sign>()
+  for piece in @pieces {
+    match piece {
+      :fixed(sign) => reading.push(sign)
+      :optional(signs) => reading.extend(signs)
+    }
+  }
+
+  reading
+}
+
+// Returns the signs for every choice of optional parts. This comes before letters are grouped into
+// sounds, because a part of a symbol can be optional, as in n(t)ʃ or i(ː).
+pub fn Form.readings(self) -> List<List<Sign>> {
+  var readings: List<List<Sign>> = [List<Sign>()]
+  for piece in @pieces {
+    match piece {
+      :fixed(sign) => for edit reading in readings { reading.push(sign) }
+      :optional(signs) =>
+        readings = readings.flat_map(reading => [reading + signs, reading + when_left_out(signs)])
+    }
+  }
+
+  readings
+}
+
+// A stress mark also starts a syllable, which is still there when the stress isn't.
+fn when_left_out(signs: [Sign]) -> List<Sign> {
+  if signs is [:primary_mark | :secondary_mark] { [:syllable_break] } else { [] }
+}
+
+pub fn Form.text(self, marks: Marks) -> Text {
+  var text = ""
+  if @hyphens.before { text.push('-') }
+  for piece in @pieces {
+    match piece {
+      :fixed(sign) => text.push_char(sign.char(marks))
+      :optional(signs) => {
+        text.push('(')
+        for sign in signs { text.push_char(sign.char(marks)) }
+        text.push(')')
+      }
+    }
+  }
+
+  if @hyphens.after { text.push('-') }
+  text
+}
+
+fn Sign.char(self, marks: Marks) -> Char {
+  match self {
+    :letter(c) => c
+    :syllable_break => marks.syllable_break
+    :primary_mark => marks.primary
+    :secondary_mark => marks.secondary
+  }
+}
