@@ -1,11 +1,27 @@
 // The reasons for handing a form to an editor.
 
-pub type Flag = no_sounds | bad_parentheses | stray_break
+pub type Flag =
+  | no_sounds
+  | bad_parentheses
+  | stray_break
+  | stray_stress
+  | unknown_symbol(Text)
+  | no_vowel(syllable: Text)
+  | several_vowels(syllable: Text)
 
 pub fn Flag.message(self) -> Text {
   match self {
     :no_sounds => "has no sounds, or only optional ones"
     :bad_parentheses => "has parentheses that are empty, nested or unmatched"
     :stray_break => "has a syllable break that isn't between two syllables"
+    :stray_stress => "has a stress mark that doesn't start a syllable"
+    :unknown_symbol(symbol) => "has \"{symbol}\" ({code_points(symbol)}), which isn't in the table"
+    :no_vowel(syllable) => "has \"{syllable}\", which isn't a whole syllable"
+    :several_vowels(syllable) => "needs a syllable break between the vowels of \"{syllable}\""
   }
+}
+
+// Many phonetic letters look like others, as ɡ and g do.
+fn code_points(text: Str) -> Text {
+  text.char_list().map(c => "U+{Int(c).hex(4).upper_ascii()}").join(" ")
 }

@@ -1,0 +1,82 @@
+// A pronunciation is a list of syllables, with nothing optional left in it.
+import unicode
+import ./flag { Flag }
+import ./form { Form, Sign }
+import ./symbols { Sound, Symbols }
+
+pub type Stress = unstressed | secondary | primary
+
+pub data Syllable { stress: Stress, sounds: List<Sound> }
+
+pub type Pronunciation = List<Syllable>
+
+// Returns a pronunciation for each choice of the form's optional parts, the fullest first.
+pub fn of_form(form: Form, symbols: Symbols) -> List<Pronunciation> {
+  form.readings().map(signs => of_signs(signs, symbols))
+}
+
+fn of_signs(signs: [Sign], symbols: Symbols) -> Pronunciation {
+  var syllables = List<Syllable>(), letters = "", stress = Stress.unstressed
+  for sign in signs + [Sign.syllable_break] {
+    next_stress: Stress = match sign {
+      :letter(c) => {
+        letters.push_char(c)
+        continue
+      }
+      :syllable_break => :unstressed
+      :secondary_mark => :secondary
+      :primary_mark => :primary
+    }
+
+    // Breaks can meet where an optional syllable is left out, and then count as one.
+    if not letters.is_empty() {
+      syllables.push(Syllable { stress, sounds: sounds_of_syllable(unicode.nfc(letters), symbols) })
+    } else if stress is not :unstressed {
+      fail Flag.stray_stress
+    }
+
+    letters.clear()
+    stress = next_stress
+  }
+
+  if syllables.is_empty() { fail Flag.no_sounds }
+  syllables
+}
+
+fn sounds_of_syllable(letters: Str, symbols: Symbols) -> List<Sound> {
+  var sounds = List<Sound>(), at = 0
+  while at < letters.size {
+    sound = symbols.first_sound(letters[at..]) else {
+      start = unicode.grapheme_start(letters, at)  // This keeps a diacritic with its letter.
+      fail Flag.unknown_symbol(unicode.first_graphemes(letters[start..], 1))
+    }
+
+    sounds.push(sound)
+    at += symbols.spelling(sound).size
+  }
+
+  if sounds.count(sound => sound.role is :vowel) > 1 { fail Flag.several_vowels(letters) }
+  if sounds.all(sound => sound.role is :consonant) { fail Flag.no_vowel(letters) }
+  sounds
+}
+
+// A stress mark takes the place of a dot, but follows a hyphen, as is usual in dictionaries.
+pub fn spell(syllables: [Syllable], symbols: Symbols) -> Text {
+  marks = symbols.marks
+  var text = ""
+  for at, syllable in syllables {
+    if at > 0 and (syllable.stress is :unstressed or marks.syllable_break == '-') {
+      text.push_char(marks.syllable_break)
+    }
+
+    match syllable.stress {
+      :unstressed => {}
+      :secondary => text.push_char(marks.secondary)
+      :primary => text.push_char(marks.primary)
+    }
+
+    for sound in syllable.sounds { text.add(symbols.spelling(sound)) }
+  }
+
+  text
+}
