@@ -1,4 +1,6 @@
-// The tables that come with the program, for the other tests to use.
+// Tables and helpers that the other tests share.
+import ./form { Form }
+import ./pronunciation { Pronunciation }
 import ./symbols { Symbols }
 
 pub const ipa_file: [u8] = embed "../tables/ipa.txt"
@@ -7,3 +9,7 @@ pub const respelling_file: [u8] = embed "../tables/respelling.txt"
 pub fn ipa() -> Symbols { Symbols.read(ipa_file.utf8_lossy()) }
 
 pub fn respelling() -> Symbols { Symbols.read(respelling_file.utf8_lossy()) }
+
+pub fn syllables_of(text: Str, symbols: Symbols) -> Pronunciation {
+  pronunciation.of_form(Form.read(text, symbols.marks), symbols)[0]
+}
