@@ -8,6 +8,7 @@ pub type Flag =
   | unknown_symbol(Text)
   | no_vowel(syllable: Text)
   | several_vowels(syllable: Text)
+  | unclear_stress
 
 pub fn Flag.message(self) -> Text {
   match self {
@@ -18,6 +19,7 @@ pub fn Flag.message(self) -> Text {
     :unknown_symbol(symbol) => "has \"{symbol}\" ({code_points(symbol)}), which isn't in the table"
     :no_vowel(syllable) => "has \"{syllable}\", which isn't a whole syllable"
     :several_vowels(syllable) => "needs a syllable break between the vowels of \"{syllable}\""
+    :unclear_stress => "replaces the primary stress, and doesn't show where it goes"
   }
 }
 

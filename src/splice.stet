@@ -1,0 +1,65 @@
+// Puts a fragment in its place, and carries the stress marks along.
+import ./flag { Flag }
+import ./placement { Place }
+import ./pronunciation { Pronunciation, Syllable }
+
+pub fn splice(full: [Syllable], place: Place, fragment: [Syllable]) -> Pronunciation {
+  require place.start < place.end <= full.size
+
+  // No sound changes, or moves to another syllable.
+  claim if succeeds {
+    same_sounds(result, full[..place.start] + fragment + full[place.end..])
+  }
+
+  // The primary stress is neither lost nor doubled.
+  claim if succeeds and primaries(full) == 1 and primaries(fragment) <= 1 { primaries(result) == 1 }
+
+  // Only a fragment that takes the primary stress away is ever refused.
+  claim if fails {
+    primaries(fragment) == 0 and primaries(full[place.start..place.end]) > 0
+  }
+
+  before = full[..place.start]
+  replaced = full[place.start..place.end]
+  after = full[place.end..]
+  if has_primary(fragment) and not has_primary(replaced) {
+    return demoted(before) + fragment + demoted(after)
+  }
+
+  joined = before + fragment + after
+  if has_primary(joined) { return joined }
+  stressed = replaced.find_where(syllable => syllable.stress is :primary) else return joined
+  before + with_primary(fragment, stressed, replaced.size) + after
+}
+
+spec fn same_sounds(first: [Syllable], second: [Syllable]) -> Bool {
+  first.size == second.size and every at in 0..first.size { first[at].sounds == second[at].sounds }
+}
+
+spec fn primaries(syllables: [Syllable]) -> Int {
+  syllables.count(syllable => syllable.stress is :primary)
+}
+
+fn has_primary(syllables: [Syllable]) -> Bool {
+  syllables.any(syllable => syllable.stress is :primary)
+}
+
+fn demoted(syllables: [Syllable]) -> Pronunciation {
+  syllables.map(syllable => Syllable {
+    stress: if syllable.stress is :primary { :secondary } else { syllable.stress },
+    sounds: syllable.sounds,
+  })
+}
+
+// Stresses the fragment's syllable that corresponds to `stressed` among those that it replaces.
+fn with_primary(fragment: [Syllable], stressed: Size, replaced_count: Size) -> Pronunciation {
+  require stressed < replaced_count
+
+  if fragment.size != 1 and fragment.size != replaced_count { fail Flag.unclear_stress }
+  heir = if fragment.size == 1 { 0 } else { stressed }
+  if fragment[heir].stress is not :unstressed { fail Flag.unclear_stress }
+
+  var syllables = copy fragment
+  syllables[heir].stress = :primary
+  syllables
+}
