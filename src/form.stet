@@ -3,7 +3,7 @@ import ./flag { Flag }
 import ./symbols { Marks }
 
 // One printed character.
-pub type Sign = letter(Char) | syllable_break | primary_mark | secondary_mark
+pub type Sign = letter(Char, is_optional: Bool) | syllable_break | primary_mark | secondary_mark
 
 pub type Piece = fixed(Sign) | optional(List<Sign>)
 
@@ -32,9 +32,9 @@ fn read_pieces(text: Str, marks: Marks) -> List<Piece> {
       if signs.is_empty() { fail Flag.bad_parentheses }
       pieces.push(:optional(signs))
     } else if edit open_group is some(signs) {
-      signs.push(Sign.read(c, marks))
+      signs.push(Sign.read(c, marks, is_optional: true))
     } else {
-      pieces.push(:fixed(Sign.read(c, marks)))
+      pieces.push(:fixed(Sign.read(c, marks, is_optional: false)))
     }
   }
 
@@ -42,11 +42,11 @@ fn read_pieces(text: Str, marks: Marks) -> List<Piece> {
   pieces
 }
 
-fn Sign.read(c: Char, marks: Marks) -> Sign {
+fn Sign.read(c: Char, marks: Marks, is_optional: Bool) -> Sign {
   if c == marks.syllable_break { return :syllable_break }
   if c == marks.primary { return :primary_mark }
   if c == marks.secondary { return :secondary_mark }
-  :letter(c)
+  :letter(c, is_optional)
 }
 
 fn has_stray_break(signs: [Sign]) -> Bool {
@@ -113,7 +113,7 @@ pub fn Form.text(self, marks: Marks) -> Text {
 
 fn Sign.char(self, marks: Marks) -> Char {
   match self {
-    :letter(c) => c
+    :letter(c, _) => c
     :syllable_break => marks.syllable_break
     :primary_mark => marks.primary
     :secondary_mark => marks.secondary

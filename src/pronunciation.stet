@@ -6,7 +6,13 @@ import ./symbols { Sound, Symbols }
 
 pub type Stress = unstressed | secondary | primary
 
-pub data Syllable { stress: Stress, sounds: List<Sound> }
+pub data Syllable {
+  stress: Stress,
+  sounds: List<Sound>,
+  // How many of its letters were printed outside parentheses. Every reading of a form has all such
+  // letters, so counting them finds the same spot in each.
+  fixed_letters: Size,
+}
 
 pub type Pronunciation = List<Syllable>
 
@@ -16,11 +22,12 @@ pub fn of_form(form: Form, symbols: Symbols) -> List<Pronunciation> {
 }
 
 fn of_signs(signs: [Sign], symbols: Symbols) -> Pronunciation {
-  var syllables = List<Syllable>(), letters = "", stress = Stress.unstressed
+  var syllables = List<Syllable>(), letters = "", stress = Stress.unstressed, fixed_letters = 0
   for sign in signs + [Sign.syllable_break] {
     next_stress: Stress = match sign {
-      :letter(c) => {
+      :letter(c, is_optional) => {
         letters.push_char(c)
+        if not is_optional { fixed_letters += 1 }
         continue
       }
       :syllable_break => :unstressed
@@ -30,12 +37,14 @@ fn of_signs(signs: [Sign], symbols: Symbols) -> Pronunciation {
 
     // Breaks can meet where an optional syllable is left out, and then count as one.
     if not letters.is_empty() {
-      syllables.push(Syllable { stress, sounds: sounds_of_syllable(unicode.nfc(letters), symbols) })
+      sounds = sounds_of_syllable(unicode.nfc(letters), symbols)
+      syllables.push(Syllable { stress, sounds, fixed_letters })
     } else if stress is not :unstressed {
       fail Flag.stray_stress
     }
 
     letters.clear()
+    fixed_letters = 0
     stress = next_stress
   }
 

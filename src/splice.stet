@@ -46,8 +46,8 @@ fn has_primary(syllables: [Syllable]) -> Bool {
 
 fn demoted(syllables: [Syllable]) -> Pronunciation {
   syllables.map(syllable => Syllable {
+    ..syllable,
     stress: if syllable.stress is :primary { :secondary } else { syllable.stress },
-    sounds: syllable.sounds,
   })
 }
 

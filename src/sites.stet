@@ -1,0 +1,92 @@
+// Places a fragment in a full form that may have optional parts, and so several readings.
+import ./flag { Flag }
+import ./form { Hyphens }
+import ./placement { Place, best_fit }
+import ./pronunciation { Pronunciation, Syllable, spell }
+import ./similarity { distance }
+import ./symbols { Symbols }
+
+// A place in one of the full form's readings.
+pub data Site { reading: Size, place: Place }
+
+// A place in the printed form, as the number of fixed letters on each side of it.
+data Stretch { letters_before: Int, letters_after: Int }
+
+// Finds the one stretch of the printed form that the fragment fits best, and returns its place in
+// each reading where it fits that well.
+pub fn find(
+  readings: [Pronunciation],
+  fragment: [Syllable],
+  hyphens: Hyphens,
+  symbols: Symbols,
+) -> List<Site> {
+  (chosen, cost) = best_stretch(readings, fragment, hyphens, symbols)
+  var sites = List<Site>()
+  for reading, full in readings {
+    // Here a hyphen may stand for nothing, in a reading that leaves out all that it stood for.
+    last_start = if hyphens.before { full.size - 1 } else { 0 }
+    for start in 0..=last_start {
+      first_end = if hyphens.after { start + 1 } else { full.size }
+      for end in first_end..=full.size {
+        site = Site { reading, place: Place { start, end } }
+        if site.stretch(readings) != chosen { continue }
+        if distance(full[start..end], fragment, symbols) == cost { sites.push(site) }
+      }
+    }
+  }
+
+  sites
+}
+
+fn best_stretch(
+  readings: [Pronunciation],
+  fragment: [Syllable],
+  hyphens: Hyphens,
+  symbols: Symbols,
+) -> (Stretch, Int) {
+  fits = readings.map(full => best_fit(full, fragment, hyphens, symbols))
+  least = fits.filter_map(fit => fit?.cost).min() else fail Flag.no_room
+
+  var winners = List<Site>()
+  for reading, found in fits {
+    fit = found else continue
+    if fit.cost > least { continue }
+    match fit.best {
+      :only(place) => winners.push(Site { reading, place })
+      :tied(first, second) => fail ambiguity(
+        Site { reading, place: first },
+        Site { reading, place: second },
+        readings,
+        symbols,
+      )
+    }
+  }
+
+  stretch = winners[0].stretch(readings)
+  if winners.first_where(site => site.stretch(readings) != stretch) is some(rival) {
+    fail ambiguity(winners[0], rival, readings, symbols)
+  }
+
+  (stretch, least)
+}
+
+fn Site.stretch(self, readings: [Pronunciation]) -> Stretch {
+  full = readings[@reading]
+  Stretch {
+    letters_before: full[..@place.start].sum(syllable => syllable.fixed_letters),
+    letters_after: full[@place.end..].sum(syllable => syllable.fixed_letters),
+  }
+}
+
+fn ambiguity(first: Site, second: Site, readings: [Pronunciation], symbols: Symbols) -> Flag {
+  :ambiguous(first.picture(readings, symbols), second.picture(readings, symbols))
+}
+
+// Shows an editor the place, as in bə[ˈnɑː]nə.
+fn Site.picture(self, readings: [Pronunciation], symbols: Symbols) -> Text {
+  full = readings[@reading]
+  before = spell(full[..@place.start], symbols)
+  inside = spell(full[@place.start..@place.end], symbols)
+  after = spell(full[@place.end..], symbols)
+  "{before}[{inside}]{after}"
+}

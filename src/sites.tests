@@ -1,0 +1,34 @@
+import ./fixtures { ipa, syllables_of }
+import ./form { Form }
+
+fn pictures(full: Str, fragment: Str) -> List<Text> {
+  symbols = ipa()
+  readings = pronunciation.of_form(Form.read(full, symbols.marks), symbols)
+  hyphens = Form.read(fragment, symbols.marks).hyphens
+  sites = find(readings, syllables_of(fragment, symbols), hyphens, symbols)
+  sites.map(site => site.picture(readings, symbols))
+}
+
+test "an optional part that a hyphen stands for stays optional" {
+  expect pictures("ˈdɪf.(ə.)rənt", "-rɪnt") == ["ˈdɪf.ə[rənt]", "ˈdɪf[rənt]"]
+  expect pictures("(ə)ˈbaʊt", "-ˈbuːt") == ["ə[ˈbaʊt]", "[ˈbaʊt]"]
+  expect pictures("ˈfɔː(.teɪ)", "ˈfəʊ-") == ["[ˈfɔː]teɪ", "[ˈfɔː]"]
+}
+
+test "a reading is left out if it lacks the syllables that fit best" {
+  expect pictures("ˈtem.p(ə.)rə.tʃə", "-rɪ-") == ["ˈtem.pə[rə]tʃə"]
+  expect pictures("ˈtem.p(ə.)rə.tʃə", "-prɪ-") == ["ˈtem[prə]tʃə"]
+  expect pictures("ˈdɪf.(ə.)rənt.li", "-ɪ-") == ["ˈdɪf[ə]rənt.li"]
+}
+
+test "nothing is kept on a side with no hyphen" {
+  expect pictures("(ə)ˈpɒs.əm", "ˈpɑːs-") == ["[ˈpɒs]əm"]
+}
+
+test "a tie is flagged, within a reading or between two" {
+  expect pictures("ˈæ.pə.kə.li", "-sə-") fails :ambiguous("ˈæ[pə]kə.li", "ˈæ.pə[kə]li")
+  expect pictures("ˈæ.(pə.)(kə.)li", "-sə-") fails :ambiguous("ˈæ[pə]kə.li", "ˈæ.pə[kə]li")
+  expect pictures("ˈæ.ɡi(.kɪ)t.ə", "-kit-") fails :ambiguous("ˈæ.ɡi[kɪt]ə", "ˈæ[ɡit]ə")
+}
+
+expect pictures("ˈruːt", "-ˈraʊt") fails :no_room
