@@ -18,7 +18,11 @@ pub type Pronunciation = List<Syllable>
 
 // Returns a pronunciation for each choice of the form's optional parts, the fullest first.
 pub fn of_form(form: Form, symbols: Symbols) -> List<Pronunciation> {
-  form.readings().map(signs => of_signs(signs, symbols))
+  readings = form.readings().map(signs => of_signs(signs, symbols))
+
+  // All of a fragment may be optional, as in -(ə)-, but not all of a word.
+  if not form.is_fragment() and readings.any(reading => reading.is_empty()) { fail Flag.no_sounds }
+  readings
 }
 
 fn of_signs(signs: [Sign], symbols: Symbols) -> Pronunciation {
@@ -48,7 +52,6 @@ fn of_signs(signs: [Sign], symbols: Symbols) -> Pronunciation {
     stress = next_stress
   }
 
-  if syllables.is_empty() { fail Flag.no_sounds }
   syllables
 }
 

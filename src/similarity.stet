@@ -1,22 +1,25 @@
-// How unlike each other two runs of syllables are. It's an edit distance over their sounds and
+// How unlike some syllables a fragment is. It's an edit distance over their sounds and
 // stress marks. Syllable breaks don't count, since variants often move a consonant across one.
 import ./pronunciation { Stress, Syllable }
 import ./symbols { Sound, Symbols }
 
 type Segment = mark(Stress) | vowel(Sound) | consonant(Sound)
 
-// The order of these costs matters. Dropping a vowel is cheaper than adding a consonant, so that
-// -tri replaces two syllables of ˈhɪs.tə.ri. Changing a vowel is cheaper than adding one, so that
-// -ə.ri does too in ˈmem.ɔː.ri.
+// The order of these costs matters. It makes each of these fragments replace two syllables:
+// - ˈhɪs.tə.ri, -tri, as dropping a vowel is cheaper than adding a consonant.
+// - ˈmem.ɔː.ri, -ə.ri, as changing a sound is cheaper than adding one.
+// - ˈlaɪˌbrer.i, -bri, as dropping a sound is cheaper than adding one.
 const stress_cost = 1
 const similar_swap_cost = 2
 const vowel_swap_cost = 3
-const vowel_gap_cost = 4
 const consonant_swap_cost = 4
-const consonant_gap_cost = 5
+const vowel_drop_cost = 4
+const consonant_drop_cost = 5
+const vowel_add_cost = 5
+const consonant_add_cost = 6
 
-pub fn distance(first: [Syllable], second: [Syllable], symbols: Symbols) -> Int {
-  segment_distance(segments(first), segments(second), symbols)
+pub fn distance(replaced: [Syllable], fragment: [Syllable], symbols: Symbols) -> Int {
+  segment_distance(segments(replaced), segments(fragment), symbols)
 }
 
 fn segments(syllables: [Syllable]) -> List<Segment> {
@@ -31,29 +34,35 @@ fn segments(syllables: [Syllable]) -> List<Segment> {
   all
 }
 
-fn segment_distance(first: [Segment], second: [Segment], symbols: Symbols) -> Int {
-  // costs[n] is the distance from the part of `first` that's done to `second[..n]`.
+fn segment_distance(replaced: [Segment], fragment: [Segment], symbols: Symbols) -> Int {
+  // costs[n] is the distance from the part of `replaced` that's done to `fragment[..n]`.
   var costs: List<Int> = [0]
-  for at, added in second { costs.push(costs[at] + gap_cost(added)) }
+  for at, added in fragment { costs.push(costs[at] + add_cost(added)) }
 
-  for dropped in first {
+  for dropped in replaced {
     var diagonal = costs[0]
-    costs[0] += gap_cost(dropped)
-    for at, added in second {
+    costs[0] += drop_cost(dropped)
+    for at, added in fragment {
       by_swap = diagonal + swap_cost(dropped, added, symbols)
-      by_gap = min(costs[at + 1] + gap_cost(dropped), costs[at] + gap_cost(added))
+      by_gap = min(costs[at + 1] + drop_cost(dropped), costs[at] + add_cost(added))
       diagonal = costs[at + 1]
       costs[at + 1] = min(by_swap, by_gap)
     }
   }
 
-  costs[second.size]
+  costs[fragment.size]
 }
 
-table gap_cost(segment: Segment) -> Int {
+table add_cost(segment: Segment) -> Int {
   :mark(_)      => stress_cost
-  :vowel(_)     => vowel_gap_cost
-  :consonant(_) => consonant_gap_cost
+  :vowel(_)     => vowel_add_cost
+  :consonant(_) => consonant_add_cost
+}
+
+table drop_cost(segment: Segment) -> Int {
+  :mark(_)      => stress_cost
+  :vowel(_)     => vowel_drop_cost
+  :consonant(_) => consonant_drop_cost
 }
 
 fn swap_cost(dropped: Segment, added: Segment, symbols: Symbols) -> Int {
@@ -64,6 +73,6 @@ fn swap_cost(dropped: Segment, added: Segment, symbols: Symbols) -> Int {
       similar_swap_cost
     (:vowel(_), :vowel(_)) => vowel_swap_cost
     (:consonant(_), :consonant(_)) => consonant_swap_cost
-    else => gap_cost(dropped) + gap_cost(added)
+    else => drop_cost(dropped) + add_cost(added)
   }
 }

@@ -1,6 +1,6 @@
 import ./fixtures { ipa, syllables_of }
 
-test "each kind of difference has its cost, in either direction" {
+test "each kind of difference has its cost" {
   symbols = ipa()
   cases = [
     ("pæt", "pæt", 0),
@@ -10,24 +10,24 @@ test "each kind of difference has its cost, in either direction" {
     ("pæt", "bæt", 2),
     ("i.ə", "jə", 2),
     ("pæt", "piːt", 3),
-    ("pæt", "pæt.ə", 4),
+    ("pæt.ə", "pæt", 4),
+    ("pæt", "pæt.ə", 5),
     ("pæt", "tʃæt", 4),
-    ("pæt", "spæt", 5),
+    ("spæt", "pæt", 5),
+    ("pæt", "spæt", 6),
   ]
   for (first, second, cost) in cases {
-    a = syllables_of(first, symbols)
-    b = syllables_of(second, symbols)
-    expect (distance(a, b, symbols), distance(b, a, symbols)) == (cost, cost)
+    expect distance(syllables_of(first, symbols), syllables_of(second, symbols), symbols) == cost
   }
 }
 
 // Tries every alignment.
 fn slow_distance(first: [Segment], second: [Segment], symbols: Symbols) -> Int {
-  if first.is_empty() or second.is_empty() { return (first + second).sum(gap_cost) }
+  if first.is_empty() or second.is_empty() { return first.sum(drop_cost) + second.sum(add_cost) }
   by_swap =
     swap_cost(first[0], second[0], symbols) + slow_distance(first[1..], second[1..], symbols)
-  by_drop = gap_cost(first[0]) + slow_distance(first[1..], second, symbols)
-  by_add = gap_cost(second[0]) + slow_distance(first, second[1..], symbols)
+  by_drop = drop_cost(first[0]) + slow_distance(first[1..], second, symbols)
+  by_add = add_cost(second[0]) + slow_distance(first, second[1..], symbols)
   min(by_swap, min(by_drop, by_add))
 }
 
