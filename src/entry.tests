@@ -1,0 +1,28 @@
+import ./fixtures { ipa }
+
+test "a headword is kept, and each pronunciation is listed once" {
+  expect expand("either\tadj., pron.\t ˈaɪ.ðə ,ˈiː-, ˈiː.ðə(r)", ipa())
+    == Outcome { line: "either\tadj., pron.\tˈaɪ.ðə, ˈiː.ðə, ˈiː.ðər", flagged: [] }
+}
+
+test "every fragment refers to the first form" {
+  expect expand("ˈɡær.ɑːʒ, ɡəˈrɑːʒ, -ɪdʒ", ipa()).line == "ˈɡær.ɑːʒ, ɡəˈrɑːʒ, ˈɡær.ɪdʒ"
+}
+
+test "a blank line is kept, but a headword needs a pronunciation" {
+  line = each("", " ", "\t")
+  expect expand(line, ipa()) == Outcome { line, flagged: [] }
+  expect expand("either\t", ipa()).flagged == [Flagged { form: "", flag: :no_sounds }]
+}
+
+test "a flagged form stays in its place, and the others are still expanded" {
+  outcome = expand("ˈaɪ.ðə, -ðɪ-, , ˈiː-", ipa())
+  expect outcome.line == "ˈaɪ.ðə, [? -ðɪ-], [? ], ˈiː.ðə"
+  expect outcome.flagged.map(flagged => flagged.flag) == [:no_room, :no_sounds]
+}
+
+test "if the first form is flagged, the whole entry is queried" {
+  outcome = expand("ˈiː-, ˈaɪ.ðə", ipa())
+  expect outcome.line == "[? ˈiː-], [? ˈaɪ.ðə]"
+  expect outcome.flagged == [Flagged { form: "ˈiː-", flag: :first_is_fragment }]
+}
