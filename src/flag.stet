@@ -12,6 +12,7 @@ pub type Flag =
   | no_room
   | ambiguous(first_place: Text, second_place: Text)
   | unclear_stress
+  | repeats_full_form
 
 pub fn Flag.message(self) -> Text {
   match self {
@@ -26,6 +27,7 @@ pub fn Flag.message(self) -> Text {
     :no_room => "has no place, as the full form has too few syllables for its hyphens"
     :ambiguous(first, second) => "fits two places equally well: {first} and {second}"
     :unclear_stress => "replaces the primary stress, and doesn't show where it goes"
+    :repeats_full_form => "only repeats the full form"
   }
 }
 

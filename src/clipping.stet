@@ -1,0 +1,73 @@
+// Clips a complete form to the shortest piece that expands back to it.
+import unicode
+import ./cut { Cut, is_at_marks }
+import ./expansion { FullForm, expand }
+import ./flag { Flag }
+import ./form { Form, Piece }
+import ./symbols { Symbols }
+
+// Returns `text` itself if it's already a fragment, or if no shorter piece of it can be placed.
+pub fn clip(full: FullForm, text: Str, symbols: Symbols) -> Text {
+  claim if succeeds { expand(full, result, symbols) == expand(full, text, symbols) }
+
+  intended = expand(full, text, symbols)
+  if intended == full.spellings(symbols) { fail Flag.repeats_full_form }
+
+  form = Form.read(text, symbols.marks)
+  if form.is_fragment() { return text }
+  shortest = shortest_cut(full, form.pieces, intended, symbols) else return text
+  printed(shortest, form.pieces, symbols)
+}
+
+// Of two cuts that are equally short, this returns the earlier.
+fn shortest_cut(full: FullForm, pieces: [Piece], intended: [Text], symbols: Symbols) -> Cut? {
+  claim if result is some(chosen) { is_at_marks(pieces, chosen) }
+  claim if result is some(chosen) {
+    expands_to(full, printed(chosen, pieces, symbols), intended, symbols)
+  }
+
+  claim every other in cut.all(pieces) {
+    if width(other, pieces, symbols) < width(result else whole(pieces), pieces, symbols) {
+      not expands_to(full, printed(other, pieces, symbols), intended, symbols)
+    }
+  }
+
+  candidates = cut.all(pieces)
+  var shortest: Cut? = none, least_width = width(whole(pieces), pieces, symbols)
+  for at, candidate in candidates {
+    invariant least_width == width(shortest else whole(pieces), pieces, symbols)
+    invariant every other in candidates[..at] {
+      if width(other, pieces, symbols) < least_width {
+        not expands_to(full, printed(other, pieces, symbols), intended, symbols)
+      }
+    }
+
+    candidate_width = width(candidate, pieces, symbols)
+    if candidate_width >= least_width { continue }
+
+    // The printed text is read back, so what's checked is just what a reader will see.
+    if expands_to(full, printed(candidate, pieces, symbols), intended, symbols) {
+      shortest = candidate
+      least_width = candidate_width
+    }
+  }
+
+  shortest
+}
+
+// A piece that would be flagged is one that a reader can't place.
+fn expands_to(full: FullForm, text: Str, intended: [Text], symbols: Symbols) -> Bool {
+  expanded = expand(full, text, symbols) catch _ { return false }
+  expanded == intended
+}
+
+fn whole(pieces: [Piece]) -> Cut { Cut { start: 0, end: pieces.size } }
+
+fn printed(chosen: Cut, pieces: [Piece], symbols: Symbols) -> Text {
+  chosen.apply(pieces).text(symbols.marks)
+}
+
+// Hyphens take up space in print, but diacritics don't.
+fn width(chosen: Cut, pieces: [Piece], symbols: Symbols) -> Int {
+  unicode.grapheme_count(printed(chosen, pieces, symbols))
+}

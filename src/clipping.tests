@@ -1,0 +1,40 @@
+import ./fixtures { ipa, respelling }
+
+fn clipped(full: Str, text: Str, symbols: Symbols) -> Text {
+  clip(FullForm.read(full, symbols), text, symbols)
+}
+
+test "only the changed syllables are printed" {
+  cases = [
+    ("ˈaɪ.ðə", "ˈiː.ðə", "ˈiː-"),
+    ("təˈmɑː.təʊ", "təˈmeɪ.təʊ", "-ˈmeɪ-"),
+    ("ˈɡær.ɑːʒ", "ˈɡær.ɑːdʒ", "-ɑːdʒ"),
+    ("ˈhɪs.tə.ri", "ˈhɪs.tri", "-tri"),
+    ("ˌmæɡ.əˈziːn", "ˈmæɡ.əˌziːn", "ˈmæɡ-"),
+  ]
+  for (full, variant, result) in cases { expect clipped(full, variant, ipa()) == result }
+}
+
+test "an unchanged syllable is added if the piece would tie, or go to the wrong place" {
+  expect clipped("ˈæl.pə.kə.liːn", "ˈæl.sə.kə.liːn", ipa()) == "ˈæl.sə-"
+  expect clipped("ˈæl.pə.zə.liːn", "ˈæl.sə.zə.liːn", ipa()) == "ˈæl.sə-"
+}
+
+test "optional parts are kept exactly" {
+  expect clipped("tə-ˈmā-(ˌ)tō", "tə-ˈmä-(ˌ)tō", respelling()) == "-ˈmä-"
+  expect clipped("tə-ˈmā-(ˌ)tō", "tə-ˈmä-tō", respelling()) == "-ˈmä-tō"
+  expect clipped("ˈsek.rə.te.ri", "ˈsek.rə.t(ə.)ri", ipa()) == "-t(ə.)ri"
+  expect clipped("ˈdɪf.(ə.)rənt", "ˈdɪf.(ə.)rɪnt", ipa()) == "-rɪnt"
+}
+
+test "a form stays complete if no shorter piece of it can be placed" {
+  cases = [("ˈruːt", "ˈraʊt"), ("ˈæd.ʌlt", "əˈdʌlt"), ("ˈfæm.ə.li", "ˈfæm.li"), ("əˈɡen", "əˈɡeɪn")]
+  for (full, variant) in cases { expect clipped(full, variant, ipa()) == variant }
+}
+
+test "a fragment is kept only if it can be placed" {
+  expect clipped("təˈmɑː.təʊ", "-ˈmeɪ.təʊ", ipa()) == "-ˈmeɪ.təʊ"
+  expect clipped("ˈæ.pə.kə.li", "-sə-", ipa()) fails :ambiguous(_, _)
+}
+
+expect clipped("əˈɡen", "ə.ˈɡen", ipa()) fails :repeats_full_form
