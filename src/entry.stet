@@ -1,5 +1,6 @@
 // An entry is one line: an optional headword and a tab, and then forms with commas between them.
 import unicode
+import ./clipping
 import ./expansion { FullForm }
 import ./flag { Flag }
 import ./symbols { Symbols }
@@ -12,20 +13,31 @@ pub fn expand(line: Str, symbols: Symbols) -> Outcome {
   (headword, forms) = split(line)
   var draft = Draft { headword }
   first = forms.first() else return draft.finish()
-  full = FullForm.read(first, symbols) catch flag {
-    draft.add_flagged(first, flag)
-    for form in forms[1..] { draft.forms.push(queried(form)) }
-    return draft.finish()
-  }
+  full = FullForm.read(first, symbols) catch flag { return draft.query_all(forms, flag) }
 
-  draft.forms.append(full.spellings(symbols))
+  draft.add_new(full.spellings(symbols))
   for form in forms[1..] {
-    draft.forms.append(expansion.expand(full, form, symbols)) catch flag {
+    draft.add_new(expansion.expand(full, form, symbols)) catch flag {
       draft.add_flagged(form, flag)
     }
   }
 
-  draft.forms = Set.of(draft.forms).keys()
+  draft.finish()
+}
+
+pub fn clip(line: Str, symbols: Symbols) -> Outcome {
+  (headword, forms) = split(line)
+  var draft = Draft { headword }
+  first = forms.first() else return draft.finish()
+  full = FullForm.read(first, symbols) catch flag { return draft.query_all(forms, flag) }
+
+  draft.forms.push(first)
+  for form in forms[1..] {
+    draft.forms.push(clipping.clip(full, form, symbols)) catch flag {
+      draft.add_flagged(form, flag)
+    }
+  }
+
   draft.finish()
 }
 
@@ -36,11 +48,32 @@ fn split(line: Str) -> (Str, List<Str>) {
   (line[..start], line[start..].split(',').map(form => unicode.trim(form)))
 }
 
-type Draft { headword: Text, forms: List<Text> = [], flagged: List<Flagged> = [] }
+type Draft {
+  headword: Text,
+  forms: List<Text> = [],
+  listed: Set<Text> = Set(),
+  flagged: List<Flagged> = [],
+}
+
+// Adds the pronunciations that an earlier form hasn't already given.
+fn Draft.add_new(edit self, spellings: [Text]) {
+  for spelling in spellings {
+    if @listed.has(spelling) { continue }
+    @listed.add(spelling)
+    @forms.push(spelling)
+  }
+}
 
 fn Draft.add_flagged(edit self, form: Str, take flag: Flag) {
   @forms.push(queried(form))
   @flagged.push(Flagged { form, flag })
+}
+
+// Without its first form, none of an entry's other forms can be checked.
+fn Draft.query_all(take self, forms: [Str], take flag: Flag) -> Outcome {
+  @add_flagged(forms[0], flag)
+  for form in forms[1..] { @forms.push(queried(form)) }
+  @finish()
 }
 
 fn Draft.finish(take self) -> Outcome {

@@ -12,6 +12,7 @@ test "every fragment refers to the first form" {
 test "a blank line is kept, but a headword needs a pronunciation" {
   line = each("", " ", "\t")
   expect expand(line, ipa()) == Outcome { line, flagged: [] }
+  expect clip(line, ipa()) == Outcome { line, flagged: [] }
   expect expand("either\t", ipa()).flagged == [Flagged { form: "", flag: :no_sounds }]
 }
 
@@ -25,4 +26,11 @@ test "if the first form is flagged, the whole entry is queried" {
   outcome = expand("ˈiː-, ˈaɪ.ðə", ipa())
   expect outcome.line == "[? ˈiː-], [? ˈaɪ.ðə]"
   expect outcome.flagged == [Flagged { form: "ˈiː-", flag: :first_is_fragment }]
+  expect clip("ˈiː-, ˈaɪ.ðə", ipa()) == outcome
+}
+
+test "clipping keeps the first form as it's written, and goes on after a flag" {
+  outcome = clip("whether\tˈ(h)weð.ə, ˈweðə, ˈ(h)weð.ɚ", ipa())
+  expect outcome.line == "whether\tˈ(h)weð.ə, [? ˈweðə], -ɚ"
+  expect outcome.flagged == [Flagged { form: "ˈweðə", flag: :several_vowels("weðə") }]
 }

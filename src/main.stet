@@ -1,10 +1,10 @@
-// variants expand --symbols TABLE [FILE]
+// variants expand|clip --symbols TABLE [FILE]
 import cli
 import io
 import ./entry
 import ./symbols { Symbols }
 
-// Expands a dictionary's clipped pronunciations.
+// Expands a dictionary's clipped pronunciations, or clips complete ones for print.
 data Options {
   symbols: cli.File,  // the table of sound symbols
   command: Command,
@@ -12,6 +12,7 @@ data Options {
 
 type Command =
   | expand(file: cli.FileOrDash?)  // write every pronunciation in full
+  | clip(file: cli.FileOrDash?)    // clip each alternative to its shortest piece
 
 Options is cli.Cli { symbols as "-s --symbols TABLE", command as "COMMAND" }
 
@@ -31,12 +32,12 @@ fn read_symbols(file: cli.File) -> Symbols {
 }
 
 // Returns whether anything was flagged.
-fn convert_lines(file: cli.FileOrDash?, symbols: Symbols) -> Bool {
+fn convert_lines(file: cli.FileOrDash?, convert: fn(Str) -> entry.Outcome) -> Bool {
   var line_number = 0, has_flags = false
   io.reader_or_stdin(file?.path()).each_line(bytes => {
     line_number += 1
     line = bytes.utf8() else fail Failure { message: "line {line_number} isn't UTF-8" }
-    outcome = entry.expand(line, symbols)
+    outcome = convert(line)
     Console.print(outcome.line)
     for flagged in outcome.flagged {
       report("line {line_number}: \"{flagged.form}\" {flagged.flag.message()}")
@@ -50,7 +51,8 @@ fn convert_lines(file: cli.FileOrDash?, symbols: Symbols) -> Bool {
 fn run(options: Options) -> u8 {
   symbols = read_symbols(options.symbols)
   has_flags = match options.command {
-    :expand(file) => convert_lines(file, symbols)
+    :expand(file) => convert_lines(file, line => entry.expand(line, symbols))
+    :clip(file) => convert_lines(file, line => entry.clip(line, symbols))
   }
 
   if has_flags { exit_flagged } else { 0 }

@@ -18,6 +18,21 @@ test "expands a file, or standard input" with scenarios {
   })
 }
 
+test "clips what expand wrote" with scenarios {
+  with_tool(() => {
+    expect run_command("clip -s ipa", input: run_command("expand -s ipa in").stdout)
+      == CommandResult { stdout: "either\tˈaɪ.ðə, ˈiː-\n" }
+  })
+}
+
+test "a table can be all in ASCII" with scenarios {
+  with_tool(() => {
+    write_file("sampa", "stress \" %\nvowels @ @U A: eI\nconsonants t m\n")
+    expect run_command("clip -s sampa", input: `t@"mA:.t@U, t@"meI.t@U`)
+      == CommandResult { stdout: `t@"mA:.t@U, -"meI-` + "\n" }
+  })
+}
+
 test "a tie is flagged for an editor, and the run goes on" with scenarios {
   with_tool(() => {
     expect run_command("expand -s ipa", input: "ˈdef.ɪ.nɪ.tɪ.vi, -sə-\n(h)wen\n") == CommandResult {

@@ -15,3 +15,5 @@ check() {
 
 check expand 'təˈmɑː.təʊ, -ˈmeɪ-' 'təˈmɑː.təʊ, təˈmeɪ.təʊ' 0
 check expand 'ˈruːt, -ˈraʊt' 'ˈruːt, [? -ˈraʊt]' 1
+check clip 'təˈmɑː.təʊ, təˈmeɪ.təʊ' 'təˈmɑː.təʊ, -ˈmeɪ-' 0
+check clip 'ˈruːt, ˈruːt' 'ˈruːt, [? ˈruːt]' 1
