@@ -1,0 +1,168 @@
+// Checks whole entries against the rules, on generated words. The words are built from lists of
+// syllables, so these tests know where the syllables are without asking the program.
+import ./entry
+import ./expansion { FullForm }
+import ./symbols { Symbols }
+
+// There are few sounds, so that syllables often resemble each other. Some symbols start others.
+const sounds = Symbols.read("vowels a ai i\nconsonants t ts s\nsyllabic n\nsimilar t ts")
+
+table Shape         | text: Str {
+  bare              | "a"
+  short             | "ta"
+  long              | "tai"
+  affricate         | "tsa"
+  closed            | "sin"
+  syllabic          | "tn"
+  optional_sound    | "t(s)i"
+  optional_syllable | "t(a.)ni"
+}
+
+table Mark   | text: Str {
+  unstressed | ""
+  secondary  | "ˌ"
+  primary    | "ˈ"
+}
+
+data Part { mark: Mark, shape: Shape }
+
+type Word = List<Part> where 1 <= it.size <= 6
+type Change = List<Part> where it.size <= 2
+
+fn written(parts: [Part]) -> Text {
+  dotted = parts.map(part => "{part.mark.text}{part.shape.text}").join(".")
+  dotted.replace(".ˈ", "ˈ").replace(".ˌ", "ˌ")
+}
+
+// Replaces up to two syllables of the word.
+fn variant_of(word: Word, at: u8, count: u8, change: Change) -> List<Part> {
+  start = Int(at) % word.size
+  end = min(start + Int(count) % 3, word.size)
+  word[..start] + change + word[end..]
+}
+
+// Returns every run of whole syllables, with its hyphens. The complete form comes first.
+fn pieces_of(parts: [Part]) -> List<Text> {
+  var pieces: List<Text> = [written(parts)]
+  for start in 0..parts.size {
+    for end in start + 1..=parts.size {
+      before = if start > 0 { "-" } else { "" }
+      after = if end < parts.size { "-" } else { "" }
+      pieces.push("{before}{written(parts[start..end])}{after}")
+    }
+  }
+
+  pieces
+}
+
+fn check_clipping(word: [Part], variant: [Part]) {
+  full = written(word)
+  line = "{full}, {written(variant)}"
+  clipped = entry.clip(line, sounds)
+  if variant.is_empty() or variant == word {
+    expect clipped.line == "{full}, [? {written(variant)}]" and clipped.flagged.size == 1
+    return
+  }
+
+  intended = entry.expand(line, sounds)
+  placeable =
+    pieces_of(variant).filter(piece => entry.expand("{full}, {piece}", sounds) == intended)
+  shortest = placeable.min_by(piece => piece.char_count()) else panic("the complete form is one")
+  expect clipped == entry.Outcome { line: "{full}, {shortest}", flagged: [] }
+}
+
+test "clipping gives the shortest run of whole syllables that expands back" (
+  word: Word,
+  at: u8,
+  count: u8,
+  change: Change,
+) {
+  check_clipping(word, variant_of(word, at, count, change))
+}
+
+test "it does so for every change to one syllable of a repetitive word" {
+  shapes = [Shape.short, Shape.long, Shape.affricate]
+  var word = List<Part>()
+  for _ in 0..5 { word.push(Part { mark: :unstressed, shape: each(shapes) }) }
+  var variant = copy word
+  variant[each(0..5)].shape = each(shapes)
+  check_clipping(word, variant)
+}
+
+test "a fragment like a syllable that occurs twice is flagged" (
+  first: Part,
+  twice: Part,
+  last: Part,
+) {
+  outcome = entry.expand("{written([first, twice, twice, last])}, -{written([twice])}-", sounds)
+  expect outcome.flagged is [entry.Flagged { flag: :ambiguous(_, _), .. }]
+}
+
+// Returns each way of saying the word, as syllables with no stress marks.
+fn plain_readings(parts: [Part]) -> List<List<Text>> {
+  var readings: List<List<Text>> = [List<Text>()]
+  for part in parts {
+    choices: List<List<Text>> = match part.shape {
+      :optional_sound => [["tsi"], ["ti"]]
+      :optional_syllable => [["ta", "ni"], ["tni"]]
+      else => [[part.shape.text]]
+    }
+
+    readings = readings.flat_map(reading => choices.map(choice => reading + choice))
+  }
+
+  readings
+}
+
+test "an ending keeps the start of the word, its own sounds and a primary stress" (
+  word: Word,
+  ending: Part,
+) {
+  full = FullForm.read(written(word), sounds)
+  spellings = expansion.expand(full, "-{written([ending])}", sounds) catch flag {
+    expect flag is :ambiguous(_, _) | :no_room | :unclear_stress
+    return
+  }
+
+  var possible = Set<Text>()
+  for reading in plain_readings(word) {
+    for kept in 1..reading.size {
+      for added in plain_readings([ending]) { possible.add((reading[..kept] + added).join(".")) }
+    }
+  }
+
+  expect not spellings.is_empty()
+  for spelling in spellings {
+    expect possible.has(spelling.replace("ˈ", ".").replace("ˌ", ".").trim_prefix("."))
+    if written(word).count("ˈ") == 1 { expect spelling.count("ˈ") == 1 }
+  }
+}
+
+const scraps: List<Text> = [
+  "ta",
+  "ta",
+  ".",
+  ".",
+  "ˈ",
+  "ˌ",
+  "-",
+  ", ",
+  "(",
+  ")",
+  "(a)",
+  "(.i)",
+  "n",
+  "\u{303}",
+  "é",
+]
+
+test "however garbled an entry is, clipping accounts for every form in it" (picks: [u8; 8]) {
+  line = "ta.tsi.na, " + picks.map(pick => scraps[Int(pick) % scraps.size]).join("")
+  clipped = entry.clip(line, sounds)
+  expect clipped.line.count(",") == line.count(",")
+  expect clipped.line.count("[? ") == clipped.flagged.size
+
+  expanded = entry.expand(line, sounds)
+  expect expanded.line.count("[? ") == expanded.flagged.size
+  if clipped.flagged.is_empty() { expect entry.expand(clipped.line, sounds) == expanded }
+}
