@@ -32,7 +32,10 @@ fn shortest_cut(full: FullForm, pieces: [Piece], intended: [Text], symbols: Symb
     }
   }
 
-  candidates = cut.all(pieces)
+  // With the shortest first, few have to be expanded.
+  var candidates = cut.all(pieces)
+  candidates.sort_by_int(candidate => width(candidate, pieces, symbols))
+
   var shortest: Cut? = none, least_width = width(whole(pieces), pieces, symbols)
   for at, candidate in candidates {
     invariant least_width == width(shortest else whole(pieces), pieces, symbols)
