@@ -13,3 +13,17 @@
 5. Expanding changes no sound that a hyphen stands for, and no sound of the fragment.
 6. A word with one primary stress still has exactly one after expanding, unless the fragment itself has several.
 7. Nothing is lost silently: each line of input gives one line of output, and what can't be done is flagged.
+
+## Other rules
+- Everything up to a line's last tab is copied unchanged, and so is a blank line.
+- A fragment is made of whole syllables, so `-z-` is flagged. So is a form with a space in it.
+- If an entry's first form is flagged, all of its forms are printed as `[? form]`, with one message.
+- A tie is flagged even if both places would give the same pronunciation. The message names two of the places.
+- A fragment is placed with its optional parts in, and all of its readings go to that place.
+- If the full form has optional parts, a fragment goes into just those readings where it fits best. A hyphen may then stand for nothing in a short reading, as in `(ə)ˈbaʊt, -ˈbuːt`.
+- A fragment can take over the primary stress only if it has one syllable, or as many as it replaces, and that syllable is unmarked. Otherwise it's flagged.
+- `expand` lists each pronunciation once in an entry, in the order of the forms, and each form's longest first.
+- `expand` writes Unicode's composed form (NFC). Before a stress mark it writes no dot, but does write a hyphen if that's the break. `clip` keeps the spelling that it was given.
+- Shortest means the fewest printed characters, counting hyphens but not diacritics. The complete form wins a tie, and then the earlier piece.
+- `clip` keeps parentheses and stress marks, and never adds any. It leaves a fragment as it is, if that can be placed, and flags an alternative that only repeats the full form.
+- A line that isn't UTF-8 stops the run.
