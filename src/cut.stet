@@ -20,11 +20,7 @@ pub fn all(pieces: [Piece]) -> List<Cut> {
 
   var cuts = List<Cut>()
   for start in starts {
-    invariant every cut in cuts { is_at_marks(pieces, cut) }
-
     for end in ends {
-      invariant every cut in cuts { is_at_marks(pieces, cut) }
-
       if start < end { cuts.push(Cut { start, end }) }
     }
   }

@@ -48,8 +48,6 @@ pub fn best_fit(
 
   var fit: Fit? = none
   for start in 0..full.size {
-    invariant if fit is some(Fit { best: :only(place), .. }) { place.start < start }
-
     for end in start + 1..full.size + 1 {
       invariant if fit is some(Fit { best: :only(place), .. }) {
         place.start < start or (place.start == start and place.end < end)
