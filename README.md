@@ -19,7 +19,7 @@ Both read standard input if there's no FILE, and print one line for each line th
     ˌdef.ɪ.nɪ.tɪˈzeɪ.ʃən, [? -sə-]
     variants: line 1: "-sə-" fits two places equally well: ˌdef.ɪ[nɪ]tɪˈzeɪ.ʃən and ˌdef.ɪ.nɪ[tɪ]ˈzeɪ.ʃən
 
-A form that needs an editor is *flagged*: it's printed as `[? form]`, and the reason goes to standard error. The exit code is 0 if nothing was flagged, 1 if something was, and 2 if the options, the table or the input couldn't be read.
+A form that needs an editor is *flagged*: it's printed as `[? form]`, and the reason goes to standard error. The exit code is 0 if nothing was flagged, 1 if something was, and 2 if the options, the table or the input couldn't be read. It's 101 if the output couldn't be written.
 
 ## Entries
 An entry is one line of UTF-8: the full pronunciation and then its alternatives, with commas between them. It may start with a headword and a tab.
@@ -54,10 +54,10 @@ The most similar place isn't always the one that a person meant, above all where
 Stress marks stay with their syllables. A fragment that replaces the only primary stress takes it over, even if it has no mark. If a fragment moves the primary stress, the old one becomes secondary.
 
 ## What's proved
-- Of all the places that a fragment's hyphens allow in a pronunciation, the cheapest is chosen, and a tie is reported exactly when there is one.
+- Of all the places that a fragment's hyphens allow in a pronunciation, the cheapest is chosen, and a tie is found exactly when there is one. Turning it into a flag is only tested.
 - Putting a fragment in its place changes none of its sounds, and none of those around it.
 - That leaves a word that had one primary stress with exactly one, unless the fragment has several.
-- `clip` only cuts a form beside a syllable break or before a stress mark.
+- The cut that `clip` chooses is beside a syllable break or before a stress mark. Printing the piece is only tested.
 - None of the cuts that it considers is shorter than the one that it chooses and also expands back.
 
 ## What's checked on every call
