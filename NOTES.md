@@ -1,9 +1,7 @@
 # Notes
 
 ## Open questions about the spec
-- **Are syllables marked in the input?** The spec gives no rule for finding them, so we take it that they are. A stretch with two vowels and no break is flagged, since a guessed break would give a wrong expansion with no warning.
-- **What does "carries the stress marks along" mean when the stress moves?** If a fragment brings a primary stress to syllables that had none, the old primary stress becomes secondary. Some dictionaries would drop that mark.
-- **Which form does a fragment refer to, if an entry has several complete ones?** Always the first.
+None.
 
 ## Rules that must always hold
 1. Every clipped form that's written expands back to exactly the pronunciations that were clipped.
@@ -16,11 +14,14 @@
 
 ## Other rules
 - Everything up to a line's last tab is copied unchanged, and so is a blank line.
+- Syllables are marked in the input. A stretch with two vowels and no break is flagged.
+- A fragment always refers to an entry's first form, even if the entry has other complete ones.
 - A fragment is made of whole syllables, so `-z-` is flagged. So is a form with a space in it.
 - If an entry's first form is flagged, all of its forms are printed as `[? form]`, with one message.
 - A tie is flagged even if both places would give the same pronunciation. The message names two of the places.
 - A fragment is placed with its optional parts in, and all of its readings go to that place.
 - If the full form has optional parts, a fragment goes into just those readings where it fits best. A hyphen may then stand for nothing in a short reading, as in `(ə)ˈbaʊt, -ˈbuːt`.
+- If a fragment brings a primary stress to syllables that had none, the displaced primary stress becomes secondary.
 - A fragment can take over the primary stress only if it has one syllable, or as many as it replaces, and that syllable is unmarked. Otherwise it's flagged.
 - `expand` lists each pronunciation once in an entry, in the order of the forms, and each form's longest first.
 - `expand` writes Unicode's composed form (NFC). Before a stress mark it writes no dot, but does write a hyphen if that's the break. `clip` keeps the spelling that it was given.
