@@ -20,6 +20,12 @@ test "an unchanged syllable is added if the piece would tie, or go to the wrong 
   expect clipped("ˈæl.pə.zə.liːn", "ˈæl.sə.zə.liːn", ipa()) == "ˈæl.sə-"
 }
 
+test "a dropped syllable is clipped differently from a doubled one" {
+  expect clipped("ˈyü-zhə-wəl", "ˈyü-zhəl", respelling()) == "-zhəl"
+  expect clipped("ˈyü-zhə-wəl", "ˈyü-zhə-zhəl", respelling()) == "-zhə-zhəl"
+  expect clipped("ˈkan-də-ˌdāt", "ˈkan-də-dət", respelling()) == "-dət"
+}
+
 test "optional parts are kept exactly" {
   expect clipped("tə-ˈmā-(ˌ)tō", "tə-ˈmä-(ˌ)tō", respelling()) == "-ˈmä-"
   expect clipped("tə-ˈmā-(ˌ)tō", "tə-ˈmä-tō", respelling()) == "-ˈmä-tō"

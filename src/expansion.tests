@@ -35,6 +35,34 @@ test "fragments in a respelling whose syllable breaks are hyphens too" {
   for (full, fragment, result) in cases { expect expanded(full, fragment, respelling()) == result }
 }
 
+test "a fragment that drops a syllable replaces all that it was shortened from" {
+  cases = [
+    ("ˈyü-zhə-wəl", "-zhəl", "ˈyü-zhəl"),
+    ("ˈan-yə-wəl", "-yəl", "ˈan-yəl"),
+    ("ˈak-chə-wəl", "-chəl", "ˈak-chəl"),
+    ("ˈval-yə-wə-bəl", "-yə-bəl", "ˈval-yə-bəl"),
+    ("ri-ˈnü-wəl", "-ˈnül", "ri-ˈnül"),
+    ("di-ˈtir-ē-ə-ˌrāt", "-ē-ˌāt", "di-ˈtir-ē-ˌāt"),
+    ("ˈtem-pə-rə-ˌchu̇r", "-pə-(ˌ)chu̇r", "ˈtem-pə-ˌchu̇r, ˈtem-pə-chu̇r"),
+    ("ˈ(h)yü-zhə-wəl", "-zhəl", "ˈhyü-zhəl, ˈyü-zhəl"),
+    ("ˈgra-j(ə-)wə-lē", "-jə-lē", "ˈgra-jə-lē"),
+  ]
+  for (full, fragment, result) in cases { expect expanded(full, fragment, respelling()) == result }
+  expect expanded("ˈtem.pə.rə.ri", "-pə.ri", ipa()) == "ˈtem.pə.ri"
+  expect expanded("pəˈtɪk.jə.lə.li", "-jə.li", ipa()) == "pəˈtɪk.jə.li"
+}
+
+test "a fragment that only resembles the syllable before its place leaves it alone" {
+  cases = [
+    ("ˈkan-də-ˌdāt", "-dət", "ˈkan-də-dət"),         // The place begins with the same sound.
+    ("ˈkwän-tə-dē", "-tē", "ˈkwän-tə-tē"),           // It begins with a similar one.
+    ("ˈak-chə-wə-lē", "-shə-lē", "ˈak-chə-shə-lē"),  // A sound is changed as well.
+  ]
+  for (full, fragment, result) in cases { expect expanded(full, fragment, respelling()) == result }
+  expect expanded("ˌsɪv.əl.aɪˈzeɪ.ʃən", "-ə-", ipa()) == "ˌsɪv.əl.əˈzeɪ.ʃən"
+  expect expanded("ˌdef.ɪ.nɪ.tɪˈzeɪ.ʃən", "-sə-", ipa()) fails :ambiguous(_, _)
+}
+
 test "a complete form takes nothing from the first one" {
   expect expanded("ˈɒf.ən", "ɔːf.(t)ən", ipa()) == "ɔːf.tən, ɔːf.ən"
 }
