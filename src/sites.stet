@@ -3,6 +3,7 @@ import ./flag { Flag }
 import ./form { Hyphens }
 import ./placement { Place, best_fit }
 import ./pronunciation { Pronunciation, Syllable, spell }
+import ./shortening { would_double }
 import ./similarity { distance }
 import ./symbols { Symbols }
 
@@ -20,6 +21,15 @@ pub fn find(
   hyphens: Hyphens,
   symbols: Symbols,
 ) -> List<Site> {
+  // A fragment leaves behind no syllable that it was shortened from, unless its hyphen needs that
+  // syllable to stand for.
+  claim if succeeds {
+    every site in result {
+      site.place.start <= 1
+        or not would_double(readings[site.reading], site.place, fragment, symbols)
+    }
+  }
+
   (chosen, cost) = best_stretch(readings, fragment, hyphens, symbols)
   var sites = List<Site>()
   for reading, full in readings {

@@ -1,0 +1,111 @@
+// Checks where fragments go against a plain model, on words whose sounds are single letters.
+import ./expansion { FullForm, expand }
+import ./fixtures { syllables_of }
+import ./form { Hyphens }
+import ./placement { best_fit }
+
+const letters = Symbols.read("vowels a i\nconsonants t d k w l\nsimilar t d\nsimilar i w")
+
+table Shape | text: Str {
+  a         | "a"
+  ta        | "ta"
+  da        | "da"
+  wa        | "wa"
+  ki        | "ki"
+  il        | "il"
+  wal       | "wal"
+  twak      | "twak"
+}
+
+data Part { is_stressed: Bool, shape: Shape }
+
+type Word = List<Part> where 2 <= it.size <= 6
+
+// The stresses are all secondary, so none is moved.
+fn Part.text(self) -> Text {
+  if @is_stressed { "ˌ{@shape.text}" } else { @shape.text }
+}
+
+fn written(syllables: [Text]) -> Text { syllables.join(".").replace(".ˌ", "ˌ") }
+
+fn plain(syllables: [Text]) -> Text { syllables.join("").replace("ˌ", "") }
+
+// Returns every way to leave one stretch out of the middle.
+fn shortenings(sounds: Str) -> List<Text> {
+  var all = List<Text>()
+  for start in 1..sounds.size {
+    for end in start + 1..sounds.size { all.push(sounds[..start] + sounds[end..]) }
+  }
+
+  all
+}
+
+// Returns the first syllable that the fragment replaces, given its cheapest place.
+fn first_replaced(word: [Text], cheapest: Place, fragment: [Text]) -> Size {
+  if cheapest.start < 2 { return cheapest.start }
+  earlier = cheapest.start - 1
+  firsts = plain(word[cheapest.start..])[..1] + plain(fragment)[..1]
+  is_dropped = shortenings(plain(word[earlier..cheapest.end])).has(plain(fragment))
+    and word[earlier].starts_with("ˌ") == fragment[0].starts_with("ˌ")
+    and firsts[0] != firsts[1]
+    and firsts is not "td" | "dt" | "iw" | "wi"
+  if is_dropped { earlier } else { cheapest.start }
+}
+
+fn check_expansion(word: [Text], fragment: [Text], hyphens: Hyphens) {
+  full = FullForm.read(written(word), letters)
+  before = if hyphens.before { "-" } else { "" }
+  after = if hyphens.after { "-" } else { "" }
+  text = "{before}{written(fragment)}{after}"
+  syllables = syllables_of(written(word), letters)
+  match best_fit(syllables, syllables_of(text, letters), hyphens, letters)?.best {
+    none => expect expand(full, text, letters) fails :no_room
+    some(:tied(_, _)) => expect expand(full, text, letters) fails :ambiguous(_, _)
+    some(:only(place)) => expect expand(full, text, letters)
+      == [written(word[..first_replaced(word, place, fragment)] + fragment + word[place.end..])]
+  }
+}
+
+// Ends a syllable after each vowel but the last.
+fn syllabified(sounds: Str) -> List<Text> {
+  var syllables = sounds.replace("a", "a.").replace("i", "i.").split('.').map(part => copy part)
+  coda = syllables.pop() else panic("a split has at least one part")
+  if edit syllables.last() is some(last) { last.add(coda) }
+  syllables
+}
+
+// Leaves each stretch out of `word[start..end]`, even one that's empty or at an end.
+fn check_shortenings(word: [Text], start: Size, end: Size, is_stressed: Bool) {
+  sounds = plain(word[start..end])
+  for from in 0..=sounds.size {
+    for to in from..=sounds.size {
+      var fragment = syllabified(sounds[..from] + sounds[to..])
+      if fragment.is_empty() { continue }
+      if is_stressed { fragment[0].insert(0, "ˌ") }
+      check_expansion(word, fragment, Hyphens { before: true, after: end < word.size })
+    }
+  }
+}
+
+test "however a run of syllables is shortened, the fragment goes where the rule says" (
+  word: Word,
+  at: u8,
+  count: u8,
+  is_stressed: Bool,
+) {
+  start = Int(at) % (word.size - 1)
+  end = min(start + 2 + Int(count) % 2, word.size)
+  check_shortenings(word.map(part => part.text()), start, end, is_stressed)
+}
+
+test "it does so for every pair of syllables, at the end of a word or inside it" {
+  first = Part { is_stressed: each(false, true), shape: each(Shape.all) }
+  word: List<Text> = ["ki", first.text(), each(Shape.all).text]
+  check_shortenings(if each(false, true) { word + ["li"] } else { word }, 1, 3, first.is_stressed)
+}
+
+test "it does so for any other fragment" (word: Word, fragment: Word, count: u8) {
+  syllables = fragment.first_items(1 + Int(count) % 2).map(part => part.text())
+  (before, after) = each((true, false), (true, true), (false, true))
+  check_expansion(word.map(part => part.text()), syllables, Hyphens { before, after })
+}
