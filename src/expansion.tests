@@ -63,6 +63,11 @@ test "a fragment that only resembles the syllable before its place leaves it alo
   expect expanded("ˌdef.ɪ.nɪ.tɪˈzeɪ.ʃən", "-sə-", ipa()) fails :ambiguous(_, _)
 }
 
+test "the primary stress is carried over all the syllables that are replaced" {
+  expect expanded("ˌin-də-vi-jə-ˈwal", "-jal", respelling()) == "ˌin-də-vi-ˈjal"
+  expect expanded("ˌin-də-vi-jə-ˈwa-lē", "-ja-lē", respelling()) fails :unclear_stress
+}
+
 test "a complete form takes nothing from the first one" {
   expect expanded("ˈɒf.ən", "ɔːf.(t)ən", ipa()) == "ɔːf.tən, ɔːf.ən"
 }

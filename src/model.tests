@@ -89,6 +89,12 @@ test "it does so for every change to one syllable of a repetitive word" {
   check_clipping(word, variant)
 }
 
+test "it does so for every way to make one syllable of two" {
+  shapes = [Shape.bare, each(Shape.all), each(Shape.all)]
+  word = shapes.map(shape => Part { mark: :unstressed, shape })
+  check_clipping(word, [word[0], Part { mark: :unstressed, shape: each(Shape.all) }])
+}
+
 test "a fragment like a syllable that occurs twice is flagged" (
   first: Part,
   twice: Part,

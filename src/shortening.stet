@@ -25,10 +25,41 @@ pub spec fn would_double(
 // `part` is `whole` with one unbroken stretch left out, and its first and last sounds kept.
 spec fn lacks_middle_of(part: [Sound], whole: [Sound]) -> Bool {
   part.size < whole.size and any gap in 1..part.size {
-    whole.starts_with(part[..gap]) and whole.ends_with(part[gap..])
+    part[..gap] == whole[..gap] and part[gap..] == whole[gap + whole.size - part.size..]
   }
 }
 
 spec fn sounds_of(syllables: [Syllable]) -> [Sound] {
   syllables.flat_map(syllable => syllable.sounds)
+}
+
+// Returns whether the fragment also replaces the syllable before `place`, hyphens permitting.
+pub fn drops_syllable(
+  full: [Syllable],
+  place: Place,
+  fragment: [Syllable],
+  symbols: Symbols,
+) -> Bool {
+  require place.start < place.end <= full.size
+  claim result == would_double(full, place, fragment, symbols)
+
+  if place.start == 0 or fragment.first()?.stress != full[place.start - 1].stress { return false }
+  shortened = fragment.flat_map(syllable => syllable.sounds)
+  whole = full[place.start - 1..place.end].flat_map(syllable => syllable.sounds)
+  if not is_abridged(shortened, whole) { return false }
+
+  // A place that starts like the fragment is the one that was meant, as in ˈkan-də-ˌdāt, -dət.
+  replaced = full[place.start..place.end].flat_map(syllable => syllable.sounds)
+  replaced.first() is some(first)
+    and shortened[0] != first
+    and not symbols.are_similar(shortened[0], first)
+}
+
+// The two ends can overlap where a sound repeats, and then the gap could be in several places.
+fn is_abridged(part: [Sound], whole: [Sound]) -> Bool {
+  claim result == lacks_middle_of(part, whole)
+
+  head = part.common_prefix(whole).size
+  tail = part.common_suffix(whole).size
+  2 <= part.size < whole.size and head > 0 and tail > 0 and head + tail >= part.size
 }

@@ -3,7 +3,7 @@ import ./flag { Flag }
 import ./form { Hyphens }
 import ./placement { Place, best_fit }
 import ./pronunciation { Pronunciation, Syllable, spell }
-import ./shortening { would_double }
+import ./shortening { drops_syllable, would_double }
 import ./similarity { distance }
 import ./symbols { Symbols }
 
@@ -13,8 +13,8 @@ pub data Site { reading: Size, place: Place }
 // A place in the printed form, as the number of fixed letters on each side of it.
 data Stretch { letters_before: Int, letters_after: Int }
 
-// Finds the one stretch of the printed form that the fragment fits best, and returns its place in
-// each reading where it fits that well.
+// Returns what the fragment replaces in each reading that it goes into. That's its cheapest place,
+// along with the syllable before it if the fragment was shortened from both.
 pub fn find(
   readings: [Pronunciation],
   fragment: [Syllable],
@@ -30,6 +30,59 @@ pub fn find(
     }
   }
 
+  // Every other fragment stays in its cheapest place.
+  claim if succeeds {
+    result.size == cheapest_sites(readings, fragment, hyphens, symbols).size
+      and every at, site in cheapest_sites(readings, fragment, hyphens, symbols) {
+        result[at] == site
+          or (would_double(readings[site.reading], site.place, fragment, symbols)
+            and result[at].reading == site.reading
+            and result[at].place.start == site.place.start - 1
+            and result[at].place.end == site.place.end)
+      }
+  }
+
+  cheapest = cheapest_sites(readings, fragment, hyphens, symbols)
+
+  // The hyphen in front may stand for nothing only if it stands for optional syllables in another
+  // reading, as in (ri-)ˈnü-wəl, -ˈnül.
+  hyphen_is_optional = cheapest.any(
+    site => site.place.start > 1
+      and site.drops_syllable(readings, fragment, symbols)
+      and site.lengthened().stretch(readings).letters_before == 0
+  )
+
+  cheapest.map(site => {
+    has_room = site.place.start > 1 or hyphen_is_optional
+    if has_room and site.drops_syllable(readings, fragment, symbols) {
+      site.lengthened()
+    } else {
+      site
+    }
+  })
+}
+
+fn Site.drops_syllable(
+  self,
+  readings: [Pronunciation],
+  fragment: [Syllable],
+  symbols: Symbols,
+) -> Bool {
+  drops_syllable(readings[@reading], @place, fragment, symbols)
+}
+
+fn Site.lengthened(self) -> Site {
+  Site { ..self, place: Place { ..@place, start: @place.start - 1 } }
+}
+
+// Finds the one stretch of the printed form that the fragment fits best, and returns its place in
+// each reading where it fits that well.
+fn cheapest_sites(
+  readings: [Pronunciation],
+  fragment: [Syllable],
+  hyphens: Hyphens,
+  symbols: Symbols,
+) -> List<Site> {
   (chosen, cost) = best_stretch(readings, fragment, hyphens, symbols)
   var sites = List<Site>()
   for reading, full in readings {

@@ -25,6 +25,29 @@ test "nothing is kept on a side with no hyphen" {
   expect pictures("(ə)ˈpɒs.əm", "ˈpɑːs-") == ["[ˈpɒs]əm"]
 }
 
+test "whether a syllable is dropped is judged in each reading" {
+  expect pictures("ˈjuː.ʒ(j)ə.wəl", "-ʒəl") == ["ˈjuː[ʒjə.wəl]", "ˈjuː[ʒə.wəl]"]
+  expect pictures("ˈjuː.(ʒ)ə.wəl", "-ʒəl") == ["ˈjuː[ʒə.wəl]", "ˈjuː.ə[wəl]"]
+  expect pictures("ˈjuː(ˌ)ʒə.wəl", "-ʒəl") == ["ˈjuːˌʒə[wəl]", "ˈjuː[ʒə.wəl]"]
+  expect pictures("ˈjuː.(ʒə.)wəl", "-ʒəl") == ["ˈjuː[ʒə.wəl]", "ˈjuː[wəl]"]
+}
+
+test "it's judged with the fragment's optional parts in" {
+  expect pictures("ˈjuː.ʒə.wəl", "-(ʒ)əl") == ["ˈjuː[ʒə.wəl]"]
+  expect pictures("ˈjuː.ʒə.wəl", "-ʒəl(z)") == ["ˈjuː.ʒə[wəl]"]
+}
+
+test "a dropped syllable never takes all that the hyphen stands for" {
+  expect pictures("ˈnuː.wəl", "-ˈnuːl") == ["ˈnuː[wəl]"]
+  expect pictures("ˈ(h)juː.wəl", "-ˈjuːl") == ["ˈhjuː[wəl]", "ˈjuː[wəl]"]
+  expect pictures("(tə.)wəl", "-təl") == ["tə[wəl]", "[wəl]"]
+  expect pictures("tə(.tə).wəl", "-təl") == ["tə[tə.wəl]", "tə[wəl]"]
+}
+
+test "that hyphen may still stand for an optional syllable" {
+  expect pictures("(rɪ)ˈnuː.wəl", "-ˈnuːl") == ["rɪ[ˈnuː.wəl]", "[ˈnuː.wəl]"]
+}
+
 test "a tie is flagged, within a reading or between two" {
   expect pictures("ˈæ.pə.kə.li", "-sə-") fails :ambiguous("ˈæ[pə]kə.li", "ˈæ.pə[kə]li")
   expect pictures("ˈæ.(pə.)(kə.)li", "-sə-") fails :ambiguous("ˈæ[pə]kə.li", "ˈæ.pə[kə]li")
