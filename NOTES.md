@@ -1,16 +1,17 @@
 # Notes
 
 ## Open questions about the spec
-None.
+- **Can a fragment that drops a syllable leave its hyphen only an optional syllable to stand for?** We take it that it can, as any other fragment can. So `(ri-)ˈnü-wəl, -ˈnül` gives `ri-ˈnül` and `ˈnül`. Otherwise the short reading would give `ˌnü-ˈnül`.
 
 ## Rules that must always hold
 1. Every clipped form that's written expands back to exactly the pronunciations that were clipped.
-2. A fragment goes where it fits best. If it fits two places equally well, it's flagged, and never guessed.
+2. A fragment goes where it fits best, and takes in the syllable before that only by rule 8. If it fits two places equally well, it's flagged, and never guessed.
 3. Clipping never splits a sound symbol or a syllable.
 4. No shorter run of whole syllables would have expanded back correctly.
 5. Expanding changes no sound that a hyphen stands for, and no sound of the fragment.
 6. A word with one primary stress still has exactly one after expanding, unless the fragment itself has several.
 7. Nothing is lost silently: each line of input gives one line of output, and what can't be done is flagged.
+8. A fragment that drops a syllable, by the rule in README.md, replaces all the syllables that it was shortened from.
 
 ## Other rules
 - Everything up to a line's last tab is copied unchanged, and so is a blank line.
@@ -22,7 +23,7 @@ None.
 - A fragment is placed with its optional parts in, and all of its readings go to that place.
 - If the full form has optional parts, a fragment goes into just those readings where it fits best. A hyphen may then stand for nothing in a short reading, as in `(ə)ˈbaʊt, -ˈbuːt`.
 - If a fragment brings a primary stress to syllables that had none, the displaced primary stress becomes secondary.
-- A fragment can take over the primary stress only if it has one syllable, or as many as it replaces, and that syllable is unmarked. Otherwise it's flagged.
+- A fragment can take over the primary stress only if it has one syllable, or as many as it replaces, and that syllable is unmarked. Otherwise it's flagged. A syllable that it drops counts as one that it replaces.
 - `expand` lists each pronunciation once in an entry, in the order of the forms, and each form's longest first.
 - `expand` writes Unicode's composed form (NFC). Before a stress mark it writes no dot, but does write a hyphen if that's the break. `clip` keeps the spelling that it was given.
 - Shortest means the fewest printed characters, counting hyphens but not diacritics. The complete form wins a tie, and then the earlier piece.

@@ -51,10 +51,22 @@ It's compared with every run of syllables that its hyphens allow, and replaces t
 
 The most similar place isn't always the one that a person meant, above all where sounds change their order. `ˈkəm-fər-tə-bəl, ˈkəmf-tər-` expands to `ˈkəmf-tər-tə-bəl`. `clip` never writes such a fragment.
 
+### Dropped syllables
+A fragment with a hyphen in front also replaces the syllable just before its cheapest place, if both of these are true:
+
+1. Its sounds are those of that syllable and that place together, with one unbroken stretch left out of the middle, so the first and last sounds stay. It starts with the same stress as that syllable, or both are unstressed. Other stress marks and breaks don't count.
+2. The cheapest place begins with neither the fragment's first sound nor a similar one.
+
+So `ˈyü-zhə-wəl, -zhəl` gives `ˈyü-zhəl`, but `ˈkan-də-ˌdāt, -dət` gives `ˈkan-də-dət`. The fragment is judged with its optional parts in, in each reading of the full form that it goes into. A tie for the cheapest place is still flagged. The cheapest place also stands if the longer one would leave the hyphen no syllable to stand for, not even an optional one.
+
+A fragment that both drops and changes sounds isn't covered, and isn't flagged: `ˈak-chə-wə-lē, -shə-lē` gives `ˈak-chə-shə-lē`. Write such a variant in full, and let `clip` shorten it.
+
+### Stress
 Stress marks stay with their syllables. A fragment that replaces the only primary stress takes it over, even if it has no mark. If a fragment moves the primary stress, the old one becomes secondary.
 
 ## What's proved
-- Of all the places that a fragment's hyphens allow in a pronunciation, the cheapest is chosen, and a tie is found exactly when there is one. Turning it into a flag is only tested.
+- Of all the places that a fragment's hyphens allow in a pronunciation, the cheapest is found, and a tie is found exactly when there is one. Turning it into a flag is only tested.
+- A fragment that drops a syllable by the rule above never leaves that syllable behind, unless it's the first in the word. No other fragment moves from its cheapest place.
 - Putting a fragment in its place changes none of its sounds, and none of those around it.
 - That leaves a word that had one primary stress with exactly one, unless the fragment has several.
 - The cut that `clip` chooses is beside a syllable break or before a stress mark. Printing the piece is only tested.
@@ -67,6 +79,7 @@ Every clipped form expands back to exactly the pronunciations that were clipped.
 - Reading tables, entries and forms, expanding parentheses, and printing lines and flags.
 - That no symbol contains a break or a stress mark, which is why a cut can't split one.
 - Working out the costs, and choosing among the readings of a full form that has optional parts.
+- When a dropped syllable is the first in the word, whether the hyphen can do without it.
 - That `clip` considers every run of whole syllables, and that a cut beside parentheses is a break whether or not they're said.
 
 ## Speed
