@@ -66,7 +66,7 @@ Stress marks stay with their syllables. A fragment that replaces the only primar
 
 ## What's proved
 - Of all the places that a fragment's hyphens allow in a pronunciation, the cheapest is found, and a tie is found exactly when there is one. Turning it into a flag is only tested.
-- A fragment that drops a syllable by the rule above never leaves that syllable behind, unless it's the first in the word. No other fragment moves from its cheapest place.
+- If a fragment drops a syllable by the rule above, and that isn't the word's first, its place includes that syllable. No other fragment moves from its cheapest place, unless it drops the first. Handing that place on to be filled is only tested.
 - Putting a fragment in its place changes none of its sounds, and none of those around it.
 - That leaves a word that had one primary stress with exactly one, unless the fragment has several.
 - The cut that `clip` chooses is beside a syllable break or before a stress mark. Printing the piece is only tested.
