@@ -1,0 +1,118 @@
+// Compares the program with the plain version in reference.tests, in tables with either break.
+import ./expansion { FullForm }
+import ./flag { Flag }
+import ./reference { Alphabet, Refusal }
+import ./symbols { Symbols }
+
+// There are few sounds, so that places often cost the same. Some symbols start others.
+const dotted = Alphabet {
+  vowels: ["a", "ai", "i"],
+  consonants: ["t", "ts", "s", "k", "j"],
+  syllabic: ["n"],
+  similar: [("t", "ts"), ("a", "ai"), ("i", "j")],
+}
+
+const hyphenated = Alphabet { ..dotted, syllable_break: "-" }
+const dotted_symbols = dotted.symbols()
+const hyphenated_symbols = hyphenated.symbols()
+
+type Style = dots | hyphens
+
+fn Style.alphabet(self) -> read Alphabet {
+  if self is :dots { dotted } else { hyphenated }
+}
+
+fn Style.symbols(self) -> read Symbols {
+  if self is :dots { dotted_symbols } else { hyphenated_symbols }
+}
+
+// Takes a form that has a dot between all of its syllables.
+fn Style.written(self, form: Str) -> Text {
+  if self is :hyphens { return form.replace(".", "-") }
+  form.replace(".ˈ", "ˈ").replace(".ˌ", "ˌ").replace(".(ˌ)", "(ˌ)").replace(".(ˈ)", "(ˈ)")
+}
+
+table Shape      | text: Str {
+  bare           | "a"
+  short          | "ta"
+  long           | "tai"
+  affricate      | "tsa"
+  other          | "ki"
+  glide          | "jan"
+  syllabic       | "tn"
+  optional_sound | "t(s)i"
+  optional_coda  | "ka(n)"
+  optional_vowel | "t(a.)ni"
+  optional_break | "ki(.a)n"
+}
+
+table Mark           | text: Str {
+  unstressed         | ""
+  secondary          | "ˌ"
+  primary            | "ˈ"
+  optional_secondary | "(ˌ)"
+  optional_primary   | "(ˈ)"
+}
+
+data Part { mark: Mark, shape: Shape }
+
+type Word = List<Part> where 1 <= it.size <= 4
+type Fragment = List<Part> where 1 <= it.size <= 2
+
+table Hyphens | before: Str | after: Str {
+  front       | "-"         | ""
+  back        | ""          | "-"
+  both        | "-"         | "-"
+}
+
+fn joined(parts: [Part]) -> Text {
+  parts.map(part => "{part.mark.text}{part.shape.text}").join(".")
+}
+
+fn refusal_for(flag: Flag) -> Refusal {
+  match flag {
+    :no_room => :no_room
+    :ambiguous(_, _) => :tie
+    :unclear_stress => :unclear_stress
+    :no_sounds => :no_sounds
+    else => panic("every form can be read, but one {flag.message()}")
+  }
+}
+
+type Answer = words(List<Text>) | refused(Refusal)
+
+fn expected(style: Style, full: Str, form: Str) -> Answer {
+  :words(style.alphabet().expand(full, form) catch refusal { return :refused(refusal) })
+}
+
+fn actual(style: Style, full: Str, form: Str) -> Answer {
+  symbols = style.symbols()
+  words = expansion.expand(FullForm.read(full, symbols), form, symbols) catch flag {
+    return :refused(refusal_for(flag))
+  }
+
+  :words(words)
+}
+
+// The forms are compared too, so that a failure shows them.
+fn check_expansion(style: Style, word: Str, fragment: Str) {
+  (full, form) = (style.written(word), style.written(fragment))
+  expect (full, form, actual(style, full, form)) == (full, form, expected(style, full, form))
+}
+
+test "a fragment expands as in the plain version" (style: Style, word: Word, fragment: Fragment) {
+  for hyphens in Hyphens.all {
+    check_expansion(style, joined(word), "{hyphens.before}{joined(fragment)}{hyphens.after}")
+  }
+}
+
+test "it does so for every choice of stress marks, optional or not" {
+  marks = Mark.all.map(mark => mark.text)
+  word = "{each(marks)}ta.{each(marks)}ki.{each(marks)}ta"
+  style = each(Style.all)
+  for mark in marks {
+    for fragment in ["{mark}tai-", "-{mark}ka-", "-{mark}ka.tai", "-{mark}ka", "{mark}tai.ˌki-"] {
+      check_expansion(style, word, fragment)
+    }
+  }
+}

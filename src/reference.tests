@@ -1,0 +1,252 @@
+// A slow, plain version of `expand`, written from README.md and NOTES.md. It shares no code with
+// the program, so keep it that way. It's only given forms that can be read.
+import ./symbols { Symbols }
+
+pub data Alphabet {
+  vowels: List<Text>,
+  consonants: List<Text>,
+  syllabic: List<Text> = [],
+  similar: List<(Text, Text)>,
+  syllable_break: Text = ".",
+}
+
+// Returns the same table, for the program.
+pub fn Alphabet.symbols(self) -> Symbols {
+  lines: List<Text> = [
+    "break {@syllable_break}",
+    "vowels {@vowels.join(" ")}",
+    "consonants {@consonants.join(" ")}",
+    "syllabic {@syllabic.join(" ")}",
+  ]
+  Symbols.read((lines + @similar.map(((a, b)) => "similar {a} {b}")).join("\n"))
+}
+
+pub type Refusal = no_room | tie | unclear_stress | no_sounds
+
+// A character, and where it was printed.
+data Letter { text: Text, at: Int, is_optional: Bool }
+
+data Syllable { mark: Text, sounds: List<Text>, letters: List<Letter> }
+
+// A reading of the full form, split around the syllables that a fragment would replace.
+pub data Split { before: List<Syllable>, inside: List<Syllable>, after: List<Syllable> }
+
+fn is_mark(text: Str) -> Bool { text is "ˈ" | "ˌ" }
+
+fn ways_to_say(letters: [Letter]) -> List<List<Letter>> {
+  open = letters.find_where(letter => letter.text == "(") else return [copy letters]
+  close = letters.find_where(letter => letter.text == ")") else panic("parentheses are matched")
+  said = letters[open + 1..close].map(letter => Letter { ..letter, is_optional: true })
+  unsaid: List<Letter> = if said.size == 1 and is_mark(said[0].text) {
+    [Letter { ..said[0], text: "." }]
+  } else {
+    []
+  }
+
+  [said, unsaid].flat_map(part => ways_to_say(letters[..open] + part + letters[close + 1..]))
+}
+
+fn Alphabet.sounds(self, text: Str) -> List<Text> {
+  if text.is_empty() { return [] }
+  matches = (@vowels + @consonants + @syllabic).filter(symbol => text.starts_with(symbol))
+  longest = matches.max_by(symbol => symbol.size) else panic("every sound is in the table")
+  [copy longest] + @sounds(text[longest.size..])
+}
+
+fn Alphabet.syllables(self, letters: [Letter]) -> List<Syllable> {
+  if letters.is_empty() { return [] }
+  mark = if is_mark(letters[0].text) { letters[0].text } else { "" }
+  rest = if letters[0].text is "." | "-" | "ˈ" | "ˌ" { letters[1..] } else { letters }
+  size = rest.find_where(letter => letter.text is "." | "-" | "ˈ" | "ˌ") else rest.size
+  if size == 0 { return @syllables(rest) }
+  sounds = @sounds(rest[..size].map(letter => letter.text).join(""))
+  [Syllable { mark, sounds, letters: rest[..size] }] + @syllables(rest[size..])
+}
+
+// The first reading has every optional part.
+fn Alphabet.readings(self, form: Str) -> List<List<Syllable>> {
+  var letters = List<Letter>()
+  for at, c in form.char_list() { letters.push(Letter { text: "{c}", at, is_optional: false }) }
+  ways_to_say(letters).map(way => @syllables(way))
+}
+
+fn Alphabet.are_similar(self, a: Str, b: Str) -> Bool {
+  @similar.any(pair => (pair.0 == a and pair.1 == b) or (pair.0 == b and pair.1 == a))
+}
+
+table Kind  | change: Int | drop: Int | add: Int {
+  stress    | 1           | 1         | 1
+  vowel     | 3           | 4         | 5
+  consonant | 4           | 5         | 6
+}
+
+fn Alphabet.kind(self, item: Text) -> Kind {
+  if is_mark(item) { :stress } else if @vowels.has(item) { :vowel } else { :consonant }
+}
+
+fn Alphabet.change_cost(self, a: Text, b: Text) -> Int? {
+  if a == b { return 0 }
+  if @are_similar(a, b) { return 2 }
+  if @kind(a) == @kind(b) { @kind(a).change } else { none }
+}
+
+fn marks_and_sounds(syllables: [Syllable]) -> List<Text> {
+  syllables.flat_map(syllable => [syllable.mark] + syllable.sounds).filter(item => item != "")
+}
+
+fn Alphabet.cost(self, replaced: [Syllable], fragment: [Syllable]) -> Int {
+  (from, to) = (marks_and_sounds(replaced), marks_and_sounds(fragment))
+  var costs = List.filled(from.size + 1, List.filled(to.size + 1, 0))
+  for i in 0..=from.size {
+    for j in 0..=to.size {
+      var ways = List<Int>()
+      if i > 0 { ways.push(costs[i - 1][j] + @kind(from[i - 1]).drop) }
+      if j > 0 { ways.push(costs[i][j - 1] + @kind(to[j - 1]).add) }
+      if i > 0 and j > 0 and @change_cost(from[i - 1], to[j - 1]) is some(change) {
+        ways.push(costs[i - 1][j - 1] + change)
+      }
+
+      costs[i][j] = ways.min() else 0
+    }
+  }
+
+  costs[from.size][to.size]
+}
+
+fn splits_of(reading: [Syllable]) -> List<Split> {
+  var splits = List<Split>()
+  for start in 0..reading.size {
+    for end in start + 1..=reading.size {
+      splits.push(Split {
+        before: reading[..start],
+        inside: reading[start..end],
+        after: reading[end..],
+      })
+    }
+  }
+
+  splits
+}
+
+fn letters_of(syllables: [Syllable]) -> List<Letter> {
+  syllables.flat_map(syllable => syllable.letters)
+}
+
+fn Split.reading(self) -> List<Syllable> { @before + @inside + @after }
+
+// The letters that are always said are in the same parts of both.
+fn Split.is_same_place(self, other: Split) -> Bool {
+  [(@before, other.before), (@after, other.after)].all(((ours, theirs)) => {
+    letters_of(ours).filter(letter => not letter.is_optional)
+      == letters_of(theirs).filter(letter => not letter.is_optional)
+  })
+}
+
+fn Split.leaves_out(self, syllables: [Syllable]) -> Bool {
+  not letters_of(syllables).any(letter => letters_of(@reading()).has(letter))
+}
+
+// A hyphen may stand for nothing in a reading that leaves out all that it stands for in `longer`.
+fn Split.follows(self, longer: Split) -> Bool {
+  @is_same_place(longer)
+    and (if @before.is_empty() { @leaves_out(longer.before) } else { longer.before.size > 0 })
+    and (if @after.is_empty() { @leaves_out(longer.after) } else { longer.after.size > 0 })
+}
+
+// Returns the fragment's cheapest place in each reading that it goes into.
+pub fn Alphabet.cheapest(self, full: Str, fragment: Str) -> List<Split> {
+  fullest = @readings(fragment)[0]
+  splits = @readings(full).flat_map(reading => splits_of(reading))
+  allowed = splits.filter(
+    split => fragment.starts_with("-") == (split.before.size > 0)
+      and fragment.ends_with("-") == (split.after.size > 0)
+  )
+  least = allowed.map(split => @cost(split.inside, fullest)).min() else fail Refusal.no_room
+  best = allowed.filter(split => @cost(split.inside, fullest) == least)
+  if best.any(split => not split.is_same_place(best[0])) { fail Refusal.tie }
+
+  chosen = splits.filter(
+    split => best.any(longer => split.follows(longer)) and @cost(split.inside, fullest) == least
+  )
+  if chosen.any(a => chosen.any(b => a != b and a.reading() == b.reading())) { fail Refusal.tie }
+  chosen
+}
+
+fn sounds_of(syllables: [Syllable]) -> List<Text> {
+  syllables.flat_map(syllable => syllable.sounds)
+}
+
+// Returns the place with the syllable before it, if the fragment was shortened from both.
+fn Alphabet.with_dropped(self, split: Split, fragment: [Syllable]) -> Split? {
+  earlier = try split.before.last()
+  (short, long) = (sounds_of(fragment), earlier.sounds + sounds_of(split.inside))
+  first = split.inside[0].sounds[0]
+  if earlier.mark != fragment[0].mark or first == short[0] or @are_similar(first, short[0]) {
+    return none
+  }
+
+  for start in 1..long.size {
+    for end in start + 1..long.size {
+      if long[..start] + long[end..] != short { continue }
+      before = split.before[..split.before.size - 1]
+      return Split { before, inside: [copy earlier] + split.inside, after: split.after }
+    }
+  }
+
+  none
+}
+
+fn Alphabet.replaced(self, full: Str, fragment: Str) -> List<Split> {
+  fullest = @readings(fragment)[0]
+  cheapest = @cheapest(full, fragment)
+  with_room = cheapest
+    .filter_map(split => @with_dropped(split, fullest))
+    .filter(split => split.before.size > 0)
+  cheapest.map(split => {
+    longer = @with_dropped(split, fullest) else return copy split
+    has_room = longer.before.size > 0 or with_room.any(other => longer.leaves_out(other.before))
+    if has_room { longer } else { copy split }
+  })
+}
+
+fn find_primary(syllables: [Syllable]) -> Size? {
+  syllables.find_where(syllable => syllable.mark == "ˈ")
+}
+
+fn Split.filled(self, fragment: [Syllable]) -> List<Syllable> {
+  var before = copy @before, inside = copy fragment, after = copy @after
+  match (find_primary(@inside), find_primary(fragment)) {
+    (none, some(_)) => {
+      for edit syllable in before { syllable.mark = syllable.mark.replace("ˈ", "ˌ") }
+      for edit syllable in after { syllable.mark = syllable.mark.replace("ˈ", "ˌ") }
+    }
+    (some(stressed), none) if find_primary(before + after) is none => {
+      heir = if inside.size == 1 { 0 } else { stressed }
+      if not [1, @inside.size].has(inside.size) or inside[heir].mark != "" {
+        fail Refusal.unclear_stress
+      }
+
+      inside[heir].mark = "ˈ"
+    }
+    else => {}
+  }
+
+  before + inside + after
+}
+
+// Joins syllables that are written with their stress marks.
+pub fn Alphabet.join(self, syllables: [Text]) -> Text {
+  syllables.join(@syllable_break).replace(".ˈ", "ˈ").replace(".ˌ", "ˌ")
+}
+
+// `form` may be a fragment or a complete form.
+pub fn Alphabet.expand(self, full: Str, form: Str) -> List<Text> {
+  var words = @readings(form)
+  if form.starts_with("-") or form.ends_with("-") {
+    words = @replaced(full, form).flat_map(split => words.map(reading => split.filled(reading)))
+  }
+
+  if words.any(word => word.is_empty()) { fail Refusal.no_sounds }
+  spellings = words.map(word => @join(word.map(part => part.mark + part.sounds.join(""))))
+  Set.of(spellings).keys().sorted().sorted_by(spelling => -spelling.char_count())
+}
