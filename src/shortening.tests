@@ -1,10 +1,15 @@
 // Checks where fragments go against a plain model, on words whose sounds are single letters.
 import ./expansion { FullForm, expand }
-import ./fixtures { syllables_of }
 import ./form { Hyphens }
-import ./placement { best_fit }
+import ./reference { Alphabet }
 
-const letters = Symbols.read("vowels a i\nconsonants t d k w l\nsimilar t d\nsimilar i w")
+const alphabet = Alphabet {
+  vowels: ["a", "i"],
+  consonants: ["t", "d", "k", "w", "l"],
+  similar: [("t", "d"), ("i", "w")],
+}
+
+const letters = alphabet.symbols()
 
 table Shape | text: Str {
   a         | "a"
@@ -57,13 +62,19 @@ fn check_expansion(word: [Text], fragment: [Text], hyphens: Hyphens) {
   before = if hyphens.before { "-" } else { "" }
   after = if hyphens.after { "-" } else { "" }
   text = "{before}{written(fragment)}{after}"
-  syllables = syllables_of(written(word), letters)
-  match best_fit(syllables, syllables_of(text, letters), hyphens, letters)?.best {
-    none => expect expand(full, text, letters) fails :no_room
-    some(:tied(_, _)) => expect expand(full, text, letters) fails :ambiguous(_, _)
-    some(:only(place)) => expect expand(full, text, letters)
-      == [written(word[..first_replaced(word, place, fragment)] + fragment + word[place.end..])]
+  splits = alphabet.cheapest(written(word), text) catch refusal {
+    if refusal is :no_room {
+      expect expand(full, text, letters) fails :no_room
+    } else {
+      expect expand(full, text, letters) fails :ambiguous(_, _)
+    }
+
+    return
   }
+
+  place = Place { start: splits[0].before.size, end: word.size - splits[0].after.size }
+  expect expand(full, text, letters)
+    == [written(word[..first_replaced(word, place, fragment)] + fragment + word[place.end..])]
 }
 
 // Ends a syllable after each vowel but the last.
