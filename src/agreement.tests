@@ -116,3 +116,41 @@ test "it does so for every choice of stress marks, optional or not" {
     }
   }
 }
+
+type Edge = List<Part> where it.size <= 2
+
+// Such syllables may be all that a hyphen stands for.
+fn with_optional_edges(front: [Text], middle: Str, back: [Text]) -> Text {
+  front.map(syllable => "({syllable}.)").join("")
+    + middle
+    + back.map(syllable => "(.{syllable})").join("")
+}
+
+fn without_parentheses(parts: [Part]) -> List<Text> {
+  parts.map(part => joined([part]).replace("(", "").replace(")", ""))
+}
+
+test "it does so in a word that starts or ends with optional syllables" (
+  style: Style,
+  front: Edge,
+  middle: Fragment,
+  back: Edge,
+  fragment: Part,
+) {
+  word = with_optional_edges(without_parentheses(front), joined(middle), without_parentheses(back))
+  for hyphens in Hyphens.all {
+    check_expansion(style, word, "{hyphens.before}{joined([fragment])}{hyphens.after}")
+  }
+}
+
+test "it does so for every short word with up to three of them" {
+  (before, after) = each((1, 0), (0, 1), (1, 1), (2, 0), (0, 2), (2, 1), (1, 2), (3, 0), (0, 3))
+  var edges = List<Text>()
+  for _ in 0..before + after { edges.push(each("ta", "ka", "i")) }
+  word = with_optional_edges(edges[..before], each("ja", "ˈjan"), edges[before..])
+  for fragment in ["sa", "kan", "ka.i", "ta.ja", "sa.sa"] {
+    for hyphens in Hyphens.all {
+      check_expansion(:dots, word, "{hyphens.before}{fragment}{hyphens.after}")
+    }
+  }
+}

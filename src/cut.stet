@@ -71,7 +71,7 @@ fn always_ends_syllable(pieces: [Piece]) -> Bool {
 fn always_starts_syllable(pieces: [Piece]) -> Bool {
   for piece in pieces {
     match piece {
-      :fixed(sign) => return sign is not :letter(_, _)
+      :fixed(sign) => return sign is not :letter(_, _, _)
       :optional([:primary_mark | :secondary_mark]) => return true
       :optional([:syllable_break | :primary_mark | :secondary_mark, ..]) => {}
       :optional(_) => return false

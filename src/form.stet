@@ -2,8 +2,12 @@
 import ./flag { Flag }
 import ./symbols { Marks }
 
-// One printed character.
-pub type Sign = letter(Char, is_optional: Bool) | syllable_break | primary_mark | secondary_mark
+// One printed character. A letter's `printed_at` counts the characters before it.
+pub type Sign =
+  | letter(Char, printed_at: Size, is_optional: Bool)
+  | syllable_break
+  | primary_mark
+  | secondary_mark
 
 pub type Piece = fixed(Sign) | optional(List<Sign>)
 
@@ -23,7 +27,7 @@ pub fn Form.read(text: Str, marks: Marks) -> Form {
 
 fn read_pieces(text: Str, marks: Marks) -> List<Piece> {
   var pieces = List<Piece>(), open_group: List<Sign>? = none
-  for c in text.chars {
+  for at, c in text.char_list() {
     if c == '(' {
       if open_group is not none { fail Flag.bad_parentheses }
       open_group = List<Sign>()
@@ -32,9 +36,9 @@ fn read_pieces(text: Str, marks: Marks) -> List<Piece> {
       if signs.is_empty() { fail Flag.bad_parentheses }
       pieces.push(:optional(signs))
     } else if edit open_group is some(signs) {
-      signs.push(Sign.read(c, marks, is_optional: true))
+      signs.push(Sign.read(c, at, marks, is_optional: true))
     } else {
-      pieces.push(:fixed(Sign.read(c, marks, is_optional: false)))
+      pieces.push(:fixed(Sign.read(c, at, marks, is_optional: false)))
     }
   }
 
@@ -42,11 +46,11 @@ fn read_pieces(text: Str, marks: Marks) -> List<Piece> {
   pieces
 }
 
-fn Sign.read(c: Char, marks: Marks, is_optional: Bool) -> Sign {
+fn Sign.read(c: Char, printed_at: Size, marks: Marks, is_optional: Bool) -> Sign {
   if c == marks.syllable_break { return :syllable_break }
   if c == marks.primary { return :primary_mark }
   if c == marks.secondary { return :secondary_mark }
-  :letter(c, is_optional)
+  :letter(c, printed_at, is_optional)
 }
 
 fn has_stray_break(signs: [Sign]) -> Bool {
@@ -113,7 +117,7 @@ pub fn Form.text(self, marks: Marks) -> Text {
 
 fn Sign.char(self, marks: Marks) -> Char {
   match self {
-    :letter(c, _) => c
+    :letter(c, _, _) => c
     :syllable_break => marks.syllable_break
     :primary_mark => marks.primary
     :secondary_mark => marks.secondary

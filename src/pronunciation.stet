@@ -12,6 +12,8 @@ pub data Syllable {
   // How many of its letters were printed outside parentheses. Every reading of a form has all such
   // letters, so counting them finds the same spot in each.
   fixed_letters: Size,
+  // Where its first letter was printed. This orders optional syllables of different readings.
+  printed_at: Size,
 }
 
 pub type Pronunciation = List<Syllable>
@@ -27,9 +29,11 @@ pub fn of_form(form: Form, symbols: Symbols) -> List<Pronunciation> {
 
 fn of_signs(signs: [Sign], symbols: Symbols) -> Pronunciation {
   var syllables = List<Syllable>(), letters = "", stress = Stress.unstressed, fixed_letters = 0
+  var printed_at: Size = 0
   for sign in signs + [Sign.syllable_break] {
     next_stress: Stress = match sign {
-      :letter(c, is_optional) => {
+      :letter(c, at, is_optional) => {
+        if letters.is_empty() { printed_at = at }
         letters.push_char(c)
         if not is_optional { fixed_letters += 1 }
         continue
@@ -42,7 +46,7 @@ fn of_signs(signs: [Sign], symbols: Symbols) -> Pronunciation {
     // Breaks can meet where an optional syllable is left out, and then count as one.
     if not letters.is_empty() {
       sounds = sounds_of_syllable(unicode.nfc(letters), symbols)
-      syllables.push(Syllable { stress, sounds, fixed_letters })
+      syllables.push(Syllable { stress, sounds, fixed_letters, printed_at })
     } else if stress is not :unstressed {
       fail Flag.stray_stress
     }

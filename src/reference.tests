@@ -166,7 +166,7 @@ pub fn Alphabet.cheapest(self, full: Str, fragment: Str) -> List<Split> {
   if best.any(split => not split.is_same_place(best[0])) { fail Refusal.tie }
 
   chosen = splits.filter(
-    split => best.any(longer => split.follows(longer)) and @cost(split.inside, fullest) == least
+    split => best.all(longer => split.follows(longer)) and @cost(split.inside, fullest) == least
   )
   if chosen.any(a => chosen.any(b => a != b and a.reading() == b.reading())) { fail Refusal.tie }
   chosen

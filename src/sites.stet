@@ -83,7 +83,8 @@ fn cheapest_sites(
   hyphens: Hyphens,
   symbols: Symbols,
 ) -> List<Site> {
-  (chosen, cost) = best_stretch(readings, fragment, hyphens, symbols)
+  (winners, cost) = best_sites(readings, fragment, hyphens, symbols)
+  chosen = winners[0].stretch(readings)
   var sites = List<Site>()
   for reading, full in readings {
     // Here a hyphen may stand for nothing, in a reading that leaves out all that it stood for.
@@ -93,7 +94,13 @@ fn cheapest_sites(
       for end in first_end..=full.size {
         site = Site { reading, place: Place { start, end } }
         if site.stretch(readings) != chosen { continue }
-        if distance(full[start..end], fragment, symbols) == cost { sites.push(site) }
+        if distance(full[start..end], fragment, symbols) != cost { continue }
+        if site.takes_from_hyphen(winners, readings, hyphens) { continue }
+        if sites.last() is some(rival) and rival.reading == reading {
+          fail ambiguity(rival, site, readings, symbols)
+        }
+
+        sites.push(site)
       }
     }
   }
@@ -101,12 +108,36 @@ fn cheapest_sites(
   sites
 }
 
-fn best_stretch(
+// Whether the site leaves a hyphen nothing, in a reading that has something for it to stand for.
+// That's so of [pə]kə.li in (pə.)(kə.)li, -sə-, since the hyphen stands for pə in pə[kə]li.
+fn Site.takes_from_hyphen(
+  self,
+  winners: [Site],
+  readings: [Pronunciation],
+  hyphens: Hyphens,
+) -> Bool {
+  full = readings[@reading]
+  takes_before = hyphens.before
+    and @place.start == 0
+    and winners.any(
+      winner => full[0].printed_at <= readings[winner.reading][winner.place.start - 1].printed_at
+    )
+  takes_after = hyphens.after
+    and @place.end == full.size
+    and winners.any(
+      winner => full[full.size - 1].printed_at
+        >= readings[winner.reading][winner.place.end].printed_at
+    )
+  takes_before or takes_after
+}
+
+// Returns the cheapest places that leave each hyphen a syllable, and what they cost.
+fn best_sites(
   readings: [Pronunciation],
   fragment: [Syllable],
   hyphens: Hyphens,
   symbols: Symbols,
-) -> (Stretch, Int) {
+) -> (List<Site>, Int) {
   fits = readings.map(full => best_fit(full, fragment, hyphens, symbols))
   least = fits.filter_map(fit => fit?.cost).min() else fail Flag.no_room
 
@@ -130,7 +161,7 @@ fn best_stretch(
     fail ambiguity(winners[0], rival, readings, symbols)
   }
 
-  (stretch, least)
+  (winners, least)
 }
 
 fn Site.stretch(self, readings: [Pronunciation]) -> Stretch {

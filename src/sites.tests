@@ -25,6 +25,12 @@ test "nothing is kept on a side with no hyphen" {
   expect pictures("(ə)ˈpɒs.əm", "ˈpɑːs-") == ["[ˈpɒs]əm"]
 }
 
+test "a hyphen stands for nothing only where all that it stood for is left out" {
+  expect pictures("(pə.)(kə.)li", "-sə-") == ["pə[kə]li", "[kə]li"]
+  expect pictures("ˈli(.pə)(.kə)", "-sə-") == ["ˈli[pə]kə", "ˈli[pə]"]
+  expect pictures("(pə.)li(.kə).tuː", "-sə.sə-") == ["pə[li.kə]tuː", "[li.kə]tuː"]
+}
+
 test "whether a syllable is dropped is judged in each reading" {
   expect pictures("ˈjuː.ʒ(j)ə.wəl", "-ʒəl") == ["ˈjuː[ʒjə.wəl]", "ˈjuː[ʒə.wəl]"]
   expect pictures("ˈjuː.(ʒ)ə.wəl", "-ʒəl") == ["ˈjuː[ʒə.wəl]", "ˈjuː.ə[wəl]"]
@@ -52,6 +58,10 @@ test "a tie is flagged, within a reading or between two" {
   expect pictures("ˈæ.pə.kə.li", "-sə-") fails :ambiguous("ˈæ[pə]kə.li", "ˈæ.pə[kə]li")
   expect pictures("ˈæ.(pə.)(kə.)li", "-sə-") fails :ambiguous("ˈæ[pə]kə.li", "ˈæ.pə[kə]li")
   expect pictures("ˈæ.ɡi(.kɪ)t.ə", "-kit-") fails :ambiguous("ˈæ.ɡi[kɪt]ə", "ˈæ[ɡit]ə")
+}
+
+test "so is a tie in a short reading, where a hyphen stands for nothing" {
+  expect pictures("(ə.k)i(.tæ).lɔː", "-æ.æk-") fails :ambiguous("[i]tæ.lɔː", "[i.tæ]lɔː")
 }
 
 expect pictures("ˈruːt", "-ˈraʊt") fails :no_room
