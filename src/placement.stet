@@ -1,7 +1,7 @@
 // Finds the syllables of a full pronunciation that a fragment replaces.
 import ./form { Hyphens }
 import ./pronunciation { Syllable }
-import ./similarity { distance }
+import ./similarity { distance, least_cost }
 import ./symbols { Symbols }
 
 // The syllables `start..end` of the full pronunciation.
@@ -12,7 +12,7 @@ pub type Best = only(Place) | tied(Place, Place)
 pub data Fit { cost: Int, best: Best }
 
 // A fragment replaces at least one syllable, and leaves some on just the sides that have hyphens.
-spec fn can_replace(start: Int, end: Int, size: Int, hyphens: Hyphens) -> Bool {
+pub spec fn can_replace(start: Int, end: Int, size: Int, hyphens: Hyphens) -> Bool {
   0 <= start < end <= size and hyphens.before == (start > 0) and hyphens.after == (end < size)
 }
 
@@ -27,14 +27,14 @@ pub fn best_fit(
   claim every start in 0..full.size {
     every end in start + 1..full.size + 1 {
       if can_replace(start, end, full.size, hyphens) {
-        beats(result, start, end, distance(full[start..end], fragment, symbols))
+        beats(result, start, end, least_cost(full[start..end], fragment, symbols))
       }
     }
   }
 
   claim if result is some(Fit { cost, best: :only(place) }) {
     can_replace(place.start, place.end, full.size, hyphens)
-      and distance(full[place.start..place.end], fragment, symbols) == cost
+      and least_cost(full[place.start..place.end], fragment, symbols) == cost
   }
 
   // A tie is a real one.
@@ -42,8 +42,8 @@ pub fn best_fit(
     first != second
       and can_replace(first.start, first.end, full.size, hyphens)
       and can_replace(second.start, second.end, full.size, hyphens)
-      and distance(full[first.start..first.end], fragment, symbols) == cost
-      and distance(full[second.start..second.end], fragment, symbols) == cost
+      and least_cost(full[first.start..first.end], fragment, symbols) == cost
+      and least_cost(full[second.start..second.end], fragment, symbols) == cost
   }
 
   var fit: Fit? = none
@@ -61,7 +61,7 @@ pub fn best_fit(
   fit
 }
 
-spec fn beats(fit: Fit?, start: Int, end: Int, cost: Int) -> Bool {
+pub spec fn beats(fit: Fit?, start: Int, end: Int, cost: Int) -> Bool {
   match fit {
     none => false
     some(Fit { cost: least, best: :only(place) }) =>

@@ -1,8 +1,9 @@
 // Places a fragment in a full form that may have optional parts, and so several readings.
 import ./flag { Flag }
 import ./form { Hyphens }
-import ./placement { Place, best_fit }
+import ./placement { Place, beats, best_fit }
 import ./pronunciation { Pronunciation, Syllable, spell }
+import ./search { Search }
 import ./shortening { drops_syllable, would_double }
 import ./similarity { distance }
 import ./symbols { Symbols }
@@ -21,6 +22,11 @@ pub fn find(
   hyphens: Hyphens,
   symbols: Symbols,
 ) -> List<Site> {
+  // A tie is flagged, and so is a fragment with no place. Nothing else is.
+  spec search = Search { readings, fragment, hyphens, symbols }
+  claim if succeeds { not search.has_tie() }
+  claim if fails flag { search.deserves(flag) }
+
   // A fragment leaves behind no syllable that it was shortened from, unless its hyphen needs that
   // syllable to stand for.
   claim if succeeds {
@@ -83,20 +89,54 @@ fn cheapest_sites(
   hyphens: Hyphens,
   symbols: Symbols,
 ) -> List<Site> {
+  spec search = Search { readings, fragment, hyphens, symbols }
+  claim if succeeds {
+    every site: Site { result.has(site) == search.goes_into(site) }
+  }
+
+  // It's never guessed, lost, or put in two places of one reading.
+  claim if succeeds { not search.has_tie() and result.size > 0 }
+  claim if succeeds {
+    every site: Site {
+      if search.is_best(site) { result.has(site) }
+    }
+  }
+
+  claim if succeeds {
+    every at in 1..result.size { result[at - 1].reading < result[at].reading }
+  }
+
+  claim if fails flag { search.deserves(flag) }
+
   (winners, cost) = best_sites(readings, fragment, hyphens, symbols)
   chosen = winners[0].stretch(readings)
+  prove search.goes_into(winners[0])
+  prove every site: Site {
+    if search.goes_into(site) {
+      search.same_stretch(site, winners[0]) and search.cost(site) == cost
+    }
+  }
+
   var sites = List<Site>()
   for reading, full in readings {
+    invariant search.lists(sites, reading, 0, 0)
+
     // Here a hyphen may stand for nothing, in a reading that leaves out all that it stood for.
-    last_start = if hyphens.before { full.size - 1 } else { 0 }
-    for start in 0..=last_start {
+    for start in 0..full.size {
+      invariant search.lists(sites, reading, start, 0)
+
+      if start > 0 and not hyphens.before { continue }
       first_end = if hyphens.after { start + 1 } else { full.size }
-      for end in first_end..=full.size {
+      for end in first_end..full.size + 1 {
+        invariant search.lists(sites, reading, start, end)
+
         site = Site { reading, place: Place { start, end } }
         if site.stretch(readings) != chosen { continue }
         if distance(full[start..end], fragment, symbols) != cost { continue }
         if site.takes_from_hyphen(winners, readings, hyphens) { continue }
+        prove search.goes_into(site)
         if sites.last() is some(rival) and rival.reading == reading {
+          prove search.is_tie(rival, site)
           fail ambiguity(rival, site, readings, symbols)
         }
 
@@ -138,26 +178,77 @@ fn best_sites(
   hyphens: Hyphens,
   symbols: Symbols,
 ) -> (List<Site>, Int) {
+  spec search = Search { readings, fragment, hyphens, symbols }
+  claim if succeeds {
+    result.0.size > 0
+      and (every site in result.0 { search.is_best(site) and search.cost(site) == result.1 })
+      and every site: Site {
+        if search.is_best(site) { result.0.has(site) }
+      }
+  }
+
+  claim if succeeds {
+    every first in result.0 {
+      every second in result.0 { not search.are_rivals(first, second) }
+    }
+  }
+
+  claim if fails flag { search.deserves(flag) }
+
   fits = readings.map(full => best_fit(full, fragment, hyphens, symbols))
   least = fits.filter_map(fit => fit?.cost).min() else fail Flag.no_room
+  prove every site: Site {
+    if search.is_allowed(site) {
+      beats(fits[site.reading], site.place.start, site.place.end, search.cost(site))
+        and least <= search.cost(site)
+    }
+  }
+
+  prove any site: Site { search.is_allowed(site) and search.cost(site) == least } by {
+    if fits.find_where(fit => fit?.cost == least) is some(reading) and fits[reading] is some(fit) {
+      place = match fit.best {
+        :only(one) | :tied(one, _) => one
+      }
+
+      prove search.is_allowed(Site { reading, place })
+        and search.cost(Site { reading, place }) == least
+    }
+  }
+
+  prove every site: Site {
+    search.is_best(site) == (search.is_allowed(site) and search.cost(site) == least)
+  }
 
   var winners = List<Site>()
   for reading, found in fits {
+    invariant every site in winners {
+      site.reading < reading
+        and search.is_allowed(site)
+        and search.cost(site) == least
+        and fits[site.reading]?.best == :only(site.place)
+    }
+
+    invariant every site: Site {
+      if site.reading < reading and search.is_allowed(site) and search.cost(site) == least {
+        winners.has(site)
+      }
+    }
+
     fit = found else continue
     if fit.cost > least { continue }
     match fit.best {
       :only(place) => winners.push(Site { reading, place })
-      :tied(first, second) => fail ambiguity(
-        Site { reading, place: first },
-        Site { reading, place: second },
-        readings,
-        symbols,
-      )
+      :tied(first, second) => {
+        (one, rival) = (Site { reading, place: first }, Site { reading, place: second })
+        prove search.is_best(one) and search.is_best(rival) and search.is_tie(one, rival)
+        fail ambiguity(one, rival, readings, symbols)
+      }
     }
   }
 
   stretch = winners[0].stretch(readings)
   if winners.first_where(site => site.stretch(readings) != stretch) is some(rival) {
+    prove search.is_best(winners[0]) and search.is_best(rival) and search.is_tie(winners[0], rival)
     fail ambiguity(winners[0], rival, readings, symbols)
   }
 

@@ -1,0 +1,121 @@
+// Says where a fragment belongs among the readings of a full form. This is only for claims, and
+// sites.stet has the code.
+import ./flag { Flag }
+import ./form { Hyphens }
+import ./placement { can_replace }
+import ./pronunciation { Pronunciation, Syllable }
+import ./similarity { least_cost }
+import ./sites { Site }
+import ./symbols { Symbols }
+
+pub spec data Search {
+  readings: [Pronunciation],
+  fragment: [Syllable],
+  hyphens: Hyphens,
+  symbols: Symbols,
+}
+
+pub spec fn Search.has(self, site: Site) -> Bool {
+  site.reading < @readings.size
+    and site.place.start < site.place.end <= @readings[site.reading].size
+}
+
+pub spec fn Search.is_allowed(self, site: Site) -> Bool {
+  @has(site)
+    and can_replace(site.place.start, site.place.end, @readings[site.reading].size, @hyphens)
+}
+
+pub spec fn Search.cost(self, site: Site) -> Int {
+  if not @has(site) { return 0 }
+  least_cost(@readings[site.reading][site.place.start..site.place.end], @fragment, @symbols)
+}
+
+pub spec fn Search.is_best(self, site: Site) -> Bool {
+  @is_allowed(site) and every other: Site {
+    if @is_allowed(other) { @cost(site) <= @cost(other) }
+  }
+}
+
+spec fn fixed_letters(syllables: [Syllable]) -> Int {
+  syllables.sum(syllable => syllable.fixed_letters)
+}
+
+pub spec fn Search.letters_before(self, site: Site) -> Int {
+  if @has(site) { fixed_letters(@readings[site.reading][..site.place.start]) } else { 0 }
+}
+
+pub spec fn Search.letters_after(self, site: Site) -> Int {
+  if @has(site) { fixed_letters(@readings[site.reading][site.place.end..]) } else { 0 }
+}
+
+pub spec fn Search.same_stretch(self, first: Site, second: Site) -> Bool {
+  @letters_before(first) == @letters_before(second)
+    and @letters_after(first) == @letters_after(second)
+}
+
+// They're two places in one reading, or in different parts of the printed form.
+pub spec fn Search.are_rivals(self, first: Site, second: Site) -> Bool {
+  first != second and (first.reading == second.reading or not @same_stretch(first, second))
+}
+
+// The fragment goes into its best sites, and into those that are the same but for a hyphen that
+// stands for nothing.
+pub spec fn Search.goes_into(self, site: Site) -> Bool {
+  @has(site)
+    and (@hyphens.before or site.place.start == 0)
+    and (@hyphens.after or site.place.end == @readings[site.reading].size)
+    and (any best: Site {
+      @is_best(best) and @same_stretch(site, best) and @cost(site) == @cost(best)
+    })
+    and every best: Site {
+      if @is_best(best) { @spares_hyphens(site, best) }
+    }
+}
+
+// Where `site` leaves a hyphen nothing, its reading lacks all that the hyphen stands for in `best`.
+pub spec fn Search.spares_hyphens(self, site: Site, best: Site) -> Bool {
+  if not (@has(site) and @has(best)) { return false }
+  (ours, theirs) = (@readings[site.reading], @readings[best.reading])
+  (site.place.start > 0
+      or best.place.start == 0
+      or ours[0].printed_at > theirs[best.place.start - 1].printed_at)
+    and (site.place.end < ours.size
+      or best.place.end == theirs.size
+      or ours[ours.size - 1].printed_at < theirs[best.place.end].printed_at)
+}
+
+pub spec fn Search.is_tie(self, first: Site, second: Site) -> Bool {
+  @goes_into(first) and @goes_into(second) and @are_rivals(first, second)
+}
+
+pub spec fn Search.has_tie(self) -> Bool {
+  any first: Site {
+    any second: Site { @is_tie(first, second) }
+  }
+}
+
+// A fragment is only refused if it has no place, or fits two equally well.
+pub spec fn Search.deserves(self, flag: Flag) -> Bool {
+  match flag {
+    :no_room => every site: Site { not @is_allowed(site) }
+    :ambiguous(_, _) => @has_tie()
+    else => false
+  }
+}
+
+// `sites` has one site for a reading at most, and all of them that come before this place.
+pub spec fn Search.lists(self, sites: [Site], reading: Int, start: Int, end: Int) -> Bool {
+  (every site in sites { @goes_into(site) and is_before(site, reading, start, end) })
+    and (every site: Site {
+      if @goes_into(site) and is_before(site, reading, start, end) { sites.has(site) }
+    })
+    and every i in 0..sites.size {
+      every j in i + 1..sites.size { sites[i].reading < sites[j].reading }
+    }
+}
+
+spec fn is_before(site: Site, reading: Int, start: Int, end: Int) -> Bool {
+  site.reading < reading
+    or (site.reading == reading
+      and (site.place.start < start or (site.place.start == start and site.place.end < end)))
+}
