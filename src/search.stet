@@ -4,6 +4,7 @@ import ./flag { Flag }
 import ./form { Hyphens }
 import ./placement { can_replace }
 import ./pronunciation { Pronunciation, Syllable }
+import ./shortening { would_double }
 import ./similarity { least_cost }
 import ./sites { Site }
 import ./symbols { Symbols }
@@ -36,7 +37,7 @@ pub spec fn Search.is_best(self, site: Site) -> Bool {
   }
 }
 
-spec fn fixed_letters(syllables: [Syllable]) -> Int {
+pub spec fn fixed_letters(syllables: [Syllable]) -> Int {
   syllables.sum(syllable => syllable.fixed_letters)
 }
 
@@ -101,6 +102,26 @@ pub spec fn Search.deserves(self, flag: Flag) -> Bool {
     :ambiguous(_, _) => @has_tie()
     else => false
   }
+}
+
+// Where the fragment starts to replace syllables, if `site` is its cheapest place.
+pub spec fn Search.first_replaced(self, site: Site) -> Int {
+  has_room = site.place.start > 1 or any other: Site { @leaves_only_optional(other) }
+  if @drops_syllable(site) and has_room { site.place.start - 1 } else { site.place.start }
+}
+
+pub spec fn Search.drops_syllable(self, site: Site) -> Bool {
+  @has(site) and would_double(@readings[site.reading], site.place, @fragment, @symbols)
+}
+
+// The fragment drops a syllable here, and its hyphen still stands for some, all of them optional.
+pub spec fn Search.leaves_only_optional(self, site: Site) -> Bool {
+  @goes_into(site)
+    and @drops_syllable(site)
+    and site.place.start > 1
+    and every syllable in @readings[site.reading][..site.place.start - 1] {
+      syllable.fixed_letters == 0
+    }
 }
 
 // `sites` has one site for a reading at most, and all of them that come before this place.

@@ -3,7 +3,7 @@ import ./flag { Flag }
 import ./form { Hyphens }
 import ./placement { Place, beats, best_fit }
 import ./pronunciation { Pronunciation, Syllable, spell }
-import ./search { Search }
+import ./search { Search, fixed_letters }
 import ./shortening { drops_syllable, would_double }
 import ./similarity { distance }
 import ./symbols { Symbols }
@@ -36,16 +36,19 @@ pub fn find(
     }
   }
 
-  // Every other fragment stays in its cheapest place.
+  // Each place is the cheapest in its reading, and starts earlier just where rule 8 says.
   claim if succeeds {
     result.size == cheapest_sites(readings, fragment, hyphens, symbols).size
       and every at, site in cheapest_sites(readings, fragment, hyphens, symbols) {
-        result[at] == site
-          or (would_double(readings[site.reading], site.place, fragment, symbols)
-            and result[at].reading == site.reading
-            and result[at].place.start == site.place.start - 1
-            and result[at].place.end == site.place.end)
+        result[at].reading == site.reading
+          and result[at].place.start == search.first_replaced(site)
+          and result[at].place.end == site.place.end
       }
+  }
+
+  // The hyphen in front always stands for something, in at least one reading.
+  claim if succeeds and hyphens.before {
+    any site in result { site.place.start > 0 }
   }
 
   cheapest = cheapest_sites(readings, fragment, hyphens, symbols)
@@ -57,6 +60,17 @@ pub fn find(
       and site.drops_syllable(readings, fragment, symbols)
       and site.lengthened().stretch(readings).letters_before == 0
   )
+
+  prove every site in cheapest {
+    search.goes_into(site)
+      and search.leaves_only_optional(site)
+        == (site.place.start > 1
+          and search.drops_syllable(site)
+          and fixed_letters(readings[site.reading][..site.place.start - 1]) == 0)
+  }
+
+  prove hyphen_is_optional == any site in cheapest { search.leaves_only_optional(site) }
+  prove hyphen_is_optional == any site: Site { search.leaves_only_optional(site) }
 
   cheapest.map(site => {
     has_room = site.place.start > 1 or hyphen_is_optional
