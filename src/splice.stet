@@ -19,6 +19,25 @@ pub fn splice(full: [Syllable], place: Place, fragment: [Syllable]) -> Pronuncia
     primaries(fragment) == 0 and primaries(full[place.start..place.end]) > 0
   }
 
+  // Every mark stays with its syllable, but for the primary stress when it's inherited or moved.
+  claim if succeeds {
+    every at, syllable in full[..place.start] + fragment + full[place.end..] {
+      is_kept = at < place.start or at >= place.start + fragment.size
+      if is_inherited(full, place, fragment)
+          and at == place.start + heir_at(full, place, fragment) {
+        result[at].stress is :primary
+      } else if is_kept and syllable.stress is :primary and is_moved(full, place, fragment) {
+        result[at].stress is :secondary
+      } else {
+        result[at].stress == syllable.stress
+      }
+    }
+  }
+
+  // It's refused just when no unmarked syllable corresponds to the one that had the stress.
+  claim fails == (is_inherited(full, place, fragment) and not has_heir(full, place, fragment))
+  claim if fails flag { flag is :unclear_stress }
+
   before = full[..place.start]
   replaced = full[place.start..place.end]
   after = full[place.end..]
@@ -38,6 +57,31 @@ spec fn same_sounds(first: [Syllable], second: [Syllable]) -> Bool {
 
 spec fn primaries(syllables: [Syllable]) -> Int {
   syllables.count(syllable => syllable.stress is :primary)
+}
+
+spec fn primaries_in(full: [Syllable], place: Place) -> Int {
+  if place.start <= place.end <= full.size { primaries(full[place.start..place.end]) } else { 0 }
+}
+
+// The fragment brings a primary stress to syllables that had none.
+spec fn is_moved(full: [Syllable], place: Place, fragment: [Syllable]) -> Bool {
+  primaries(fragment) > 0 and primaries_in(full, place) == 0
+}
+
+// The fragment has no primary stress, and replaces all that the word had.
+spec fn is_inherited(full: [Syllable], place: Place, fragment: [Syllable]) -> Bool {
+  primaries(fragment) == 0 and primaries_in(full, place) == primaries(full) and primaries(full) > 0
+}
+
+// The fragment's only syllable, or else the one that's where the word's first primary stress was.
+spec fn heir_at(full: [Syllable], place: Place, fragment: [Syllable]) -> Int {
+  if fragment.size == 1 { return 0 }
+  (full.find_where(syllable => syllable.stress is :primary) else 0) - place.start
+}
+
+spec fn has_heir(full: [Syllable], place: Place, fragment: [Syllable]) -> Bool {
+  (fragment.size == 1 or fragment.size == place.end - place.start)
+    and fragment.get(heir_at(full, place, fragment))?.stress == :unstressed
 }
 
 fn has_primary(syllables: [Syllable]) -> Bool {
