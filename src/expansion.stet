@@ -2,7 +2,7 @@
 import ./flag { Flag }
 import ./form { Form }
 import ./pronunciation { Pronunciation, spell }
-import ./sites
+import ./sites { Site }
 import ./splice { splice }
 import ./symbols { Symbols }
 
@@ -19,24 +19,58 @@ pub fn FullForm.spellings(self, symbols: Symbols) -> List<Text> { spell_all(@rea
 
 // `text` may be a fragment or a complete form.
 pub fn expand(full: FullForm, text: Str, symbols: Symbols) -> List<Text> {
+  // What's listed for a fragment is what its places give when they're filled.
+  claim if succeeds and Form.read(text, symbols.marks).is_fragment() {
+    printed = Form.read(text, symbols.marks)
+    fragments = pronunciation.of_form(printed, symbols)
+    found = sites.find(full.readings, fragments[0], printed.hyphens, symbols)
+    result == spell_all(fill(full.readings, found, fragments), symbols)
+  }
+
   form = Form.read(text, symbols.marks)
   readings = pronunciation.of_form(form, symbols)
   if not form.is_fragment() { return spell_all(readings, symbols) }
 
   // A fragment is placed as it's printed, with its optional parts in, so they all share one place.
-  var expanded = List<Pronunciation>()
-  for site in sites.find(full.readings, readings[0], form.hyphens, symbols) {
-    for fragment in readings {
-      expanded.push(splice(full.readings[site.reading], site.place, fragment))
-    }
-  }
-
+  places = sites.find(full.readings, readings[0], form.hyphens, symbols)
+  expanded = fill(full.readings, places, readings)
   if expanded.any(syllables => syllables.is_empty()) { fail Flag.no_sounds }
   spell_all(expanded, symbols)
 }
 
+// Puts each of a fragment's readings in each place.
+fn fill(full: [Pronunciation], places: [Site], readings: [Pronunciation]) -> List<Pronunciation> {
+  claim if succeeds {
+    result.size == places.size * readings.size and every at, site in places {
+      every which, fragment in readings {
+        result[at * readings.size + which] == splice(full[site.reading], site.place, fragment)
+      }
+    }
+  }
+
+  var expanded = List<Pronunciation>()
+  for at, site in places {
+    invariant expanded.size == at * readings.size
+    invariant every i, done in places[..at] {
+      every j, fragment in readings {
+        splice(full[done.reading], done.place, fragment) returns word
+          and expanded[i * readings.size + j] == word
+      }
+    }
+
+    expanded.append(readings.map(fragment => splice(full[site.reading], site.place, fragment)))
+  }
+
+  expanded
+}
+
 // The order is fixed, longest first, so the same pronunciations always make the same list.
 fn spell_all(pronunciations: [Pronunciation], symbols: Symbols) -> List<Text> {
+  claim every syllables in pronunciations { result.has(spell(syllables, symbols)) }
+  claim every spelling in result {
+    any syllables in pronunciations { spelling == spell(syllables, symbols) }
+  }
+
   var spellings = pronunciations.map(syllables => spell(syllables, symbols))
   spellings.sort_by(spelling => (-spelling.char_count(), spelling[..]))
   spellings.dedup()

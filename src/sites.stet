@@ -46,6 +46,10 @@ pub fn find(
       }
   }
 
+  claim if succeeds {
+    result.size > 0 and every site in result { search.has(site) }
+  }
+
   // The hyphen in front always stands for something, in at least one reading.
   claim if succeeds and hyphens.before {
     any site in result { site.place.start > 0 }
