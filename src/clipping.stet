@@ -1,6 +1,6 @@
 // Clips a complete form to the shortest piece that expands back to it.
 import unicode
-import ./cut { Cut, is_at_marks }
+import ./cut { Cut, is_at_marks, is_run_of_syllables }
 import ./expansion { FullForm, expand }
 import ./flag { Flag }
 import ./form { Form, Piece }
@@ -9,6 +9,32 @@ import ./symbols { Symbols }
 // Returns `text` itself if it's already a fragment, or if no shorter piece of it can be placed.
 pub fn clip(full: FullForm, text: Str, symbols: Symbols) -> Text {
   claim if succeeds { expand(full, result, symbols) == expand(full, text, symbols) }
+
+  // What's printed is a run of whole syllables, unless the text is left as it was.
+  claim if succeeds and result != text {
+    pieces = Form.read(text, symbols.marks).pieces
+    any chosen in cut.all(pieces) {
+      is_run_of_syllables(pieces, chosen) and result == printed(chosen, pieces, symbols)
+    }
+  }
+
+  // No run that's shorter than what's printed would have expanded back.
+  claim if succeeds and not Form.read(text, symbols.marks).is_fragment() {
+    pieces = Form.read(text, symbols.marks).pieces
+    every other: Cut {
+      if is_run_of_syllables(pieces, other)
+          and expands_to(
+            full,
+            printed(other, pieces, symbols),
+            expand(full, text, symbols),
+            symbols,
+          ) {
+        width(other, pieces, symbols) >= unicode.grapheme_count(result)
+          or (result == text
+            and width(other, pieces, symbols) >= width(whole(pieces), pieces, symbols))
+      }
+    }
+  }
 
   intended = expand(full, text, symbols)
   if intended == full.spellings(symbols) { fail Flag.repeats_full_form }
@@ -21,7 +47,7 @@ pub fn clip(full: FullForm, text: Str, symbols: Symbols) -> Text {
 
 // Of two cuts that are equally short, this returns the earlier.
 fn shortest_cut(full: FullForm, pieces: [Piece], intended: [Text], symbols: Symbols) -> Cut? {
-  claim if result is some(chosen) { is_at_marks(pieces, chosen) }
+  claim if result is some(chosen) { is_at_marks(pieces, chosen) and cut.all(pieces).has(chosen) }
   claim if result is some(chosen) {
     expands_to(full, printed(chosen, pieces, symbols), intended, symbols)
   }

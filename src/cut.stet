@@ -1,5 +1,5 @@
 // The ways to cut a run of whole syllables out of a complete form.
-import ./form { Form, Hyphens, Piece }
+import ./form { Form, Hyphens, Piece, Sign }
 
 // The pieces `start..end` of a form.
 pub data Cut { start: Size, end: Size }
@@ -7,11 +7,25 @@ pub data Cut { start: Size, end: Size }
 // Returns the cuts from left to right.
 pub fn all(pieces: [Piece]) -> List<Cut> {
   claim every cut in result { is_at_marks(pieces, cut) }
+  claim every cut: Cut { result.has(cut) == is_run_of_syllables(pieces, cut) }
 
   var starts = List<Size>(), ends = List<Size>()
   for at, piece in pieces {
     invariant every start in starts { is_at_mark(pieces, start) }
     invariant every end in ends { end <= pieces.size and is_at_mark(pieces, end) }
+    invariant every start: Size {
+      starts.has(start)
+        == (start < at
+          and pieces[start] is not :fixed(:syllable_break)
+          and not splits_syllable(pieces, start))
+    }
+
+    invariant every end: Size {
+      ends.has(end)
+        == (0 < end <= at
+          and pieces[end - 1] is not :fixed(:syllable_break)
+          and not splits_syllable(pieces, end))
+    }
 
     if piece is :fixed(:syllable_break) { continue }  // A hyphen takes the place of this break.
     if is_boundary(pieces, at) { starts.push(at) }
@@ -19,8 +33,19 @@ pub fn all(pieces: [Piece]) -> List<Cut> {
   }
 
   var cuts = List<Cut>()
-  for start in starts {
-    for end in ends {
+  for done, start in starts {
+    invariant every cut: Cut {
+      cuts.has(cut) == (cut.start < cut.end and starts[..done].has(cut.start) and ends.has(cut.end))
+    }
+
+    for tried, end in ends {
+      invariant every cut: Cut {
+        cuts.has(cut)
+          == (cut.start < cut.end
+            and ((starts[..done].has(cut.start) and ends.has(cut.end))
+              or (cut.start == start and ends[..tried].has(cut.end))))
+      }
+
       if start < end { cuts.push(Cut { start, end }) }
     }
   }
@@ -50,14 +75,58 @@ spec fn is_at_mark(pieces: [Piece], at: Int) -> Bool {
   follows_break or precedes_mark
 }
 
+// The cut splits no syllable, whichever optional parts are said. A hyphen takes the place of the
+// break on each side, so the cut doesn't include that.
+pub spec fn is_run_of_syllables(pieces: [Piece], cut: Cut) -> Bool {
+  cut.start < cut.end <= pieces.size
+    and not splits_syllable(pieces, cut.start)
+    and not splits_syllable(pieces, cut.end)
+    and pieces[cut.start] is not :fixed(:syllable_break)
+    and pieces[cut.end - 1] is not :fixed(:syllable_break)
+}
+
+// In some reading, a letter comes just after `at`, and something other than a break just before.
+spec fn splits_syllable(pieces: [Piece], at: Int) -> Bool {
+  0 <= at <= pieces.size and can_end_unbroken(pieces[..at]) and can_start_with_letter(pieces[at..])
+}
+
+spec fn can_end_unbroken(pieces: [Piece]) -> Bool {
+  any at, piece in pieces {
+    signs_of(piece).last() != :syllable_break
+      and every later in pieces[at + 1..] { can_vanish(later) }
+  }
+}
+
+spec fn can_start_with_letter(pieces: [Piece]) -> Bool {
+  any at, piece in pieces {
+    signs_of(piece).first() is none | some(:letter(_, _, _))
+      and every earlier in pieces[..at] { can_vanish(earlier) }
+  }
+}
+
+spec fn signs_of(piece: Piece) -> [Sign] {
+  match piece {
+    :fixed(sign) => [sign]
+    :optional(signs) => signs
+  }
+}
+
+// An optional stress mark leaves a break behind it.
+spec fn can_vanish(piece: Piece) -> Bool {
+  piece is :optional(signs) and signs is not [:primary_mark | :secondary_mark]
+}
+
 // A boundary has to be one whichever optional parts are said.
 fn is_boundary(pieces: [Piece], at: Size) -> Bool {
   claim if result { is_at_mark(pieces, at) }
+  claim result == not splits_syllable(pieces, at)
 
   always_ends_syllable(pieces[..at]) or always_starts_syllable(pieces[at..])
 }
 
 fn always_ends_syllable(pieces: [Piece]) -> Bool {
+  claim result == not can_end_unbroken(pieces)
+
   for piece in reverse pieces {
     match piece {
       :fixed(sign) => return sign is :syllable_break
@@ -69,6 +138,8 @@ fn always_ends_syllable(pieces: [Piece]) -> Bool {
 }
 
 fn always_starts_syllable(pieces: [Piece]) -> Bool {
+  claim result == not can_start_with_letter(pieces)
+
   for piece in pieces {
     match piece {
       :fixed(sign) => return sign is not :letter(_, _, _)
