@@ -1,4 +1,5 @@
 // Compares the program with the plain version in reference.tests, in tables with either break.
+import ./clipping { clip }
 import ./expansion { FullForm }
 import ./flag { Flag }
 import ./reference { Alphabet, Refusal }
@@ -151,6 +152,52 @@ test "it does so for every short word with up to three of them" {
   for fragment in ["sa", "kan", "ka.i", "ta.ja", "sa.sa"] {
     for hyphens in Hyphens.all {
       check_expansion(:dots, word, "{hyphens.before}{fragment}{hyphens.after}")
+    }
+  }
+}
+
+fn check_clipping(style: Style, word: Str, variant: Str) {
+  (full, form) = (style.written(word), style.written(variant))
+  (alphabet, symbols) = (style.alphabet(), style.symbols())
+  if alphabet.expand(full, form) == alphabet.expand(full, full) {
+    expect clip(FullForm.read(full, symbols), form, symbols) fails :repeats_full_form
+    return
+  }
+
+  clipped = clip(FullForm.read(full, symbols), form, symbols)
+  expect (full, form, clipped) == (full, form, alphabet.clip(full, form))
+}
+
+test "a variant is clipped as in the plain version" (
+  style: Style,
+  word: Word,
+  at: u8,
+  count: u8,
+  change: Edge,
+) {
+  start = Int(at) % word.size
+  variant = word[..start] + change + word[min(start + Int(count) % 3, word.size)..]
+  if not variant.is_empty() { check_clipping(style, joined(word), joined(variant)) }
+}
+
+test "it is so for every change to one stress mark, optional or not" {
+  (style, first, second) = (each(Style.all), each(Mark.all).text, each(Mark.all).text)
+  check_clipping(style, "{first}ta.ˈki.tsa", "{second}ta.ˈki.tsa")
+  check_clipping(style, "ˈta.{first}ki.tsa", "ˈta.{second}ki.tsa")
+  check_clipping(style, "ˈta.ki.{first}tsa", "ˈta.ki.{second}tsa")
+  check_clipping(style, "ˈta.ki.{first}tsa", "ˈta.kai.{second}tsa")
+}
+
+test "it is so for every way to print an optional syllable" {
+  style = each(Style.all)
+  forms = [
+    "ta.(ki.)jan", "ta(.ki).jan", "ta.(ki).jan", "(ta.)ki.jan", "ta.ki(.jan)", "(ta.)(ki.)jan",
+  ]
+  word = each(forms)
+  for variant in forms {
+    for (from, to) in [("ta", "tsa"), ("ki", "kai"), ("jan", "ja")] {
+      check_clipping(style, "{word}.sa", "{variant.replace(from, to)}.sa")
+      check_clipping(style, word, variant.replace(from, to))
     }
   }
 }

@@ -1,4 +1,4 @@
-// A slow, plain version of `expand`, written from README.md and NOTES.md. It shares no code with
+// A slow, plain version of `expand` and `clip`, from README.md and NOTES.md. It shares no code with
 // the program, so keep it that way. It's only given forms that can be read.
 import ./symbols { Symbols }
 
@@ -249,4 +249,45 @@ pub fn Alphabet.expand(self, full: Str, form: Str) -> List<Text> {
   if words.any(word => word.is_empty()) { fail Refusal.no_sounds }
   spellings = words.map(word => @join(word.map(part => part.mark + part.sounds.join(""))))
   Set.of(spellings).keys().sorted().sorted_by(spelling => -spelling.char_count())
+}
+
+fn without_parentheses(text: Str) -> Text { text.replace("(", "").replace(")", "") }
+
+// Returns every part of `form` that holds whole syllables, with its hyphens, from left to right.
+fn Alphabet.runs(self, form: Str) -> List<Text> {
+  chars = form.char_list().map(c => "{c}")
+  syllables = @readings(form).flat_map(reading => copy reading)
+  points = List.filled_by(chars.size + 1, at => at).filter(at => {
+    before = chars[..at].join("")
+    before.count("(") == before.count(")")
+      and not ["ˈ", "ˌ"].any(mark => without_parentheses(before).ends_with(mark))
+      and syllables.all(
+        part => part.letters.all(l => l.at < at) or part.letters.all(l => l.at >= at)
+      )
+  })
+
+  var runs = List<Text>()
+  for start in points {
+    for end in points.filter(point => point > start) {
+      run = chars[start..end].join("")
+      said = without_parentheses(run)
+      if said.starts_with(@syllable_break) or said.ends_with(@syllable_break) { continue }
+      before = if start > 0 { "-" } else { "" }
+      after = if end < chars.size { "-" } else { "" }
+      runs.push("{before}{run}{after}")
+    }
+  }
+
+  runs
+}
+
+// `form` has to be complete. The sort is stable, so it wins a tie, and then the earlier run does.
+pub fn Alphabet.clip(self, full: Str, form: Str) -> Text {
+  intended = @expand(full, form)
+  for run in ([copy form] + @runs(form)).sorted_by(run => run.char_count()) {
+    expanded = @expand(full, run) catch _ { continue }
+    if expanded == intended { return run }
+  }
+
+  panic("the complete form expands to itself")
 }
