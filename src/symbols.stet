@@ -17,6 +17,28 @@ pub type Symbols {
   longest_spelling: Size = 0,
   similar: Set<(Size, Size)> = Set(),
 }
+  // No symbol contains a mark, so a form that's cut at a mark is never cut inside a symbol.
+  claim every spelling in @spellings { not holds_mark(spelling, @marks) }
+  claim are_distinct(@marks)
+  claim every spelling, sound in @sounds {
+    sound.id < @spellings.size
+      and @spellings[sound.id] == spelling
+      and spelling.size <= @longest_spelling
+  }
+
+// These are all the characters that mean something else in an entry, apart from spaces.
+spec fn holds_mark(spelling: Str, marks: Marks) -> Bool {
+  any c in spelling.char_list() {
+    [marks.syllable_break, marks.primary, marks.secondary, '.', '-', ',', '(', ')'].has(c)
+  }
+}
+
+spec fn are_distinct(marks: Marks) -> Bool {
+  marks.syllable_break is '.' | '-'
+    and marks.primary != marks.secondary
+    and marks.primary is not '.' | '-' | ',' | '(' | ')'
+    and marks.secondary is not '.' | '-' | ',' | '(' | ')'
+}
 
 pub type TableProblem =
   | unknown_keyword(Text)
@@ -98,10 +120,10 @@ fn Symbols.set_break(edit self, values: [Str]) {
 
 fn Symbols.set_stress(edit self, values: [Str]) {
   [first, second] = values else fail TableProblem.bad_stress
-  if first == second { fail TableProblem.bad_stress }
-  @marks.primary = stress_mark(first)
-  @marks.secondary = stress_mark(second)
-  for spelling in @spellings { check_spelling(spelling, @marks) }
+  marks = Marks { ..@marks, primary: stress_mark(first), secondary: stress_mark(second) }
+  if marks.primary == marks.secondary { fail TableProblem.bad_stress }
+  for spelling in @spellings { check_spelling(spelling, marks) }
+  @marks = marks
 }
 
 fn stress_mark(word: Str) -> Char {
@@ -110,7 +132,6 @@ fn stress_mark(word: Str) -> Char {
   mark
 }
 
-// No symbol contains a mark, so a form that's cut at a mark is never cut inside a symbol.
 fn check_spelling(spelling: Str, marks: Marks) {
   letters = spelling.char_list()
   if letters.any(c => is_punctuation(c) or c == marks.primary or c == marks.secondary) {
@@ -128,7 +149,24 @@ fn is_diacritic(c: Char) -> Bool { unicode.category(c) is :nonspacing_mark }
 
 // Returns the sound with the longest symbol that `letters` starts with. They have to be in NFC.
 pub fn Symbols.first_sound(self, letters: Str) -> Sound? {
+  claim if result is some(sound) { letters.starts_with(@spelling(sound)) }
+  claim every symbol, _ in @sounds {
+    if symbol.size > 0 and letters.starts_with(symbol) {
+      result is some(sound) and @spelling(sound).size >= symbol.size
+    }
+  }
+
   for size in reverse 1..min(@longest_spelling, letters.size) + 1 {
+    invariant every symbol, _ in @sounds {
+      if letters.starts_with(symbol) { symbol.size < size }
+    }
+
+    prove every symbol, _ in @sounds {
+      if letters.starts_with(symbol) and symbol.size == size {
+        letters.is_boundary(size) and letters[..size] == symbol
+      }
+    }
+
     if letters.slice(0, size) is some(start) and @sounds.get(start) is some(sound) { return sound }
   }
 

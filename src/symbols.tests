@@ -48,3 +48,16 @@ test "a mistake in a table is reported with its line" {
     }
   }
 }
+
+test "a symbol with a mark in it is refused, whether it's listed before the marks or after" {
+  mark = each("\"", "%", ".", "-", ",", "(", ")")
+  symbol = each("{mark}a", "a{mark}", "a{mark}i")
+  marks = "stress \" %\nbreak {each(".", "-")}"
+  text = each("{marks}\nvowels {symbol}", "vowels {symbol}\n{marks}")
+  expect Symbols.read(text) fails TableError { problem: :has_mark(_), .. }
+}
+
+test "any kind of space separates symbols, so none can contain one" {
+  symbols = Symbols.read("vowels a{each(" ", "\t", "\u{a0}", "\u{2009}")}i")
+  expect symbols.spellings == ["a", "i"]
+}
