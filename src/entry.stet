@@ -11,25 +11,70 @@ pub data Outcome { line: Text, flagged: List<Flagged> }
 
 pub fn expand(line: Str, symbols: Symbols) -> Outcome {
   (headword, forms) = split(line)
-  var draft = Draft { headword }
-  first = forms.first() else return draft.finish()
-  full = FullForm.read(first, symbols) catch flag { return draft.query_all(forms, flag) }
+  expand_forms(forms, symbols).finish(headword)
+}
+
+pub fn clip(line: Str, symbols: Symbols) -> Outcome {
+  (headword, forms) = split(line)
+  clip_forms(forms, symbols).finish(headword)
+}
+
+fn expand_forms(forms: [Str], symbols: Symbols) -> Draft {
+  claim if forms.size > 0 and FullForm.read(forms[0], symbols) fails flag {
+    result.queries_all(forms, flag)
+  }
+
+  // Each form has all of its pronunciations printed, or else it's queried and reported.
+  claim if forms.size > 0 and FullForm.read(forms[0], symbols) returns full {
+    result.prints_all(full.spellings(symbols)) and every form in forms[1..] {
+      (if expansion.expand(full, form, symbols) returns spellings { result.prints_all(spellings) })
+        and if expansion.expand(full, form, symbols) fails flag {
+          result.forms.has(queried(form)) and result.reports(form, flag)
+        }
+    }
+  }
+
+  var draft = Draft {}
+  first = forms.first() else return draft
+  full = FullForm.read(first, symbols) catch flag { return query_all(forms, flag) }
 
   draft.add_new(full.spellings(symbols))
-  for form in forms[1..] {
+  for at, form in forms[1..] {
+    invariant draft.prints_all(full.spellings(symbols))
+    invariant every done in forms[1..at + 1] {
+      (if expansion.expand(full, done, symbols) returns spellings { draft.prints_all(spellings) })
+        and if expansion.expand(full, done, symbols) fails flag {
+          draft.forms.has(queried(done)) and draft.reports(done, flag)
+        }
+    }
+
     draft.add_new(expansion.expand(full, form, symbols)) catch flag {
       draft.add_flagged(form, flag)
     }
   }
 
-  draft.finish()
+  draft
 }
 
-pub fn clip(line: Str, symbols: Symbols) -> Outcome {
-  (headword, forms) = split(line)
-  var draft = Draft { headword }
-  first = forms.first() else return draft.finish()
-  full = FullForm.read(first, symbols) catch flag { return draft.query_all(forms, flag) }
+fn clip_forms(forms: [Str], symbols: Symbols) -> Draft {
+  claim result.forms.size == forms.size
+  claim if forms.size > 0 and FullForm.read(forms[0], symbols) fails flag {
+    result.queries_all(forms, flag)
+  }
+
+  // Each form keeps its position, and is either clipped, or queried and reported.
+  claim if forms.size > 0 and FullForm.read(forms[0], symbols) returns full {
+    result.forms[0] == forms[0] and every at in 1..forms.size {
+      (if clipping.clip(full, forms[at], symbols) returns clipped { result.forms[at] == clipped })
+        and if clipping.clip(full, forms[at], symbols) fails flag {
+          result.forms[at] == queried(forms[at]) and result.reports(forms[at], flag)
+        }
+    }
+  }
+
+  var draft = Draft {}
+  first = forms.first() else return draft
+  full = FullForm.read(first, symbols) catch flag { return query_all(forms, flag) }
 
   draft.forms.push(first)
   for form in forms[1..] {
@@ -38,7 +83,7 @@ pub fn clip(line: Str, symbols: Symbols) -> Outcome {
     }
   }
 
-  draft.finish()
+  draft
 }
 
 // The headword is everything up to the last tab, and includes that tab.
@@ -48,15 +93,28 @@ fn split(line: Str) -> (Str, List<Str>) {
   (line[..start], line[start..].split(',').map(form => unicode.trim(form)))
 }
 
-type Draft {
-  headword: Text,
-  forms: List<Text> = [],
-  listed: Set<Text> = Set(),
-  flagged: List<Flagged> = [],
+type Draft { forms: List<Text> = [], listed: Set<Text> = Set(), flagged: List<Flagged> = [] }
+  claim every spelling in @listed { @forms.has(spelling) }
+
+spec fn Draft.prints_all(self, spellings: [Text]) -> Bool {
+  every spelling in spellings { @forms.has(spelling) }
+}
+
+spec fn Draft.reports(self, form: Str, flag: Flag) -> Bool {
+  any flagged in @flagged { flagged.form == form and flagged.flag == flag }
+}
+
+spec fn Draft.queries_all(self, forms: [Str], flag: Flag) -> Bool {
+  forms.size > 0
+    and @reports(forms[0], flag)
+    and @forms.size == forms.size
+    and every at, form in forms { @forms[at] == "[? {form}]" }
 }
 
 // Adds the pronunciations that an earlier form hasn't already given.
 fn Draft.add_new(edit self, spellings: [Text]) {
+  claim @prints_all(spellings) and @prints_all(old @forms) and @flagged == old @flagged
+
   for spelling in spellings {
     if @listed.has(spelling) { continue }
     @listed.add(spelling)
@@ -70,14 +128,12 @@ fn Draft.add_flagged(edit self, form: Str, take flag: Flag) {
 }
 
 // Without its first form, none of an entry's other forms can be checked.
-fn Draft.query_all(take self, forms: [Str], take flag: Flag) -> Outcome {
-  @add_flagged(forms[0], flag)
-  for form in forms[1..] { @forms.push(queried(form)) }
-  @finish()
+fn query_all(forms: [Str], take flag: Flag) -> Draft {
+  Draft { forms: forms.map(form => queried(form)), flagged: [Flagged { form: forms[0], flag }] }
 }
 
-fn Draft.finish(take self) -> Outcome {
-  Outcome { line: @headword + @forms.join(", "), flagged: @flagged }
+fn Draft.finish(take self, headword: Str) -> Outcome {
+  Outcome { line: headword + @forms.join(", "), flagged: @flagged }
 }
 
 // No symbol contains a space, so this can't be taken for a pronunciation, whatever the table is.

@@ -19,6 +19,8 @@ pub fn FullForm.spellings(self, symbols: Symbols) -> List<Text> { spell_all(@rea
 
 // `text` may be a fragment or a complete form.
 pub fn expand(full: FullForm, text: Str, symbols: Symbols) -> List<Text> {
+  claim if succeeds { result.size > 0 }
+
   // What's listed for a fragment is what its places give when they're filled.
   claim if succeeds and Form.read(text, symbols.marks).is_fragment() {
     printed = Form.read(text, symbols.marks)

@@ -80,6 +80,8 @@ pub fn Form.fullest_reading(self) -> List<Sign> {
 // Returns the signs for every choice of optional parts. This comes before letters are grouped into
 // sounds, because a part of a symbol can be optional, as in n(t)ʃ or i(ː).
 pub fn Form.readings(self) -> List<List<Sign>> {
+  claim result.size > 0
+
   var readings: List<List<Sign>> = [List<Sign>()]
   for piece in @pieces {
     match piece {

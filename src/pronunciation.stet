@@ -20,6 +20,8 @@ pub type Pronunciation = List<Syllable>
 
 // Returns a pronunciation for each choice of the form's optional parts, the fullest first.
 pub fn of_form(form: Form, symbols: Symbols) -> List<Pronunciation> {
+  claim if succeeds { result.size > 0 }
+
   readings = form.readings().map(signs => of_signs(signs, symbols))
 
   // All of a fragment may be optional, as in -(ə)-, but not all of a word.
