@@ -44,6 +44,39 @@ test "a tie is flagged for an editor, and the run goes on" with scenarios {
   })
 }
 
+table Sample | input: Str            | expanded: Str          | clipped: Str         | flags: Int {
+  empty      | ""                    | ""                     | ""                   | 0
+  blank      | " \t"                 | " \t"                  | " \t"                | 0
+  complete   | "a, b\tˈaɪ.ðə,ˈiː.ðə" | "a, b\tˈaɪ.ðə, ˈiː.ðə" | "a, b\tˈaɪ.ðə, ˈiː-" | 0
+  repeated   | "(h)wen, wen"         | "hwen, wen"            | "(h)wen, wen"        | 0
+  no_forms   | "word\t"              | "word\t[? ]"           | "word\t[? ]"         | 1
+  bad_first  | "q, wen"              | "[? q], [? wen]"       | "[? q], [? wen]"     | 1
+  bad_others | "wen, -ən,"           | "wen, [? -ən], [? ]"   | "wen, [? -ən], [? ]" | 2
+}
+
+type Samples = List<Sample> where it.size <= 6
+
+test "each line gives one line, and each flag one message with its line number" (
+  samples: Samples,
+  has_crlf: Bool,
+) with scenarios {
+  input = samples.map(sample => sample.input + if has_crlf { "\r\n" } else { "\n" }).join("")
+  var flagged_lines = List<Text>()
+  for index, sample in samples { flagged_lines.grow_by(sample.flags, " line {index + 1}") }
+
+  with_tool(
+    () => for command in ["expand", "clip"] {
+      run = run_command("{command} -s ipa", input: input)
+      lines =
+        samples.map(sample => if command == "clip" { sample.clipped } else { sample.expanded })
+      expect run.stdout == lines.map(line => "{line}\n").join("")
+      expect run.stderr.lines().map(line => copy (line.split(':').get(1) else line))
+        == flagged_lines
+      expect run.exit_code == if flagged_lines.is_empty() { 0 } else { 1 }
+    }
+  )
+}
+
 test "an unknown symbol is named by its code point" with scenarios {
   with_tool(() => {
     expect run_command("expand -s ipa", input: "get").stderr

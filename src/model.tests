@@ -5,7 +5,9 @@ import ./expansion { FullForm }
 import ./symbols { Symbols }
 
 // There are few sounds, so that syllables often resemble each other. Some symbols start others.
-const sounds = Symbols.read("vowels a ai i\nconsonants t ts s\nsyllabic n\nsimilar t ts")
+const sound_table = "vowels a ai i\nconsonants t ts s\nsyllabic n\nsimilar t ts"
+const sounds = Symbols.read(sound_table)
+const hyphenated_sounds = Symbols.read("break -\n{sound_table}")
 
 table Shape         | text: Str {
   bare              | "a"
@@ -157,18 +159,24 @@ const scraps: List<Text> = [
   ")",
   "(a)",
   "(.i)",
+  "(ˌ)",
   "n",
   "\u{303}",
   "é",
 ]
 
-test "however garbled an entry is, clipping accounts for every form in it" (picks: [u8; 8]) {
-  line = "ta.tsi.na, " + picks.map(pick => scraps[Int(pick) % scraps.size]).join("")
-  clipped = entry.clip(line, sounds)
+fn check_garbled(line: Str, symbols: Symbols) {
+  clipped = entry.clip(line, symbols)
   expect clipped.line.count(",") == line.count(",")
   expect clipped.line.count("[? ") == clipped.flagged.size
 
-  expanded = entry.expand(line, sounds)
+  expanded = entry.expand(line, symbols)
   expect expanded.line.count("[? ") == expanded.flagged.size
-  if clipped.flagged.is_empty() { expect entry.expand(clipped.line, sounds) == expanded }
+  if clipped.flagged.is_empty() { expect entry.expand(clipped.line, symbols) == expanded }
+}
+
+test "however garbled an entry is, clipping accounts for every form in it" (picks: [u8; 8]) {
+  line = "ta.tsi.na, " + picks.map(pick => scraps[Int(pick) % scraps.size]).join("")
+  check_garbled(line, sounds)
+  check_garbled(line.replace(".", "-"), hyphenated_sounds)
 }
