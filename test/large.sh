@@ -1,29 +1,54 @@
 #!/bin/sh
-# Clips a made-up dictionary of 100,000 entries, and checks that it expands back byte for byte.
+# Clips a made-up dictionary of 100,000 entries in each table, and checks that it expands back byte
+# for byte.
 set -eu
-table=$(dirname "$0")/../tables/ipa.txt
+tables=$(dirname "$0")/../tables
 
-awk 'BEGIN {
-  count = split("pə bə tɪ tʃɪ deɪ kɒn siː zəʊ mæn lɑː raɪ", syllables, " ")
-  srand(1)
-  for (entry = 0; entry < 100000; entry++) {
-    size = 1 + int(rand() * (entry % 1000 == 0 ? 20 : 6))
-    stressed = int(rand() * size)
-    changed = int(rand() * size)
-    full = variant = ""
-    for (at = 0; at < size; at++) {
-      mark = at == stressed ? "ˈ" : at > 0 ? "." : ""
-      pick = int(rand() * count)
-      full = full mark syllables[pick + 1]
-      variant = variant mark syllables[(pick + (at == changed)) % count + 1]
+# Takes a table, its syllable break and some syllables.
+check() {
+  awk -v break_mark="$2" -v list="$3" '
+    # A stress mark takes the place of a dot, but follows a hyphen.
+    function start(at, mark) {
+      return (at > 0 && (mark == "" || break_mark == "-") ? break_mark : "") mark
     }
-    print "word" entry "\t" full ", " variant
-  }
-}' > complete
 
-"$PROGRAM" clip -s "$table" complete > clipped
-"$PROGRAM" expand -s "$table" clipped > expanded
-cmp complete expanded
+    # Returns a form with `choice` for its optional stress, and with `shift` added to one syllable.
+    function form(choice, shift,    at, mark, text) {
+      for (at = 0; at < size; at++) {
+        mark = at == stressed ? "ˈ" : at == optional ? choice : ""
+        text = text start(at, mark) syllables[(picks[at] + (at == changed) * shift) % count + 1]
+      }
+      return text
+    }
 
-# Writing every form in full would pass that check too.
-[ "$(grep -c -- - clipped)" -gt 75000 ]
+    # The longer reading comes first, and a dot sorts before a stress mark.
+    function readings(shift) {
+      if (form("", shift) == form("ˌ", shift)) return form("", shift)
+      if (break_mark == "-") return form("ˌ", shift) ", " form("", shift)
+      return form("", shift) ", " form("ˌ", shift)
+    }
+
+    BEGIN {
+      count = split(list, syllables, " ")
+      srand(1)
+      for (entry = 0; entry < 100000; entry++) {
+        size = 1 + int(rand() * (entry % 1000 == 0 ? 20 : 6))
+        stressed = int(rand() * size)
+        changed = int(rand() * size)
+        optional = entry % 3 == 0 ? 1 + int(rand() * size) : -1
+        for (at = 0; at < size; at++) picks[at] = int(rand() * count)
+        print "word" entry "\t" form("(ˌ)", 0) ", " form("(ˌ)", 1) > "complete"
+        print "word" entry "\t" readings(0) ", " readings(1) > "intended"
+      }
+    }'
+
+  "$PROGRAM" clip -s "$tables/$1" complete > clipped
+  "$PROGRAM" expand -s "$tables/$1" clipped > expanded
+  cmp intended expanded
+
+  # Writing every form in full would pass that check too.
+  [ "$(grep -c -e ', -' -e '-$' clipped)" -gt 75000 ]
+}
+
+check ipa.txt . "pə bə tɪ tʃɪ deɪ kɒn siː zəʊ mæn lɑː raɪ"
+check respelling.txt - "pə bə ti chi dā kän sē zhō man t͟hä rau̇"
