@@ -12,7 +12,6 @@ pub fn all(pieces: [Piece]) -> List<Cut> {
   var starts = List<Size>(), ends = List<Size>()
   for at, piece in pieces {
     invariant every start in starts { is_at_mark(pieces, start) }
-    invariant every end in ends { end <= pieces.size and is_at_mark(pieces, end) }
     invariant every start: Size {
       starts.has(start)
         == (start < at
@@ -34,10 +33,6 @@ pub fn all(pieces: [Piece]) -> List<Cut> {
 
   var cuts = List<Cut>()
   for done, start in starts {
-    invariant every cut: Cut {
-      cuts.has(cut) == (cut.start < cut.end and starts[..done].has(cut.start) and ends.has(cut.end))
-    }
-
     for tried, end in ends {
       invariant every cut: Cut {
         cuts.has(cut)

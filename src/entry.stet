@@ -40,7 +40,6 @@ fn expand_forms(forms: [Str], symbols: Symbols) -> Draft {
 
   draft.add_new(full.spellings(symbols))
   for at, form in forms[1..] {
-    invariant draft.prints_all(full.spellings(symbols))
     invariant every done in forms[1..at + 1] {
       (if expansion.expand(full, done, symbols) returns spellings { draft.prints_all(spellings) })
         and if expansion.expand(full, done, symbols) fails flag {

@@ -51,15 +51,7 @@ fn fill(full: [Pronunciation], places: [Site], readings: [Pronunciation]) -> Lis
   }
 
   var expanded = List<Pronunciation>()
-  for at, site in places {
-    invariant expanded.size == at * readings.size
-    invariant every i, done in places[..at] {
-      every j, fragment in readings {
-        splice(full[done.reading], done.place, fragment) returns word
-          and expanded[i * readings.size + j] == word
-      }
-    }
-
+  for site in places {
     expanded.append(readings.map(fragment => splice(full[site.reading], site.place, fragment)))
   }
 

@@ -43,17 +43,9 @@ fn segment_distance(replaced: [Segment], fragment: [Segment], symbols: Symbols) 
 
   // costs[n] is the distance from the part of `replaced` that's done to `fragment[..n]`.
   var costs: List<Int> = [0]
-  for at, added in fragment {
-    invariant costs.size == at + 1
-    invariant every n in 0..=at {
-      costs[n] == least_edits(replaced[..0], fragment[..n], symbols)
-    }
-
-    costs.push(costs[at] + add_cost(added))
-  }
+  for at, added in fragment { costs.push(costs[at] + add_cost(added)) }
 
   for done, dropped in replaced {
-    invariant costs.size == fragment.size + 1
     invariant every n in 0..=fragment.size {
       costs[n] == least_edits(replaced[..done], fragment[..n], symbols)
     }
@@ -61,7 +53,6 @@ fn segment_distance(replaced: [Segment], fragment: [Segment], symbols: Symbols) 
     var diagonal = costs[0]
     costs[0] += drop_cost(dropped)
     for at, added in fragment {
-      invariant costs.size == fragment.size + 1
       invariant diagonal == least_edits(replaced[..done], fragment[..at], symbols)
       invariant every n in 0..=at {
         costs[n] == least_edits(replaced[..done + 1], fragment[..n], symbols)
