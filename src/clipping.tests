@@ -38,6 +38,16 @@ test "a form stays complete if no shorter piece of it can be placed" {
   for (full, variant) in cases { expect clipped(full, variant, ipa()) == variant }
 }
 
+test "a hyphen is as wide as a letter with its diacritic" {
+  expect clipped("ɑ̃ˈɡen", "ɑ̃ˈɡeɪn", ipa()) == "ɑ̃ˈɡeɪn"
+  expect clipped("ɑːˈɡen", "ɑːˈɡeɪn", ipa()) == "-ˈɡeɪn"
+}
+
+test "a break inside parentheses can't become a hyphen" {
+  expect clipped("ˈfæm.ɪ.li", "ˈfæm.(ə).li", ipa()) == "-(ə)-"
+  expect clipped("ˈfæm.ɪ.li", "ˈfæm.(ə.)li", ipa()) == "-(ə.)li"
+}
+
 test "a fragment is kept only if it can be placed" {
   expect clipped("təˈmɑː.təʊ", "-ˈmeɪ.təʊ", ipa()) == "-ˈmeɪ.təʊ"
   expect clipped("ˈæ.pə.kə.li", "-sə-", ipa()) fails :ambiguous(_, _)

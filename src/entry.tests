@@ -34,3 +34,21 @@ test "clipping keeps the first form as it's written, and goes on after a flag" {
   expect outcome.line == "whether\tˈ(h)weð.ə, [? ˈweðə], -ɚ"
   expect outcome.flagged == [Flagged { form: "ˈweðə", flag: :several_vowels("weðə") }]
 }
+
+test "the editor is told what's wrong with a form" {
+  cases = [
+    ("(ə)", "has no sounds, or only optional ones"),
+    ("(li", "has parentheses that are empty, nested or unmatched"),
+    ("li.", "has a syllable break that isn't between two syllables"),
+    ("liˈ", "has a stress mark that doesn't start a syllable"),
+    ("-z", "has \"z\", which isn't a whole syllable"),
+    ("-əli", "needs a syllable break between the vowels of \"əli\""),
+    ("-li-", "has no place, as the full form has too few syllables for its hyphens"),
+    ("ˌpliːz-", "replaces the primary stress, and doesn't show where it goes"),
+    ("ˈpliːs.mən", "only repeats the full form"),
+  ]
+  for (form, message) in cases {
+    flagged = clip("ˈpliːs.mən, {form}", ipa()).flagged
+    expect flagged.map(one => (one.form, one.flag.message())) == [(form, message)]
+  }
+}
