@@ -2,6 +2,8 @@
 
 ## Open questions about the spec
 - **Can a fragment that drops a syllable leave its hyphen only an optional syllable to stand for?** We take it that it can, as any other fragment can. So `(ri-)ˈnü-wəl, -ˈnül` gives `ri-ˈnül` and `ˈnül`. Otherwise the short reading would give `ˌnü-ˈnül`.
+- **Should a form with very many parentheses be flagged?** The spec gives no limit, so there's none. Each pair doubles the memory, so some 25 pairs in one form can exhaust it. That ends the run, and so breaks rule 7.
+- **May `clip` move a break out of parentheses to make a piece shorter?** We take it that rule 4 is about runs of the text as it was written. So against `ˈfæm.ɪ.li`, `ˈfæm.(ə).li` clips to `-(ə)-`, but `ˈfæm.(ə.)li` only to `-(ə.)li`.
 
 ## Rules that must always hold
 1. Every clipped form that's written expands back to exactly the pronunciations that were clipped.
@@ -22,7 +24,7 @@
 - A tie is flagged even if both places would give the same pronunciation. The message names two of the places.
 - A fragment is placed with its optional parts in, and all of its readings go to that place.
 - If the full form has optional parts, a fragment goes into just those readings where it fits best. It goes into one place in each.
-- A hyphen may stand for nothing, but only in a reading that leaves out all the syllables that it stands for in the others, as in `(ə)ˈbaʊt, -ˈbuːt`.
+- A hyphen may stand for nothing, but only in a reading that leaves out all the syllables that it stands for in the others, as in `(ə)ˈbaʊt, -ˈbuːt`. The place has to cost the same there as in the others.
 - If a fragment brings a primary stress to syllables that had none, the displaced primary stress becomes secondary.
 - A fragment can take over the primary stress only if it has one syllable, or as many as it replaces, and that syllable is unmarked. Otherwise it's flagged. A syllable that it drops counts as one that it replaces.
 - `expand` lists each pronunciation once in an entry, in the order of the forms, and each form's longest first.

@@ -65,22 +65,39 @@ A fragment that both drops and changes sounds isn't covered, and isn't flagged: 
 Stress marks stay with their syllables. A fragment that replaces the only primary stress takes it over, even if it has no mark. If a fragment moves the primary stress, the old one becomes secondary.
 
 ## What's proved
-- Of all the places that a fragment's hyphens allow in a pronunciation, the cheapest is found, and a tie is found exactly when there is one. Turning it into a flag is only tested.
-- If a fragment drops a syllable by the rule above, and that isn't the word's first, its place includes that syllable. No other fragment moves from its cheapest place, unless it drops the first. Handing that place on to be filled is only tested.
-- Putting a fragment in its place changes none of its sounds, and none of those around it.
-- That leaves a word that had one primary stress with exactly one, unless the fragment has several.
-- The cut that `clip` chooses is beside a syllable break or before a stress mark. Printing the piece is only tested.
-- None of the cuts that it considers is shorter than the one that it chooses and also expands back.
+The proofs start from a form that has been read, and end before its text is printed. A *reading* is one choice of a form's optional parts.
+
+**Placing a fragment**
+- A place's cost is that of the cheapest edit, by the table above.
+- Of all the places that a fragment's hyphens allow, in all the readings of the full form, it goes into just the cheapest. It also goes into the same place, at the same cost, in a reading that leaves out what a hyphen stands for. It never goes into two places in one reading.
+- It's flagged as a tie exactly when two such places are in one reading, or have different numbers of letters outside parentheses before or after them. It's flagged as having no place exactly when its hyphens allow none.
+- Its place takes in the syllable before it exactly when the rule for dropped syllables says so, even if that's the word's first. A hyphen in front always stands for a syllable in at least one reading.
+
+**Expanding it**
+- Every reading of the fragment is put in every place that was found, and nothing else is listed.
+- That changes none of its sounds, and none of those around it.
+- Every stress mark stays with its syllable, except as Stress above says. A primary stress that's taken over goes to the fragment's only syllable, or to the one in the same position if it has as many as it replaces. It's flagged exactly when there's no such syllable, or that one has a mark.
+- A word that had one primary stress is left with exactly one, unless the fragment has several.
+
+**Clipping**
+- `clip` either leaves a form as it is, or cuts out a run of whole syllables. The cut splits no syllable in any reading, and is beside a syllable break or before a stress mark.
+- It considers every such run of a complete form, and none that's shorter than its choice also expands back.
+- No symbol in a table contains a break, a stress mark, a hyphen, a comma or a parenthesis, so a cut can't split one. Where several symbols match, the longest is taken.
+
+**Entries**
+- Each form of an entry is either converted and kept for printing, or kept as `[? form]` and reported. A form that's expanded gives at least one pronunciation. If the first form is flagged, all of them are kept as `[? form]`, and the first is reported.
 
 ## What's checked on every call
 Every clipped form expands back to exactly the pronunciations that were clipped. `clip` expands each piece from its printed text before it chooses it, and it's proved never to return one that fails this check.
 
 ## What's only tested
-- Reading tables, entries and forms, expanding parentheses, and printing lines and flags.
-- That no symbol contains a break or a stress mark, which is why a cut can't split one.
-- Working out the costs, and choosing among the readings of a full form that has optional parts.
-- When a dropped syllable is the first in the word, whether the hyphen can do without it.
-- That `clip` considers every run of whole syllables, and that a cut beside parentheses is a break whether or not they're said.
+- Reading a table, which includes which of its sounds are similar, and that no symbol contains a space.
+- Reading a form: expanding its parentheses, finding its syllables, and noting where their letters were printed, which the proofs about placing rely on.
+- Spelling a pronunciation, printing a cut and measuring its width, and the order in which pronunciations are listed.
+- Which of two equally short pieces `clip` chooses, and that it only flags a form that can't be expanded or that repeats the full one.
+- Splitting a line into forms and joining them again, that each line gives one line of output, the messages and the exit codes.
+
+src/reference.tests is a slow, plain version of both commands that shares no code with the program. The tests compare the two on generated forms, with either kind of break, and with optional sounds, syllables and stress marks. test/large.sh clips and expands 100,000 entries in each of the tables.
 
 ## Speed
 200,000 ordinary entries take about 1 second to expand and 6 to clip. Each pair of parentheses in a form doubles the time and memory for its entry. Clipping two unrelated forms takes a second if they have 30 syllables, and over a minute at 60.
