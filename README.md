@@ -94,7 +94,8 @@ Every clipped form expands back to exactly the pronunciations that were clipped.
 - Reading a table, which includes which of its sounds are similar, and that no symbol contains a space.
 - Reading a form: expanding its parentheses, finding its syllables, and noting where their letters were printed, which the proofs about placing rely on.
 - Spelling a pronunciation, printing a cut and measuring its width, and the order in which pronunciations are listed.
-- Which of two equally short pieces `clip` chooses, and that it only flags a form that can't be expanded or that repeats the full one.
+- Which of two equally short pieces `clip` chooses.
+- That the commands pass on the reason for a flag, and add no flags but those for a form that can't be read, has no sounds or, in `clip`, repeats the full form.
 - Splitting a line into forms and joining them again, that each line gives one line of output, the messages and the exit codes.
 
 src/reference.tests is a slow, plain version of both commands that shares no code with the program. The tests compare the two on generated forms, with either kind of break, and with optional sounds, syllables and stress marks. test/large.sh clips and expands 100,000 entries in each of the tables.
