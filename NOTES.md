@@ -2,7 +2,7 @@
 
 ## Open questions about the spec
 - **Can a fragment that drops a syllable leave its hyphen only an optional syllable to stand for?** We take it that it can, as any other fragment can. So `(ri-)ˈnü-wəl, -ˈnül` gives `ri-ˈnül` and `ˈnül`. Otherwise the short reading would give `ˌnü-ˈnül`.
-- **Should a form with very many parentheses be flagged?** The spec gives no limit, so there's none. Each pair doubles the memory, so some 25 pairs in one form can exhaust it. That ends the run, and so breaks rule 7.
+- **How many optional parts may a form have?** The spec gives no limit, but each doubles the memory, and running out would end the run, against rule 7. We flag a form that has over 65,536 readings, which is 16 pairs of parentheses.
 - **May `clip` move a break out of parentheses to make a piece shorter?** We take it that rule 4 is about runs of the text as it was written. So against `ˈfæm.ɪ.li`, `ˈfæm.(ə).li` clips to `-(ə)-`, but `ˈfæm.(ə.)li` only to `-(ə.)li`.
 
 ## Rules that must always hold

@@ -26,7 +26,7 @@ An entry is one line of UTF-8: the full pronunciation and then its alternatives,
 
 - Syllables are separated by a break or a stress mark.
 - A hyphen at either end of an alternative stands for one or more syllables of the full form.
-- Parentheses hold something optional, as in `ˈlʌn(t)ʃ`, `ˈfæm.(ə.)li` or `(ˌ)təʊ`. They don't nest.
+- Parentheses hold something optional, as in `ˈlʌn(t)ʃ`, `ˈfæm.(ə.)li` or `(ˌ)təʊ`. They don't nest. A form with more than 16 pairs is flagged, and so is a fragment that would have over 65,536 readings in its full form.
 
 ## The table of symbols
 Start from one in tables/. Each line is a keyword and its values, and keywords can repeat. A line that starts with `#` is a comment.
@@ -95,10 +95,10 @@ Every clipped form expands back to exactly the pronunciations that were clipped.
 - Reading a form: expanding its parentheses, finding its syllables, and noting where their letters were printed, which the proofs about placing rely on.
 - Spelling a pronunciation, printing a cut and measuring its width, and the order in which pronunciations are listed.
 - Which of two equally short pieces `clip` chooses.
-- That the commands pass on the reason for a flag, and add no flags but those for a form that can't be read, has no sounds or, in `clip`, repeats the full form.
+- That the commands pass on the reason for a flag, and add no flags but those for a form that can't be read, has no sounds or too many readings or, in `clip`, repeats the full form.
 - Splitting a line into forms and joining them again, that each line gives one line of output, the messages and the exit codes.
 
 src/reference.tests is a slow, plain version of both commands that shares no code with the program. The tests compare the two on generated forms, with either kind of break, and with optional sounds, syllables and stress marks. test/large.sh clips and expands 100,000 entries in each of the tables.
 
 ## Speed
-200,000 ordinary entries take about 1 second to expand and 6 to clip. Each pair of parentheses in a form doubles the time and memory for its entry. Clipping two unrelated forms takes a second if they have 30 syllables, and over a minute at 60.
+200,000 ordinary entries take about 1 second to expand and 6 to clip. Each pair of parentheses in a form doubles the time and memory for its entry, and 16 pairs in 17 syllables take about 400 MB. Clipping two unrelated forms takes a second if they have 30 syllables, and over a minute at 60.

@@ -36,9 +36,10 @@ test "clipping keeps the first form as it's written, and goes on after a flag" {
 }
 
 test "the editor is told what's wrong with a form" {
-  cases = [
+  cases: List<(Text, Text)> = [
     ("(ə)", "has no sounds, or only optional ones"),
     ("(li", "has parentheses that are empty, nested or unmatched"),
+    ("(ˈ)".repeat(60) + "li", "has too many optional parts to list every way of saying it"),
     ("li.", "has a syllable break that isn't between two syllables"),
     ("liˈ", "has a stress mark that doesn't start a syllable"),
     ("-z", "has \"z\", which isn't a whole syllable"),

@@ -1,7 +1,7 @@
 // Turns a printed form into the complete pronunciations that it stands for.
 import ./flag { Flag }
 import ./form { Form }
-import ./pronunciation { Pronunciation, spell }
+import ./pronunciation { Pronunciation, max_readings, spell }
 import ./sites { Site }
 import ./splice { splice }
 import ./symbols { Symbols }
@@ -35,6 +35,7 @@ pub fn expand(full: FullForm, text: Str, symbols: Symbols) -> List<Text> {
 
   // A fragment is placed as it's printed, with its optional parts in, so they all share one place.
   places = sites.find(full.readings, readings[0], form.hyphens, symbols)
+  if places.size * readings.size > max_readings { fail Flag.too_many_readings }
   expanded = fill(full.readings, places, readings)
   if expanded.any(syllables => syllables.is_empty()) { fail Flag.no_sounds }
   spell_all(expanded, symbols)

@@ -3,6 +3,7 @@
 pub type Flag =
   | no_sounds
   | bad_parentheses
+  | too_many_readings
   | stray_break
   | stray_stress
   | unknown_symbol(Text)
@@ -18,6 +19,7 @@ pub fn Flag.message(self) -> Text {
   match self {
     :no_sounds => "has no sounds, or only optional ones"
     :bad_parentheses => "has parentheses that are empty, nested or unmatched"
+    :too_many_readings => "has too many optional parts to list every way of saying it"
     :stray_break => "has a syllable break that isn't between two syllables"
     :stray_stress => "has a stress mark that doesn't start a syllable"
     :unknown_symbol(symbol) => "has \"{symbol}\" ({code_points(symbol)}), which isn't in the table"

@@ -18,9 +18,18 @@ pub data Syllable {
 
 pub type Pronunciation = List<Syllable>
 
+// Each optional part doubles a form's readings, so without a limit one garbled line could use up
+// the memory, and end the run. This is far more than a dictionary needs.
+const max_optional_parts = 16
+pub const max_readings = 1 << max_optional_parts
+
 // Returns a pronunciation for each choice of the form's optional parts, the fullest first.
 pub fn of_form(form: Form, symbols: Symbols) -> List<Pronunciation> {
   claim if succeeds { result.size > 0 }
+
+  if form.pieces.count(piece => piece is :optional(_)) > max_optional_parts {
+    fail Flag.too_many_readings
+  }
 
   readings = form.readings().map(signs => of_signs(signs, symbols))
 

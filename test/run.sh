@@ -17,3 +17,11 @@ check expand 'təˈmɑː.təʊ, -ˈmeɪ-' 'təˈmɑː.təʊ, təˈmeɪ.təʊ' 0
 check expand 'ˈruːt, -ˈraʊt' 'ˈruːt, [? -ˈraʊt]' 1
 check clip 'təˈmɑː.təʊ, təˈmeɪ.təʊ' 'təˈmɑː.təʊ, -ˈmeɪ-' 0
 check clip 'ˈruːt, ˈruːt' 'ˈruːt, [? ˈruːt]' 1
+
+# A form may have 65,536 readings, and a fragment's are multiplied by those of its places.
+eight='(t)(t)(t)(t)(t)(t)(t)(t)'
+accepts() { printf '%s\n' "$1" | "$PROGRAM" expand -s "$project/tables/ipa.txt" > out 2> err; }
+accepts "ə$eight$eight"
+accepts "ə$eight.li, -lə$eight"
+check expand "ə$eight$eight(t)" "[? ə$eight$eight(t)]" 1
+check clip "ə$eight.li, -lə$eight(t)" "ə$eight.li, [? -lə$eight(t)]" 1
