@@ -11,7 +11,6 @@ pub fn all(pieces: [Piece]) -> List<Cut> {
 
   var starts = List<Size>(), ends = List<Size>()
   for at, piece in pieces {
-    invariant every start in starts { is_at_mark(pieces, start) }
     invariant every start: Size {
       starts.has(start)
         == (start < at

@@ -58,6 +58,7 @@ fn segment_distance(replaced: [Segment], fragment: [Segment], symbols: Symbols) 
         costs[n] == least_edits(replaced[..done + 1], fragment[..n], symbols)
       }
 
+      // The rest of `costs` still holds the row before.
       invariant every n in at + 1..=fragment.size {
         costs[n] == least_edits(replaced[..done], fragment[..n], symbols)
       }
