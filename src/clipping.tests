@@ -20,6 +20,10 @@ test "an unchanged syllable is added if the piece would tie, or go to the wrong 
   expect clipped("ˈæl.pə.zə.liːn", "ˈæl.sə.zə.liːn", ipa()) == "ˈæl.sə-"
 }
 
+test "a piece isn't written if it could replace an optional syllable or just as well keep it" {
+  expect clipped("ˈmɪl.(ɪ.)(j)ən", "ˈmɪl.(ɪ.)i.ən", ipa()) == "-(ɪ.)i.ən"
+}
+
 test "a dropped syllable is clipped differently from a doubled one" {
   expect clipped("ˈyü-zhə-wəl", "ˈyü-zhəl", respelling()) == "-zhəl"
   expect clipped("ˈyü-zhə-wəl", "ˈyü-zhə-zhəl", respelling()) == "-zhə-zhəl"

@@ -64,4 +64,14 @@ test "so is a tie in a short reading, where a hyphen stands for nothing" {
   expect pictures("(ə.k)i(.tæ).lɔː", "-æ.æk-") fails :ambiguous("[i]tæ.lɔː", "[i.tæ]lɔː")
 }
 
+test "so is a tie between places that differ only in optional parts" {
+  expect pictures("ˈmɪl.(ɪ.)(j)ən", "-i.ən") fails :ambiguous("ˈmɪl.ɪ[jən]", "ˈmɪl[ɪ.ən]")
+  expect pictures("(pə.)(kə.)li", "sə-") fails :ambiguous("[pə]kə.li", "[kə]li")
+  expect pictures("ˈli(.pə)(.kə)", "-sə") fails :ambiguous("ˈli.pə[kə]", "ˈli[pə]")
+}
+
+test "a hyphen keeps an optional sound that has joined the syllable before it" {
+  expect pictures("ˈtiː(n.ə)(n)", "ˈdiː-") == ["[ˈtiːn]ən", "[ˈtiːn]ə"]
+}
+
 expect pictures("ˈruːt", "-ˈraʊt") fails :no_room
