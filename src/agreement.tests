@@ -156,6 +156,33 @@ test "it does so for every short word with up to three of them" {
   }
 }
 
+// Returns every way to put `count` pairs of parentheses in `word`, which has to be ASCII.
+fn with_parentheses(word: Str, count: Int) -> List<Text> {
+  if count == 0 { return [word] }
+  var forms = List<Text>()
+  for start in 0..word.size {
+    for end in start + 1..=word.size {
+      for rest in with_parentheses(word[end..], count - 1) {
+        forms.push("{word[..start]}({word[start..end]}){rest}")
+      }
+    }
+  }
+
+  forms
+}
+
+test "it does so wherever two pairs of parentheses are put" {
+  word = each("a.i.jan", "an.i.an", "ta.ka.i")
+  fragment = each("sa", "i.an", "ki")
+  for full in with_parentheses(word, 2) {
+    // The plain version is only for forms that can be read.
+    _ = FullForm.read(full, dotted_symbols) catch _ { continue }
+    for hyphens in Hyphens.all {
+      check_expansion(:dots, full, "{hyphens.before}{fragment}{hyphens.after}")
+    }
+  }
+}
+
 fn check_clipping(style: Style, word: Str, variant: Str) {
   (full, form) = (style.written(word), style.written(variant))
   (alphabet, symbols) = (style.alphabet(), style.symbols())

@@ -12,8 +12,9 @@ pub data Syllable {
   // How many of its letters were printed outside parentheses. Every reading of a form has all such
   // letters, so counting them finds the same spot in each.
   fixed_letters: Size,
-  // Where its first letter was printed. This orders optional syllables of different readings.
-  printed_at: Size,
+  // Where its first and last letters were printed. These order the syllables of different readings.
+  first_at: Size,
+  last_at: Size,
 }
 
 pub type Pronunciation = List<Syllable>
@@ -40,11 +41,12 @@ pub fn of_form(form: Form, symbols: Symbols) -> List<Pronunciation> {
 
 fn of_signs(signs: [Sign], symbols: Symbols) -> Pronunciation {
   var syllables = List<Syllable>(), letters = "", stress = Stress.unstressed, fixed_letters = 0
-  var printed_at: Size = 0
+  var first_at: Size = 0, last_at: Size = 0
   for sign in signs + [Sign.syllable_break] {
     next_stress: Stress = match sign {
       :letter(c, at, is_optional) => {
-        if letters.is_empty() { printed_at = at }
+        if letters.is_empty() { first_at = at }
+        last_at = at
         letters.push_char(c)
         if not is_optional { fixed_letters += 1 }
         continue
@@ -57,7 +59,7 @@ fn of_signs(signs: [Sign], symbols: Symbols) -> Pronunciation {
     // Breaks can meet where an optional syllable is left out, and then count as one.
     if not letters.is_empty() {
       sounds = sounds_of_syllable(unicode.nfc(letters), symbols)
-      syllables.push(Syllable { stress, sounds, fixed_letters, printed_at })
+      syllables.push(Syllable { stress, sounds, fixed_letters, first_at, last_at })
     } else if stress is not :unstressed {
       fail Flag.stray_stress
     }

@@ -146,6 +146,11 @@ fn Split.leaves_out(self, syllables: [Syllable]) -> Bool {
   not letters_of(syllables).any(letter => letters_of(@reading()).has(letter))
 }
 
+fn Split.replaces_what_is_kept_by(self, other: Split) -> Bool {
+  kept = letters_of(other.before + other.after)
+  letters_of(@inside).any(letter => kept.has(letter))
+}
+
 // A hyphen may stand for nothing in a reading that leaves out all that it stands for in `longer`.
 fn Split.follows(self, longer: Split) -> Bool {
   @is_same_place(longer)
@@ -168,7 +173,7 @@ pub fn Alphabet.cheapest(self, full: Str, fragment: Str) -> List<Split> {
   chosen = splits.filter(
     split => best.all(longer => split.follows(longer)) and @cost(split.inside, fullest) == least
   )
-  if chosen.any(a => chosen.any(b => a != b and a.reading() == b.reading())) { fail Refusal.tie }
+  if chosen.any(a => chosen.any(b => a.replaces_what_is_kept_by(b))) { fail Refusal.tie }
   chosen
 }
 

@@ -56,7 +56,19 @@ pub spec fn Search.same_stretch(self, first: Site, second: Site) -> Bool {
 
 // They're two places in one reading, or in different parts of the printed form.
 pub spec fn Search.are_rivals(self, first: Site, second: Site) -> Bool {
-  first != second and (first.reading == second.reading or not @same_stretch(first, second))
+  (first != second and first.reading == second.reading)
+    or not @same_stretch(first, second)
+    or @reaches_into_kept(first, second)
+}
+
+// In the printed form, `site` reaches as far as a letter that `other` leaves to a hyphen.
+pub spec fn Search.reaches_into_kept(self, site: Site, other: Site) -> Bool {
+  if not (@has(site) and @has(other)) { return false }
+  (ours, theirs) = (@readings[site.reading], @readings[other.reading])
+  (other.place.start > 0
+      and ours[site.place.start].first_at <= theirs[other.place.start - 1].last_at)
+    or (other.place.end < theirs.size
+      and ours[site.place.end - 1].last_at >= theirs[other.place.end].first_at)
 }
 
 // The fragment goes into its best sites, and into those that are the same but for a hyphen that
@@ -79,10 +91,10 @@ pub spec fn Search.spares_hyphens(self, site: Site, best: Site) -> Bool {
   (ours, theirs) = (@readings[site.reading], @readings[best.reading])
   (site.place.start > 0
       or best.place.start == 0
-      or ours[0].printed_at > theirs[best.place.start - 1].printed_at)
+      or ours[0].first_at > theirs[best.place.start - 1].last_at)
     and (site.place.end < ours.size
       or best.place.end == theirs.size
-      or ours[ours.size - 1].printed_at < theirs[best.place.end].printed_at)
+      or ours[ours.size - 1].last_at < theirs[best.place.end].first_at)
 }
 
 pub spec fn Search.is_tie(self, first: Site, second: Site) -> Bool {

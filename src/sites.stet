@@ -178,13 +178,12 @@ fn Site.takes_from_hyphen(
   takes_before = hyphens.before
     and @place.start == 0
     and winners.any(
-      winner => full[0].printed_at <= readings[winner.reading][winner.place.start - 1].printed_at
+      winner => full[0].first_at <= readings[winner.reading][winner.place.start - 1].first_at
     )
   takes_after = hyphens.after
     and @place.end == full.size
     and winners.any(
-      winner => full[full.size - 1].printed_at
-        >= readings[winner.reading][winner.place.end].printed_at
+      winner => full[full.size - 1].first_at >= readings[winner.reading][winner.place.end].first_at
     )
   takes_before or takes_after
 }
@@ -207,7 +206,9 @@ fn best_sites(
 
   claim if succeeds {
     every first in result.0 {
-      every second in result.0 { not search.are_rivals(first, second) }
+      every second in result.0 {
+        search.same_stretch(first, second) and (first == second or first.reading != second.reading)
+      }
     }
   }
 
