@@ -23,7 +23,7 @@
 - If an entry's first form is flagged, all of its forms are printed as `[? form]`, with one message.
 - A tie is flagged even if both places would give the same pronunciation. The message names two of the places.
 - A fragment is placed with its optional parts in, and all of its readings go to that place.
-- If the full form has optional parts, a fragment goes into just those readings where it fits best. It goes into one place in each.
+- If the full form has optional parts, a fragment goes into just those readings where it fits best. It goes into one place in each. If it would replace a letter in one of them and keep it in another, that's a tie, as in `(pə.)(kə.)li, sə-`.
 - A hyphen may stand for nothing, but only in a reading that leaves out all the syllables that it stands for in the others, as in `(ə)ˈbaʊt, -ˈbuːt`. The place has to cost the same there as in the others.
 - If a fragment brings a primary stress to syllables that had none, the displaced primary stress becomes secondary.
 - A fragment can take over the primary stress only if it has one syllable, or as many as it replaces, and that syllable is unmarked. Otherwise it's flagged. A syllable that it drops counts as one that it replaces.

@@ -70,7 +70,7 @@ The proofs start from a form that has been read, and end before its text is prin
 **Placing a fragment**
 - A place's cost is that of the cheapest edit, by the table above.
 - Of all the places that a fragment's hyphens allow, in all the readings of the full form, it goes into just the cheapest. It also goes into the same place, at the same cost, in a reading that leaves out what a hyphen stands for. It never goes into two places in one reading.
-- It's flagged as a tie exactly when two such places are in one reading, or have different numbers of letters outside parentheses before or after them. It's flagged as having no place exactly when its hyphens allow none.
+- It's flagged as a tie exactly when two such places are in one reading, or have different numbers of letters outside parentheses before or after them, or one reaches a printed letter that the other leaves to a hyphen. It's flagged as having no place exactly when its hyphens allow none.
 - Its place takes in the syllable before it exactly when the rule for dropped syllables says so, even if that's the word's first. A hyphen in front always stands for a syllable in at least one reading.
 
 **Expanding it**

@@ -16,10 +16,11 @@ pub spec data Search {
   symbols: Symbols,
 }
 
-pub spec fn Search.has(self, site: Site) -> Bool {
-  site.reading < @readings.size
-    and site.place.start < site.place.end <= @readings[site.reading].size
+pub spec fn has_site(readings: [Pronunciation], site: Site) -> Bool {
+  site.reading < readings.size and site.place.start < site.place.end <= readings[site.reading].size
 }
+
+pub spec fn Search.has(self, site: Site) -> Bool { has_site(@readings, site) }
 
 pub spec fn Search.is_allowed(self, site: Site) -> Bool {
   @has(site)
@@ -58,13 +59,13 @@ pub spec fn Search.same_stretch(self, first: Site, second: Site) -> Bool {
 pub spec fn Search.are_rivals(self, first: Site, second: Site) -> Bool {
   (first != second and first.reading == second.reading)
     or not @same_stretch(first, second)
-    or @reaches_into_kept(first, second)
+    or reaches_into_kept(@readings, first, second)
 }
 
 // In the printed form, `site` reaches as far as a letter that `other` leaves to a hyphen.
-pub spec fn Search.reaches_into_kept(self, site: Site, other: Site) -> Bool {
-  if not (@has(site) and @has(other)) { return false }
-  (ours, theirs) = (@readings[site.reading], @readings[other.reading])
+pub spec fn reaches_into_kept(readings: [Pronunciation], site: Site, other: Site) -> Bool {
+  if not (has_site(readings, site) and has_site(readings, other)) { return false }
+  (ours, theirs) = (readings[site.reading], readings[other.reading])
   (other.place.start > 0
       and ours[site.place.start].first_at <= theirs[other.place.start - 1].last_at)
     or (other.place.end < theirs.size

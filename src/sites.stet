@@ -3,7 +3,7 @@ import ./flag { Flag }
 import ./form { Hyphens }
 import ./placement { Place, beats, best_fit }
 import ./pronunciation { Pronunciation, Syllable, spell }
-import ./search { Search, fixed_letters }
+import ./search { Search, fixed_letters, has_site, reaches_into_kept }
 import ./shortening { drops_syllable, would_double }
 import ./similarity { distance }
 import ./symbols { Symbols }
@@ -163,7 +163,48 @@ fn cheapest_sites(
     }
   }
 
+  if find_overlap(sites, readings) is some((keeper, rival)) {
+    fail ambiguity(keeper, rival, readings, symbols)
+  }
+
   sites
+}
+
+// Sites in one stretch can still differ in its optional parts, as ˈmɪl.ɪ[jən] and ˈmɪl[ɪ.ən] do in
+// ˈmɪl.(ɪ.)(j)ən. Returns one that keeps a letter, and one that reaches as far as that letter.
+fn find_overlap(sites: [Site], readings: [Pronunciation]) -> (Site, Site)? {
+  proved require every site in sites { has_site(readings, site) }
+  claim if result is some((keeper, rival)) {
+    sites.has(keeper) and sites.has(rival) and reaches_into_kept(readings, rival, keeper)
+  } else {
+    every keeper in sites {
+      every rival in sites { not reaches_into_kept(readings, rival, keeper) }
+    }
+  }
+
+  earliest = try sites.min_by(site => site.first_at(readings))
+  latest = try sites.max_by(site => site.last_at(readings))
+  for site in sites {
+    full = readings[site.reading]
+    if full.get(site.place.start - 1) is some(kept)
+        and kept.last_at >= earliest.first_at(readings) {
+      return (site, earliest)
+    }
+
+    if full.get(site.place.end) is some(kept) and kept.first_at <= latest.last_at(readings) {
+      return (site, latest)
+    }
+  }
+
+  none
+}
+
+fn Site.first_at(self, readings: [Pronunciation]) -> Size {
+  readings[@reading][@place.start].first_at
+}
+
+fn Site.last_at(self, readings: [Pronunciation]) -> Size {
+  readings[@reading][@place.end - 1].last_at
 }
 
 // Whether the site leaves a hyphen nothing, in a reading that has something for it to stand for.
@@ -178,12 +219,12 @@ fn Site.takes_from_hyphen(
   takes_before = hyphens.before
     and @place.start == 0
     and winners.any(
-      winner => full[0].first_at <= readings[winner.reading][winner.place.start - 1].first_at
+      winner => full[0].first_at <= readings[winner.reading][winner.place.start - 1].last_at
     )
   takes_after = hyphens.after
     and @place.end == full.size
     and winners.any(
-      winner => full[full.size - 1].first_at >= readings[winner.reading][winner.place.end].first_at
+      winner => full[full.size - 1].last_at >= readings[winner.reading][winner.place.end].first_at
     )
   takes_before or takes_after
 }
