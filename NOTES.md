@@ -2,7 +2,7 @@
 
 ## Open questions about the spec
 - **Can a fragment that drops a syllable leave its hyphen only an optional syllable to stand for?** We take it that it can, as any other fragment can. So `(ri-)ˈnü-wəl, -ˈnül` gives `ri-ˈnül` and `ˈnül`. Otherwise the short reading would give `ˌnü-ˈnül`.
-- **How many optional parts may a form have?** The spec gives no limit, but each doubles the memory, and running out would end the run, against rule 7. We flag a form that has over 65,536 readings, which is 16 pairs of parentheses.
+- **How large may an entry be?** The spec gives no limit, but one garbled line could use up the memory or run for hours, against rule 7. We flag a form that has over 65,536 readings, which is 16 pairs of parentheses, and an entry that takes over 1 GB or a minute. So an entry near that minute may be flagged on one machine and not on another. A limit on a form's length would be the same everywhere, but would refuse more.
 - **May `clip` move a break out of parentheses to make a piece shorter?** We take it that rule 4 is about runs of the text as it was written. So against `ˈfæm.ɪ.li`, `ˈfæm.(ə).li` clips to `-(ə)-`, but `ˈfæm.(ə.)li` only to `-(ə.)li`.
 
 ## Rules that must always hold
@@ -20,7 +20,7 @@
 - Syllables are marked in the input. A stretch with two vowels and no break is flagged.
 - A fragment always refers to an entry's first form, even if the entry has other complete ones.
 - A fragment is made of whole syllables, so `-z-` is flagged. So is a form with a space in it.
-- If an entry's first form is flagged, all of its forms are printed as `[? form]`, with one message.
+- If an entry's first form is flagged, or the entry takes too much time or memory, all of its forms are printed as `[? form]`, with one message.
 - A tie is flagged even if both places would give the same pronunciation. The message names two of the places.
 - A fragment is placed with its optional parts in, and all of its readings go to that place.
 - If the full form has optional parts, a fragment goes into just those readings where it fits best. It goes into one place in each. If it would replace a letter in one of them and keep it in another, that's a tie, as in `(pə.)(kə.)li, sə-`.

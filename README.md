@@ -96,9 +96,12 @@ Every clipped form expands back to exactly the pronunciations that were clipped.
 - Spelling a pronunciation, printing a cut and measuring its width, and the order in which pronunciations are listed.
 - Which of two equally short pieces `clip` chooses.
 - That the commands pass on the reason for a flag, and add no flags but those for a form that can't be read, has no sounds or too many readings or, in `clip`, repeats the full form.
+- That an entry which takes too much memory or time is flagged. The test for time is slow/endless.sh, which has to be run by hand.
 - Splitting a line into forms and joining them again, that each line gives one line of output, the messages and the exit codes.
 
 src/reference.tests is a slow, plain version of both commands that shares no code with the program. The tests compare the two on generated forms, with either kind of break, and with optional sounds, syllables and stress marks. test/large.sh clips and expands 100,000 entries in each of the tables.
 
 ## Speed
-200,000 ordinary entries take about 1 second to expand and 6 to clip. Each pair of parentheses in a form doubles the time and memory for its entry, and 16 pairs in 17 syllables take about 400 MB. Clipping two unrelated forms takes a second if they have 30 syllables, and over a minute at 60.
+200,000 ordinary entries take about 1 second to expand and 6 to clip. Each pair of parentheses in a form doubles the time and memory for its entry, and 16 pairs in 17 syllables take about 400 MB. Clipping two unrelated forms takes a second if they have 30 syllables, and seven at 45.
+
+An entry that takes more than about 1 GB, or a minute of processor time, is flagged, and the run goes on. Stet's runtime also says on standard error where it was stopped.

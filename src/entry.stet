@@ -19,6 +19,13 @@ pub fn clip(line: Str, symbols: Symbols) -> Outcome {
   clip_forms(forms, symbols).finish(headword)
 }
 
+// Hands the whole entry to an editor.
+pub fn give_up(line: Str, take flag: Flag) -> Outcome {
+  (headword, forms) = split(line)
+  draft = if forms.is_empty() { Draft {} } else { query_all(forms, flag) }
+  draft.finish(headword)
+}
+
 fn expand_forms(forms: [Str], symbols: Symbols) -> Draft {
   claim if forms.size > 0 and FullForm.read(forms[0], symbols) fails flag {
     result.queries_all(forms, flag)

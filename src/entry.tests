@@ -29,6 +29,15 @@ test "if the first form is flagged, the whole entry is queried" {
   expect clip("ˈiː-, ˈaɪ.ðə", ipa()) == outcome
 }
 
+test "so is an entry that's given up on" {
+  expect give_up("either\tˈaɪ.ðə,ˈiː-", :too_slow) == Outcome {
+    line: "either\t[? ˈaɪ.ðə], [? ˈiː-]",
+    flagged: [Flagged { form: "ˈaɪ.ðə", flag: :too_slow }],
+  }
+
+  expect give_up(" ", :too_large) == Outcome { line: " ", flagged: [] }
+}
+
 test "clipping keeps the first form as it's written, and goes on after a flag" {
   outcome = clip("whether\tˈ(h)weð.ə, ˈweðə, ˈ(h)weð.ɚ", ipa())
   expect outcome.line == "whether\tˈ(h)weð.ə, [? ˈweðə], -ɚ"

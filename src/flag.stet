@@ -14,6 +14,8 @@ pub type Flag =
   | ambiguous(first_place: Text, second_place: Text)
   | unclear_stress
   | repeats_full_form
+  | too_slow
+  | too_large
 
 pub fn Flag.message(self) -> Text {
   match self {
@@ -30,6 +32,8 @@ pub fn Flag.message(self) -> Text {
     :ambiguous(first, second) => "fits two places equally well: {first} and {second}"
     :unclear_stress => "replaces the primary stress, and doesn't show where it goes"
     :repeats_full_form => "only repeats the full form"
+    :too_slow => "starts an entry that takes too much time"
+    :too_large => "starts an entry that takes too much memory"
   }
 }
 

@@ -1,7 +1,9 @@
 // variants expand|clip --symbols TABLE [FILE]
 import cli
 import io
+import tasks
 import ./entry
+import ./flag { Flag }
 import ./symbols { Symbols }
 
 // Expands a dictionary's clipped pronunciations, or clips complete ones for print.
@@ -19,6 +21,11 @@ Options is cli.Cli { symbols as "-s --symbols TABLE", command as "COMMAND" }
 const exit_flagged: u8 = 1
 const exit_failed: u8 = 2
 
+// An entry's cost grows much faster than its length, so without these one garbled line could end
+// the run, or hold it up for hours. They're far more than a real word needs.
+const max_entry_time = 1m
+const max_entry_bytes = 1 << 30
+
 // Something that stops the whole run.
 type Failure { message: Text }
 
@@ -31,13 +38,26 @@ fn read_symbols(file: cli.File) -> Symbols {
   }
 }
 
+fn within_limits(line: Str, convert: concurrent fn(Str) -> entry.Outcome) -> entry.Outcome {
+  limits = tasks.Limits { cpu: :total(max_entry_time), memory: max_entry_bytes }
+  tasks.isolated(limits: limits, () => convert(line)) catch tasks.StopReport(stop) {
+    flag: Flag = match stop.reason {
+      :cpu => :too_slow
+      :memory => :too_large
+      :panic | :canceled | :shutdown => panic("only a limit stops an entry")
+    }
+
+    entry.give_up(line, flag)
+  }
+}
+
 // Returns whether anything was flagged.
-fn convert_lines(file: cli.FileOrDash?, convert: fn(Str) -> entry.Outcome) -> Bool {
+fn convert_lines(file: cli.FileOrDash?, convert: concurrent fn(Str) -> entry.Outcome) -> Bool {
   var line_number = 0, has_flags = false
   io.reader_or_stdin(file?.path()).each_line(bytes => {
     line_number += 1
     line = bytes.utf8() else fail Failure { message: "line {line_number} isn't UTF-8" }
-    outcome = convert(line)
+    outcome = within_limits(line, convert)
     Console.print(outcome.line)
     for flagged in outcome.flagged {
       report("line {line_number}: \"{flagged.form}\" {flagged.flag.message()}")
