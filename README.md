@@ -74,13 +74,15 @@ The proofs start from a form that has been read, and end before its text is prin
 - Its place takes in the syllable before it exactly when the rule for dropped syllables says so, even if that's the word's first. A hyphen in front always stands for a syllable in at least one reading.
 
 **Expanding it**
-- Every reading of the fragment is put in every place that was found, and nothing else is listed.
+- Every reading of the fragment is put in every place that was found, and nothing else is listed. A complete form gives all of its readings.
+- A fragment that can't be placed is flagged for that reason. One that can is only flagged for its stress, for giving over 65,536 pronunciations, or for giving one with no sounds.
 - That changes none of its sounds, and none of those around it.
 - Every stress mark stays with its syllable, except as Stress above says. A primary stress that's taken over goes to the fragment's only syllable, or to the one in the same position if it has as many as it replaces. It's flagged exactly when there's no such syllable, or that one has a mark.
 - A word that had one primary stress is left with exactly one, unless the fragment has several.
 
 **Clipping**
 - `clip` either leaves a form as it is, or cuts out a run of whole syllables. The cut splits no syllable in any reading, and is beside a syllable break or before a stress mark.
+- It flags just the forms that `expand` does, for the same reason, and those that only repeat the full form.
 - It considers every such run of a complete form, and none that's shorter than its choice also expands back.
 - No symbol in a table contains a break, a stress mark, a hyphen, a comma or a parenthesis, so a cut can't split one. Where several symbols match, the longest is taken.
 
@@ -95,7 +97,7 @@ Every clipped form expands back to exactly the pronunciations that were clipped.
 - Reading a form: expanding its parentheses, finding its syllables, and noting where their letters were printed, which the proofs about placing rely on.
 - Spelling a pronunciation, printing a cut and measuring its width, and the order in which pronunciations are listed.
 - Which of two equally short pieces `clip` chooses.
-- That the commands pass on the reason for a flag, and add no flags but those for a form that can't be read, has no sounds or too many readings or, in `clip`, repeats the full form.
+- That an entry prints and reports nothing more than its forms give.
 - That an entry which takes too much memory or time is flagged. The test for time is slow/endless.sh, which has to be run by hand.
 - Splitting a line into forms and joining them again, that each line gives one line of output, the messages and the exit codes.
 

@@ -2,6 +2,7 @@
 import ./flag { Flag }
 import ./form { Form }
 import ./pronunciation { Pronunciation, max_readings, spell }
+import ./search { has_site }
 import ./sites { Site }
 import ./splice { splice }
 import ./symbols { Symbols }
@@ -29,6 +30,30 @@ pub fn expand(full: FullForm, text: Str, symbols: Symbols) -> List<Text> {
     result == spell_all(fill(full.readings, found, fragments), symbols)
   }
 
+  // A complete form that can be read gives all of its readings. These are what `clip` has to keep.
+  claim if Form.read(text, symbols.marks) returns printed
+      and not printed.is_fragment()
+      and pronunciation.of_form(printed, symbols) returns all {
+    succeeds and result == spell_all(all, symbols)
+  }
+
+  // A fragment that can't be placed is flagged for that reason.
+  claim if Form.read(text, symbols.marks) returns printed
+      and printed.is_fragment()
+      and pronunciation.of_form(printed, symbols) returns fragments
+      and sites.find(full.readings, fragments[0], printed.hyphens, symbols) fails reason {
+    fails flag and flag == reason
+  }
+
+  // One whose places can be filled is only refused for too many pronunciations, or an empty one.
+  claim if Form.read(text, symbols.marks) returns printed
+      and printed.is_fragment()
+      and pronunciation.of_form(printed, symbols) returns fragments
+      and sites.find(full.readings, fragments[0], printed.hyphens, symbols) returns found
+      and fill(full.readings, found, fragments) returns filled {
+    fails == (filled.size > 65_536 or any syllables in filled { syllables.is_empty() })
+  }
+
   form = Form.read(text, symbols.marks)
   readings = pronunciation.of_form(form, symbols)
   if not form.is_fragment() { return spell_all(readings, symbols) }
@@ -43,12 +68,19 @@ pub fn expand(full: FullForm, text: Str, symbols: Symbols) -> List<Text> {
 
 // Puts each of a fragment's readings in each place.
 fn fill(full: [Pronunciation], places: [Site], readings: [Pronunciation]) -> List<Pronunciation> {
+  proved require every site in places { has_site(full, site) }
   claim if succeeds {
     result.size == places.size * readings.size and every at, site in places {
       every which, fragment in readings {
         result[at * readings.size + which] == splice(full[site.reading], site.place, fragment)
       }
     }
+  }
+
+  claim if every site in places {
+    every fragment in readings { splice(full[site.reading], site.place, fragment) returns _ }
+  } {
+    succeeds
   }
 
   var expanded = List<Pronunciation>()
