@@ -87,7 +87,7 @@ The proofs start from a form that has been read, and end before its text is prin
 - No symbol in a table contains a break, a stress mark, a hyphen, a comma or a parenthesis, so a cut can't split one. Where several symbols match, the longest is taken.
 
 **Entries**
-- Each form of an entry is either converted and kept for printing, or kept as `[? form]` and reported. A form that's expanded gives at least one pronunciation. If the first form is flagged, all of them are kept as `[? form]`, and the first is reported.
+- Each form of an entry is either converted and kept for printing, or kept as `[? form]` and reported. A form that's expanded gives at least one pronunciation, and nothing is kept that no form gave. If the first form is flagged, all of them are kept as `[? form]`, and the first is reported.
 
 ## What's checked on every call
 Every clipped form expands back to exactly the pronunciations that were clipped. `clip` expands each piece from its printed text before it chooses it, and it's proved never to return one that fails this check.
@@ -97,7 +97,7 @@ Every clipped form expands back to exactly the pronunciations that were clipped.
 - Reading a form: expanding its parentheses, finding its syllables, and noting where their letters were printed, which the proofs about placing rely on.
 - Spelling a pronunciation, printing a cut and measuring its width, and the order in which pronunciations are listed.
 - Which of two equally short pieces `clip` chooses.
-- That an entry prints and reports nothing more than its forms give.
+- That a form that's converted isn't also reported, and that `expand` lists a pronunciation only once.
 - That an entry which takes too much memory or time is flagged. The test for time is slow/endless.sh, which has to be run by hand.
 - Splitting a line into forms and joining them again, that each line gives one line of output, the messages and the exit codes.
 

@@ -41,6 +41,16 @@ fn expand_forms(forms: [Str], symbols: Symbols) -> Draft {
     }
   }
 
+  // Nothing is printed that none of the forms gave.
+  claim if forms.size > 0 and FullForm.read(forms[0], symbols) returns full {
+    every printed in result.forms {
+      full.spellings(symbols).has(printed) or any form in forms[1..] {
+        (expansion.expand(full, form, symbols) returns spellings and spellings.has(printed))
+          or (expansion.expand(full, form, symbols) fails _ and printed == queried(form))
+      }
+    }
+  }
+
   var draft = Draft {}
   first = forms.first() else return draft
   full = FullForm.read(first, symbols) catch flag { return query_all(forms, flag) }
@@ -120,6 +130,7 @@ spec fn Draft.queries_all(self, forms: [Str], flag: Flag) -> Bool {
 // Adds the pronunciations that an earlier form hasn't already given.
 fn Draft.add_new(edit self, spellings: [Text]) {
   claim @prints_all(spellings) and @prints_all(old @forms) and @flagged == old @flagged
+  claim every form in @forms { spellings.has(form) or (old @forms).has(form) }
 
   for spelling in spellings {
     if @listed.has(spelling) { continue }
