@@ -73,7 +73,6 @@ pub fn find(
           and fixed_letters(readings[site.reading][..site.place.start - 1]) == 0)
   }
 
-  prove hyphen_is_optional == any site in cheapest { search.leaves_only_optional(site) }
   prove hyphen_is_optional == any site: Site { search.leaves_only_optional(site) }
 
   cheapest.map(site => {
