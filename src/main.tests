@@ -1,10 +1,11 @@
 // These tests run the real main on a simulated machine.
 import server/scenarios { CommandResult, run_command, start_command, write_file }
-import ./fixtures { ipa_file }
+import ./fixtures { ipa_file, respelling_file }
 
 fn with_tool(scene: fn()) {
   scenarios.run(main, autostart: false, files: [("in", "either\tˈaɪ.ðə, ˈiː-\r\n")], () => {
     write_file("ipa", ipa_file)
+    write_file("respelling", respelling_file)
     scene()
   })
 }
@@ -41,6 +42,41 @@ test "a tie is flagged for an editor, and the run goes on" with scenarios {
       stderr: "variants: line 1: \"-sə-\" fits two places equally well: "
         + "ˈdef.ɪ[nɪ]tɪ.vi and ˈdef.ɪ.nɪ[tɪ]vi\n",
     }
+  })
+}
+
+test "expand flags a fragment that gives nothing new" with scenarios {
+  with_tool(() => {
+    input = "probably\tˈprä-bə-blē, -blē, ˈprä-lē\nˈhis-t(ə-)rē, -rē\nˈprä-bə-blē, prä-\n"
+    expect run_command("expand -s respelling", input: input) == CommandResult {
+      exit_code: 1,
+      stdout: "probably\tˈprä-bə-blē, [? -blē], ˈprä-lē\n"
+        + "ˈhis-tə-rē, ˈhis-trē, [? -rē]\n"
+        + "ˈprä-bə-blē, [? prä-]\n",
+      stderr: "variants: line 1: \"-blē\" only repeats the full form\n"
+        + "variants: line 2: \"-rē\" only repeats the full form\n"
+        + "variants: line 3: \"prä-\" only repeats the full form\n",
+    }
+  })
+}
+
+test "so does clip, but it flags a complete form only for repeating every reading" with scenarios {
+  with_tool(() => {
+    input = "ˈhis-t(ə-)rē, -rē\nˈhis-t(ə-)rē, ˈhis-trē\nˈhis-tə-rē, ˈhis-tə-rē\n"
+    expect run_command("clip -s respelling", input: input) == CommandResult {
+      exit_code: 1,
+      stdout: "ˈhis-t(ə-)rē, [? -rē]\nˈhis-t(ə-)rē, ˈhis-trē\nˈhis-tə-rē, [? ˈhis-tə-rē]\n",
+      stderr: "variants: line 1: \"-rē\" only repeats the full form\n"
+        + "variants: line 3: \"ˈhis-tə-rē\" only repeats the full form\n",
+    }
+  })
+}
+
+test "one new pronunciation is enough, even if another alternative gives it too" with scenarios {
+  with_tool(() => {
+    input = "ˈhis-tə-rē, -t(ə-)rē\nˈhis-tə-rē, ˈhis-trē, -trē\nˈhis-t(ə-)rē, ˈhis-trē\n"
+    expect run_command("expand -s respelling", input: input)
+      == CommandResult { stdout: "ˈhis-tə-rē, ˈhis-trē\n".repeat(3) }
   })
 }
 
