@@ -76,6 +76,7 @@ fn refusal_for(flag: Flag) -> Refusal {
     :ambiguous(_, _) => :tie
     :unclear_stress => :unclear_stress
     :no_sounds => :no_sounds
+    :repeats_full_form => :repeats
     else => panic("every form can be read, but one {flag.message()}")
   }
 }
@@ -114,6 +115,22 @@ test "it does so for every choice of stress marks, optional or not" {
   for mark in marks {
     for fragment in ["{mark}tai-", "-{mark}ka-", "-{mark}ka.tai", "-{mark}ka", "{mark}tai.ˌki-"] {
       check_expansion(style, word, fragment)
+    }
+  }
+}
+
+test "it does so if it's cut from one of the word's own readings" (
+  style: Style,
+  word: Word,
+  which: u8,
+) {
+  readings = hyphenated.expand("", Style.hyphens.written(joined(word)))
+  syllables = readings[Int(which) % readings.size].split('-').list()
+  for start in 0..syllables.size {
+    for end in start + 1..=syllables.size {
+      before = if start > 0 { "-" } else { "" }
+      after = if end < syllables.size { "-" } else { "" }
+      check_expansion(style, joined(word), "{before}{syllables[start..end].join(".")}{after}")
     }
   }
 }

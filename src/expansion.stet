@@ -22,6 +22,13 @@ pub fn FullForm.spellings(self, symbols: Symbols) -> List<Text> { spell_all(@rea
 pub fn expand(full: FullForm, text: Str, symbols: Symbols) -> List<Text> {
   claim if succeeds { result.size > 0 }
 
+  // No variant vanishes: a fragment that isn't flagged gives something that the first form lacks.
+  claim if succeeds and Form.read(text, symbols.marks).is_fragment() {
+    any spelling in result {
+      every reading in full.readings { spelling != spell(reading, symbols) }
+    }
+  }
+
   // What's listed for a fragment is what its places give when they're filled.
   claim if succeeds and Form.read(text, symbols.marks).is_fragment() {
     printed = Form.read(text, symbols.marks)

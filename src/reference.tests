@@ -21,7 +21,7 @@ pub fn Alphabet.symbols(self) -> Symbols {
   Symbols.read((lines + @similar.map(((a, b)) => "similar {a} {b}")).join("\n"))
 }
 
-pub type Refusal = no_room | tie | unclear_stress | no_sounds
+pub type Refusal = no_room | tie | unclear_stress | no_sounds | repeats
 
 // A character, and where it was printed.
 data Letter { text: Text, at: Int, is_optional: Bool }
@@ -247,12 +247,14 @@ pub fn Alphabet.join(self, syllables: [Text]) -> Text {
 // `form` may be a fragment or a complete form.
 pub fn Alphabet.expand(self, full: Str, form: Str) -> List<Text> {
   var words = @readings(form)
-  if form.starts_with("-") or form.ends_with("-") {
+  is_fragment = form.starts_with("-") or form.ends_with("-")
+  if is_fragment {
     words = @replaced(full, form).flat_map(split => words.map(reading => split.filled(reading)))
   }
 
   if words.any(word => word.is_empty()) { fail Refusal.no_sounds }
   spellings = words.map(word => @join(word.map(part => part.mark + part.sounds.join(""))))
+  if is_fragment and Set.of(@expand(full, full)).has_all(Set.of(spellings)) { fail Refusal.repeats }
   Set.of(spellings).keys().sorted().sorted_by(spelling => -spelling.char_count())
 }
 
