@@ -4,7 +4,6 @@
 - **Can a fragment that drops a syllable leave its hyphen only an optional syllable to stand for?** We take it that it can, as any other fragment can. So `(ri-)ˈnü-wəl, -ˈnül` gives `ri-ˈnül` and `ˈnül`. Otherwise the short reading would give `ˌnü-ˈnül`.
 - **How large may an entry be?** The spec gives no limit, but one garbled line could use up the memory or run for hours, against rule 7. We flag a form that has over 65,536 readings, which is 16 pairs of parentheses, and an entry that takes over 1 GB or a minute. So an entry near that minute may be flagged on one machine and not on another. A limit on a form's length would be the same everywhere, but would refuse more.
 - **May `clip` move a break out of parentheses to make a piece shorter?** We take it that rule 4 is about runs of the text as it was written. So against `ˈfæm.ɪ.li`, `ˈfæm.(ə).li` clips to `-(ə)-`, but `ˈfæm.(ə.)li` only to `-(ə.)li`.
-- **Should `expand` flag a fragment that changes nothing?** `ˈprä-bə-blē, -blē` probably means `ˈprä-blē`, but it fits the last syllable exactly. `expand` lists the full form once, so the variant disappears with no flag. `clip` does flag it.
 - **May an entry have columns after its pronunciations?** We take it that it can't. In `either⇥ˈaɪ.ðə, ˈiː-⇥n`, where ⇥ is a tab, only `n` is read, so the fragment is copied with no flag. We could read the second column in place of the last.
 - **Should a consonant that loses its vowel join the next syllable, across a stress mark?** We flag `ˈse-p(ə-)ˌrāt`, since its short reading leaves `p` by itself. It could give `ˈse-ˌprāt`.
 
@@ -17,6 +16,7 @@
 6. A word with one primary stress still has exactly one after expanding, unless the fragment itself has several.
 7. Nothing is lost silently: each line of input gives one line of output, and what can't be done is flagged.
 8. A fragment that drops a syllable, by the rule in README.md, replaces all the syllables that it was shortened from.
+9. A fragment that isn't flagged gives at least one pronunciation that the first form lacks.
 
 ## Other rules
 - Everything up to a line's last tab is copied unchanged, and so is a blank line.
@@ -33,7 +33,8 @@
 - `expand` lists each pronunciation once in an entry, in the order of the forms, and each form's longest first.
 - `expand` writes Unicode's composed form (NFC). Before a stress mark it writes no dot, but does write a hyphen if that's the break. `clip` keeps the spelling that it was given.
 - Shortest means the fewest printed characters, counting hyphens but not diacritics. The complete form wins a tie, and then the earlier piece.
-- `clip` keeps parentheses and stress marks, and never adds any. It leaves a fragment as it is, if that can be placed, and flags an alternative that only repeats the full form.
+- `clip` keeps parentheses and stress marks, and never adds any. It leaves a fragment as it is, unless `expand` would flag it.
+- `clip` flags a complete alternative that has just the first form's pronunciations, and leaves one that has only some of them as it is. `expand` flags neither.
 - A table's symbols and marks are taken in NFC. So an entry is flagged if it has a stress mark that NFC changes, such as U+1FFD, or two symbols that NFC joins into an unlisted one, such as Hangul jamo.
 - In a table, a `#` after a keyword is a symbol, and doesn't start a comment.
 - A line that isn't UTF-8 stops the run.

@@ -26,6 +26,7 @@ An entry is one line of UTF-8: the full pronunciation and then its alternatives,
 
 - Syllables are separated by a break or a stress mark.
 - A hyphen at either end of an alternative stands for one or more syllables of the full form.
+- Such a *fragment* is flagged if the full form already has every pronunciation that it gives, as in `ˈprä-bə-blē, -blē`. It may repeat another alternative.
 - Parentheses hold something optional, as in `ˈlʌn(t)ʃ`, `ˈfæm.(ə.)li` or `(ˌ)təʊ`. They don't nest. A form with more than 16 pairs is flagged, and so is a fragment that would have over 65,536 readings in its full form.
 
 ## The table of symbols
@@ -75,14 +76,15 @@ The proofs start from a form that has been read, and end before its text is prin
 
 **Expanding it**
 - Every reading of the fragment is put in every place that was found, and nothing else is listed. A complete form gives all of its readings.
-- A fragment that can't be placed is flagged for that reason. One that can is only flagged for its stress, for giving over 65,536 pronunciations, or for giving one with no sounds.
+- A fragment that can't be placed is flagged for that reason. One that can is only flagged for its stress, for giving over 65,536 pronunciations, for giving one with no sounds, or for giving only the full form's.
+- A fragment that isn't flagged gives at least one pronunciation that the full form lacks.
 - That changes none of its sounds, and none of those around it.
 - Every stress mark stays with its syllable, except as Stress above says. A primary stress that's taken over goes to the fragment's only syllable, or to the one in the same position if it has as many as it replaces. It's flagged exactly when there's no such syllable, or that one has a mark.
 - A word that had one primary stress is left with exactly one, unless the fragment has several.
 
 **Clipping**
 - `clip` either leaves a form as it is, or cuts out a run of whole syllables. The cut splits no syllable in any reading, and is beside a syllable break or before a stress mark.
-- It flags just the forms that `expand` does, for the same reason, and those that only repeat the full form.
+- It flags just the forms that `expand` does, for the same reason, and complete ones that have exactly the full form's pronunciations.
 - It considers every such run of a complete form, and none that's shorter than its choice also expands back.
 - No symbol in a table contains a break, a stress mark, a hyphen, a comma or a parenthesis, so a cut can't split one. Where several symbols match, the longest is taken.
 

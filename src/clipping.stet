@@ -10,7 +10,7 @@ import ./symbols { Symbols }
 pub fn clip(full: FullForm, text: Str, symbols: Symbols) -> Text {
   claim if succeeds { expand(full, result, symbols) == expand(full, text, symbols) }
 
-  // It refuses just what `expand` does, for the same reason, and what only repeats the full form.
+  // It refuses just what `expand` does, for the same reason, and a copy of the whole full form.
   claim if expand(full, text, symbols) fails reason { fails flag and flag == reason }
   claim if expand(full, text, symbols) returns spellings {
     if spellings == full.spellings(symbols) { fails :repeats_full_form } else { succeeds }

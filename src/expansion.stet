@@ -18,6 +18,13 @@ pub fn FullForm.read(text: Str, symbols: Symbols) -> FullForm {
 
 pub fn FullForm.spellings(self, symbols: Symbols) -> List<Text> { spell_all(@readings, symbols) }
 
+pub fn FullForm.has_all(self, spellings: [Text], symbols: Symbols) -> Bool {
+  claim result == every spelling in spellings { @spellings(symbols).has(spelling) }
+
+  own = Set.of(@spellings(symbols))
+  spellings.all(spelling => own.has(spelling))
+}
+
 // `text` may be a fragment or a complete form.
 pub fn expand(full: FullForm, text: Str, symbols: Symbols) -> List<Text> {
   claim if succeeds { result.size > 0 }
@@ -52,13 +59,22 @@ pub fn expand(full: FullForm, text: Str, symbols: Symbols) -> List<Text> {
     fails flag and flag == reason
   }
 
-  // One whose places can be filled is only refused for too many pronunciations, or an empty one.
+  // One whose places can be filled is only refused for too many pronunciations, an empty one, or
+  // no new one.
   claim if Form.read(text, symbols.marks) returns printed
       and printed.is_fragment()
       and pronunciation.of_form(printed, symbols) returns fragments
       and sites.find(full.readings, fragments[0], printed.hyphens, symbols) returns found
       and fill(full.readings, found, fragments) returns filled {
-    fails == (filled.size > 65_536 or any syllables in filled { syllables.is_empty() })
+    if filled.size > 65_536 or any syllables in filled { syllables.is_empty() } {
+      fails
+    } else if every spelling in spell_all(filled, symbols) {
+      full.spellings(symbols).has(spelling)
+    } {
+      fails :repeats_full_form
+    } else {
+      succeeds
+    }
   }
 
   form = Form.read(text, symbols.marks)
@@ -70,7 +86,9 @@ pub fn expand(full: FullForm, text: Str, symbols: Symbols) -> List<Text> {
   if places.size * readings.size > max_readings { fail Flag.too_many_readings }
   expanded = fill(full.readings, places, readings)
   if expanded.any(syllables => syllables.is_empty()) { fail Flag.no_sounds }
-  spell_all(expanded, symbols)
+  spellings = spell_all(expanded, symbols)
+  if full.has_all(spellings, symbols) { fail Flag.repeats_full_form }
+  spellings
 }
 
 // Puts each of a fragment's readings in each place.

@@ -128,7 +128,14 @@ test "an ending keeps the start of the word, its own sounds and a primary stress
 ) {
   full = FullForm.read(written(word), sounds)
   spellings = expansion.expand(full, "-{written([ending])}", sounds) catch flag {
-    expect flag is :ambiguous(_, _) | :no_room | :unclear_stress
+    if flag is :repeats_full_form {
+      for added in plain_readings([ending]) {
+        expect plain_readings(word).any(reading => reading.last_items(added.size) == added)
+      }
+    } else {
+      expect flag is :ambiguous(_, _) | :no_room | :unclear_stress
+    }
+
     return
   }
 

@@ -73,8 +73,12 @@ fn check_expansion(word: [Text], fragment: [Text], hyphens: Hyphens) {
   }
 
   place = Place { start: splits[0].before.size, end: word.size - splits[0].after.size }
-  expect expand(full, text, letters)
-    == [written(word[..first_replaced(word, place, fragment)] + fragment + word[place.end..])]
+  expanded = word[..first_replaced(word, place, fragment)] + fragment + word[place.end..]
+  if expanded == word {
+    expect expand(full, text, letters) fails :repeats_full_form
+  } else {
+    expect expand(full, text, letters) == [written(expanded)]
+  }
 }
 
 // Ends a syllable after each vowel but the last.
