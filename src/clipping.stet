@@ -29,15 +29,11 @@ pub fn clip(full: FullForm, text: Str, symbols: Symbols) -> Text {
     pieces = Form.read(text, symbols.marks).pieces
     every other: Cut {
       if is_run_of_syllables(pieces, other)
-          and expands_to(
-            full,
-            printed(other, pieces, symbols),
-            expand(full, text, symbols),
-            symbols,
-          ) {
-        width(other, pieces, symbols) >= unicode.grapheme_count(result)
-          or (result == text
-            and width(other, pieces, symbols) >= width(whole(pieces), pieces, symbols))
+          and printed(other, pieces, symbols) returns piece
+          and expands_to(full, piece, expand(full, text, symbols), symbols) returns true
+          and width(other, pieces, symbols) returns other_width {
+        other_width >= unicode.grapheme_count(result)
+          or (result == text and other_width >= width(whole(pieces), pieces, symbols))
       }
     }
   }
@@ -58,11 +54,17 @@ fn shortest_cut(full: FullForm, pieces: [Piece], intended: [Text], symbols: Symb
     expands_to(full, printed(chosen, pieces, symbols), intended, symbols)
   }
 
-  claim every other in cut.all(pieces) {
-    if width(other, pieces, symbols) < width(result else whole(pieces), pieces, symbols) {
-      not expands_to(full, printed(other, pieces, symbols), intended, symbols)
+  claim every other: Cut {
+    if is_run_of_syllables(pieces, other)
+        and printed(other, pieces, symbols) returns piece
+        and expands_to(full, piece, intended, symbols) returns true
+        and width(other, pieces, symbols) returns other_width {
+      other_width >= width(result else whole(pieces), pieces, symbols)
     }
   }
+
+  // Every piece that gave just these would be flagged, so there's no need to try them all.
+  if full.has_all(intended, symbols) { return none }
 
   // With the shortest first, few have to be expanded.
   var candidates = cut.all(pieces)
@@ -92,6 +94,10 @@ fn shortest_cut(full: FullForm, pieces: [Piece], intended: [Text], symbols: Symb
 
 // A piece that would be flagged is one that a reader can't place.
 fn expands_to(full: FullForm, text: Str, intended: [Text], symbols: Symbols) -> Bool {
+  claim if result and (text.starts_with("-") or text.ends_with("-")) {
+    not full.has_all(intended, symbols)
+  }
+
   expanded = expand(full, text, symbols) catch _ { return false }
   expanded == intended
 }
@@ -99,6 +105,8 @@ fn expands_to(full: FullForm, text: Str, intended: [Text], symbols: Symbols) -> 
 fn whole(pieces: [Piece]) -> Cut { Cut { start: 0, end: pieces.size } }
 
 fn printed(chosen: Cut, pieces: [Piece], symbols: Symbols) -> Text {
+  claim if chosen != whole(pieces) { result.starts_with("-") or result.ends_with("-") }
+
   chosen.apply(pieces).text(symbols.marks)
 }
 

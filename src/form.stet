@@ -100,6 +100,9 @@ fn when_left_out(signs: [Sign]) -> List<Sign> {
 }
 
 pub fn Form.text(self, marks: Marks) -> Text {
+  claim if @hyphens.before { result.starts_with("-") }
+  claim if @hyphens.after { result.ends_with("-") }
+
   var text = ""
   if @hyphens.before { text.push('-') }
   for piece in @pieces {

@@ -32,3 +32,6 @@ accepts "$(echo "$eight$eight" | sed 's/(t)/t(r)ə./g')li, -lu"
 hill=ma.ta.fa.ka.ta.ŋi.ha.ŋa.kɔ.aʊ.aʊ.ɔ.ta.ma.te.a.tu.ri.pu.ka.ka.pi.ki.maʊ.ŋa.hɔ.rɔ.nu.ku
 hill=$hill.pɔ.kaɪ.fe.nu.a.ki.ta.naˈta
 check clip "taʊ.$hill.hu, təʊ.$hill.huː" "taʊ.$hill.hu, təʊ.$hill.huː" 0
+
+# Trying every cut of a form this long would take minutes, and get it flagged.
+check clip "$hill.$hill.t(ə.)ri, $hill.$hill.tri" "$hill.$hill.t(ə.)ri, $hill.$hill.tri" 0
