@@ -1,25 +1,22 @@
 # Notes
 
 ## Open questions about the spec
-- **Can a fragment that drops a syllable leave its hyphen only an optional syllable to stand for?** We take it that it can, as any other fragment can. So `(ri-)ˈnü-wəl, -ˈnül` gives `ri-ˈnül` and `ˈnül`. Otherwise the short reading would give `ˌnü-ˈnül`.
-- **How large may an entry be?** The spec gives no limit, but one garbled line could use up the memory or run for hours, against rule 7. We flag a form that has over 65,536 readings, which is 16 pairs of parentheses, and an entry that takes over 1 GB or a minute. So an entry near that minute may be flagged on one machine and not on another. A limit on a form's length would be the same everywhere, but would refuse more.
-- **May `clip` move a break out of parentheses to make a piece shorter?** We take it that rule 4 is about runs of the text as it was written. So against `ˈfæm.ɪ.li`, `ˈfæm.(ə).li` clips to `-(ə)-`, but `ˈfæm.(ə.)li` only to `-(ə.)li`.
-- **May an entry have columns after its pronunciations?** We take it that it can't. In `either⇥ˈaɪ.ðə, ˈiː-⇥n`, where ⇥ is a tab, only `n` is read, so the fragment is copied with no flag. We could read the second column in place of the last.
-- **Should a consonant that loses its vowel join the next syllable, across a stress mark?** We flag `ˈse-p(ə-)ˌrāt`, since its short reading leaves `p` by itself. It could give `ˈse-ˌprāt`.
+None.
 
 ## Rules that must always hold
 1. Every clipped form that's written expands back to exactly the pronunciations that were clipped.
 2. A fragment goes where it fits best, and takes in the syllable before that only by rule 8. If it fits two places equally well, it's flagged, and never guessed.
-3. Clipping never splits a sound symbol or a syllable.
+3. Clipping never splits a sound symbol or a syllable, in any reading. That includes a syllable that consonants have joined.
 4. No shorter run of whole syllables would have expanded back correctly.
 5. Expanding changes no sound that a hyphen stands for, and no sound of the fragment.
 6. A word with one primary stress still has exactly one after expanding, unless the fragment itself has several.
 7. Nothing is lost silently: each line of input gives one line of output, and what can't be done is flagged.
 8. A fragment that drops a syllable, by the rule in README.md, replaces all the syllables that it was shortened from.
 9. A fragment that isn't flagged gives at least one pronunciation that the first form lacks.
+10. When consonants that lose their vowel join the next syllable, no sound is added, lost, changed or reordered, and each stress stays with its vowel.
 
 ## Other rules
-- Everything up to a line's last tab is copied unchanged, and so is a blank line.
+- A blank line is copied unchanged.
 - Syllables are marked in the input. A stretch with two vowels and no break is flagged.
 - A fragment always refers to an entry's first form, even if the entry has other complete ones.
 - A fragment is made of whole syllables, so `-z-` is flagged. So is a form with a space in it.
@@ -28,12 +25,14 @@
 - A fragment is placed with its optional parts in, and all of its readings go to that place.
 - If the full form has optional parts, a fragment goes into just those readings where it fits best. It goes into one place in each. If it would replace a letter in one of them and keep it in another, that's a tie, as in `(pə.)(kə.)li, sə-`.
 - A hyphen may stand for nothing, but only in a reading that leaves out all the syllables that it stands for in the others, as in `(ə)ˈbaʊt, -ˈbuːt`. The place has to cost the same there as in the others.
+- A fragment that drops a syllable may leave its hyphen only an optional one to stand for, so `(ri-)ˈnü-wəl, -ˈnül` gives `ri-ˈnül` and `ˈnül`.
 - If a fragment brings a primary stress to syllables that had none, the displaced primary stress becomes secondary.
 - A fragment can take over the primary stress only if it has one syllable, or as many as it replaces, and that syllable is unmarked. Otherwise it's flagged. A syllable that it drops counts as one that it replaces.
 - `expand` lists each pronunciation once in an entry, in the order of the forms, and each form's longest first.
 - `expand` writes Unicode's composed form (NFC). Before a stress mark it writes no dot, but does write a hyphen if that's the break. `clip` keeps the spelling that it was given.
 - Shortest means the fewest printed characters, counting hyphens but not diacritics. The complete form wins a tie, and then the earlier piece.
 - `clip` keeps parentheses and stress marks, and never adds any. It leaves a fragment as it is, unless `expand` would flag it.
+- `clip` never moves a break out of parentheses. Against `ˈfæm.ɪ.li`, `ˈfæm.(ə).li` clips to `-(ə)-`, but `ˈfæm.(ə.)li` only to `-(ə.)li`.
 - `clip` flags a complete alternative that has just the first form's pronunciations, and leaves one that has only some of them as it is. `expand` flags neither.
 - A table's symbols and marks are taken in NFC. So an entry is flagged if it has a stress mark that NFC changes, such as U+1FFD, or two symbols that NFC joins into an unlisted one, such as Hangul jamo.
 - In a table, a `#` after a keyword is a symbol, and doesn't start a comment.

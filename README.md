@@ -22,7 +22,9 @@ Both read standard input if there's no FILE, and print one line for each line th
 A form that needs an editor is *flagged*: it's printed as `[? form]`, and the reason goes to standard error. The exit code is 0 if nothing was flagged, 1 if something was, and 2 if the options, the table or the input couldn't be read. It's 101 if the output couldn't be written.
 
 ## Entries
-An entry is one line of UTF-8: the full pronunciation and then its alternatives, with commas between them. It may start with a headword and a tab.
+An entry is one line of UTF-8: the full pronunciation and then its alternatives, with commas between them.
+
+A line may have several columns, with tabs between them. **The pronunciations are its last column.** All earlier columns, such as a headword, are copied unread, so a fragment in one of them is neither expanded nor flagged.
 
 - Syllables are separated by a break or a stress mark.
 - A hyphen at either end of an alternative stands for one or more syllables of the full form.
