@@ -31,6 +31,16 @@ A line may have several columns, with tabs between them. **The pronunciations ar
 - Such a *fragment* is flagged if the full form already has every pronunciation that it gives, as in `ˈprä-bə-blē, -blē`. It may repeat another alternative.
 - Parentheses hold something optional, as in `ˈlʌn(t)ʃ`, `ˈfæm.(ə.)li` or `(ˌ)təʊ`. They don't nest. A form with more than 16 pairs is flagged, and so is a fragment that would have over 65,536 readings in its full form.
 
+### Consonants that lose their vowel
+Leaving out optional parts can leave a *stretch* between two breaks or stress marks with no vowel and no syllabic consonant. Its sounds then open the next syllable of the same form, after any stress mark. So `ˈse-p(ə-)ˌrāt` also gives `ˈse-ˌprāt`, and `ˈhɪs.t(ə).ri` gives `ˈhɪs.tri`, but `ˈje-n(ə-)ˌrāt` gives `ˈje-n-ˌrāt`. Several such stretches in a row all join it, in order, and the joined syllable is then like any other.
+
+The form is flagged if:
+
+- it has a stretch that's no syllable even with every optional part in, as `ˈse-p-ˌrāt` has;
+- the stretch has its own stress mark, as in `ˈp(ə-)ˌlēs`;
+- no syllable follows the stretch in that reading, as in `ˈsō-f(ə)` or `-b(ə)-`;
+- the joined letters would read as other symbols, as `t` and `h` would in `t(ə-)ˈhē-tē`.
+
 ## The table of symbols
 Start from one in tables/. Each line is a keyword and its values, and keywords can repeat. A line that starts with `#` is a comment.
 

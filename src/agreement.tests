@@ -45,6 +45,8 @@ table Shape      | text: Str {
   optional_coda  | "ka(n)"
   optional_vowel | "t(a.)ni"
   optional_break | "ki(.a)n"
+  joining        | "a.k(a).ji"
+  joining_stress | "i.t(a.)ˌja"
 }
 
 table Mark           | text: Str {
@@ -77,6 +79,7 @@ fn refusal_for(flag: Flag) -> Refusal {
     :unclear_stress => :unclear_stress
     :no_sounds => :no_sounds
     :repeats_full_form => :repeats
+    :no_vowel(_) | :misread_when_joined(_) => :cannot_join
     else => panic("every form can be read, but one {flag.message()}")
   }
 }
@@ -197,6 +200,17 @@ test "it does so wherever two pairs of parentheses are put" {
     for hyphens in Hyphens.all {
       check_expansion(:dots, full, "{hyphens.before}{fragment}{hyphens.after}")
     }
+  }
+}
+
+test "it does so for every short row of stretches that may lose their vowels" {
+  var stretches = List<Text>()
+  for _ in 0..each(1..=4) {
+    stretches.push(each("t(a)", "s(a)", "(ˈ)k(a)", "n(a)", "(a)", "k", "ˌsi", "ja"))
+  }
+
+  for form in [stretches.join("."), "-{stretches.join(".")}-"] {
+    for style in Style.all { check_expansion(style, "ki.ˈta.sa.jan", form) }
   }
 }
 

@@ -1,4 +1,4 @@
-import ./fixtures { ipa }
+import ./fixtures { ipa, respelling }
 
 test "a headword is kept, and each pronunciation is listed once" {
   expect expand("either\tadj., pron.\t ˈaɪ.ðə ,ˈiː-, ˈiː.ðə(r)", ipa())
@@ -53,6 +53,7 @@ test "the editor is told what's wrong with a form" {
     ("liˈ", "has a stress mark that doesn't start a syllable"),
     ("-z", "has \"z\", which isn't a whole syllable"),
     ("-əli", "needs a syllable break between the vowels of \"əli\""),
+    ("t(ə)ˈʃiː", "has sounds that would read as other symbols once they're joined in \"tʃiː\""),
     ("-li-", "has no place, as the full form has too few syllables for its hyphens"),
     ("ˌpliːz-", "replaces the primary stress, and doesn't show where it goes"),
     ("ˈpliːs.mən", "only repeats the full form"),
@@ -61,4 +62,35 @@ test "the editor is told what's wrong with a form" {
     flagged = clip("ˈpliːs.mən, {form}", ipa()).flagged
     expect flagged.map(one => (one.form, one.flag.message())) == [(form, message)]
   }
+}
+
+fn unflagged(line: Str) -> Outcome { Outcome { line, flagged: [] } }
+
+test "consonants join the next syllable in first forms, complete alternatives and fragments" {
+  cases = [
+    ("separate\tˈse-p(ə-)ˌrāt", "separate\tˈse-pə-ˌrāt, ˈse-ˌprāt"),
+    ("ˈä-p(ə-)ˌrāt, ˈȯ-", "ˈä-pə-ˌrāt, ˈä-ˌprāt, ˈȯ-pə-ˌrāt, ˈȯ-ˌprāt"),
+    ("ˈse-pə-rət, -p(ə-)ˌrāt", "ˈse-pə-rət, ˈse-pə-ˌrāt, ˈse-ˌprāt"),
+    ("ˈse-pə-rət, ˈse-p(ə-)ˌrāt", "ˈse-pə-rət, ˈse-pə-ˌrāt, ˈse-ˌprāt"),
+  ]
+  for (line, expanded) in cases { expect expand(line, respelling()) == unflagged(expanded) }
+  expect expand("k(ə)ˈrek.tɪd, -təd", ipa())
+    == unflagged("kəˈrek.tɪd, ˈkrek.tɪd, kəˈrek.təd, ˈkrek.təd")
+}
+
+test "they do so in clip too" {
+  expect clip("ˈse-pə-rət, ˈse-p(ə-)ˌrāt", respelling()) == unflagged("ˈse-pə-rət, -p(ə-)ˌrāt")
+  expect clip("ˈä-p(ə-)ˌrāt, ˈȯ-p(ə-)ˌrāt", respelling()) == unflagged("ˈä-p(ə-)ˌrāt, ˈȯ-")
+}
+
+test "a fragment's consonants don't join a syllable that its hyphen stands for" {
+  expect expand("ˈse-pə-ˌrāt, -b(ə)-", respelling()) == Outcome {
+    line: "ˈse-pə-ˌrāt, [? -b(ə)-]",
+    flagged: [Flagged { form: "-b(ə)-", flag: :no_vowel("b") }],
+  }
+}
+
+test "a fragment that only gives a joined reading again is flagged" {
+  expect expand("ˈse-p(ə-)ˌrāt, -ˌprāt", respelling()).flagged
+    == [Flagged { form: "-ˌprāt", flag: :repeats_full_form }]
 }

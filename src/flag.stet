@@ -9,6 +9,7 @@ pub type Flag =
   | unknown_symbol(Text)
   | no_vowel(syllable: Text)
   | several_vowels(syllable: Text)
+  | misread_when_joined(syllable: Text)
   | first_is_fragment
   | no_room
   | ambiguous(first_place: Text, second_place: Text)
@@ -27,6 +28,8 @@ pub fn Flag.message(self) -> Text {
     :unknown_symbol(symbol) => "has \"{symbol}\" ({code_points(symbol)}), which isn't in the table"
     :no_vowel(syllable) => "has \"{syllable}\", which isn't a whole syllable"
     :several_vowels(syllable) => "needs a syllable break between the vowels of \"{syllable}\""
+    :misread_when_joined(syllable) =>
+      "has sounds that would read as other symbols once they're joined in \"{syllable}\""
     :first_is_fragment => "comes first, so it has to be a full form"
     :no_room => "has no place, as the full form has too few syllables for its hyphens"
     :ambiguous(first, second) => "fits two places equally well: {first} and {second}"

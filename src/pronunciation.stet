@@ -2,6 +2,7 @@
 import unicode
 import ./flag { Flag }
 import ./form { Form, Sign }
+import ./joining { is_syllable, join }
 import ./symbols { Sound, Symbols }
 
 pub type Stress = unstressed | secondary | primary
@@ -32,15 +33,19 @@ pub fn of_form(form: Form, symbols: Symbols) -> List<Pronunciation> {
     fail Flag.too_many_readings
   }
 
-  readings = form.readings().map(signs => of_signs(signs, symbols))
+  var readings = List<Pronunciation>()
+  for at, signs in form.readings() {
+    readings.push(of_stretches(read_stretches(signs, symbols, is_fullest: at == 0), symbols))
+  }
 
   // All of a fragment may be optional, as in -(ə)-, but not all of a word.
   if not form.is_fragment() and readings.any(reading => reading.is_empty()) { fail Flag.no_sounds }
   readings
 }
 
-fn of_signs(signs: [Sign], symbols: Symbols) -> Pronunciation {
-  var syllables = List<Syllable>(), letters = "", stress = Stress.unstressed, fixed_letters = 0
+// With every optional part in, each stretch has to be a syllable already.
+fn read_stretches(signs: [Sign], symbols: Symbols, is_fullest: Bool) -> List<Syllable> {
+  var stretches = List<Syllable>(), letters = "", stress = Stress.unstressed, fixed_letters = 0
   var first_at: Size = 0, last_at: Size = 0
   for sign in signs + [Sign.syllable_break] {
     next_stress: Stress = match sign {
@@ -58,8 +63,10 @@ fn of_signs(signs: [Sign], symbols: Symbols) -> Pronunciation {
 
     // Breaks can meet where an optional syllable is left out, and then count as one.
     if not letters.is_empty() {
-      sounds = sounds_of_syllable(unicode.nfc(letters), symbols)
-      syllables.push(Syllable { stress, sounds, fixed_letters, first_at, last_at })
+      sounds = read_sounds(unicode.nfc(letters), symbols)
+      stretch = Syllable { stress, sounds, fixed_letters, first_at, last_at }
+      if is_fullest and not is_syllable(stretch) { fail Flag.no_vowel(stretch.letters(symbols)) }
+      stretches.push(stretch)
     } else if stress is not :unstressed {
       fail Flag.stray_stress
     }
@@ -69,10 +76,33 @@ fn of_signs(signs: [Sign], symbols: Symbols) -> Pronunciation {
     stress = next_stress
   }
 
+  stretches
+}
+
+fn of_stretches(take stretches: List<Syllable>, symbols: Symbols) -> Pronunciation {
+  if stretches.all(stretch => is_syllable(stretch)) { return stretches }
+  syllables = join(stretches) catch stranded {
+    fail Flag.no_vowel(stretches[stranded.at].letters(symbols))
+  }
+
+  if syllables.first_where(syllable => not syllable.reads_back(symbols)) is some(misread) {
+    fail Flag.misread_when_joined(misread.letters(symbols))
+  }
+
   syllables
 }
 
-fn sounds_of_syllable(letters: Str, symbols: Symbols) -> List<Sound> {
+// Letters that were apart can make other symbols once they meet, as t and h do.
+fn Syllable.reads_back(self, symbols: Symbols) -> Bool {
+  sounds = read_sounds(unicode.nfc(@letters(symbols)), symbols) catch _ { return false }
+  sounds == @sounds
+}
+
+fn Syllable.letters(self, symbols: Symbols) -> Text {
+  @sounds.map(sound => symbols.spelling(sound)).join("")
+}
+
+fn read_sounds(letters: Str, symbols: Symbols) -> List<Sound> {
   var sounds = List<Sound>(), at = 0
   while at < letters.size {
     sound = symbols.first_sound(letters[at..]) else {
@@ -85,7 +115,6 @@ fn sounds_of_syllable(letters: Str, symbols: Symbols) -> List<Sound> {
   }
 
   if sounds.count(sound => sound.role is :vowel) > 1 { fail Flag.several_vowels(letters) }
-  if sounds.all(sound => sound.role is :consonant) { fail Flag.no_vowel(letters) }
   sounds
 }
 

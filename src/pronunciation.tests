@@ -32,3 +32,38 @@ test "what isn't a row of syllables is flagged" {
   expect spellings(each("təˈ", "ˈˌtə", "ˈ.tə"), ipa()) fails :stray_stress
   expect spellings("(ə)", ipa()) fails :no_sounds
 }
+
+test "consonants that lose their vowel open the next syllable, after its stress mark" {
+  expect spellings("ˈse-p(ə-)ˌrāt", respelling()) == ["ˈse-pə-ˌrāt", "ˈse-ˌprāt"]
+  expect spellings("p(ə)ˈliːs", ipa()) == ["pəˈliːs", "ˈpliːs"]
+  expect spellings("ˈhɪs.t(ə).ri", ipa()) == ["ˈhɪs.tə.ri", "ˈhɪs.tri"]
+  expect spellings("-t(ə)r.i", ipa()) == ["tər.i", "tri"]
+  expect spellings("p(ə)(ˈ)liːs", ipa()) == ["pəˈliːs", "pə.liːs", "ˈpliːs", "pliːs"]
+  expect spellings("p(ə).(ɪ).li", ipa()) == ["pə.ɪ.li", "pə.li", "pɪ.li", "pli"]
+}
+
+test "several such stretches join it in order" {
+  expect spellings("s(ə).p(ə)ˈreɪ", ipa()) == ["sə.pəˈreɪ", "səˈpreɪ", "spəˈreɪ", "ˈspreɪ"]
+}
+
+test "a stretch with a syllabic consonant stays a syllable, and can be joined" {
+  expect spellings("ˈje-n(ə-)ˌrāt", respelling()) == ["ˈje-nə-ˌrāt", "ˈje-n-ˌrāt"]
+  expect spellings("ˈbʌ.t(ə).n", ipa()) == ["ˈbʌ.tə.n", "ˈbʌ.tn"]
+}
+
+test "a stretch is flagged if it never had a vowel, has its own stress or has nothing to join" {
+  expect spellings(each("ˈse-p-ˌrāt", "ˈse-(p-)ˌrāt"), respelling()) fails :no_vowel("p")
+  expect spellings(each("ˈp(ə-)ˌlēs", "(ˌ)p(ə-)ˈlēs"), respelling()) fails :no_vowel("p")
+  expect spellings(each("ˈsō-f(ə)", "ˈsō-f(ə)(-rē)", "-f(ə)-"), respelling()) fails :no_vowel("f")
+}
+
+test "so is one whose letters would read as other symbols once they're joined" {
+  expect spellings("t(ə-)ˈhē-tē", respelling()) fails :misread_when_joined("thē")
+  expect spellings("s(ə)-h(ə)-ˈwē", respelling()) fails :misread_when_joined("shə")
+
+  // A symbol can span three stretches, leave an unknown letter behind, or be made by NFC.
+  symbols = Symbols.read("vowels a \u{1161}\nconsonants t s k tsk h th hw \u{1100}")
+  expect spellings("t(a).s(a).ka", symbols) fails :misread_when_joined("tska")
+  expect spellings("t(a).hwa", symbols) fails :misread_when_joined("thwa")
+  expect spellings("\u{1100}(a).\u{1161}", symbols) fails :misread_when_joined(_)
+}

@@ -1,5 +1,5 @@
 // A slow, plain version of `expand` and `clip`, from README.md and NOTES.md. It shares no code with
-// the program, so keep it that way. It's only given forms that can be read.
+// the program, so keep it that way. It's only given forms whose marks and symbols can be read.
 import ./symbols { Symbols }
 
 pub data Alphabet {
@@ -21,7 +21,7 @@ pub fn Alphabet.symbols(self) -> Symbols {
   Symbols.read((lines + @similar.map(((a, b)) => "similar {a} {b}")).join("\n"))
 }
 
-pub type Refusal = no_room | tie | unclear_stress | no_sounds | repeats
+pub type Refusal = no_room | tie | unclear_stress | no_sounds | repeats | cannot_join
 
 // A character, and where it was printed.
 data Letter { text: Text, at: Int, is_optional: Bool }
@@ -63,11 +63,25 @@ fn Alphabet.syllables(self, letters: [Letter]) -> List<Syllable> {
   [Syllable { mark, sounds, letters: rest[..size] }] + @syllables(rest[size..])
 }
 
+// Works back from the end, and puts each stretch of plain consonants into the syllable after it.
+fn Alphabet.joined(self, stretches: [Syllable]) -> List<Syllable> {
+  first = stretches.first() else return []
+  var rest = @joined(stretches[1..])
+  if not first.sounds.all(sound => @consonants.has(sound)) { return [copy first] + rest }
+  if first.mark != "" or rest.is_empty() { fail Refusal.cannot_join }
+  rest[0].sounds = first.sounds + rest[0].sounds
+  rest[0].letters = first.letters + rest[0].letters
+  if @sounds(rest[0].sounds.join("")) != rest[0].sounds { fail Refusal.cannot_join }
+  rest
+}
+
 // The first reading has every optional part.
 fn Alphabet.readings(self, form: Str) -> List<List<Syllable>> {
   var letters = List<Letter>()
   for at, c in form.char_list() { letters.push(Letter { text: "{c}", at, is_optional: false }) }
-  ways_to_say(letters).map(way => @syllables(way))
+  ways = ways_to_say(letters).map(way => @syllables(way))
+  if @joined(ways[0]) != ways[0] { fail Refusal.cannot_join }
+  ways.map(way => @joined(way))
 }
 
 fn Alphabet.are_similar(self, a: Str, b: Str) -> Bool {

@@ -21,6 +21,12 @@ test "a reading is left out if it lacks the syllables that fit best" {
   expect pictures("ˈdɪf.(ə.)rənt.li", "-ɪ-") == ["ˈdɪf[ə]rənt.li"]
 }
 
+test "a joined syllable is replaced or kept whole" {
+  expect pictures("ˈse.p(ə)ˌreɪt", "-ˌbreɪt") == ["ˈse[ˌpreɪt]"]
+  expect pictures("ˈse.p(ə)ˌreɪt", "-rət") == ["ˈse.pə[ˌreɪt]"]
+  expect pictures("ˈse.p(ə)ˌreɪt", "ˈsiː-") == ["[ˈse]pəˌreɪt", "[ˈse]ˌpreɪt"]
+}
+
 test "nothing is kept on a side with no hyphen" {
   expect pictures("(ə)ˈpɒs.əm", "ˈpɑːs-") == ["[ˈpɒs]əm"]
 }
