@@ -217,7 +217,13 @@ test "it does so for every short row of stretches that may lose their vowels" {
 fn check_clipping(style: Style, word: Str, variant: Str) {
   (full, form) = (style.written(word), style.written(variant))
   (alphabet, symbols) = (style.alphabet(), style.symbols())
-  if alphabet.expand(full, form) == alphabet.expand(full, full) {
+  intended = alphabet.expand(full, form) catch refusal {
+    expect clip(FullForm.read(full, symbols), form, symbols) fails flag
+      and refusal_for(flag) == refusal
+    return
+  }
+
+  if intended == alphabet.expand(full, full) {
     expect clip(FullForm.read(full, symbols), form, symbols) fails :repeats_full_form
     return
   }
@@ -254,6 +260,20 @@ test "it is so for every way to print an optional syllable" {
   word = each(forms)
   for variant in forms {
     for (from, to) in [("ta", "tsa"), ("ki", "kai"), ("jan", "ja")] {
+      check_clipping(style, "{word}.sa", "{variant.replace(from, to)}.sa")
+      check_clipping(style, word, variant.replace(from, to))
+    }
+  }
+}
+
+test "it is so for every way to print a vowel that a consonant can lose" {
+  style = each(Style.all)
+  forms = [
+    "ta.k(a).ji", "ta.k(a.)ˌji", "ta.(k)(a).ji", "t(a).k(a).ˈji", "ta.k(a).(i).ji", "ta.ka.ji",
+  ]
+  word = each(forms)
+  for variant in forms {
+    for (from, to) in [("t", "ts"), ("k(a", "k(i"), ("k", "s"), ("ji", "jai")] {
       check_clipping(style, "{word}.sa", "{variant.replace(from, to)}.sa")
       check_clipping(style, word, variant.replace(from, to))
     }

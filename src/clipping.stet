@@ -4,6 +4,7 @@ import ./cut { Cut, is_at_marks, is_run_of_syllables }
 import ./expansion { FullForm, expand }
 import ./flag { Flag }
 import ./form { Form, Piece }
+import ./pronunciation
 import ./symbols { Symbols }
 
 // Returns `text` itself if it's already a fragment, or if no shorter piece of it can be placed.
@@ -19,16 +20,18 @@ pub fn clip(full: FullForm, text: Str, symbols: Symbols) -> Text {
   // What's printed is a run of whole syllables, unless the text is left as it was.
   claim if succeeds and result != text {
     pieces = Form.read(text, symbols.marks).pieces
-    any chosen in cut.all(pieces) {
-      is_run_of_syllables(pieces, chosen) and result == printed(chosen, pieces, symbols)
+    readings = pronunciation.of_form(Form.read(text, symbols.marks), symbols)
+    any chosen in cut.all(pieces, readings) {
+      is_run_of_syllables(pieces, readings, chosen) and result == printed(chosen, pieces, symbols)
     }
   }
 
   // No run that's shorter than what's printed would have expanded back.
   claim if succeeds and not Form.read(text, symbols.marks).is_fragment() {
     pieces = Form.read(text, symbols.marks).pieces
+    readings = pronunciation.of_form(Form.read(text, symbols.marks), symbols)
     every other: Cut {
-      if is_run_of_syllables(pieces, other)
+      if is_run_of_syllables(pieces, readings, other)
           and printed(other, pieces, symbols) returns piece
           and expands_to(full, piece, expand(full, text, symbols), symbols) returns true
           and width(other, pieces, symbols) returns other_width {
@@ -43,20 +46,27 @@ pub fn clip(full: FullForm, text: Str, symbols: Symbols) -> Text {
 
   form = Form.read(text, symbols.marks)
   if form.is_fragment() { return text }
-  shortest = shortest_cut(full, form.pieces, intended, symbols) else return text
+  cuts = cut.all(form.pieces, pronunciation.of_form(form, symbols))
+  shortest = shortest_cut(full, form.pieces, cuts, intended, symbols) else return text
   printed(shortest, form.pieces, symbols)
 }
 
 // Of two cuts that are equally short, this returns the earlier.
-fn shortest_cut(full: FullForm, pieces: [Piece], intended: [Text], symbols: Symbols) -> Cut? {
-  claim if result is some(chosen) { is_at_marks(pieces, chosen) and cut.all(pieces).has(chosen) }
+fn shortest_cut(
+  full: FullForm,
+  pieces: [Piece],
+  cuts: [Cut],
+  intended: [Text],
+  symbols: Symbols,
+) -> Cut? {
+  proved require every given in cuts { is_at_marks(pieces, given) }
+  claim if result is some(chosen) { cuts.has(chosen) }
   claim if result is some(chosen) {
     expands_to(full, printed(chosen, pieces, symbols), intended, symbols)
   }
 
-  claim every other: Cut {
-    if is_run_of_syllables(pieces, other)
-        and printed(other, pieces, symbols) returns piece
+  claim every other in cuts {
+    if printed(other, pieces, symbols) returns piece
         and expands_to(full, piece, intended, symbols) returns true
         and width(other, pieces, symbols) returns other_width {
       other_width >= width(result else whole(pieces), pieces, symbols)
@@ -67,7 +77,7 @@ fn shortest_cut(full: FullForm, pieces: [Piece], intended: [Text], symbols: Symb
   if full.has_all(intended, symbols) { return none }
 
   // With the shortest first, few have to be expanded.
-  var candidates = cut.all(pieces)
+  var candidates = copy cuts
   candidates.sort_by_int(candidate => width(candidate, pieces, symbols))
 
   var shortest: Cut? = none, least_width = width(whole(pieces), pieces, symbols)

@@ -1,13 +1,30 @@
 // The ways to cut a run of whole syllables out of a complete form.
 import ./form { Form, Hyphens, Piece, Sign }
+import ./pronunciation { Pronunciation }
 
 // The pieces `start..end` of a form.
 pub data Cut { start: Size, end: Size }
 
-// Returns the cuts from left to right.
-pub fn all(pieces: [Piece]) -> List<Cut> {
+// Returns the cuts from left to right. `readings` are those of the form that `pieces` make.
+pub fn all(pieces: [Piece], readings: [Pronunciation]) -> List<Cut> {
   claim every cut in result { is_at_marks(pieces, cut) }
-  claim every cut: Cut { result.has(cut) == is_run_of_syllables(pieces, cut) }
+  claim every cut: Cut {
+    result.has(cut) == is_run_of_syllables(pieces, readings, cut)
+  }
+
+  // Consonants that lose their vowel take a syllable across a break or a stress mark.
+  is_inside = List.filled_by(pieces.size + 1, at => is_inside_syllable(pieces[..at], readings))
+  between_stretches(pieces).filter(cut => not is_inside[cut.start] and not is_inside[cut.end])
+}
+
+fn is_inside_syllable(before: [Piece], readings: [Pronunciation]) -> Bool {
+  at = before.sum(piece => piece.char_count())
+  readings.any(reading => reading.any(syllable => syllable.first_at < at <= syllable.last_at))
+}
+
+fn between_stretches(pieces: [Piece]) -> List<Cut> {
+  claim every cut in result { is_at_marks(pieces, cut) }
+  claim every cut: Cut { result.has(cut) == is_run_of_stretches(pieces, cut) }
 
   var starts = List<Size>(), ends = List<Size>()
   for at, piece in pieces {
@@ -15,14 +32,14 @@ pub fn all(pieces: [Piece]) -> List<Cut> {
       starts.has(start)
         == (start < at
           and pieces[start] is not :fixed(:syllable_break)
-          and not splits_syllable(pieces, start))
+          and not splits_stretch(pieces, start))
     }
 
     invariant every end: Size {
       ends.has(end)
         == (0 < end <= at
           and pieces[end - 1] is not :fixed(:syllable_break)
-          and not splits_syllable(pieces, end))
+          and not splits_stretch(pieces, end))
     }
 
     if piece is :fixed(:syllable_break) { continue }  // A hyphen takes the place of this break.
@@ -69,18 +86,33 @@ spec fn is_at_mark(pieces: [Piece], at: Int) -> Bool {
   follows_break or precedes_mark
 }
 
-// The cut splits no syllable, whichever optional parts are said. A hyphen takes the place of the
+// The cut splits no syllable in any reading, not even one that was joined from several stretches.
+pub spec fn is_run_of_syllables(pieces: [Piece], readings: [Pronunciation], cut: Cut) -> Bool {
+  is_run_of_stretches(pieces, cut)
+    and not parts_letters(pieces[..cut.start], readings)
+    and not parts_letters(pieces[..cut.end], readings)
+}
+
+// Some syllable has its first letter in `before`, and its last letter after that.
+spec fn parts_letters(before: [Piece], readings: [Pronunciation]) -> Bool {
+  size = before.sum(piece => piece.char_count())
+  any reading in readings {
+    any syllable in reading { syllable.first_at < size and syllable.last_at >= size }
+  }
+}
+
+// The cut splits no stretch, whichever optional parts are said. A hyphen takes the place of the
 // break on each side, so the cut doesn't include that.
-pub spec fn is_run_of_syllables(pieces: [Piece], cut: Cut) -> Bool {
+spec fn is_run_of_stretches(pieces: [Piece], cut: Cut) -> Bool {
   cut.start < cut.end <= pieces.size
-    and not splits_syllable(pieces, cut.start)
-    and not splits_syllable(pieces, cut.end)
+    and not splits_stretch(pieces, cut.start)
+    and not splits_stretch(pieces, cut.end)
     and pieces[cut.start] is not :fixed(:syllable_break)
     and pieces[cut.end - 1] is not :fixed(:syllable_break)
 }
 
 // In some reading, a letter comes just after `at`, and something other than a break just before.
-spec fn splits_syllable(pieces: [Piece], at: Int) -> Bool {
+spec fn splits_stretch(pieces: [Piece], at: Int) -> Bool {
   0 <= at <= pieces.size and can_end_unbroken(pieces[..at]) and can_start_with_letter(pieces[at..])
 }
 
@@ -113,7 +145,7 @@ spec fn can_vanish(piece: Piece) -> Bool {
 // A boundary has to be one whichever optional parts are said.
 fn is_boundary(pieces: [Piece], at: Size) -> Bool {
   claim if result { is_at_mark(pieces, at) }
-  claim result == not splits_syllable(pieces, at)
+  claim result == not splits_stretch(pieces, at)
 
   always_ends_syllable(pieces[..at]) or always_starts_syllable(pieces[at..])
 }

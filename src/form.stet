@@ -120,6 +120,14 @@ pub fn Form.text(self, marks: Marks) -> Text {
   text
 }
 
+// This counts parentheses too, as a letter's `printed_at` does.
+pub fn Piece.char_count(self) -> Int {
+  match self {
+    :fixed(_) => 1
+    :optional(signs) => signs.size + 2
+  }
+}
+
 fn Sign.char(self, marks: Marks) -> Char {
   match self {
     :letter(c, _, _) => c
