@@ -90,7 +90,7 @@ fn shortest_cut(
     }
 
     candidate_width = width(candidate, pieces, symbols)
-    if candidate_width >= least_width { continue }
+    if candidate_width >= least_width { break }
 
     // The printed text is read back, so what's checked is just what a reader will see.
     if expands_to(full, printed(candidate, pieces, symbols), intended, symbols) {
