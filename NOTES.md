@@ -1,7 +1,7 @@
 # Notes
 
 ## Open questions about the spec
-None.
+- **Should letters be flagged if they make another symbol where an optional break is left out?** `ˈa-t(ə)-hē` is flagged, since `t` would join `hē`. But in `ˈa-t(ə-)hē` the break goes too, so no stretch is left to join, and it gives `ˈa-thē` with no flag. We take it that these letters run together as those of `ˈlʌn(t)ʃ` do.
 
 ## Rules that must always hold
 1. Every clipped form that's written expands back to exactly the pronunciations that were clipped.

@@ -78,7 +78,11 @@ A fragment that both drops and changes sounds isn't covered, and isn't flagged: 
 Stress marks stay with their syllables. A fragment that replaces the only primary stress takes it over, even if it has no mark. If a fragment moves the primary stress, the old one becomes secondary.
 
 ## What's proved
-The proofs start from a form that has been read, and end before its text is printed. A *reading* is one choice of a form's optional parts.
+The proofs start from a form whose stretches have been read, and end before its text is printed. A *reading* is one choice of a form's optional parts.
+
+**Joining a reading's stretches**
+- No sound is added, lost, changed or reordered. Each syllable keeps its stress and its sounds, and gains only consonants, in front of them.
+- A stretch that's no syllable is refused if it has a stress mark or comes last. The other two reasons for a flag are only tested.
 
 **Placing a fragment**
 - A place's cost is that of the cheapest edit, by the table above.
@@ -95,7 +99,7 @@ The proofs start from a form that has been read, and end before its text is prin
 - A word that had one primary stress is left with exactly one, unless the fragment has several.
 
 **Clipping**
-- `clip` either leaves a form as it is, or cuts out a run of whole syllables. The cut splits no syllable in any reading, and is beside a syllable break or before a stress mark.
+- `clip` either leaves a form as it is, or cuts out a run of whole syllables. The cut splits no syllable in any reading, joined ones included, and is beside a syllable break or before a stress mark.
 - It flags just the forms that `expand` does, for the same reason, and complete ones that have exactly the full form's pronunciations.
 - It considers every such run of a complete form, and none that's shorter than its choice also expands back.
 - No symbol in a table contains a break, a stress mark, a hyphen, a comma or a parenthesis, so a cut can't split one. Where several symbols match, the longest is taken.
@@ -108,14 +112,14 @@ Every clipped form expands back to exactly the pronunciations that were clipped.
 
 ## What's only tested
 - Reading a table, which includes which of its sounds are similar, and that no symbol contains a space.
-- Reading a form: expanding its parentheses, finding its syllables, and noting where their letters were printed, which the proofs about placing rely on.
+- Reading a form: expanding its parentheses, finding its stretches and handing them over to be joined, and noting where their letters were printed, which the proofs about placing and about cutting joined syllables rely on.
 - Spelling a pronunciation, printing a cut and measuring its width, and the order in which pronunciations are listed.
 - Which of two equally short pieces `clip` chooses.
 - That a form that's converted isn't also reported, and that `expand` lists a pronunciation only once.
 - That an entry which takes too much memory or time is flagged. The test for time is slow/endless.sh, which has to be run by hand.
 - Splitting a line into forms and joining them again, that each line gives one line of output, the messages and the exit codes.
 
-src/reference.tests is a slow, plain version of both commands that shares no code with the program. The tests compare the two on generated forms, with either kind of break, and with optional sounds, syllables and stress marks. test/large.sh clips and expands 100,000 entries in each of the tables.
+src/reference.tests is a slow, plain version of both commands that shares no code with the program. The tests compare the two on generated forms, with either kind of break, with optional sounds, syllables and stress marks, and consonants that lose their vowel. test/large.sh clips and expands 100,000 entries in each of the tables.
 
 ## Speed
 200,000 ordinary entries take about 1 second to expand and 6 to clip. Each pair of parentheses in a form doubles the time and memory for its entry, and 16 pairs in 17 syllables take about 400 MB. Clipping two unrelated forms takes a second if they have 30 syllables, and seven at 45.
