@@ -1,19 +1,23 @@
 # Notes
 
 ## Open questions about the spec
-- **Should letters be flagged if they make another symbol where an optional break is left out?** `ˈa-t(ə)-hē` is flagged, since `t` would join `hē`. But in `ˈa-t(ə-)hē` the break goes too, so no stretch is left to join, and it gives `ˈa-thē` with no flag. We take it that these letters run together as those of `ˈlʌn(t)ʃ` do.
+- **May a pattern stress a syllabic consonant?** It's flagged if a syllable that it stresses "has no vowel", and we take that at its word. So `-ˈ-` is flagged after both `ˈbʌt.n` and `ˈbʌt.(ə)n`.
+- **What does a final mark do in a word with two primary stresses?** We take a primary mark to displace the others only if neither its syllable nor those replaced had one, so `ˈæb.səˈluːt, -sɪˈ-` keeps both. Any other mark acts after the fragment has been expanded as if it ended in a hyphen, so `ˈfɪfˈtiːn, fɪfˌ` is flagged for leaving no primary stress.
 
 ## Rules that must always hold
 1. Every clipped form that's written expands back to exactly the pronunciations that were clipped.
 2. A fragment goes where it fits best, and takes in the syllable before that only by rule 8. If it fits two places equally well, it's flagged, and never guessed.
 3. Clipping never splits a sound symbol or a syllable, in any reading. That includes a syllable that consonants have joined.
-4. No shorter run of whole syllables would have expanded back correctly.
+4. Nothing shorter that `clip` is allowed to write would have expanded back correctly. That's a run of whole syllables, and with `--show-stress` also a run with its next mark, or a pattern, so long as it keeps rule 12.
 5. Expanding changes no sound that a hyphen stands for, and no sound of the fragment.
-6. A word with one primary stress still has exactly one after expanding, unless the fragment itself has several.
+6. A word with one primary stress still has exactly one after expanding, unless the fragment itself has several. Its final mark counts, and so do a pattern's marks.
 7. Nothing is lost silently: each line of input gives one line of output, and what can't be done is flagged.
 8. A fragment that drops a syllable, by the rule in README.md, replaces all the syllables that it was shortened from.
 9. A fragment that isn't flagged gives at least one pronunciation that the first form lacks.
 10. When consonants that lose their vowel join the next syllable, no sound is added, lost, changed or reordered, and each stress stays with its vowel.
+11. A pattern changes only stress: every reading keeps its sounds and syllables.
+12. In what `clip --show-stress` shortens, every syllable that's printed with neither its sounds nor its stress keeps the stress that it has in the first form. A pattern prints every stress.
+13. Consonants of different syllables never run together as another symbol. Such a form is flagged.
 
 ## Other rules
 - A blank line is copied unchanged.
@@ -28,10 +32,15 @@
 - A fragment that drops a syllable may leave its hyphen only an optional one to stand for, so `(ri-)ˈnü-wəl, -ˈnül` gives `ri-ˈnül` and `ˈnül`.
 - If a fragment brings a primary stress to syllables that had none, the displaced primary stress becomes secondary.
 - A fragment can take over the primary stress only if it has one syllable, or as many as it replaces, and that syllable is unmarked. Otherwise it's flagged. A syllable that it drops counts as one that it replaces.
+- A final mark never stands for nothing, so its fragment skips a reading in which no syllable follows: `ˈfɔː(.teɪ), ˈfəʊˌ` adds only `ˈfəʊˌteɪ`.
+- A final mark in parentheses is placed as if it had none. Where `(ˈ)` is left out, the fragment may take over the primary stress, so `ˈfī-ˌnans, fə-(ˈ)` gives `fə-ˈnans` and `ˈfə-nans`.
+- Hyphens alone, as in `--`, are a pattern with no primary stress. A wrong count is reported before any other fault of a pattern.
+- For a pattern, a vowel is still there if any of its letters is part of a vowel, as in `i(ː)` and `ˈfaɪ(.)ə`.
+- Consonants are of different syllables if they are with every optional part in, and syllabic ones count. A vowel may still run together with any sound.
 - `expand` lists each pronunciation once in an entry, in the order of the forms, and each form's longest first.
 - `expand` writes Unicode's composed form (NFC). Before a stress mark it writes no dot, but does write a hyphen if that's the break. `clip` keeps the spelling that it was given.
-- Shortest means the fewest printed characters, counting hyphens but not diacritics. The complete form wins a tie, and then the earlier piece.
-- `clip` keeps parentheses and stress marks, and never adds any. It leaves a fragment as it is, unless `expand` would flag it.
+- Shortest means the fewest printed characters, counting hyphens but not diacritics. The complete form wins a tie. Of two pieces of one kind, the earlier does.
+- In a piece, `clip` keeps parentheses and stress marks, and never adds any. It leaves a fragment as it is, unless `expand` would flag it.
 - `clip` never moves a break out of parentheses. Against `ˈfæm.ɪ.li`, `ˈfæm.(ə).li` clips to `-(ə)-`, but `ˈfæm.(ə.)li` only to `-(ə.)li`.
 - `clip` flags a complete alternative that has just the first form's pronunciations, and leaves one that has only some of them as it is. `expand` flags neither.
 - A table's symbols and marks are taken in NFC. So an entry is flagged if it has a stress mark that NFC changes, such as U+1FFD, or two symbols that NFC joins into an unlisted one, such as Hangul jamo.
