@@ -36,7 +36,7 @@
 - A final mark in parentheses is placed as if it had none. Where `(ˈ)` is left out, the fragment may take over the primary stress, so `ˈfī-ˌnans, fə-(ˈ)` gives `fə-ˈnans` and `ˈfə-nans`.
 - Hyphens alone, as in `--`, are a pattern with no primary stress. A wrong count is reported before any other fault of a pattern.
 - For a pattern, a vowel is still there if any of its letters is part of a vowel, as in `i(ː)` and `ˈfaɪ(.)ə`.
-- Consonants are of different syllables if they are with every optional part in, and syllabic ones count. A vowel may still run together with any sound.
+- Consonants are of different syllables if they are with every optional part in, and syllabic ones count. Where a break is left out, a vowel may still run together with any sound.
 - `expand` lists each pronunciation once in an entry, in the order of the forms, and each form's longest first.
 - `expand` writes Unicode's composed form (NFC). Before a stress mark it writes no dot, but does write a hyphen if that's the break. `clip` keeps the spelling that it was given.
 - Shortest means the fewest printed characters, counting hyphens but not diacritics. The complete form wins a tie. Of two pieces of one kind, the earlier does.

@@ -41,6 +41,8 @@ The form is flagged if:
 - no syllable follows the stretch in that reading, as in `ˈsō-f(ə)` or `-b(ə)-`;
 - the joined letters would read as other symbols, as `t` and `h` would in `t(ə-)ˈhē-tē`.
 
+It's also flagged if consonants of different syllables would run together as another symbol where a break is left out, as in `ˈa-t(ə-)hē`. Those of one syllable may, as in `ˈlʌn(t)ʃ`, and so may vowels, as in `ˈfaɪ(.)ə`.
+
 ## The table of symbols
 Start from one in tables/. Each line is a keyword and its values, and keywords can repeat. A line that starts with `#` is a comment.
 
@@ -112,7 +114,7 @@ Every clipped form expands back to exactly the pronunciations that were clipped.
 
 ## What's only tested
 - Reading a table, which includes which of its sounds are similar, and that no symbol contains a space.
-- Reading a form: expanding its parentheses, finding its stretches and handing them over to be joined, and noting where their letters were printed, which the proofs about placing and about cutting joined syllables rely on.
+- Reading a form: expanding its parentheses, flagging consonants that run together, finding its stretches and handing them over to be joined, and noting where their letters were printed, which the proofs about placing and about cutting joined syllables rely on.
 - Spelling a pronunciation, printing a cut and measuring its width, and the order in which pronunciations are listed.
 - Which of two equally short pieces `clip` chooses.
 - That a form that's converted isn't also reported, and that `expand` lists a pronunciation only once.

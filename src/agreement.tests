@@ -214,6 +214,17 @@ test "it does so for every short row of stretches that may lose their vowels" {
   }
 }
 
+test "it does so wherever parentheses let the sounds of two syllables meet" {
+  word = each("at.i.sa", "ta.is.ta", "ta.i.tsn")
+  for form in with_parentheses(word, 1) + with_parentheses(word, 2) {
+    _ = FullForm.read(form, dotted_symbols) catch flag {
+      if flag is not :misread_when_joined(_) { continue }
+    }
+
+    check_expansion(:dots, "ki", form)
+  }
+}
+
 fn check_clipping(style: Style, word: Str, variant: Str) {
   (full, form) = (style.written(word), style.written(variant))
   (alphabet, symbols) = (style.alphabet(), style.symbols())

@@ -34,8 +34,9 @@ pub fn of_form(form: Form, symbols: Symbols) -> List<Pronunciation> {
   }
 
   var readings = List<Pronunciation>()
-  for at, signs in form.readings() {
-    readings.push(of_stretches(read_stretches(signs, symbols, is_fullest: at == 0), symbols))
+  for signs in form.readings() {
+    stretches = read_stretches(signs, readings.first(), symbols)
+    readings.push(of_stretches(stretches, symbols))
   }
 
   // All of a fragment may be optional, as in -(ə)-, but not all of a word.
@@ -43,14 +44,21 @@ pub fn of_form(form: Form, symbols: Symbols) -> List<Pronunciation> {
   readings
 }
 
-// With every optional part in, each stretch has to be a syllable already.
-fn read_stretches(signs: [Sign], symbols: Symbols, is_fullest: Bool) -> List<Syllable> {
+// `fullest` is the reading with every optional part in, or none if this is that reading. Each of
+// its stretches has to be a syllable already.
+fn read_stretches(signs: [Sign], fullest: read Pronunciation?, symbols: Symbols) -> List<Syllable> {
   var stretches = List<Syllable>(), letters = "", stress = Stress.unstressed, fixed_letters = 0
   var first_at: Size = 0, last_at: Size = 0
+  var seams = List<Size>()  // These are the places in `letters` where a break was left out.
   for sign in signs + [Sign.syllable_break] {
     next_stress: Stress = match sign {
       :letter(c, at, is_optional) => {
-        if letters.is_empty() { first_at = at }
+        if letters.is_empty() {
+          first_at = at
+        } else if fullest is some(syllables) and are_apart(last_at, at, syllables) {
+          seams.push(letters.size)
+        }
+
         last_at = at
         letters.push_char(c)
         if not is_optional { fixed_letters += 1 }
@@ -65,18 +73,39 @@ fn read_stretches(signs: [Sign], symbols: Symbols, is_fullest: Bool) -> List<Syl
     if not letters.is_empty() {
       sounds = read_sounds(unicode.nfc(letters), symbols)
       stretch = Syllable { stress, sounds, fixed_letters, first_at, last_at }
-      if is_fullest and not is_syllable(stretch) { fail Flag.no_vowel(stretch.letters(symbols)) }
+      if fullest is none and not is_syllable(stretch) {
+        fail Flag.no_vowel(stretch.letters(symbols))
+      }
+
+      if seams.any(seam => consonants_merge(letters[..seam], letters[seam..], sounds, symbols)) {
+        fail Flag.misread_when_joined(stretch.letters(symbols))
+      }
+
       stretches.push(stretch)
     } else if stress is not :unstressed {
       fail Flag.stray_stress
     }
 
     letters.clear()
+    seams.clear()
     fixed_letters = 0
     stress = next_stress
   }
 
   stretches
+}
+
+// Whether the letters that were printed at these positions are in different syllables.
+fn are_apart(earlier: Size, later: Size, syllables: [Syllable]) -> Bool {
+  later > earlier + 1 and syllables.any(syllable => earlier < syllable.first_at <= later)
+}
+
+// Whether two consonants meet where `left` and `right` do, and aren't both among the sounds that
+// those have `together`. Vowels may merge, as in ˈfaɪ(.)ə, and a part of a symbol has to.
+fn consonants_merge(left: Str, right: Str, together: [Sound], symbols: Symbols) -> Bool {
+  before = read_sounds(unicode.nfc(left), symbols) catch _ { return false }
+  after = read_sounds(unicode.nfc(right), symbols) catch _ { return false }
+  before.last()?.role != :vowel and after.first()?.role != :vowel and before + after != together
 }
 
 fn of_stretches(take stretches: List<Syllable>, symbols: Symbols) -> Pronunciation {

@@ -67,3 +67,27 @@ test "so is one whose letters would read as other symbols once they're joined" {
   expect spellings("t(a).hwa", symbols) fails :misread_when_joined("thwa")
   expect spellings("\u{1100}(a).\u{1161}", symbols) fails :misread_when_joined(_)
 }
+
+test "consonants of different syllables don't run together where a break is left out" {
+  expect spellings(
+    each("ˈa-t(ə-)hē", "ˈa-t(əˌ)hē", "t(ə-pə-)hē", "t(ə-)(w)hē"),
+    respelling(),
+  ) fails :misread_when_joined("thē")
+  expect spellings("ˈkæt(.ɪ)ʃ", ipa()) fails :misread_when_joined("kætʃ")
+
+  // A symbol can span three syllables, take a part of another, or start with a syllabic consonant.
+  symbols = Symbols.read("vowels a\nconsonants t s k tsk h th w hw g ng\nsyllabic n")
+  expect spellings("t(a.)s(a.)ka", symbols) fails :misread_when_joined("tska")
+  expect spellings("t(a.)hwa", symbols) fails :misread_when_joined("thwa")
+  expect spellings("n(.)ga", symbols) fails :misread_when_joined("nga")
+}
+
+test "those of one syllable still do, and so do vowels" {
+  expect spellings("ˈlʌn(t)ʃ", ipa()) == ["ˈlʌntʃ", "ˈlʌnʃ"]
+  expect spellings("s(ə.)t(r)ʃi", ipa()) == ["sə.trʃi", "sə.tʃi", "strʃi", "stʃi"]
+  expect spellings("ˈfaɪ(.)ə", ipa()) == ["ˈfaɪ.ə", "ˈfaɪə"]
+
+  symbols = Symbols.read("vowels a u ar ju\nconsonants j r")
+  expect spellings("a(.u)r", symbols) == ["a.ur", "ar"]
+  expect spellings("j(a.)u", symbols) == ["ja.u", "ju"]
+}

@@ -75,12 +75,32 @@ fn Alphabet.joined(self, stretches: [Syllable]) -> List<Syllable> {
   rest
 }
 
+// Returns the letters of each sound in `syllables` that's one of `wanted`.
+fn letters_by_sound(syllables: [Syllable], wanted: [Text]) -> List<List<Letter>> {
+  var rest = letters_of(syllables), found = List<List<Letter>>()
+  for sound in sounds_of(syllables) {
+    if wanted.has(sound) { found.push(rest[..sound.char_count()]) }
+    rest.remove_range(0, sound.char_count())
+  }
+
+  found
+}
+
+// Some sound of `reading` has letters from the consonants of several syllables of `fullest`.
+fn Alphabet.runs_together(self, reading: [Syllable], fullest: [Syllable]) -> Bool {
+  consonants = @consonants + @syllabic
+  owned = fullest.map(part => letters_by_sound([copy part], consonants).flat_map(all => copy all))
+  letters_by_sound(reading, @vowels + consonants)
+    .any(sound => owned.count(letters => letters.any(letter => sound.has(letter))) > 1)
+}
+
 // The first reading has every optional part.
 fn Alphabet.readings(self, form: Str) -> List<List<Syllable>> {
   var letters = List<Letter>()
   for at, c in form.char_list() { letters.push(Letter { text: "{c}", at, is_optional: false }) }
   ways = ways_to_say(letters).map(way => @syllables(way))
   if @joined(ways[0]) != ways[0] { fail Refusal.cannot_join }
+  if ways[1..].any(way => @runs_together(way, ways[0])) { fail Refusal.cannot_join }
   ways.map(way => @joined(way))
 }
 
