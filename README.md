@@ -79,6 +79,15 @@ A fragment that both drops and changes sounds isn't covered, and isn't flagged: 
 ### Stress
 Stress marks stay with their syllables. A fragment that replaces the only primary stress takes it over, even if it has no mark. If a fragment moves the primary stress, the old one becomes secondary.
 
+## Shorthand for stress
+### A final mark
+A fragment may end in a stress mark. That stands for the rest of the full form, as a hyphen would, and gives the next syllable its stress, so `ə-ˈdəlt, ˈa-ˌ` gives `ˈa-ˌdəlt`. A break before the mark, or a hyphen after it, changes nothing. A mark alone in parentheses, as in `ˈek-(ˌ)`, gives that syllable both with the stress and unstressed.
+
+- The fragment only goes where a syllable follows, and a place costs 5 more unless that syllable already has the mark's stress. So `ˌpɒs.əˈbɪl.ɪ.ti, -ɪˈ-` replaces `ə`.
+- A primary mark counts as the fragment's own: its syllables take over no stress, and a displaced primary stress elsewhere becomes secondary.
+- It's flagged if the mark takes away the word's only primary stress, as in `ə-ˈdəlt, a-ˌ`.
+- Consonants don't join across the mark, so `ˈse-p(ə-)ˌ` is flagged.
+
 ## What's proved
 The proofs start from a form whose stretches have been read, and end before its text is printed. A *reading* is one choice of a form's optional parts.
 

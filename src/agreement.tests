@@ -66,6 +66,9 @@ table Hyphens | before: Str | after: Str {
   front       | "-"         | ""
   back        | ""          | "-"
   both        | "-"         | "-"
+  primary     | "-"         | "ˈ-"
+  secondary   | ""          | ".ˌ"
+  optional    | ""          | ".(ˈ)"
 }
 
 fn joined(parts: [Part]) -> Text {
@@ -77,6 +80,7 @@ fn refusal_for(flag: Flag) -> Refusal {
     :no_room => :no_room
     :ambiguous(_, _) => :tie
     :unclear_stress => :unclear_stress
+    :no_primary => :no_primary
     :no_sounds => :no_sounds
     :repeats_full_form => :repeats
     :no_vowel(_) | :misread_when_joined(_) => :cannot_join
@@ -118,6 +122,17 @@ test "it does so for every choice of stress marks, optional or not" {
   for mark in marks {
     for fragment in ["{mark}tai-", "-{mark}ka-", "-{mark}ka.tai", "-{mark}ka", "{mark}tai.ˌki-"] {
       check_expansion(style, word, fragment)
+    }
+  }
+}
+
+test "it does so for every final mark among those" {
+  marks = Mark.all.map(mark => mark.text)
+  word = "{each(marks)}ta.{each(marks)}i.{each(marks)}ta"
+  for mark in marks {
+    for last in marks[1..] {
+      check_expansion(:hyphens, word, "{mark}tai.{last}")
+      check_expansion(:dots, word, "-{mark}ka{last}-")
     }
   }
 }

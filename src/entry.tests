@@ -50,7 +50,7 @@ test "the editor is told what's wrong with a form" {
     ("(li", "has parentheses that are empty, nested or unmatched"),
     ("(ˈ)".repeat(60) + "li", "has too many optional parts to list every way of saying it"),
     ("li.", "has a syllable break that isn't between two syllables"),
-    ("liˈ", "has a stress mark that doesn't start a syllable"),
+    ("ˈˌli", "has a stress mark that doesn't start a syllable"),
     ("-z", "has \"z\", which isn't a whole syllable"),
     ("-əli", "needs a syllable break between the vowels of \"əli\""),
     ("t(ə)ˈʃiː", "has sounds that would read as other symbols once they're joined in \"tʃiː\""),

@@ -1,10 +1,10 @@
 // Turns a printed form into the complete pronunciations that it stands for.
 import ./flag { Flag }
-import ./form { Form }
-import ./pronunciation { Pronunciation, max_readings, spell }
+import ./form { FinalMark, Form }
+import ./pronunciation { Pronunciation, Stress, max_readings, spell }
 import ./search { has_site }
 import ./sites { Site }
-import ./splice { splice }
+import ./splice { Filling }
 import ./symbols { Symbols }
 
 // An entry's first form, which its fragments refer to.
@@ -41,7 +41,8 @@ pub fn expand(full: FullForm, text: Str, symbols: Symbols) -> List<Text> {
     printed = Form.read(text, symbols.marks)
     fragments = pronunciation.of_form(printed, symbols)
     found = sites.find(full.readings, fragments[0], printed.hyphens, symbols)
-    result == spell_all(fill(full.readings, found, fragments), symbols)
+    result
+      == spell_all(fill(full.readings, found, fillings(fragments, printed.hyphens.mark)), symbols)
   }
 
   // A complete form that can be read gives all of its readings. These are what `clip` has to keep.
@@ -65,7 +66,7 @@ pub fn expand(full: FullForm, text: Str, symbols: Symbols) -> List<Text> {
       and printed.is_fragment()
       and pronunciation.of_form(printed, symbols) returns fragments
       and sites.find(full.readings, fragments[0], printed.hyphens, symbols) returns found
-      and fill(full.readings, found, fragments) returns filled {
+      and fill(full.readings, found, fillings(fragments, printed.hyphens.mark)) returns filled {
     if filled.size > 65_536 or any syllables in filled { syllables.is_empty() } {
       fails
     } else if every spelling in spell_all(filled, symbols) {
@@ -83,34 +84,56 @@ pub fn expand(full: FullForm, text: Str, symbols: Symbols) -> List<Text> {
 
   // A fragment is placed as it's printed, with its optional parts in, so they all share one place.
   places = sites.find(full.readings, readings[0], form.hyphens, symbols)
-  if places.size * readings.size > max_readings { fail Flag.too_many_readings }
-  expanded = fill(full.readings, places, readings)
+  ways = fillings(readings, form.hyphens.mark)
+  if places.size * ways.size > max_readings { fail Flag.too_many_readings }
+  expanded = fill(full.readings, places, ways)
   if expanded.any(syllables => syllables.is_empty()) { fail Flag.no_sounds }
   spellings = spell_all(expanded, symbols)
   if full.has_all(spellings, symbols) { fail Flag.repeats_full_form }
   spellings
 }
 
+// Pairs each reading of a fragment's syllables with each reading of its final mark.
+fn fillings(readings: [Pronunciation], final_mark: FinalMark?) -> List<Filling> {
+  claim every filling: Filling {
+    result.has(filling)
+      == (readings.has(filling.syllables) and can_give(final_mark, filling.next_stress))
+  }
+
+  mark = final_mark else return readings.map(syllables => Filling { syllables })
+  mark.readings()
+    .flat_map(stress => readings.map(syllables => Filling { syllables, next_stress: stress }))
+}
+
+spec fn can_give(mark: FinalMark?, stress: Stress?) -> Bool {
+  match stress {
+    none => mark is none
+    some(:primary) => mark?.is_primary == true
+    some(:secondary) => mark?.is_primary == false
+    some(:unstressed) => mark?.is_optional == true
+  }
+}
+
 // Puts each of a fragment's readings in each place.
-fn fill(full: [Pronunciation], places: [Site], readings: [Pronunciation]) -> List<Pronunciation> {
+fn fill(full: [Pronunciation], places: [Site], readings: [Filling]) -> List<Pronunciation> {
   proved require every site in places { has_site(full, site) }
   claim if succeeds {
     result.size == places.size * readings.size and every at, site in places {
       every which, fragment in readings {
-        result[at * readings.size + which] == splice(full[site.reading], site.place, fragment)
+        result[at * readings.size + which] == fragment.put_in(full[site.reading], site.place)
       }
     }
   }
 
   claim if every site in places {
-    every fragment in readings { splice(full[site.reading], site.place, fragment) returns _ }
+    every fragment in readings { fragment.put_in(full[site.reading], site.place) returns _ }
   } {
     succeeds
   }
 
   var expanded = List<Pronunciation>()
   for site in places {
-    expanded.append(readings.map(fragment => splice(full[site.reading], site.place, fragment)))
+    expanded.append(readings.map(fragment => fragment.put_in(full[site.reading], site.place)))
   }
 
   expanded

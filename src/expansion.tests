@@ -68,6 +68,55 @@ test "the primary stress is carried over all the syllables that are replaced" {
   expect expanded("ˌin-də-vi-jə-ˈwa-lē", "-ja-lē", respelling()) fails :unclear_stress
 }
 
+test "a final mark stands for the rest of the word, and stresses the next syllable" {
+  cases = [
+    ("ə-ˈdəlt", each("ˈa-ˌ", "ˈaˌ", "ˈa-ˌ-", "ˈaˌ-", "ˈa(-)ˌ"), "ˈa-ˌdəlt"),
+    ("ˈfī-ˌnan(t)s", "fə-ˈ", "fə-ˈnants, fə-ˈnans"),
+    ("ˌsi-gə-ˈret", "ˈsi-gəˌ-", "ˈsi-gə-ˌret"),
+    ("ˈje-nə-rət", "-n(ə-)ˌ", "ˈje-nə-ˌrət, ˈje-n-ˌrət"),
+    ("ˈval-yə-wə-bəl-nəs", "-yə-bəl-ˌ", "ˈval-yə-bəl-ˌnəs"),
+  ]
+  for (full, fragment, result) in cases { expect expanded(full, fragment, respelling()) == result }
+  expect expanded("ˌɔː.ɡən.aɪˈzeɪ.ʃən", each("-ɪˈ", "-ɪ.ˈ-"), ipa()) == "ˌɔː.ɡən.ɪˈzeɪ.ʃən"
+}
+
+test "in parentheses, it also leaves that syllable unstressed" {
+  expect expanded("ek-ˈskwi-zət", "ˈek-(ˌ)", respelling()) == "ˈek-ˌskwi-zət, ˈek-skwi-zət"
+  expect expanded("ˈfī-ˌnans", "fə-(ˈ)", respelling()) == "fə-ˈnans, ˈfə-nans"
+}
+
+test "a place costs 5 more unless the next syllable has the mark's stress" {
+  expect expanded("ˌpɒs.əˈbɪl.ɪ.ti", "-ɪˈ-", ipa()) == "ˌpɒs.ɪˈbɪl.ɪ.ti"
+
+  // Reaching that syllable costs 4, 5 and 9.
+  expect expanded("ˈvī-ə-ˌlāt", "ˈvī-ˌ", respelling()) == "ˈvī-ˌlāt"
+  expect expanded("ˈvī-n-ˌlāt", "ˈvī-ˌ", respelling()) fails :ambiguous(_, _)
+  expect expanded("ˈvī-nə-ˌlāt", "ˈvī-ˌ", respelling()) == "ˈvī-ˌnə-ˌlāt"
+}
+
+test "a primary mark is the fragment's own, and any other leaves it to take over the stress" {
+  expect expanded("ˈi-lə-ˌstrāt", "i-ˈ", respelling()) == "i-ˈlə-ˌstrāt"
+  expect expanded("ˈæd.və.taɪz", "-vɜːˈ-", ipa()) == "ˌæd.vɜːˈtaɪz"
+  expect expanded("ˈæd.ʌlt", "edˌ", ipa()) == "ˈedˌʌlt"
+  expect expanded("ˈæd.ʌlt", "ˈedˈ", ipa()) == "ˈedˈʌlt"
+  expect expanded("ˈæb.səˈluːt", "-sɪˈ-", ipa()) == "ˈæb.sɪˈluːt"
+}
+
+test "a final mark can't take away the only primary stress" {
+  expect expanded("ə-ˈdəlt", each("a-ˌ", "a-(ˈ)"), respelling()) fails :no_primary
+  expect expanded("ˈfɪfˈtiːn", "fɪfˌ", ipa()) fails :no_primary
+  expect expanded("ˈfɪfˈtiːn", "ˈfɪfˌ", ipa()) == "ˈfɪfˌtiːn"
+}
+
+test "it needs a syllable on each side, and has to give something new" {
+  expect expanded("ˈfɔː(.teɪ)", "ˈfəʊˌ", ipa()) == "ˈfəʊˌteɪ"
+  expect expanded("ˈrüt", "ˈrau̇t-ˌ", respelling()) fails :no_room
+  expect expanded("ə-ˈdəlt", "-ˈ", respelling()) fails :stray_stress
+  expect expanded("ˌse-pə-ˈrāt", "ˈse-p(ə-)ˌ", respelling()) fails :no_vowel("p")
+  expect expanded("ə-ˈdəlt", "ə-ˈ", respelling()) fails :repeats_full_form
+  expect expanded("ˈa-ˌ", "ə-ˈdəlt", respelling()) fails :first_is_fragment
+}
+
 test "a complete form takes nothing from the first one" {
   expect expanded("ˈɒf.ən", "ɔːf.(t)ən", ipa()) == "ɔːf.tən, ɔːf.ən"
 }

@@ -14,6 +14,7 @@ pub type Flag =
   | no_room
   | ambiguous(first_place: Text, second_place: Text)
   | unclear_stress
+  | no_primary
   | repeats_full_form
   | too_slow
   | too_large
@@ -34,6 +35,7 @@ pub fn Flag.message(self) -> Text {
     :no_room => "has no place, as the full form has too few syllables for its hyphens"
     :ambiguous(first, second) => "fits two places equally well: {first} and {second}"
     :unclear_stress => "replaces the primary stress, and doesn't show where it goes"
+    :no_primary => "leaves the word with no primary stress"
     :repeats_full_form => "only repeats the full form"
     :too_slow => "starts an entry that takes too much time"
     :too_large => "starts an entry that takes too much memory"

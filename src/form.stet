@@ -1,5 +1,6 @@
 // A form is a pronunciation as it's printed, with its hyphens and parentheses.
 import ./flag { Flag }
+import ./pronunciation { Stress }
 import ./symbols { Marks }
 
 // One printed character. A letter's `printed_at` counts the characters before it.
@@ -11,8 +12,12 @@ pub type Sign =
 
 pub type Piece = fixed(Sign) | optional(List<Sign>)
 
-// Each hyphen stands for one or more syllables of the full form.
-pub data Hyphens { before: Bool, after: Bool }
+// A stress mark that ends a fragment. It's for the next syllable of the full form.
+pub data FinalMark { is_primary: Bool, is_optional: Bool }
+
+// Each hyphen stands for one or more syllables of the full form. A final mark counts as a hyphen
+// after the fragment, whether or not one is printed.
+pub data Hyphens { before: Bool, after: Bool, mark: FinalMark? = none } where after or mark is none
 
 pub data Form { hyphens: Hyphens, pieces: List<Piece> }
 
@@ -22,7 +27,45 @@ pub fn Form.read(text: Str, marks: Marks) -> Form {
   if pieces.is_empty() { fail Flag.no_sounds }
   form = Form { hyphens, pieces }
   if has_stray_break(form.fullest_reading()) { fail Flag.stray_break }
-  form
+  form.with_mark_apart()
+}
+
+// Takes any final mark out of the pieces. A break before it stays among them.
+pub fn Form.with_mark_apart(take self) -> Form {
+  if @pieces.size < 2 { return self }
+  last = @pieces.size - 1
+  mark = @pieces[last].as_mark() else return self
+  Form { hyphens: Hyphens { ..@hyphens, after: true, mark }, pieces: @pieces[..last] }
+}
+
+// Returns none unless the piece is a stress mark, or one that's alone in parentheses.
+pub fn Piece.as_mark(self) -> FinalMark? {
+  is_optional = self is :optional(_)
+  match self {
+    :fixed(:primary_mark) | :optional([:primary_mark]) => FinalMark {
+      is_primary: true,
+      is_optional,
+    }
+    :fixed(:secondary_mark) | :optional([:secondary_mark]) => FinalMark {
+      is_primary: false,
+      is_optional,
+    }
+    else => none
+  }
+}
+
+pub fn FinalMark.stress(self) -> Stress {
+  if @is_primary { :primary } else { :secondary }
+}
+
+// Returns the stress that each reading of the mark gives its syllable.
+pub fn FinalMark.readings(self) -> List<Stress> {
+  if @is_optional { [@stress(), :unstressed] } else { [@stress()] }
+}
+
+fn FinalMark.text(self, marks: Marks) -> Text {
+  c = if @is_primary { marks.primary } else { marks.secondary }
+  if @is_optional { "({c})" } else { "{c}" }
 }
 
 fn read_pieces(text: Str, marks: Marks) -> List<Piece> {
@@ -99,9 +142,10 @@ fn when_left_out(signs: [Sign]) -> List<Sign> {
   if signs is [:primary_mark | :secondary_mark] { [:syllable_break] } else { [] }
 }
 
+// A hyphen follows a final mark only where the break is a dot, as is usual in dictionaries.
 pub fn Form.text(self, marks: Marks) -> Text {
   claim if @hyphens.before { result.starts_with("-") }
-  claim if @hyphens.after { result.ends_with("-") }
+  claim if @hyphens.after and @hyphens.mark is none { result.ends_with("-") }
 
   var text = ""
   if @hyphens.before { text.push('-') }
@@ -116,7 +160,8 @@ pub fn Form.text(self, marks: Marks) -> Text {
     }
   }
 
-  if @hyphens.after { text.push('-') }
+  if @hyphens.mark is some(mark) { text.add(mark.text(marks)) }
+  if @hyphens.after and (@hyphens.mark is none or marks.syllable_break == '.') { text.push('-') }
   text
 }
 

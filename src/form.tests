@@ -8,7 +8,7 @@ expect readings_of("ˈfæm.(ə.)li") == ["ˈfæm.ə.li", "ˈfæm.li"]
 expect readings_of("(h)wi(ː)") == ["hwiː", "hwi", "wiː", "wi"]
 expect readings_of("ˈmeɪ(ˌ)təʊ") == ["ˈmeɪˌtəʊ", "ˈmeɪ.təʊ"]
 
-test "only a hyphen at either end makes a fragment" {
+test "a hyphen makes a fragment only at either end" {
   marks = Marks { syllable_break: '-' }
   expect not Form.read("ˈfa-mə", marks).is_fragment()
   expect Form.read("ˈfa-mə-", marks).hyphens == Hyphens { before: false, after: true }
@@ -34,5 +34,15 @@ test "a form prints as it was written" {
   }
 
   form = Form.read(text, Marks {}) catch :stray_break { return }
-  expect form.text(Marks {}) == text
+  needs_hyphen = text.ends_with("ˈ") and text is not "ˈ" | "-ˈ"
+  expect form.text(Marks {}) == if needs_hyphen { "{text}-" } else { text }
+}
+
+test "a final mark makes a fragment, and takes a hyphen only where the break is a dot" {
+  (mark, hyphen) = (each("ˈ", "ˌ", "(ˈ)", "(ˌ)"), each("", "-"))
+  expect Form.read("a{mark}{hyphen}", Marks {}).is_fragment()
+  expect Form.read("-a.{mark}{hyphen}", Marks {}).text(Marks {}) == "-a.{mark}-"
+
+  marks = Marks { syllable_break: '-' }
+  expect Form.read("a-{mark}{hyphen}", marks).text(marks) == "a-{mark}"
 }

@@ -11,6 +11,40 @@ pub type Best = only(Place) | tied(Place, Place)
 
 pub data Fit { cost: Int, best: Best }
 
+const restress_cost = 5
+
+// What it costs to put the fragment in place of the syllables `start..end`, by README.md.
+pub spec fn cost_of(
+  full: [Syllable],
+  start: Int,
+  end: Int,
+  fragment: [Syllable],
+  hyphens: Hyphens,
+  symbols: Symbols,
+) -> Int {
+  if not (0 <= start <= end <= full.size) { return 0 }
+  edits = least_cost(full[start..end], fragment, symbols)
+  mark = hyphens.mark else return edits
+  match (mark.is_primary, full.get(end)?.stress) {
+    (true, some(:primary)) | (false, some(:secondary)) => edits
+    else => edits + 5
+  }
+}
+
+pub fn Place.cost(
+  self,
+  full: [Syllable],
+  fragment: [Syllable],
+  hyphens: Hyphens,
+  symbols: Symbols,
+) -> Int {
+  claim result == cost_of(full, @start, @end, fragment, hyphens, symbols)
+
+  edits = distance(full[@start..@end], fragment, symbols)
+  restresses = hyphens.mark is some(mark) and full.get(@end)?.stress != mark.stress()
+  if restresses { edits + restress_cost } else { edits }
+}
+
 // A fragment replaces at least one syllable, and leaves some on just the sides that have hyphens.
 pub spec fn can_replace(start: Int, end: Int, size: Int, hyphens: Hyphens) -> Bool {
   0 <= start < end <= size and hyphens.before == (start > 0) and hyphens.after == (end < size)
@@ -27,14 +61,14 @@ pub fn best_fit(
   claim every start in 0..full.size {
     every end in start + 1..full.size + 1 {
       if can_replace(start, end, full.size, hyphens) {
-        beats(result, start, end, least_cost(full[start..end], fragment, symbols))
+        beats(result, start, end, cost_of(full, start, end, fragment, hyphens, symbols))
       }
     }
   }
 
   claim if result is some(Fit { cost, best: :only(place) }) {
     can_replace(place.start, place.end, full.size, hyphens)
-      and least_cost(full[place.start..place.end], fragment, symbols) == cost
+      and cost_of(full, place.start, place.end, fragment, hyphens, symbols) == cost
   }
 
   // A tie is a real one.
@@ -42,8 +76,8 @@ pub fn best_fit(
     first != second
       and can_replace(first.start, first.end, full.size, hyphens)
       and can_replace(second.start, second.end, full.size, hyphens)
-      and least_cost(full[first.start..first.end], fragment, symbols) == cost
-      and least_cost(full[second.start..second.end], fragment, symbols) == cost
+      and cost_of(full, first.start, first.end, fragment, hyphens, symbols) == cost
+      and cost_of(full, second.start, second.end, fragment, hyphens, symbols) == cost
   }
 
   var fit: Fit? = none
@@ -53,8 +87,9 @@ pub fn best_fit(
         place.start < start or (place.start == start and place.end < end)
       }
 
-      if hyphens != Hyphens { before: start > 0, after: end < full.size } { continue }
-      fit = consider(fit, Place { start, end }, distance(full[start..end], fragment, symbols))
+      if hyphens.before != (start > 0) or hyphens.after != (end < full.size) { continue }
+      place = Place { start, end }
+      fit = consider(fit, place, place.cost(full, fragment, hyphens, symbols))
     }
   }
 

@@ -29,7 +29,7 @@ test "what isn't a row of syllables is flagged" {
   expect spellings("ˈd̪et", ipa()) fails :unknown_symbol("d̪")
   expect spellings("təˈmɑːtəʊ", ipa()) fails :several_vowels("mɑːtəʊ")
   expect spellings("-z-", ipa()) fails :no_vowel("z")
-  expect spellings(each("təˈ", "ˈˌtə", "ˈ.tə"), ipa()) fails :stray_stress
+  expect spellings(each("təˈˌ", "tə(ˈ)(li)", "ˈˌtə", "ˈ.tə"), ipa()) fails :stray_stress
   expect spellings("(ə)", ipa()) fails :no_sounds
 }
 

@@ -21,7 +21,7 @@ pub fn Alphabet.symbols(self) -> Symbols {
   Symbols.read((lines + @similar.map(((a, b)) => "similar {a} {b}")).join("\n"))
 }
 
-pub type Refusal = no_room | tie | unclear_stress | no_sounds | repeats | cannot_join
+pub type Refusal = no_room | tie | unclear_stress | no_primary | no_sounds | repeats | cannot_join
 
 // A character, and where it was printed.
 data Letter { text: Text, at: Int, is_optional: Bool }
@@ -192,20 +192,38 @@ fn Split.follows(self, longer: Split) -> Bool {
     and (if @after.is_empty() { @leaves_out(longer.after) } else { longer.after.size > 0 })
 }
 
+// Returns the marks that a form's last one may give the next syllable, the printed one first.
+fn final_marks(form: Str) -> List<Text> {
+  for mark in ["ˈ", "ˌ"] {
+    if form.trim_suffix("-").ends_with(mark) { return [mark] }
+    if form.trim_suffix("-").ends_with("({mark})") { return [mark, ""] }
+  }
+
+  []
+}
+
+fn Alphabet.price(self, split: Split, fragment: [Syllable], marks: [Text]) -> Int {
+  extra = if marks.size > 0 and marks[0] != split.after[0].mark { 5 } else { 0 }
+  @cost(split.inside, fragment) + extra
+}
+
 // Returns the fragment's cheapest place in each reading that it goes into.
 pub fn Alphabet.cheapest(self, full: Str, fragment: Str) -> List<Split> {
   fullest = @readings(fragment)[0]
-  splits = @readings(full).flat_map(reading => splits_of(reading))
+  marks = final_marks(fragment)
+  splits = @readings(full)
+    .flat_map(reading => splits_of(reading))
+    .filter(split => marks.is_empty() or split.after.size > 0)
   allowed = splits.filter(
     split => fragment.starts_with("-") == (split.before.size > 0)
-      and fragment.ends_with("-") == (split.after.size > 0)
+      and (fragment.ends_with("-") or marks.size > 0) == (split.after.size > 0)
   )
-  least = allowed.map(split => @cost(split.inside, fullest)).min() else fail Refusal.no_room
-  best = allowed.filter(split => @cost(split.inside, fullest) == least)
+  least = allowed.map(split => @price(split, fullest, marks)).min() else fail Refusal.no_room
+  best = allowed.filter(split => @price(split, fullest, marks) == least)
   if best.any(split => not split.is_same_place(best[0])) { fail Refusal.tie }
 
   chosen = splits.filter(
-    split => best.all(longer => split.follows(longer)) and @cost(split.inside, fullest) == least
+    split => best.all(longer => split.follows(longer)) and @price(split, fullest, marks) == least
   )
   if chosen.any(a => chosen.any(b => a.replaces_what_is_kept_by(b))) { fail Refusal.tie }
   chosen
@@ -273,6 +291,27 @@ fn Split.filled(self, fragment: [Syllable]) -> List<Syllable> {
   before + inside + after
 }
 
+// Returns what the fragment gives for each way of reading its final mark, if it has one.
+fn Split.filled_before(self, fragment: [Syllable], marks: [Text]) -> List<List<Syllable>> {
+  if marks.is_empty() { return [@filled(fragment)] }
+  next = @before.size + fragment.size
+  marks.map(mark => {
+    var word = if mark == "ˈ" { @before + fragment + @after } else { @filled(fragment) }
+    if mark == "ˈ" and find_primary(@inside + @after[..1]) is none {
+      for at in 0..word.size {
+        if at < @before.size or at > next { word[at].mark = word[at].mark.replace("ˈ", "ˌ") }
+      }
+    }
+
+    word[next].mark = mark
+    if find_primary(word) is none and find_primary(@reading()) is not none {
+      fail Refusal.no_primary
+    }
+
+    word
+  })
+}
+
 // Joins syllables that are written with their stress marks.
 pub fn Alphabet.join(self, syllables: [Text]) -> Text {
   syllables.join(@syllable_break).replace(".ˈ", "ˈ").replace(".ˌ", "ˌ")
@@ -281,9 +320,10 @@ pub fn Alphabet.join(self, syllables: [Text]) -> Text {
 // `form` may be a fragment or a complete form.
 pub fn Alphabet.expand(self, full: Str, form: Str) -> List<Text> {
   var words = @readings(form)
-  is_fragment = form.starts_with("-") or form.ends_with("-")
+  is_fragment = form.starts_with("-") or form.ends_with("-") or final_marks(form).size > 0
   if is_fragment {
-    words = @replaced(full, form).flat_map(split => words.map(reading => split.filled(reading)))
+    words = @replaced(full, form)
+      .flat_map(split => words.flat_map(reading => split.filled_before(reading, final_marks(form))))
   }
 
   if words.any(word => word.is_empty()) { fail Refusal.no_sounds }

@@ -2,10 +2,9 @@
 // sites.stet has the code.
 import ./flag { Flag }
 import ./form { Hyphens }
-import ./placement { can_replace }
+import ./placement { can_replace, cost_of }
 import ./pronunciation { Pronunciation, Syllable }
 import ./shortening { would_double }
-import ./similarity { least_cost }
 import ./sites { Site }
 import ./symbols { Symbols }
 
@@ -29,7 +28,7 @@ pub spec fn Search.is_allowed(self, site: Site) -> Bool {
 
 pub spec fn Search.cost(self, site: Site) -> Int {
   if not @has(site) { return 0 }
-  least_cost(@readings[site.reading][site.place.start..site.place.end], @fragment, @symbols)
+  cost_of(@readings[site.reading], site.place.start, site.place.end, @fragment, @hyphens, @symbols)
 }
 
 pub spec fn Search.is_best(self, site: Site) -> Bool {
@@ -73,11 +72,12 @@ pub spec fn reaches_into_kept(readings: [Pronunciation], site: Site, other: Site
 }
 
 // The fragment goes into its best sites, and into those that are the same but for a hyphen that
-// stands for nothing.
+// stands for nothing. A final mark always needs a syllable.
 pub spec fn Search.goes_into(self, site: Site) -> Bool {
   @has(site)
     and (@hyphens.before or site.place.start == 0)
     and (@hyphens.after or site.place.end == @readings[site.reading].size)
+    and (@hyphens.mark is none or site.place.end < @readings[site.reading].size)
     and (any best: Site {
       @is_best(best) and @same_stretch(site, best) and @cost(site) == @cost(best)
     })

@@ -5,7 +5,6 @@ import ./placement { Place, beats, best_fit }
 import ./pronunciation { Pronunciation, Syllable, spell }
 import ./search { Search, fixed_letters, has_site, reaches_into_kept }
 import ./shortening { drops_syllable, would_double }
-import ./similarity { distance }
 import ./symbols { Symbols }
 
 // A place in one of the full form's readings.
@@ -53,6 +52,11 @@ pub fn find(
   // The hyphen in front always stands for something, in at least one reading.
   claim if succeeds and hyphens.before {
     any site in result { site.place.start > 0 }
+  }
+
+  // A final mark has a syllable to go to in every reading.
+  claim if succeeds and hyphens.mark is not none {
+    every site in result { site.place.end < readings[site.reading].size }
   }
 
   cheapest = cheapest_sites(readings, fragment, hyphens, symbols)
@@ -149,7 +153,8 @@ fn cheapest_sites(
 
         site = Site { reading, place: Place { start, end } }
         if site.stretch(readings) != chosen { continue }
-        if distance(full[start..end], fragment, symbols) != cost { continue }
+        if end == full.size and hyphens.mark is not none { continue }
+        if site.place.cost(full, fragment, hyphens, symbols) != cost { continue }
         if site.takes_from_hyphen(winners, readings, hyphens) { continue }
         prove search.goes_into(site)
         if sites.last() is some(rival) and rival.reading == reading {

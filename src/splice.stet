@@ -1,9 +1,17 @@
 // Puts a fragment in its place, and carries the stress marks along.
 import ./flag { Flag }
 import ./placement { Place }
-import ./pronunciation { Pronunciation, Syllable }
+import ./pronunciation { Pronunciation, Stress, Syllable }
 
-pub fn splice(full: [Syllable], place: Place, fragment: [Syllable]) -> Pronunciation {
+// One reading of a fragment. If it has a final mark, that sets the stress of the next syllable.
+pub data Filling { syllables: Pronunciation, next_stress: Stress? = none }
+
+pub fn Filling.put_in(self, full: [Syllable], place: Place) -> Pronunciation {
+  stress = @next_stress else return splice(full, place, @syllables)
+  splice_with_mark(full, place, @syllables, stress)
+}
+
+fn splice(full: [Syllable], place: Place, fragment: [Syllable]) -> Pronunciation {
   require place.start < place.end <= full.size
 
   // No sound changes, or moves to another syllable.
@@ -49,6 +57,54 @@ pub fn splice(full: [Syllable], place: Place, fragment: [Syllable]) -> Pronuncia
   if has_primary(joined) { return joined }
   stressed = replaced.find_where(syllable => syllable.stress is :primary) else return joined
   before + with_primary(fragment, stressed, replaced.size) + after
+}
+
+fn splice_with_mark(
+  full: [Syllable],
+  place: Place,
+  fragment: [Syllable],
+  stress: Stress,
+) -> Pronunciation {
+  require place.start < place.end < full.size
+  claim if succeeds {
+    same_sounds(result, full[..place.start] + fragment + full[place.end..])
+      and result[place.start + fragment.size].stress == stress
+  }
+
+  // The primary stress is neither lost nor doubled.
+  claim if succeeds
+      and primaries(full) == 1
+      and primaries(fragment) <= (if stress is :primary { 0 } else { 1 }) {
+    primaries(result) == 1
+  }
+
+  // A primary mark is never refused, and the fragment's syllables then take over no stress.
+  claim if stress is :primary {
+    succeeds
+      and every at, syllable in fragment { result[place.start + at].stress == syllable.stress }
+  }
+
+  // Any other mark changes nothing else in what a hyphen would give, and is refused just when it
+  // takes away the only primary stress of that.
+  claim if stress is not :primary and splice(full, place, fragment) returns plain {
+    next = place.start + fragment.size
+    if plain[next].stress is :primary and primaries(plain) == 1 {
+      fails :no_primary
+    } else {
+      succeeds and every at in 0..plain.size { at == next or result[at] == plain[at] }
+    }
+  }
+
+  // A primary mark counts as the fragment's own, just as if its syllable had been printed.
+  if stress is :primary {
+    longer = Place { ..place, end: place.end + 1 }
+    return splice(full, longer, fragment + [Syllable { ..full[place.end], stress }])
+  }
+
+  var syllables = splice(full, place, fragment)
+  displaced = replace(edit syllables[place.start + fragment.size].stress, stress)
+  if displaced is :primary and not has_primary(syllables) { fail Flag.no_primary }
+  syllables
 }
 
 spec fn same_sounds(first: [Syllable], second: [Syllable]) -> Bool {
