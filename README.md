@@ -88,6 +88,14 @@ A fragment may end in a stress mark. That stands for the rest of the full form, 
 - It's flagged if the mark takes away the word's only primary stress, as in `ə-ˈdəlt, a-ˌ`.
 - Consonants don't join across the mark, so `ˈse-p(ə-)ˌ` is flagged.
 
+### A stress pattern
+A pattern is a fragment with one hyphen for each syllable of the first form, counted with every optional part in. Each hyphen may have one stress mark before it, and nothing else is allowed.
+
+It replaces all of the word's stresses, so `ˈɪm.pɔːt, -ˈ-` gives `ɪmˈpɔːt`. It applies to every reading, and each stress stays with its vowel, so `ˈse-p(ə-)ˌrāt, ˌ--ˈ-` gives `ˌse-pə-ˈrāt` and `ˌse-ˈprāt`. It's flagged if:
+
+- its count is wrong, or it has no primary stress;
+- in some reading, a syllable that it stresses is gone or has no vowel, or two that it stresses are one.
+
 ## What's proved
 The proofs start from a form whose stretches have been read, and end before its text is printed. A *reading* is one choice of a form's optional parts.
 

@@ -81,6 +81,8 @@ fn refusal_for(flag: Flag) -> Refusal {
     :ambiguous(_, _) => :tie
     :unclear_stress => :unclear_stress
     :no_primary => :no_primary
+    :wrong_count(_) => :wrong_count
+    :stress_without_vowel | :stresses_merge => :misfit
     :no_sounds => :no_sounds
     :repeats_full_form => :repeats
     :no_vowel(_) | :misread_when_joined(_) => :cannot_join
@@ -237,6 +239,31 @@ test "it does so wherever parentheses let the sounds of two syllables meet" {
     }
 
     check_expansion(:dots, "ki", form)
+  }
+}
+
+fn patterns(size: Int) -> List<Text> {
+  if size == 0 { return [""] }
+  patterns(size - 1).flat_map(rest => ["-{rest}", "ˈ-{rest}", "ˌ-{rest}"])
+}
+
+test "a stress pattern expands as in the plain version" (
+  style: Style,
+  word: Word,
+  first: u8,
+  second: u8,
+) {
+  size = joined(word).count(".") + 1
+  var hyphens = List<Text>.filled(size, "-")
+  hyphens[Int(second) % size] = "ˌ-"
+  hyphens[Int(first) % size] = "ˈ-"
+  check_expansion(style, joined(word), hyphens.join(""))
+}
+
+test "every pattern does so, wherever two pairs of parentheses are put" {
+  for full in with_parentheses(each("a.i.jan", "ta.ka.i", "a.a.i"), 2) {
+    _ = FullForm.read(full, dotted_symbols) catch _ { continue }
+    for pattern in patterns(3) + ["ˈ--", "ˈ----"] { check_expansion(:dots, full, pattern) }
   }
 }
 

@@ -64,6 +64,17 @@ test "the editor is told what's wrong with a form" {
   }
 }
 
+test "and what's wrong with a stress pattern" {
+  expect expand("ˈfaɪ(.)ə.r(ə)n, ˈ--, ˌ---, --ˈ-, ˌ-ˈ--", ipa()).flagged
+      .map(one => one.flag.message())
+    == [
+      "needs as many hyphens as syllables, and the first form has 3 syllables",
+      "leaves the word with no primary stress",
+      "stresses a syllable that can be left out, or said with no vowel",
+      "stresses two syllables that can be said as one",
+    ]
+}
+
 fn unflagged(line: Str) -> Outcome { Outcome { line, flagged: [] } }
 
 test "consonants join the next syllable in first forms, complete alternatives and fragments" {

@@ -1,19 +1,22 @@
 // Turns a printed form into the complete pronunciations that it stands for.
 import ./flag { Flag }
 import ./form { FinalMark, Form }
+import ./pattern { Pattern }
 import ./pronunciation { Pronunciation, Stress, max_readings, spell }
 import ./search { has_site }
 import ./sites { Site }
 import ./splice { Filling }
 import ./symbols { Symbols }
+import ./vowels
 
 // An entry's first form, which its fragments refer to.
-pub type FullForm { readings: List<Pronunciation> }
+pub type FullForm { form: Form, readings: List<Pronunciation> }
 
 pub fn FullForm.read(text: Str, symbols: Symbols) -> FullForm {
+  if Pattern.read(text, symbols.marks) is not none { fail Flag.first_is_fragment }
   form = Form.read(text, symbols.marks)
   if form.is_fragment() { fail Flag.first_is_fragment }
-  FullForm { readings: pronunciation.of_form(form, symbols) }
+  FullForm { form, readings: pronunciation.of_form(form, symbols) }
 }
 
 pub fn FullForm.spellings(self, symbols: Symbols) -> List<Text> { spell_all(@readings, symbols) }
@@ -25,19 +28,33 @@ pub fn FullForm.has_all(self, spellings: [Text], symbols: Symbols) -> Bool {
   spellings.all(spelling => own.has(spelling))
 }
 
-// `text` may be a fragment or a complete form.
+// `text` may be a fragment, which includes a stress pattern, or a complete form.
 pub fn expand(full: FullForm, text: Str, symbols: Symbols) -> List<Text> {
+  spec is_pattern = Pattern.read(text, symbols.marks) is not none
   claim if succeeds { result.size > 0 }
 
   // No variant vanishes: a fragment that isn't flagged gives something that the first form lacks.
-  claim if succeeds and Form.read(text, symbols.marks).is_fragment() {
+  claim if succeeds and (is_pattern or Form.read(text, symbols.marks).is_fragment()) {
     any spelling in result {
       every reading in full.readings { spelling != spell(reading, symbols) }
     }
   }
 
-  // What's listed for a fragment is what its places give when they're filled.
-  claim if succeeds and Form.read(text, symbols.marks).is_fragment() {
+  // A pattern gives every reading with its new stresses, unless they're all the full form's own.
+  claim if Pattern.read(text, symbols.marks) is some(given) {
+    homes = vowels.follow(full.form, full.readings, symbols)
+    (if given.apply(full.readings, homes) fails reason { fails flag and flag == reason })
+      and if given.apply(full.readings, homes) returns restressed {
+        if full.has_all(spell_all(restressed, symbols), symbols) {
+          fails :repeats_full_form
+        } else {
+          succeeds and result == spell_all(restressed, symbols)
+        }
+      }
+  }
+
+  // What's listed for any other fragment is what its places give when they're filled.
+  claim if succeeds and not is_pattern and Form.read(text, symbols.marks).is_fragment() {
     printed = Form.read(text, symbols.marks)
     fragments = pronunciation.of_form(printed, symbols)
     found = sites.find(full.readings, fragments[0], printed.hyphens, symbols)
@@ -46,14 +63,16 @@ pub fn expand(full: FullForm, text: Str, symbols: Symbols) -> List<Text> {
   }
 
   // A complete form that can be read gives all of its readings. These are what `clip` has to keep.
-  claim if Form.read(text, symbols.marks) returns printed
+  claim if not is_pattern
+      and Form.read(text, symbols.marks) returns printed
       and not printed.is_fragment()
       and pronunciation.of_form(printed, symbols) returns all {
     succeeds and result == spell_all(all, symbols)
   }
 
   // A fragment that can't be placed is flagged for that reason.
-  claim if Form.read(text, symbols.marks) returns printed
+  claim if not is_pattern
+      and Form.read(text, symbols.marks) returns printed
       and printed.is_fragment()
       and pronunciation.of_form(printed, symbols) returns fragments
       and sites.find(full.readings, fragments[0], printed.hyphens, symbols) fails reason {
@@ -62,7 +81,8 @@ pub fn expand(full: FullForm, text: Str, symbols: Symbols) -> List<Text> {
 
   // One whose places can be filled is only refused for too many pronunciations, an empty one, or
   // no new one.
-  claim if Form.read(text, symbols.marks) returns printed
+  claim if not is_pattern
+      and Form.read(text, symbols.marks) returns printed
       and printed.is_fragment()
       and pronunciation.of_form(printed, symbols) returns fragments
       and sites.find(full.readings, fragments[0], printed.hyphens, symbols) returns found
@@ -78,6 +98,11 @@ pub fn expand(full: FullForm, text: Str, symbols: Symbols) -> List<Text> {
     }
   }
 
+  if Pattern.read(text, symbols.marks) is some(pattern) {
+    homes = vowels.follow(full.form, full.readings, symbols)
+    return full.spell_variant(pattern.apply(full.readings, homes), symbols)
+  }
+
   form = Form.read(text, symbols.marks)
   readings = pronunciation.of_form(form, symbols)
   if not form.is_fragment() { return spell_all(readings, symbols) }
@@ -88,8 +113,13 @@ pub fn expand(full: FullForm, text: Str, symbols: Symbols) -> List<Text> {
   if places.size * ways.size > max_readings { fail Flag.too_many_readings }
   expanded = fill(full.readings, places, ways)
   if expanded.any(syllables => syllables.is_empty()) { fail Flag.no_sounds }
+  full.spell_variant(expanded, symbols)
+}
+
+// Spells what a fragment gave, which has to include something new.
+fn FullForm.spell_variant(self, expanded: [Pronunciation], symbols: Symbols) -> List<Text> {
   spellings = spell_all(expanded, symbols)
-  if full.has_all(spellings, symbols) { fail Flag.repeats_full_form }
+  if @has_all(spellings, symbols) { fail Flag.repeats_full_form }
   spellings
 }
 

@@ -15,6 +15,9 @@ pub type Flag =
   | ambiguous(first_place: Text, second_place: Text)
   | unclear_stress
   | no_primary
+  | wrong_count(syllables: Size)
+  | stress_without_vowel
+  | stresses_merge
   | repeats_full_form
   | too_slow
   | too_large
@@ -36,6 +39,9 @@ pub fn Flag.message(self) -> Text {
     :ambiguous(first, second) => "fits two places equally well: {first} and {second}"
     :unclear_stress => "replaces the primary stress, and doesn't show where it goes"
     :no_primary => "leaves the word with no primary stress"
+    :wrong_count(count) => "needs as many hyphens as syllables, and the first form has {count.with_noun("syllable", "syllables")}"
+    :stress_without_vowel => "stresses a syllable that can be left out, or said with no vowel"
+    :stresses_merge => "stresses two syllables that can be said as one"
     :repeats_full_form => "only repeats the full form"
     :too_slow => "starts an entry that takes too much time"
     :too_large => "starts an entry that takes too much memory"

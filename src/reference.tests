@@ -21,7 +21,16 @@ pub fn Alphabet.symbols(self) -> Symbols {
   Symbols.read((lines + @similar.map(((a, b)) => "similar {a} {b}")).join("\n"))
 }
 
-pub type Refusal = no_room | tie | unclear_stress | no_primary | no_sounds | repeats | cannot_join
+pub type Refusal =
+  | no_room
+  | tie
+  | unclear_stress
+  | no_primary
+  | no_sounds
+  | repeats
+  | cannot_join
+  | wrong_count
+  | misfit
 
 // A character, and where it was printed.
 data Letter { text: Text, at: Int, is_optional: Bool }
@@ -317,11 +326,46 @@ pub fn Alphabet.join(self, syllables: [Text]) -> Text {
   syllables.join(@syllable_break).replace(".ˈ", "ˈ").replace(".ˌ", "ˌ")
 }
 
+// Returns the mark before each hyphen, if `form` is a stress pattern.
+fn pattern_marks(form: Str) -> List<Text>? {
+  marks = (try form.strip_suffix("-")).split('-').map(mark => copy mark)
+  if marks.all(mark => mark == "" or is_mark(mark)) { marks } else { none }
+}
+
+fn Alphabet.vowel_letters(self, syllable: Syllable) -> List<Letter> {
+  letters_by_sound([copy syllable], @vowels).flat_map(letters => copy letters)
+}
+
+// Each syllable takes the marks of the vowels that it has, and none may be left over.
+fn Alphabet.restressed(self, full: Str, marks: [Text]) -> List<List<Syllable>> {
+  var readings = @readings(full)
+  vowels = readings[0].map(syllable => @vowel_letters(syllable))
+  if marks.size != vowels.size { fail Refusal.wrong_count }
+  if not marks.has("ˈ") { fail Refusal.no_primary }
+  for edit reading in readings {
+    for edit syllable in reading {
+      own = @vowel_letters(syllable)
+      syllable.mark = ""
+      for at, vowel in vowels {
+        if vowel.any(letter => own.has(letter)) { syllable.mark.add(marks[at]) }
+      }
+    }
+
+    if reading.count(part => part.mark != "") != marks.count(mark => mark != "") {
+      fail Refusal.misfit
+    }
+  }
+
+  readings
+}
+
 // `form` may be a fragment or a complete form.
 pub fn Alphabet.expand(self, full: Str, form: Str) -> List<Text> {
   var words = @readings(form)
   is_fragment = form.starts_with("-") or form.ends_with("-") or final_marks(form).size > 0
-  if is_fragment {
+  if pattern_marks(form) is some(marks) {
+    words = @restressed(full, marks)
+  } else if is_fragment {
     words = @replaced(full, form)
       .flat_map(split => words.flat_map(reading => split.filled_before(reading, final_marks(form))))
   }

@@ -107,7 +107,7 @@ fn splice_with_mark(
   syllables
 }
 
-spec fn same_sounds(first: [Syllable], second: [Syllable]) -> Bool {
+pub spec fn same_sounds(first: [Syllable], second: [Syllable]) -> Bool {
   first.size == second.size and every at in 0..first.size { first[at].sounds == second[at].sounds }
 }
 
