@@ -5,7 +5,7 @@ Expands a dictionary's hyphen-clipped pronunciations into complete ones, and cli
 Build it with `stet build`, which writes tmp/main.
 
     tmp/main expand --symbols TABLE [FILE]
-    tmp/main clip --symbols TABLE [FILE]
+    tmp/main clip --symbols TABLE [--show-stress] [FILE]
 
 Both read standard input if there's no FILE, and print one line for each line that they read.
 
@@ -95,6 +95,21 @@ It replaces all of the word's stresses, so `ˈɪm.pɔːt, -ˈ-` gives `ɪmˈpɔ�
 
 - its count is wrong, or it has no primary stress;
 - in some reading, a syllable that it stresses is gone or has no vowel, or two that it stresses are one.
+
+### clip --show-stress
+By itself, `clip` writes neither kind of shorthand. It shortens `ə-ˈdəlt, ˈa-ˌdəlt` to `ˈa-`, which doesn't say what becomes of the old stress.
+
+    $ echo 'ə-ˈdəlt, ˈa-ˌdəlt, ˈə-dəlt' | tmp/main clip --show-stress -s tables/respelling.txt
+    ə-ˈdəlt, ˈa-ˌ, ˈ--
+
+With this option, it chooses the shortest of these that expands back exactly:
+
+1. the complete form;
+2. a run of whole syllables;
+3. such a run with the stress mark that follows it, along with any break before the mark and any parentheses around it alone. It ends in a hyphen if the table's break is a dot (`-ɪˈ-`), and not if it's a hyphen (`ˈa-ˌ`);
+4. the form's stress pattern.
+
+A tie goes to the earlier kind, and then to the earlier piece. It never chooses one that relies, in any reading, on a displaced primary stress becoming secondary with no mark printed for it. Fragments in the input are left as they are. `expand` refuses the option.
 
 ## What's proved
 The proofs start from a form whose stretches have been read, and end before its text is printed. A *reading* is one choice of a form's optional parts.

@@ -268,21 +268,25 @@ test "every pattern does so, wherever two pairs of parentheses are put" {
 }
 
 fn check_clipping(style: Style, word: Str, variant: Str) {
+  for show_stress in [false, true] { check_clipping_with(style, word, variant, show_stress) }
+}
+
+fn check_clipping_with(style: Style, word: Str, variant: Str, show_stress: Bool) {
   (full, form) = (style.written(word), style.written(variant))
   (alphabet, symbols) = (style.alphabet(), style.symbols())
   intended = alphabet.expand(full, form) catch refusal {
-    expect clip(FullForm.read(full, symbols), form, symbols) fails flag
+    expect clip(FullForm.read(full, symbols), form, symbols, show_stress) fails flag
       and refusal_for(flag) == refusal
     return
   }
 
   if intended == alphabet.expand(full, full) {
-    expect clip(FullForm.read(full, symbols), form, symbols) fails :repeats_full_form
+    expect clip(FullForm.read(full, symbols), form, symbols, show_stress) fails :repeats_full_form
     return
   }
 
-  clipped = clip(FullForm.read(full, symbols), form, symbols)
-  expect (full, form, clipped) == (full, form, alphabet.clip(full, form))
+  clipped = clip(FullForm.read(full, symbols), form, symbols, show_stress)
+  expect (full, form, clipped) == (full, form, alphabet.clip(full, form, show_stress))
 }
 
 test "a variant is clipped as in the plain version" (
@@ -303,6 +307,30 @@ test "it is so for every change to one stress mark, optional or not" {
   check_clipping(style, "ˈta.{first}ki.tsa", "ˈta.{second}ki.tsa")
   check_clipping(style, "ˈta.ki.{first}tsa", "ˈta.ki.{second}tsa")
   check_clipping(style, "ˈta.ki.{first}tsa", "ˈta.kai.{second}tsa")
+}
+
+test "it is so for a variant with new stresses, and perhaps a new syllable" (
+  style: Style,
+  word: Word,
+  marks: [Mark; 4],
+  at: u8,
+  shape: Shape?,
+) {
+  var variant: List<Part> = copy word
+  for which in 0..word.size { variant[which].mark = marks[which] }
+  if shape is some(changed) { variant[Int(at) % word.size].shape = changed }
+  check_clipping(style, joined(word), joined(variant))
+}
+
+test "it is so wherever the primary stress moves" {
+  (style, from, to) = (each(Style.all), each(0..3), each(0..3))
+  var word = [Shape.long, Shape.bare, Shape.glide].map(shape => Part { mark: :unstressed, shape })
+  var variant = copy word
+  word[from].mark = each(Mark.primary, Mark.optional_primary)
+  variant[from].mark = each(Mark.unstressed, Mark.secondary, Mark.optional_secondary)
+  variant[to].mark = :primary
+  variant[each(0..3)].shape = :long
+  check_clipping(style, joined(word), joined(variant))
 }
 
 test "it is so for every way to print an optional syllable" {

@@ -1,15 +1,20 @@
 // Clips a complete form to the shortest piece that expands back to it.
 import unicode
-import ./cut { Cut, is_at_marks, is_run_of_syllables }
-import ./expansion { FullForm, expand }
+import ./cut { Cut, is_run_of_syllables }
+import ./expansion { FullForm, expand, shows_stress }
 import ./flag { Flag }
 import ./form { Form, Piece }
-import ./pronunciation
+import ./pattern { Pattern }
+import ./pronunciation { Pronunciation }
 import ./symbols { Symbols }
 
+// A way to print a complete form. The cut of a marked run ends with its final mark.
+type Candidate = run(Cut) | marked_run(Cut) | pattern(Pattern)
+
 // Returns `text` itself if it's already a fragment, or if no shorter piece of it can be placed.
-pub fn clip(full: FullForm, text: Str, symbols: Symbols) -> Text {
+pub fn clip(full: FullForm, text: Str, symbols: Symbols, show_stress: Bool = false) -> Text {
   claim if succeeds { expand(full, result, symbols) == expand(full, text, symbols) }
+  claim if succeeds and show_stress and result != text { shows_stress(full, result, symbols) }
 
   // It refuses just what `expand` does, for the same reason, and a copy of the whole full form.
   claim if expand(full, text, symbols) fails reason { fails flag and flag == reason }
@@ -17,23 +22,26 @@ pub fn clip(full: FullForm, text: Str, symbols: Symbols) -> Text {
     if spellings == full.spellings(symbols) { fails :repeats_full_form } else { succeeds }
   }
 
-  // What's printed is a run of whole syllables, unless the text is left as it was.
+  // What's printed splits no syllable, unless the text is left as it was.
   claim if succeeds and result != text {
     pieces = Form.read(text, symbols.marks).pieces
     readings = pronunciation.of_form(Form.read(text, symbols.marks), symbols)
-    any chosen in cut.all(pieces, readings) {
-      is_run_of_syllables(pieces, readings, chosen) and result == printed(chosen, pieces, symbols)
+    any chosen in candidates_for(pieces, readings, show_stress) {
+      is_candidate(chosen, pieces, readings, show_stress)
+        and result == printed(chosen, pieces, symbols)
     }
   }
 
-  // No run that's shorter than what's printed would have expanded back.
-  claim if succeeds and not Form.read(text, symbols.marks).is_fragment() {
+  // No candidate that's shorter than what's printed would have done.
+  claim if succeeds
+      and Pattern.read(text, symbols.marks) is none
+      and not Form.read(text, symbols.marks).is_fragment() {
     pieces = Form.read(text, symbols.marks).pieces
     readings = pronunciation.of_form(Form.read(text, symbols.marks), symbols)
-    every other: Cut {
-      if is_run_of_syllables(pieces, readings, other)
+    every other: Candidate {
+      if is_candidate(other, pieces, readings, show_stress)
           and printed(other, pieces, symbols) returns piece
-          and expands_to(full, piece, expand(full, text, symbols), symbols) returns true
+          and will_do(full, piece, expand(full, text, symbols), symbols, show_stress) returns true
           and width(other, pieces, symbols) returns other_width {
         other_width >= unicode.grapheme_count(result)
           or (result == text and other_width >= width(whole(pieces), pieces, symbols))
@@ -44,30 +52,67 @@ pub fn clip(full: FullForm, text: Str, symbols: Symbols) -> Text {
   intended = expand(full, text, symbols)
   if intended == full.spellings(symbols) { fail Flag.repeats_full_form }
 
+  if Pattern.read(text, symbols.marks) is not none { return text }
   form = Form.read(text, symbols.marks)
   if form.is_fragment() { return text }
-  cuts = cut.all(form.pieces, pronunciation.of_form(form, symbols))
-  shortest = shortest_cut(full, form.pieces, cuts, intended, symbols) else return text
+  candidates = candidates_for(form.pieces, pronunciation.of_form(form, symbols), show_stress)
+  shortest =
+    shortest_of(full, form.pieces, candidates, intended, symbols, show_stress) else return text
   printed(shortest, form.pieces, symbols)
 }
 
-// Of two cuts that are equally short, this returns the earlier.
-fn shortest_cut(
-  full: FullForm,
+// Returns them in the order that settles a tie.
+fn candidates_for(
   pieces: [Piece],
-  cuts: [Cut],
-  intended: [Text],
-  symbols: Symbols,
-) -> Cut? {
-  proved require every given in cuts { is_at_marks(pieces, given) }
-  claim if result is some(chosen) { cuts.has(chosen) }
-  claim if result is some(chosen) {
-    expands_to(full, printed(chosen, pieces, symbols), intended, symbols)
+  readings: [Pronunciation],
+  show_stress: Bool,
+) -> List<Candidate> {
+  claim every candidate: Candidate {
+    result.has(candidate) == is_candidate(candidate, pieces, readings, show_stress)
   }
 
-  claim every other in cuts {
+  cuts = cut.all(pieces, readings)
+  runs = cuts.map(run => Candidate.run(run))
+  if not show_stress { return runs }
+  marked_runs =
+    cuts.filter_map(run => run.with_next_mark(pieces)).map(marked => Candidate.marked_run(marked))
+  runs + marked_runs + [Candidate.pattern(Pattern.of(readings[0]))]
+}
+
+spec fn is_candidate(
+  candidate: Candidate,
+  pieces: [Piece],
+  readings: [Pronunciation],
+  show_stress: Bool,
+) -> Bool {
+  match candidate {
+    :run(run) => is_run_of_syllables(pieces, readings, run)
+    :marked_run(marked) => show_stress and any run: Cut {
+      is_run_of_syllables(pieces, readings, run) and cut.adds_next_mark(pieces, run, marked)
+    }
+    :pattern(pattern) => show_stress
+      and readings.size > 0
+      and pattern.stresses == readings[0].map(syllable => syllable.stress)
+  }
+}
+
+// Of two candidates that are equally short, this returns the earlier.
+fn shortest_of(
+  full: FullForm,
+  pieces: [Piece],
+  candidates: [Candidate],
+  intended: [Text],
+  symbols: Symbols,
+  show_stress: Bool,
+) -> Candidate? {
+  claim if result is some(chosen) { candidates.has(chosen) }
+  claim if result is some(chosen) {
+    will_do(full, printed(chosen, pieces, symbols), intended, symbols, show_stress)
+  }
+
+  claim every other in candidates {
     if printed(other, pieces, symbols) returns piece
-        and expands_to(full, piece, intended, symbols) returns true
+        and will_do(full, piece, intended, symbols, show_stress) returns true
         and width(other, pieces, symbols) returns other_width {
       other_width >= width(result else whole(pieces), pieces, symbols)
     }
@@ -77,15 +122,15 @@ fn shortest_cut(
   if full.has_all(intended, symbols) { return none }
 
   // With the shortest first, few have to be expanded.
-  var candidates = copy cuts
-  candidates.sort_by_int(candidate => width(candidate, pieces, symbols))
+  var sorted = copy candidates
+  sorted.sort_by_int(candidate => width(candidate, pieces, symbols))
 
-  var shortest: Cut? = none, least_width = width(whole(pieces), pieces, symbols)
-  for at, candidate in candidates {
+  var shortest: Candidate? = none, least_width = width(whole(pieces), pieces, symbols)
+  for at, candidate in sorted {
     invariant least_width == width(shortest else whole(pieces), pieces, symbols)
-    invariant every other in candidates[..at] {
+    invariant every other in sorted[..at] {
       if width(other, pieces, symbols) < least_width {
-        not expands_to(full, printed(other, pieces, symbols), intended, symbols)
+        not will_do(full, printed(other, pieces, symbols), intended, symbols, show_stress)
       }
     }
 
@@ -93,7 +138,7 @@ fn shortest_cut(
     if candidate_width >= least_width { break }
 
     // The printed text is read back, so what's checked is just what a reader will see.
-    if expands_to(full, printed(candidate, pieces, symbols), intended, symbols) {
+    if will_do(full, printed(candidate, pieces, symbols), intended, symbols, show_stress) {
       shortest = candidate
       least_width = candidate_width
     }
@@ -102,25 +147,39 @@ fn shortest_cut(
   shortest
 }
 
-// A piece that would be flagged is one that a reader can't place.
-fn expands_to(full: FullForm, text: Str, intended: [Text], symbols: Symbols) -> Bool {
-  claim if result and (text.starts_with("-") or text.ends_with("-")) {
+// A piece has to expand back, and one that would be flagged is one that a reader can't place.
+fn will_do(
+  full: FullForm,
+  text: Str,
+  intended: [Text],
+  symbols: Symbols,
+  show_stress: Bool,
+) -> Bool {
+  claim if result and (show_stress or text.starts_with("-") or text.ends_with("-")) {
     not full.has_all(intended, symbols)
   }
 
   expanded = expand(full, text, symbols) catch _ { return false }
-  expanded == intended
+  if expanded != intended { return false }
+  not show_stress
+    or (shows_stress(full, text, symbols) catch _ { panic("it has just been expanded") })
 }
 
-fn whole(pieces: [Piece]) -> Cut { Cut { start: 0, end: pieces.size } }
+fn whole(pieces: [Piece]) -> Candidate { :run(Cut { start: 0, end: pieces.size }) }
 
-fn printed(chosen: Cut, pieces: [Piece], symbols: Symbols) -> Text {
-  claim if chosen != whole(pieces) { result.starts_with("-") or result.ends_with("-") }
+fn printed(chosen: Candidate, pieces: [Piece], symbols: Symbols) -> Text {
+  claim if chosen is :run(_) and chosen != whole(pieces) {
+    result.starts_with("-") or result.ends_with("-")
+  }
 
-  chosen.apply(pieces).text(symbols.marks)
+  match chosen {
+    :run(run) => run.apply(pieces).text(symbols.marks)
+    :marked_run(marked) => marked.apply(pieces).with_mark_apart().text(symbols.marks)
+    :pattern(pattern) => pattern.text(symbols.marks)
+  }
 }
 
 // Hyphens take up space in print, but diacritics don't.
-fn width(chosen: Cut, pieces: [Piece], symbols: Symbols) -> Int {
+fn width(chosen: Candidate, pieces: [Piece], symbols: Symbols) -> Int {
   unicode.grapheme_count(printed(chosen, pieces, symbols))
 }

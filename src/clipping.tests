@@ -58,3 +58,51 @@ test "a fragment is kept only if it can be placed" {
 }
 
 expect clipped("əˈɡen", "ə.ˈɡen", ipa()) fails :repeats_full_form
+
+fn with_stress(full: Str, text: Str, symbols: Symbols) -> Text {
+  clip(FullForm.read(full, symbols), text, symbols, show_stress: true)
+}
+
+test "to show stress, a run keeps the next mark, with its break and its parentheses" {
+  cases = [
+    ("ə-ˈdəlt", "ˈa-ˌdəlt", "ˈa-ˌ"),
+    ("ˈfī-ˌnan(t)s", "fə-ˈnan(t)s", "fə-ˈ"),
+    ("ek-ˈskwi-zət", "ˈek-(ˌ)skwi-zət", "ˈek-(ˌ)"),
+    ("ˈse-p(ə-)ˌrāt", "ˌse-pə-ˈrāt", "ˌse-pə-ˈ"),
+    ("ˈje-nə-rāt", "ˈje-n(ə-)ˌrāt", "-n(ə-)ˌ"),
+  ]
+  for (full, variant, result) in cases { expect with_stress(full, variant, respelling()) == result }
+  expect with_stress("ˌpɒs.əˈbɪl.ə.ti", "ˌpɒs.ɪˈbɪl.ə.ti", ipa()) == "-ɪˈ-"
+  expect with_stress("ˌpɒs.əˈbɪl.ə.ti", "ˌpɒs.ɪ.ˈbɪl.ə.ti", ipa()) == "-ɪ.ˈ-"
+}
+
+test "a pattern is written only if it's shorter than the rest" {
+  expect with_stress("ˌmæɡ.əˈziːn", "ˈmæɡ.ə.ziːn", ipa()) == "ˈ---"
+  cases = [
+    ("ˌsi-gə-ˈret", "ˈsi-gə-ˌret", "ˈ--ˌ-"),
+    ("ˈse-p(ə-)ˌrāt", "ˌse-p(ə-)ˈrāt", "ˌ--ˈ-"),
+    ("ī-ˈdēl", "ˈī-ˌdēl", "ˈī-ˌ"),
+  ]
+  for (full, variant, result) in cases { expect with_stress(full, variant, respelling()) == result }
+}
+
+test "a plain run wins a tie with a marked one" {
+  expect with_stress("ˌe-kə-ˈnä-mik", "ˌē-kə-ˈnä-mik", respelling()) == "ˌē-"
+  expect with_stress("ə-ˈdəlt", "aˈdəlt", respelling()) == "a-"
+}
+
+test "no primary stress becomes secondary without a mark, in any reading" {
+  expect with_stress("ˈæd.və.taɪz", "ˌæd.vɜːˈtaɪz", ipa()) == "ˌæd.vɜːˈ-"
+  expect with_stress("rɪˈsɜːtʃ", "ˈriː.sɜːtʃ", ipa()) == "ˈriː.sɜːtʃ"
+  expect with_stress("mæɡ.ə(ˈ)ziːnz", "ˈmeɡ.ə(ˌ)ziːnz", ipa()) == "ˈmeɡ.ə(ˌ)-"
+  expect clipped("mæɡ.ə(ˈ)ziːnz", "ˈmeɡ.ə(ˌ)ziːnz", ipa()) == "ˈmeɡ-"
+}
+
+test "the shorthand is only written on request, but every fragment is left as it is" {
+  expect clipped("ə-ˈdəlt", "ˈa-ˌdəlt", respelling()) == "ˈa-"
+  expect clipped("ˈfī-ˌnan(t)s", "fə-ˈnan(t)s", respelling()) == "fə-ˈnan(t)s"
+
+  fragment = each("ˈsi-", "ˈsi-gə-ˌ", "ˈsi-gəˌ-", "ˈ---", "-ˈ--")
+  expect clipped("ˌsi-gə-ˈret", fragment, respelling()) == fragment
+  expect with_stress("ˌsi-gə-ˈret", fragment, respelling()) == fragment
+}

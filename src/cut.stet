@@ -182,3 +182,19 @@ pub fn Cut.apply(self, pieces: [Piece]) -> Form {
   hyphens = Hyphens { before: @start > 0, after: @end < pieces.size }
   Form { hyphens, pieces: pieces[@start..@end] }
 }
+
+// Returns the cut with the stress mark that follows it, and any break between them.
+pub fn Cut.with_next_mark(self, pieces: [Piece]) -> Cut? {
+  claim every marked: Cut { (result == marked) == adds_next_mark(pieces, self, marked) }
+
+  at = if pieces.get(@end) is some(:fixed(:syllable_break)) { @end + 1 } else { @end }
+  if pieces.get(at)?.as_mark() is none { none } else { Cut { ..self, end: at + 1 } }
+}
+
+pub spec fn adds_next_mark(pieces: [Piece], run: Cut, marked: Cut) -> Bool {
+  marked.start == run.start
+    and run.end < marked.end <= pieces.size
+    and signs_of(pieces[marked.end - 1]) is [:primary_mark | :secondary_mark]
+    and (marked.end == run.end + 1
+      or (marked.end == run.end + 2 and pieces[run.end] is :fixed(:syllable_break)))
+}

@@ -14,9 +14,9 @@ pub fn expand(line: Str, symbols: Symbols) -> Outcome {
   expand_forms(forms, symbols).finish(headword)
 }
 
-pub fn clip(line: Str, symbols: Symbols) -> Outcome {
+pub fn clip(line: Str, symbols: Symbols, show_stress: Bool = false) -> Outcome {
   (headword, forms) = split(line)
-  clip_forms(forms, symbols).finish(headword)
+  clip_forms(forms, symbols, show_stress).finish(headword)
 }
 
 // Hands the whole entry to an editor.
@@ -72,7 +72,7 @@ fn expand_forms(forms: [Str], symbols: Symbols) -> Draft {
   draft
 }
 
-fn clip_forms(forms: [Str], symbols: Symbols) -> Draft {
+fn clip_forms(forms: [Str], symbols: Symbols, show_stress: Bool) -> Draft {
   claim result.forms.size == forms.size
   claim if forms.size > 0 and FullForm.read(forms[0], symbols) fails flag {
     result.queries_all(forms, flag)
@@ -81,8 +81,10 @@ fn clip_forms(forms: [Str], symbols: Symbols) -> Draft {
   // Each form keeps its position, and is either clipped, or queried and reported.
   claim if forms.size > 0 and FullForm.read(forms[0], symbols) returns full {
     result.forms[0] == forms[0] and every at in 1..forms.size {
-      (if clipping.clip(full, forms[at], symbols) returns clipped { result.forms[at] == clipped })
-        and if clipping.clip(full, forms[at], symbols) fails flag {
+      (if clipping.clip(full, forms[at], symbols, show_stress) returns clipped {
+        result.forms[at] == clipped
+      })
+        and if clipping.clip(full, forms[at], symbols, show_stress) fails flag {
           result.forms[at] == queried(forms[at]) and result.reports(forms[at], flag)
         }
     }
@@ -94,7 +96,7 @@ fn clip_forms(forms: [Str], symbols: Symbols) -> Draft {
 
   draft.forms.push(first)
   for form in forms[1..] {
-    draft.forms.push(clipping.clip(full, form, symbols)) catch flag {
+    draft.forms.push(clipping.clip(full, form, symbols, show_stress)) catch flag {
       draft.add_flagged(form, flag)
     }
   }

@@ -116,6 +116,32 @@ pub fn expand(full: FullForm, text: Str, symbols: Symbols) -> List<Text> {
   full.spell_variant(expanded, symbols)
 }
 
+// Whether `text` is a fragment that prints every stress that it changes, in every reading.
+pub fn shows_stress(full: FullForm, text: Str, symbols: Symbols) -> Bool {
+  claim if Pattern.read(text, symbols.marks) is not none {
+    succeeds and result
+  } else if Form.read(text, symbols.marks) returns printed
+      and printed.is_fragment()
+      and pronunciation.of_form(printed, symbols) returns fragments
+      and sites.find(full.readings, fragments[0], printed.hyphens, symbols) returns found
+      and fill(full.readings, found, fillings(fragments, printed.hyphens.mark)) returns _ {
+    succeeds
+      and result == every site in found {
+        every filling in fillings(fragments, printed.hyphens.mark) {
+          filling.keeps_unprinted(full.readings[site.reading], site.place)
+        }
+      }
+  }
+
+  if Pattern.read(text, symbols.marks) is not none { return true }
+  form = Form.read(text, symbols.marks)
+  if not form.is_fragment() { return false }
+  readings = pronunciation.of_form(form, symbols)
+  ways = fillings(readings, form.hyphens.mark)
+  places = sites.find(full.readings, readings[0], form.hyphens, symbols)
+  places.all(site => ways.all(way => way.keeps_unprinted(full.readings[site.reading], site.place)))
+}
+
 // Spells what a fragment gave, which has to include something new.
 fn FullForm.spell_variant(self, expanded: [Pronunciation], symbols: Symbols) -> List<Text> {
   spellings = spell_all(expanded, symbols)

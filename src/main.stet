@@ -9,8 +9,9 @@ import ./symbols { Symbols }
 // Expands a dictionary's clipped pronunciations, or clips complete ones for print.
 data Options {
   symbols: cli.File,  // the table of sound symbols
+  show_stress: Bool,  // clip only: print every change of stress, as in ˈa-ˌ or ˈ---
   command: Command,
-}
+} where not show_stress or command is :clip(_), "--show-stress is only for clip"
 
 type Command =
   | expand(file: cli.FileOrDash?)  // write every pronunciation in full
@@ -72,7 +73,7 @@ fn run(options: Options) -> u8 {
   symbols = read_symbols(options.symbols)
   has_flags = match options.command {
     :expand(file) => convert_lines(file, line => entry.expand(line, symbols))
-    :clip(file) => convert_lines(file, line => entry.clip(line, symbols))
+    :clip(file) => convert_lines(file, line => entry.clip(line, symbols, options.show_stress))
   }
 
   if has_flags { exit_flagged } else { 0 }

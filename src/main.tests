@@ -26,6 +26,24 @@ test "clips what expand wrote" with scenarios {
   })
 }
 
+test "clip takes --show-stress, expand refuses it, and the help describes it" with scenarios {
+  with_tool(() => {
+    input = "adult\tə-ˈdəlt, ˈa-ˌdəlt, ˈə-dəlt, -ˈ-\n"
+    expect run_command("clip --show-stress -s respelling", input: input) == CommandResult {
+      exit_code: 1,
+      stdout: "adult\tə-ˈdəlt, ˈa-ˌ, ˈ--, [? -ˈ-]\n",
+      stderr: "variants: line 1: \"-ˈ-\" only repeats the full form\n",
+    }
+
+    refused = run_command("expand --show-stress -s respelling", input: input)
+    expect refused.exit_code == 2 and refused.stdout == ""
+    expect refused.stderr.contains("--show-stress is only for clip")
+    for command in ["--help", "clip --help"] {
+      expect run_command(command).stdout.contains("print every change of stress")
+    }
+  })
+}
+
 test "a table can be all in ASCII" with scenarios {
   with_tool(() => {
     write_file("sampa", "stress \" %\nvowels @ @U A: eI\nconsonants t m\n")

@@ -172,8 +172,8 @@ const scraps: List<Text> = [
   "é",
 ]
 
-fn check_garbled(line: Str, symbols: Symbols) {
-  clipped = entry.clip(line, symbols)
+fn check_garbled(line: Str, symbols: Symbols, show_stress: Bool) {
+  clipped = entry.clip(line, symbols, show_stress)
   expect clipped.line.count(",") == line.count(",")
   expect clipped.line.count("[? ") == clipped.flagged.size
 
@@ -184,6 +184,8 @@ fn check_garbled(line: Str, symbols: Symbols) {
 
 test "however garbled an entry is, clipping accounts for every form in it" (picks: [u8; 8]) {
   line = "ta.tsi.na, " + picks.map(pick => scraps[Int(pick) % scraps.size]).join("")
-  check_garbled(line, sounds)
-  check_garbled(line.replace(".", "-"), hyphenated_sounds)
+  for show_stress in [false, true] {
+    check_garbled(line, sounds, show_stress)
+    check_garbled(line.replace(".", "-"), hyphenated_sounds, show_stress)
+  }
 }

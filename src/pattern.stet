@@ -27,6 +27,25 @@ pub fn Pattern.read(text: Str, marks: Marks) -> Pattern? {
   Pattern { stresses }
 }
 
+pub fn Pattern.of(syllables: [Syllable]) -> Pattern {
+  Pattern { stresses: syllables.map(syllable => syllable.stress) }
+}
+
+pub fn Pattern.text(self, marks: Marks) -> Text {
+  var text = ""
+  for stress in @stresses {
+    match stress {
+      :unstressed => {}
+      :secondary => text.push_char(marks.secondary)
+      :primary => text.push_char(marks.primary)
+    }
+
+    text.push('-')
+  }
+
+  text
+}
+
 // `homes` says where the vowels are in each of the full form's readings. The fullest comes first.
 pub fn Pattern.apply(self, readings: [Pronunciation], homes: [Homes]) -> List<Pronunciation> {
   require readings.size == homes.size > 0

@@ -379,7 +379,8 @@ pub fn Alphabet.expand(self, full: Str, form: Str) -> List<Text> {
 fn without_parentheses(text: Str) -> Text { text.replace("(", "").replace(")", "") }
 
 // Returns every part of `form` that holds whole syllables, with its hyphens, from left to right.
-fn Alphabet.runs(self, form: Str) -> List<Text> {
+// With `show_stress`, those that end in the next stress mark come after them.
+fn Alphabet.runs(self, form: Str, show_stress: Bool) -> List<Text> {
   chars = form.char_list().map(c => "{c}")
   syllables = @readings(form).flat_map(reading => copy reading)
   points = List.filled_by(chars.size + 1, at => at).filter(at => {
@@ -391,27 +392,54 @@ fn Alphabet.runs(self, form: Str) -> List<Text> {
       )
   })
 
-  var runs = List<Text>()
+  var runs = List<Text>(), marked = List<Text>()
   for start in points {
     for end in points.filter(point => point > start) {
       run = chars[start..end].join("")
       said = without_parentheses(run)
-      if said.starts_with(@syllable_break) or said.ends_with(@syllable_break) { continue }
+      if said.starts_with(@syllable_break) or run.ends_with(@syllable_break) { continue }
       before = if start > 0 { "-" } else { "" }
       after = if end < chars.size { "-" } else { "" }
-      runs.push("{before}{run}{after}")
+      if not said.ends_with(@syllable_break) { runs.push("{before}{run}{after}") }
+      for mark in ["ˈ", "ˌ", "(ˈ)", "(ˌ)"] {
+        for kept in ["{mark}", "{@syllable_break}{mark}"] {
+          if not chars[end..].join("").starts_with(kept) { continue }
+          marked.push("{before}{run}{kept}" + if @syllable_break == "." { "-" } else { "" })
+        }
+      }
     }
   }
 
-  runs
+  if show_stress { runs + marked } else { runs }
+}
+
+// In some reading, the fragment moves a primary stress away from a syllable that it doesn't print.
+fn Alphabet.hides_demotion(self, full: Str, fragment: Str) -> Bool {
+  marks = final_marks(fragment)
+  fragment.contains("ˈ")
+    and pattern_marks(fragment) is none
+    and @replaced(full, fragment).any(split => {
+      marked = split.after.first_items(min(marks.size, 1))
+      moves = (find_primary(@readings(fragment)[0]) is not none and marks != ["ˈ"])
+        or find_primary(marked) is none
+      moves
+        and find_primary(split.inside) is none
+        and find_primary(split.before + split.after[marked.size..]) is not none
+    })
 }
 
 // `form` has to be complete. The sort is stable, so it wins a tie, and then the earlier run does.
-pub fn Alphabet.clip(self, full: Str, form: Str) -> Text {
+pub fn Alphabet.clip(self, full: Str, form: Str, show_stress: Bool) -> Text {
   intended = @expand(full, form)
-  for run in ([copy form] + @runs(form)).sorted_by(run => run.char_count()) {
+  var runs = [copy form] + @runs(form, show_stress)
+  if show_stress {
+    runs.push(@readings(form)[0].map(part => "{part.mark}-").join(""))
+  }
+
+  for run in runs.sorted_by(run => run.char_count()) {
     expanded = @expand(full, run) catch _ { continue }
-    if expanded == intended { return run }
+    if expanded != intended { continue }
+    if run == form or not show_stress or not @hides_demotion(full, run) { return run }
   }
 
   panic("the complete form expands to itself")

@@ -11,6 +11,25 @@ pub fn Filling.put_in(self, full: [Syllable], place: Place) -> Pronunciation {
   splice_with_mark(full, place, @syllables, stress)
 }
 
+// Whether every syllable that's printed with neither its sounds nor its stress stays as it was.
+pub fn Filling.keeps_unprinted(self, full: [Syllable], place: Place) -> Bool {
+  claim if succeeds {
+    filled = @put_in(full, place)
+    result == every at, syllable in full {
+      if at < place.start {
+        filled[at].stress == syllable.stress
+      } else if at > place.end or (at == place.end and @next_stress is none) {
+        filled[at - full.size + filled.size].stress == syllable.stress
+      }
+    }
+  }
+
+  stresses = @put_in(full, place).map(syllable => syllable.stress)
+  former = full.map(syllable => syllable.stress)
+  printed_end = if @next_stress is none { place.end } else { place.end + 1 }
+  stresses.starts_with(former[..place.start]) and stresses.ends_with(former[printed_end..])
+}
+
 fn splice(full: [Syllable], place: Place, fragment: [Syllable]) -> Pronunciation {
   require place.start < place.end <= full.size
 
