@@ -14,7 +14,12 @@ type Candidate = run(Cut) | marked_run(Cut) | pattern(Pattern)
 // Returns `text` itself if it's already a fragment, or if no shorter piece of it can be placed.
 pub fn clip(full: FullForm, text: Str, symbols: Symbols, show_stress: Bool = false) -> Text {
   claim if succeeds { expand(full, result, symbols) == expand(full, text, symbols) }
-  claim if succeeds and show_stress and result != text { shows_stress(full, result, symbols) }
+  claim if succeeds
+      and show_stress
+      and result != text
+      and shows_stress(full, result, symbols) returns is_shown {
+    is_shown
+  }
 
   // It refuses just what `expand` does, for the same reason, and a copy of the whole full form.
   claim if expand(full, text, symbols) fails reason { fails flag and flag == reason }
@@ -105,6 +110,7 @@ fn shortest_of(
   symbols: Symbols,
   show_stress: Bool,
 ) -> Candidate? {
+  proved require show_stress or every given in candidates { given is :run(_) }
   claim if result is some(chosen) { candidates.has(chosen) }
   claim if result is some(chosen) {
     will_do(full, printed(chosen, pieces, symbols), intended, symbols, show_stress)
@@ -155,6 +161,10 @@ fn will_do(
   symbols: Symbols,
   show_stress: Bool,
 ) -> Bool {
+  claim if result and show_stress and shows_stress(full, text, symbols) returns is_shown {
+    is_shown
+  }
+
   claim if result and (show_stress or text.starts_with("-") or text.ends_with("-")) {
     not full.has_all(intended, symbols)
   }

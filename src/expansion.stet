@@ -118,19 +118,22 @@ pub fn expand(full: FullForm, text: Str, symbols: Symbols) -> List<Text> {
 
 // Whether `text` is a fragment that prints every stress that it changes, in every reading.
 pub fn shows_stress(full: FullForm, text: Str, symbols: Symbols) -> Bool {
+  claim if succeeds and result and expand(full, text, symbols) returns spellings {
+    not full.has_all(spellings, symbols)
+  }
+
   claim if Pattern.read(text, symbols.marks) is not none {
     succeeds and result
   } else if Form.read(text, symbols.marks) returns printed
       and printed.is_fragment()
       and pronunciation.of_form(printed, symbols) returns fragments
       and sites.find(full.readings, fragments[0], printed.hyphens, symbols) returns found
-      and fill(full.readings, found, fillings(fragments, printed.hyphens.mark)) returns _ {
-    succeeds
-      and result == every site in found {
-        every filling in fillings(fragments, printed.hyphens.mark) {
-          filling.keeps_unprinted(full.readings[site.reading], site.place)
-        }
+      and succeeds {
+    result == every site in found {
+      every filling in fillings(fragments, printed.hyphens.mark) {
+        filling.keeps_unprinted(full.readings[site.reading], site.place) returns true
       }
+    }
   }
 
   if Pattern.read(text, symbols.marks) is not none { return true }

@@ -7,6 +7,18 @@ import ./pronunciation { Pronunciation, Stress, Syllable }
 pub data Filling { syllables: Pronunciation, next_stress: Stress? = none }
 
 pub fn Filling.put_in(self, full: [Syllable], place: Place) -> Pronunciation {
+  claim if @next_stress is some(given) {
+    if splice_with_mark(full, place, @syllables, given) returns spliced {
+      succeeds and result == spliced
+    } else {
+      fails
+    }
+  } else if splice(full, place, @syllables) returns spliced {
+    succeeds and result == spliced
+  } else {
+    fails
+  }
+
   stress = @next_stress else return splice(full, place, @syllables)
   splice_with_mark(full, place, @syllables, stress)
 }
@@ -101,6 +113,17 @@ fn splice_with_mark(
   claim if stress is :primary {
     succeeds
       and every at, syllable in fragment { result[place.start + at].stress == syllable.stress }
+  }
+
+  // Around them, it only makes a primary stress secondary, and does so if it has displaced that.
+  claim if succeeds and stress is :primary {
+    displaces = primaries(full[place.start..place.end + 1]) == 0
+    every at, syllable in full[..place.start] + fragment + full[place.end..] {
+      if at < place.start or at > place.start + fragment.size {
+        result[at].stress
+          == if displaces and syllable.stress is :primary { :secondary } else { syllable.stress }
+      }
+    }
   }
 
   // Any other mark changes nothing else in what a hyphen would give, and is refused just when it
