@@ -86,7 +86,8 @@ test "a pattern is written only if it's shorter than the rest" {
   for (full, variant, result) in cases { expect with_stress(full, variant, respelling()) == result }
 }
 
-test "a plain run wins a tie with a marked one" {
+test "a plain run still does if it hides nothing, and wins a tie with a marked one" {
+  expect with_stress("təˈmɑː.təʊ", "təˈmeɪ.təʊ", ipa()) == "-ˈmeɪ-"
   expect with_stress("ˌe-kə-ˈnä-mik", "ˌē-kə-ˈnä-mik", respelling()) == "ˌē-"
   expect with_stress("ə-ˈdəlt", "aˈdəlt", respelling()) == "a-"
 }

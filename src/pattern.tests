@@ -41,6 +41,7 @@ test "it does so however the letters are composed" {
 
 test "a pattern needs the right count, a primary stress and something new" {
   expect expanded("ˌsɪɡ.(ə)rˈet", each("ˈ--", "ˈ----", "-")) fails :wrong_count(3)
+  expect expanded("ˈse-p(ə-)ˌrāt", "ˌ-ˈ-", respelling()) fails :wrong_count(3)
   expect expanded("ˌsɪɡ.(ə)rˈet", each("ˌ---", "---")) fails :no_primary
   expect expanded(each("ˌsɪɡ.əˈret", "(ˌ)sɪɡ.əˈret"), "ˌ--ˈ-") fails :repeats_full_form
   expect expanded("ˈ--", "ˈɪm.pɔːt") fails :first_is_fragment
@@ -50,6 +51,7 @@ test "it can't stress a syllable that may be gone, or have no vowel" {
   full = each("ˈfæm.(ə.)li", "ˈhɪs.t(ə).ri", "ˈhɪs.t(ə.)ri", "ˈfaɪ(.ə)r.i", "ˈe(.æ.)ɪ")
   expect expanded(full, "-ˈ--") fails :stress_without_vowel
   expect expanded(full, "ˈ-ˌ--") fails :stress_without_vowel
+  expect expanded("ˈse-p(ə-)ˌrāt", "-ˈ--", respelling()) fails :stress_without_vowel
 }
 
 test "a syllabic consonant is no vowel" {

@@ -1,6 +1,6 @@
 #!/bin/sh
 # Clips a made-up dictionary of 100,000 entries in each table, and checks that it expands back byte
-# for byte.
+# for byte. Then does the same with --show-stress, on variants that move the stress.
 set -eu
 tables=$(dirname "$0")/../tables
 
@@ -39,6 +39,14 @@ check() {
         for (at = 0; at < size; at++) picks[at] = int(rand() * count)
         print "word" entry "\t" form("(ˌ)", 0) ", " form("(ˌ)", 1) > "complete"
         print "word" entry "\t" readings(0) ", " readings(1) > "intended"
+        if (size == 1) continue
+
+        # This variant moves the stress on, and every other one changes a syllable too.
+        printf "%s, ", form("(ˌ)", 0) > "moved"
+        printf "%s, ", readings(0) > "intended_moved"
+        stressed = (stressed + 1) % size
+        print form("(ˌ)", entry % 2) > "moved"
+        print readings(entry % 2) > "intended_moved"
       }
     }'
 
@@ -48,6 +56,14 @@ check() {
 
   # Writing every form in full would pass that check too.
   [ "$(grep -c -e ', -' -e '-$' clipped)" -gt 75000 ]
+
+  "$PROGRAM" clip --show-stress -s "$tables/$1" moved > clipped
+  "$PROGRAM" expand -s "$tables/$1" clipped > expanded
+  cmp intended_moved expanded
+
+  # It has to use both patterns and final marks.
+  [ "$(grep -c -E ', ((ˈ|ˌ)?-)+$' clipped)" -gt 10000 ]
+  [ "$(grep -v -E ', ((ˈ|ˌ)?-)+$' clipped | grep -c -E '(ˈ|ˌ)-?$')" -gt 1000 ]
 }
 
 check ipa.txt . "pə bə tɪ tʃɪ deɪ kɒn siː zəʊ mæn lɑː raɪ"

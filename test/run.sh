@@ -23,12 +23,15 @@ eight='(t)(t)(t)(t)(t)(t)(t)(t)'
 accepts() { printf '%s\n' "$1" | "$PROGRAM" expand -s "$project/tables/ipa.txt" > out 2> err; }
 accepts "ə$eight$eight"
 accepts "ə$eight.li, -lə$eight"
+accepts "ə$eight.li.ti, -lə$eight.ˌ"
+check clip "ə$eight.li.ti, -lə$eight(ˌ)" "ə$eight.li.ti, [? -lə$eight(ˌ)]" 1
 check expand "ə$eight$eight(t)" "[? ə$eight$eight(t)]" 1
 check clip "ə$eight.li, -lə$eight(t)" "ə$eight.li, [? -lə$eight(t)]" 1
 
 # The limits on an entry leave room for 16 pairs in 17 syllables, and for the longest place name,
 # even when it differs at both ends, so that every cut has to be tried.
 accepts "$(echo "$eight$eight" | sed 's/(t)/t(r)ə./g')li, -lu"
+accepts "$(echo "$eight$eight" | sed 's/(t)/t(r)ə./g')li, ˈ-----------------"
 hill=ma.ta.fa.ka.ta.ŋi.ha.ŋa.kɔ.aʊ.aʊ.ɔ.ta.ma.te.a.tu.ri.pu.ka.ka.pi.ki.maʊ.ŋa.hɔ.rɔ.nu.ku
 hill=$hill.pɔ.kaɪ.fe.nu.a.ki.ta.naˈta
 check clip "taʊ.$hill.hu, təʊ.$hill.huː" "taʊ.$hill.hu, təʊ.$hill.huː" 0
