@@ -119,23 +119,28 @@ The proofs start from a form whose stretches have been read, and end before its 
 - A stretch that's no syllable is refused if it has a stress mark or comes last. The other two reasons for a flag are only tested.
 
 **Placing a fragment**
-- A place's cost is that of the cheapest edit, by the table above.
-- Of all the places that a fragment's hyphens allow, in all the readings of the full form, it goes into just the cheapest. It also goes into the same place, at the same cost, in a reading that leaves out what a hyphen stands for. It never goes into two places in one reading.
+- A place's cost is that of the cheapest edit, by the table above, and 5 more if a final mark would change the next syllable's stress.
+- Of all the places that a fragment's hyphens allow, in all the readings of the full form, it goes into just the cheapest. It also goes into the same place, at the same cost, in a reading that leaves out what a hyphen stands for, but a final mark always has a syllable after it. It never goes into two places in one reading.
 - It's flagged as a tie exactly when two such places are in one reading, or have different numbers of letters outside parentheses before or after them, or one reaches a printed letter that the other leaves to a hyphen. It's flagged as having no place exactly when its hyphens allow none.
 - Its place takes in the syllable before it exactly when the rule for dropped syllables says so, even if that's the word's first. A hyphen in front always stands for a syllable in at least one reading.
 
 **Expanding it**
-- Every reading of the fragment is put in every place that was found, and nothing else is listed. A complete form gives all of its readings.
+- Every reading of the fragment, with every reading of its final mark, is put in every place that was found, and nothing else is listed. A complete form gives all of its readings.
 - A fragment that can't be placed is flagged for that reason. One that can is only flagged for its stress, for giving over 65,536 pronunciations, for giving one with no sounds, or for giving only the full form's.
 - A fragment that isn't flagged gives at least one pronunciation that the full form lacks.
 - That changes none of its sounds, and none of those around it.
-- Every stress mark stays with its syllable, except as Stress above says. A primary stress that's taken over goes to the fragment's only syllable, or to the one in the same position if it has as many as it replaces. It's flagged exactly when there's no such syllable, or that one has a mark.
-- A word that had one primary stress is left with exactly one, unless the fragment has several.
+- Every stress mark stays with its syllable, except as Stress above says, or where a final mark changes it. A primary stress that's taken over goes to the fragment's only syllable, or to the one in the same position if it has as many as it replaces. It's flagged exactly when there's no such syllable, or that one has a mark.
+- A final mark gives the next syllable its stress. With a primary mark, the fragment's syllables keep their own stresses, and a primary stress elsewhere becomes secondary exactly when neither the marked syllable nor those replaced had one. Any other mark changes nothing else in what a hyphen would give, and is flagged exactly when it takes away the only primary stress of that.
+- A word that had one primary stress is left with exactly one, unless the fragment has several, counting its final mark.
+
+**Stress patterns**
+- Every reading keeps its sounds and syllables, and has a primary stress. Each of the pattern's stresses is on the syllable where its vowel was found, and there are no others. Finding the vowels is only tested.
+- A pattern is flagged exactly when its count is wrong, it has no primary stress, a vowel that it stresses wasn't found in some reading, two were found in one syllable, or it gives only the full form's pronunciations.
 
 **Clipping**
-- `clip` either leaves a form as it is, or cuts out a run of whole syllables. The cut splits no syllable in any reading, joined ones included, and is beside a syllable break or before a stress mark.
+- `clip` either leaves a form as it is, or cuts out a run of whole syllables. The cut splits no syllable in any reading, joined ones included, and is beside a syllable break or before a stress mark. Only with `--show-stress` may it add the next mark to such a run, or write the form's pattern.
 - It flags just the forms that `expand` does, for the same reason, and complete ones that have exactly the full form's pronunciations.
-- It considers every such run of a complete form, and none that's shorter than its choice also expands back.
+- It considers every such run of a complete form, and none that's shorter than its choice also expands back. With `--show-stress` it also considers each run with its next mark, and the pattern, and none that's shorter passes both of the checks below.
 - No symbol in a table contains a break, a stress mark, a hyphen, a comma or a parenthesis, so a cut can't split one. Where several symbols match, the longest is taken.
 
 **Entries**
@@ -144,18 +149,21 @@ The proofs start from a form whose stretches have been read, and end before its 
 ## What's checked on every call
 Every clipped form expands back to exactly the pronunciations that were clipped. `clip` expands each piece from its printed text before it chooses it, and it's proved never to return one that fails this check.
 
+With `--show-stress`, every syllable that's printed with neither its sounds nor its stress keeps the stress that it has in the first form. `clip` compares them in every reading of each piece, and is proved never to return one that fails this check either.
+
 ## What's only tested
 - Reading a table, which includes which of its sounds are similar, and that no symbol contains a space.
 - Reading a form: expanding its parentheses, flagging consonants that run together, finding its stretches and handing them over to be joined, and noting where their letters were printed, which the proofs about placing and about cutting joined syllables rely on.
-- Spelling a pronunciation, printing a cut and measuring its width, and the order in which pronunciations are listed.
+- Recognizing a final mark or a pattern, and finding each vowel of the first form in its other readings.
+- Spelling a pronunciation, printing a cut or a pattern and measuring its width, and the order in which pronunciations are listed.
 - Which of two equally short pieces `clip` chooses.
 - That a form that's converted isn't also reported, and that `expand` lists a pronunciation only once.
 - That an entry which takes too much memory or time is flagged. The test for time is slow/endless.sh, which has to be run by hand.
 - Splitting a line into forms and joining them again, that each line gives one line of output, the messages and the exit codes.
 
-src/reference.tests is a slow, plain version of both commands that shares no code with the program. The tests compare the two on generated forms, with either kind of break, with optional sounds, syllables and stress marks, and consonants that lose their vowel. test/large.sh clips and expands 100,000 entries in each of the tables.
+src/reference.tests is a slow, plain version of both commands that shares no code with the program. The tests compare the two on generated forms, with either kind of break, with optional sounds, syllables and stress marks, consonants that lose their vowel, and both kinds of shorthand. test/large.sh clips and expands 100,000 entries in each of the tables, and most of them again with `--show-stress`.
 
 ## Speed
-200,000 ordinary entries take about 1 second to expand and 6 to clip. Each pair of parentheses in a form doubles the time and memory for its entry, and 16 pairs in 17 syllables take about 400 MB. Clipping two unrelated forms takes a second if they have 30 syllables, and seven at 45.
+200,000 ordinary entries take about 1 second to expand and 6 to clip, or 9 with `--show-stress`. Each pair of parentheses in a form doubles the time and memory for its entry, and 16 pairs in 17 syllables take about 400 MB. Clipping two unrelated forms takes a second if they have 30 syllables, and seven at 45.
 
 An entry that takes more than about 1 GB, or a minute of processor time, is flagged, and the run goes on. Stet's runtime also says on standard error where it was stopped.
