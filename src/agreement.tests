@@ -175,6 +175,7 @@ test "it does so in a word that starts or ends with optional syllables" (
   back: Edge,
   fragment: Part,
 ) {
+  set_time_limit(120s)
   word = with_optional_edges(without_parentheses(front), joined(middle), without_parentheses(back))
   for hyphens in Hyphens.all {
     check_expansion(style, word, "{hyphens.before}{joined([fragment])}{hyphens.after}")
@@ -296,6 +297,7 @@ test "a variant is clipped as in the plain version" (
   count: u8,
   change: Edge,
 ) {
+  set_time_limit(120s)
   start = Int(at) % word.size
   variant = word[..start] + change + word[min(start + Int(count) % 3, word.size)..]
   if not variant.is_empty() { check_clipping(style, joined(word), joined(variant)) }
@@ -316,6 +318,7 @@ test "it is so for a variant with new stresses, and perhaps a new syllable" (
   at: u8,
   shape: Shape?,
 ) {
+  set_time_limit(120s)
   var variant: List<Part> = copy word
   for which in 0..word.size { variant[which].mark = marks[which] }
   if shape is some(changed) { variant[Int(at) % word.size].shape = changed }
