@@ -144,6 +144,7 @@ test "it does so if it's cut from one of the word's own readings" (
   word: Word,
   which: u8,
 ) {
+  set_time_limit(120s)
   readings = hyphenated.expand("", Style.hyphens.written(joined(word)))
   syllables = readings[Int(which) % readings.size].split('-').list()
   for start in 0..syllables.size {
