@@ -1,11 +1,11 @@
 # Notes
 
 ## Open questions about the spec
-- **May a pattern stress a syllabic consonant?** It's flagged if a syllable that it stresses "has no vowel", and we take that at its word. So `-ˈ-` is flagged after both `ˈbʌt.n` and `ˈbʌt.(ə)n`.
-- **What does a final mark do in a word with two primary stresses?** We take a primary mark to displace the others only if neither its syllable nor those replaced had one, so `ˈæb.səˈluːt, -sɪˈ-` keeps both. Any other mark acts after the fragment has been expanded as if it ended in a hyphen, so `ˈfɪfˈtiːn, fɪfˌ` is flagged for leaving no primary stress.
+- **With `--lead`, what becomes of another fragment that gives several pronunciations?** Left as it is, it could say something else after the new first form, against rule 1. So it stays only if it still gives the same ones, and otherwise becomes one alternative for each. With `--lead 3`, `tə-ˈmā-(ˌ)tō, -ˈmä-, tə-ˈma-tō` becomes `tə-ˈma-tō, -ˈmā-(ˌ)tō, -ˈmä-ˌtō, -ˈmä-`. Should it be flagged instead?
+- **Should another flagged fragment stop an entry from being reordered?** The ticket names only the first form and form N, so it doesn't. The editor then has to read that fragment, and its message, against the old first form, which is now the second.
 
 ## Rules that must always hold
-1. Every clipped form that's written expands back to exactly the pronunciations that were clipped.
+1. Every clipped form that's written expands back to exactly the pronunciations that were clipped. A fragment in the input means what it gives against the input's first form, even if another form then leads.
 2. A fragment goes where it fits best, and takes in the syllable before that only by rule 8. If it fits two places equally well, it's flagged, and never guessed.
 3. Clipping never splits a sound symbol or a syllable, in any reading. That includes a syllable that consonants have joined.
 4. Nothing shorter that `clip` is allowed to write would have expanded back correctly. That's a run of whole syllables, and with `--show-stress` also a run with its next mark, or a pattern, so long as it keeps rule 12.
@@ -18,6 +18,8 @@
 11. A pattern changes only stress: every reading keeps its sounds and syllables.
 12. In what `clip --show-stress` shortens, every syllable that's printed with neither its sounds nor its stress keeps the stress that it has in the first form. A pattern prints every stress.
 13. Consonants of different syllables never run together as another symbol. Such a form is flagged.
+14. `clip --lead 1` gives the same answers as `clip`.
+15. An entry that was reordered begins with a complete form.
 
 ## Other rules
 - A blank line is copied unchanged.
@@ -34,15 +36,20 @@
 - A fragment can take over the primary stress only if it has one syllable, or as many as it replaces, and that syllable is unmarked. Otherwise it's flagged. A syllable that it drops counts as one that it replaces.
 - A final mark never stands for nothing, so its fragment skips a reading in which no syllable follows: `ˈfɔː(.teɪ), ˈfəʊˌ` adds only `ˈfəʊˌteɪ`.
 - A final mark in parentheses is placed as if it had none. Where `(ˈ)` is left out, the fragment may take over the primary stress, so `ˈfī-ˌnans, fə-(ˈ)` gives `fə-ˈnans` and `ˈfə-nans`.
+- A final primary mark displaces other primary stresses only if neither its syllable nor those replaced had one, so `ˈæb.səˈluːt, -sɪˈ-` keeps both. Any other mark acts after the fragment has been expanded as if it ended in a hyphen, so `ˈfɪfˈtiːn, fɪfˌ` is flagged for leaving no primary stress.
+- A pattern can't stress a syllabic consonant, so `-ˈ-` is flagged after both `ˈbʌt.n` and `ˈbʌt.(ə)n`.
 - Hyphens alone, as in `--`, are a pattern with no primary stress. A wrong count is reported before any other fault of a pattern.
 - For a pattern, a vowel is still there if any of its letters is part of a vowel, as in `i(ː)` and `ˈfaɪ(.)ə`.
 - Consonants are of different syllables if they are with every optional part in, and syllabic ones count. Where a break is left out, a vowel may still run together with any sound.
 - `expand` lists each pronunciation once in an entry, in the order of the forms, and each form's longest first.
 - `expand` writes Unicode's composed form (NFC). Before a stress mark it writes no dot, but does write a hyphen if that's the break. `clip` keeps the spelling that it was given.
 - Shortest means the fewest printed characters, counting hyphens but not diacritics. The complete form wins a tie. Of two pieces of one kind, the earlier does.
-- In a piece, `clip` keeps parentheses and stress marks, and never adds any. It leaves a fragment as it is, unless `expand` would flag it.
+- In a piece, `clip` keeps parentheses and stress marks, and never adds any. It leaves a fragment as it is, unless `expand` would flag it, or `--lead` names it or reorders its entry.
 - `clip` never moves a break out of parentheses. Against `ˈfæm.ɪ.li`, `ˈfæm.(ə).li` clips to `-(ə)-`, but `ˈfæm.(ə.)li` only to `-(ə.)li`.
 - `clip` flags a complete alternative that has just the first form's pronunciations, and leaves one that has only some of them as it is. `expand` flags neither.
+- In a reordered entry, a fragment that gives one pronunciation is clipped afresh, even if it would still do. With `--show-stress`, one that gives several stays only if it also keeps rule 12.
+- In a reordered entry, a form that has just the new first form's pronunciations is flagged, as it was written. A complete form that repeated the old first form no longer is. Where a fragment becomes several alternatives, one that's the same as the new first form is left out.
+- A fragment that gives several pronunciations can't lead even if only one of them is new, as in `ˈhis-tə-rē, -t(ə-)rē`.
 - A table's symbols and marks are taken in NFC. So an entry is flagged if it has a stress mark that NFC changes, such as U+1FFD, or two symbols that NFC joins into an unlisted one, such as Hangul jamo.
 - In a table, a `#` after a keyword is a symbol, and doesn't start a comment.
 - A line that isn't UTF-8 stops the run.
