@@ -154,7 +154,7 @@ fn shortest_of(
 }
 
 // A piece has to expand back, and one that would be flagged is one that a reader can't place.
-fn will_do(
+pub fn will_do(
   full: FullForm,
   text: Str,
   intended: [Text],
