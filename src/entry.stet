@@ -3,20 +3,29 @@ import unicode
 import ./clipping
 import ./expansion { FullForm }
 import ./flag { Flag }
+import ./leading
 import ./symbols { Symbols }
 
 pub data Flagged { form: Text, flag: Flag }
 
 pub data Outcome { line: Text, flagged: List<Flagged> }
 
+// A form's place in its entry, counted from 1 as written.
+pub type FormNumber = Int where it >= 1
+
 pub fn expand(line: Str, symbols: Symbols) -> Outcome {
   (headword, forms) = split(line)
   expand_forms(forms, symbols).finish(headword)
 }
 
-pub fn clip(line: Str, symbols: Symbols, show_stress: Bool = false) -> Outcome {
+pub fn clip(
+  line: Str,
+  symbols: Symbols,
+  show_stress: Bool = false,
+  lead: FormNumber = 1,
+) -> Outcome {
   (headword, forms) = split(line)
-  clip_forms(forms, symbols, show_stress).finish(headword)
+  clip_with_lead(forms, lead - 1, symbols, show_stress).finish(headword)
 }
 
 // Hands the whole entry to an editor.
@@ -72,7 +81,46 @@ fn expand_forms(forms: [Str], symbols: Symbols) -> Draft {
   draft
 }
 
-fn clip_forms(forms: [Str], symbols: Symbols, show_stress: Bool) -> Draft {
+// Moves `forms[lead_at]` to the front, if there is such a form and it can lead.
+fn clip_with_lead(forms: [Str], lead_at: Int, symbols: Symbols, show_stress: Bool) -> Draft {
+  if not (0 < lead_at < forms.size) { return clip_forms(forms, symbols, show_stress) }
+  former = FullForm.read(forms[0], symbols) catch flag { return query_all(forms, flag) }
+  first = leading.as_first(former, forms[lead_at], symbols) catch flag {
+    return clip_forms(forms, symbols, show_stress, RefusedLead { at: lead_at, flag })
+  }
+
+  reclip_forms(former, first, forms[..lead_at] + forms[lead_at + 1..], symbols, show_stress)
+}
+
+// Puts `first` in the place of `former`, which any fragments among `others` refer to.
+fn reclip_forms(
+  former: FullForm,
+  first: Str,
+  others: [Str],
+  symbols: Symbols,
+  show_stress: Bool,
+) -> Draft {
+  full = FullForm.read(first, symbols) catch _ { panic("only a complete form leads") }
+  var draft = Draft {}
+  draft.forms.push(first)
+  for form in others {
+    draft.forms.append(leading.reclip(former, full, form, symbols, show_stress)) catch flag {
+      draft.add_flagged(form, flag)
+    }
+  }
+
+  draft
+}
+
+// The form at this index was asked to lead, and can't.
+data RefusedLead { at: Size, flag: Flag }
+
+fn clip_forms(
+  forms: [Str],
+  symbols: Symbols,
+  show_stress: Bool,
+  refused: RefusedLead? = none,
+) -> Draft {
   claim result.forms.size == forms.size
   claim if forms.size > 0 and FullForm.read(forms[0], symbols) fails flag {
     result.queries_all(forms, flag)
@@ -81,12 +129,16 @@ fn clip_forms(forms: [Str], symbols: Symbols, show_stress: Bool) -> Draft {
   // Each form keeps its position, and is either clipped, or queried and reported.
   claim if forms.size > 0 and FullForm.read(forms[0], symbols) returns full {
     result.forms[0] == forms[0] and every at in 1..forms.size {
-      (if clipping.clip(full, forms[at], symbols, show_stress) returns clipped {
-        result.forms[at] == clipped
-      })
-        and if clipping.clip(full, forms[at], symbols, show_stress) fails flag {
-          result.forms[at] == queried(forms[at]) and result.reports(forms[at], flag)
-        }
+      if refused is some(lead) and lead.at == at {
+        result.forms[at] == queried(forms[at]) and result.reports(forms[at], lead.flag)
+      } else {
+        (if clipping.clip(full, forms[at], symbols, show_stress) returns clipped {
+          result.forms[at] == clipped
+        })
+          and if clipping.clip(full, forms[at], symbols, show_stress) fails flag {
+            result.forms[at] == queried(forms[at]) and result.reports(forms[at], flag)
+          }
+      }
     }
   }
 
@@ -95,7 +147,13 @@ fn clip_forms(forms: [Str], symbols: Symbols, show_stress: Bool) -> Draft {
   full = FullForm.read(first, symbols) catch flag { return query_all(forms, flag) }
 
   draft.forms.push(first)
-  for form in forms[1..] {
+  for at in 1..forms.size {
+    form = forms[at]
+    if refused is some(lead) and lead.at == at {
+      draft.add_flagged(form, lead.flag)
+      continue
+    }
+
     draft.forms.push(clipping.clip(full, form, symbols, show_stress)) catch flag {
       draft.add_flagged(form, flag)
     }

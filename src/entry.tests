@@ -105,3 +105,70 @@ test "a fragment that only gives a joined reading again is flagged" {
   expect expand("ˈse-p(ə-)ˌrāt, -ˌprāt", respelling()).flagged
     == [Flagged { form: "-ˌprāt", flag: :repeats_full_form }]
 }
+
+fn led(lead: FormNumber, line: Str) -> Outcome { clip(line, respelling(), lead: lead) }
+
+test "a form goes to the front, and the others follow in their old order" {
+  expect clip("schedule\tˈʃed.juːl, ˈsked.juːl", ipa(), lead: 2)
+    == unflagged("schedule\tˈsked.juːl, ˈʃed-")
+  expect clip("tomato\ttəˈmɑː.təʊ, təˈmeɪ.təʊ", ipa(), lead: 2)
+    == unflagged("tomato\ttəˈmeɪ.təʊ, -ˈmɑː-")
+  expect led(3, "ˈdā-tə, ˈda-tə, ˈdä-tə, ˈdä-də") == unflagged("ˈdä-tə, ˈdā-, ˈda-, -də")
+  expect led(3, "ˈdā-tə, -də, ˈdä-") == unflagged("ˈdä-tə, ˈdā-, ˈdā-də")
+  expect led(3, "tə-ˈmā-(ˌ)tō, -ˈmä-, tə-ˈma-tō")
+    == unflagged("tə-ˈma-tō, -ˈmā-(ˌ)tō, -ˈmä-ˌtō, -ˈmä-")
+}
+
+test "a complete form that leads keeps its spelling and parentheses" {
+  expect led(2, "tə-ˈmā-(ˌ)tō, tə-ˈmä-(ˌ)tō") == unflagged("tə-ˈmä-(ˌ)tō, -ˈmā-")
+  expect led(2, "tə-ˈmā-tō, təˈma\u{308}-tō") == unflagged("təˈma\u{308}-tō, -ˈmā-")
+}
+
+test "a fragment that leads is written as expand writes it" {
+  expect led(2, "ˈen-və-ˌlōp, {each("ˈän-", "ˈa\u{308}n-")}") == unflagged("ˈän-və-ˌlōp, ˈen-")
+  expect led(2, "pi-ˈkän, -ˈkan, pē-ˈkan") == unflagged("pi-ˈkan, -ˈkän, pē-")
+  expect led(2, "ˈin-t(ə-)rəst, -ˌtrest") == unflagged("ˈin-ˌtrest, -t(ə-)rəst")
+}
+
+test "a fragment that gives several pronunciations can't lead" {
+  expect led(2, "tə-ˈmā-(ˌ)tō, -ˈmä-, tə-ˈma-(ˌ)tō") == Outcome {
+    line: "tə-ˈmā-(ˌ)tō, [? -ˈmä-], -ˈma-",
+    flagged: [Flagged { form: "-ˈmä-", flag: :cannot_lead }],
+  }
+
+  outcome = led(3, "ˈhis-tə-rē, , -t(ə-)rē, -t(ə-)rē, -rē")
+  expect outcome.line == "ˈhis-tə-rē, [? ], [? -t(ə-)rē], -t(ə-)rē, [? -rē]"
+  expect outcome.flagged.map(one => one.flag) == [:no_sounds, :cannot_lead, :repeats_full_form]
+}
+
+test "an entry is clipped as usual if it's too short, or its first form or its lead is flagged" {
+  line = each(
+    "",
+    " \t",
+    "cat\tˈkat",
+    "ˈdā-tə, ˈdā-tə, ˈda-tə",
+    "ˈdā-tə, ˈdQ-tə, ˈda-tə",
+    "ˈdQ-tə, ˈda-tə",
+    "ˈdā-, ˈda-tə",
+    "ˈdā-tə, , ˈda-tə",
+    "tə-ˈmā-(ˌ)tō, -ˈmā-",
+  )
+  expect led(2, line) == clip(line, respelling())
+  expect led(3, "ˈle-vər, ˈlē-vər") == unflagged("ˈle-vər, ˈlē-")
+}
+
+test "any other flagged form follows the lead, as it was written" {
+  outcome = led(3, "ˈdāt, -də, ˈda-tə, ˈdāt, ˈda-tə, Q")
+  expect outcome.line == "ˈda-tə, ˈdāt, [? -də], ˈdāt, [? ˈda-tə], [? Q]"
+  expect outcome.flagged.map(one => one.flag)
+    == [:no_room, :repeats_full_form, :unknown_symbol("Q")]
+}
+
+test "stress is shown against the form that leads" {
+  for (line, clipped) in [
+    ("ˈa-ˌdəlt, ə-ˈdəlt", "ə-ˈdəlt, ˈa-ˌ"),
+    ("ˌma-gə-ˈzēn, ˈ---", "ˈma-gə-zēn, ˌ--ˈ-"),
+  ] {
+    expect clip(line, respelling(), show_stress: true, lead: 2) == unflagged(clipped)
+  }
+}

@@ -19,6 +19,7 @@ pub type Flag =
   | stress_without_vowel
   | stresses_merge
   | repeats_full_form
+  | cannot_lead
   | too_slow
   | too_large
 
@@ -43,6 +44,7 @@ pub fn Flag.message(self) -> Text {
     :stress_without_vowel => "stresses a syllable that can be left out, or said with no vowel"
     :stresses_merge => "stresses two syllables that can be said as one"
     :repeats_full_form => "only repeats the full form"
+    :cannot_lead => "gives several pronunciations, so it has to be written in full to lead"
     :too_slow => "starts an entry that takes too much time"
     :too_large => "starts an entry that takes too much memory"
   }

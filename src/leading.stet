@@ -6,6 +6,16 @@ import ./form { Form }
 import ./pattern { Pattern }
 import ./symbols { Symbols }
 
+// Returns `text` as it has to be written to take the place of `former`.
+pub fn as_first(former: FullForm, text: Str, symbols: Symbols) -> Text {
+  intended = expand(former, text, symbols)
+  if intended == former.spellings(symbols) { fail Flag.repeats_full_form }
+  if not is_fragment(text, symbols) { return text }
+  if intended.size > 1 { fail Flag.cannot_lead }
+  check_reads_back(former, intended[0], symbols)
+  intended[0]
+}
+
 // Returns the alternatives that say after `full` what `text` said after `former`.
 pub fn reclip(
   former: FullForm,
