@@ -10,14 +10,37 @@ import ./symbols { Symbols }
 data Options {
   symbols: cli.File,  // the table of sound symbols
   show_stress: Bool,  // clip only: print every change of stress, as in ˈa-ˌ or ˈ---
+  lead: Lead?,        // clip only: move form N of each entry to the front, counting from 1
   command: Command,
-} where not show_stress or command is :clip(_), "--show-stress is only for clip"
+}
+  where not show_stress or command is :clip(_), "--show-stress is only for clip",
+    lead is none or command is :clip(_), "--lead is only for clip"
 
 type Command =
   | expand(file: cli.FileOrDash?)  // write every pronunciation in full
   | clip(file: cli.FileOrDash?)    // clip each alternative to its shortest piece
 
-Options is cli.Cli { symbols as "-s --symbols TABLE", command as "COMMAND" }
+Options is cli.Cli {
+  symbols as "-s --symbols TABLE", lead as "--lead N", command as "COMMAND"
+}
+
+data Lead { number: entry.FormNumber }
+
+Lead is Shown {
+  fn text(self) -> Text { "{@number}" }
+}
+
+Lead is FromText {
+  misfit = "must be a whole number of at least 1"
+
+  fn read(text: Str) -> Lead? {
+    digits = text.trim_prefix("+")
+    if digits.is_empty() or not digits.bytes.all(byte => byte.is_digit()) { return none }
+
+    // No entry has as many forms as an Int can count, so any larger number does the same.
+    Lead { number: try entry.FormNumber.of(digits.to_int() else Int.max_value()) }
+  }
+}
 
 const exit_flagged: u8 = 1
 const exit_failed: u8 = 2
@@ -71,9 +94,10 @@ fn convert_lines(file: cli.FileOrDash?, convert: concurrent fn(Str) -> entry.Out
 
 fn run(options: Options) -> u8 {
   symbols = read_symbols(options.symbols)
+  lead = options.lead?.number else 1
   has_flags = match options.command {
     :expand(file) => convert_lines(file, line => entry.expand(line, symbols))
-    :clip(file) => convert_lines(file, line => entry.clip(line, symbols, options.show_stress))
+    :clip(file) => convert_lines(file, line => entry.clip(line, symbols, options.show_stress, lead))
   }
 
   if has_flags { exit_flagged } else { 0 }

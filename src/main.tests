@@ -44,6 +44,54 @@ test "clip takes --show-stress, expand refuses it, and the help describes it" wi
   })
 }
 
+test "clip takes --lead, also with --show-stress, and the help describes it" with scenarios {
+  with_tool(() => {
+    input = "schedule\tn., v.\tˈʃed.juːl, ˈsked.juːl\n\ncat\tˈkæt\n"
+    expect run_command("clip --lead 2 -s ipa", input: input)
+      == CommandResult { stdout: "schedule\tn., v.\tˈsked.juːl, ˈʃed-\n\ncat\tˈkæt\n" }
+    expect run_command("clip --show-stress --lead 2 -s respelling", input: "ˈa-ˌdəlt, ə-ˈdəlt")
+      == CommandResult { stdout: "ə-ˈdəlt, ˈa-ˌ\n" }
+    for number in ["1", "+3", "99999999999999999999"] {
+      expect run_command("clip --lead {number} -s ipa", input: input)
+        == run_command("clip -s ipa", input: input)
+    }
+
+    for command in ["--help", "clip --help"] {
+      expect run_command(command).stdout.contains("move form N of each entry to the front")
+    }
+  })
+}
+
+test "a fragment that can't lead is flagged" with scenarios {
+  with_tool(() => {
+    expect run_command("clip --lead 2 -s respelling", input: "tə-ˈmā-(ˌ)tō, -ˈmä-")
+      == CommandResult {
+        exit_code: 1,
+        stdout: "tə-ˈmā-(ˌ)tō, [? -ˈmä-]\n",
+        stderr: "variants: line 1: \"-ˈmä-\" gives several pronunciations, "
+          + "so it has to be written in full to lead\n",
+      }
+  })
+}
+
+test "--lead is only for clip, and takes a whole number of at least 1" with scenarios {
+  command = each(
+    "clip --lead 0",
+    "clip --lead -1",
+    "clip --lead 1.5",
+    "clip --lead two",
+    "clip --lead=",
+    "clip --lead",
+    "expand --lead 1",
+    "expand --lead 2",
+  )
+  with_tool(() => {
+    refused = run_command("{command} -s ipa in")
+    expect refused.exit_code == 2 and refused.stdout == ""
+    expect refused.stderr.lines()[0].contains("--lead")
+  })
+}
+
 test "a table can be all in ASCII" with scenarios {
   with_tool(() => {
     write_file("sampa", "stress \" %\nvowels @ @U A: eI\nconsonants t m\n")
