@@ -1,5 +1,6 @@
 // Compares the program with the plain version in reference.tests, in tables with either break.
 import ./clipping { clip }
+import ./entry
 import ./expansion { FullForm }
 import ./flag { Flag }
 import ./reference { Alphabet, Refusal }
@@ -363,4 +364,63 @@ test "it is so for every way to print a vowel that a consonant can lose" {
       check_clipping(style, word, variant.replace(from, to))
     }
   }
+}
+
+// An alternative that changes one part of a word, or just moves the stress to it.
+data Variant { at: u8, part: Part, printing: Printing }
+
+type Printing = complete | fragment | with_final_mark | pattern
+type Variants = List<Variant> where 1 <= it.size <= 3
+type ShortWord = List<Part> where 1 <= it.size <= 3
+
+fn Variant.text(self, word: [Part]) -> Text {
+  at = Int(@at) % word.size
+  start = (if at > 0 { "-" } else { "" }) + joined([@part])
+  match @printing {
+    :complete => joined(word[..at] + [@part] + word[at + 1..])
+    :fragment => if at + 1 < word.size { "{start}-" } else { start }
+    :with_final_mark => "{start}.ˌ"
+    :pattern => "-".repeat(at) + "ˈ-" + "-".repeat(joined(word).count(".") - at)
+  }
+}
+
+// Tries each form as the lead, and one more than there are.
+fn check_leading(style: Style, dotted_forms: [Text], show_stress: Bool) {
+  forms = dotted_forms.map(form => style.written(form))
+  line = forms.join(", ")
+  for lead in 1..=forms.size + 1 {
+    outcome = entry.clip(line, style.symbols(), show_stress, lead)
+    expect (line, lead, outcome.line)
+      == (line, lead, style.alphabet().lead(forms, lead, show_stress))
+    expect outcome.flagged.size == outcome.line.count("[?")
+    if not outcome.flagged.any(one => one.flag is :cannot_lead) {
+      expect pronunciations(style, outcome.line) == pronunciations(style, line)
+    }
+  }
+}
+
+fn pronunciations(style: Style, line: Str) -> Set<Text> {
+  expanded = entry.expand(line, style.symbols()).line
+  Set.of(
+    expanded.split_text(", ").map(form => copy form).filter(form => not form.starts_with("[?"))
+  )
+}
+
+test "an entry is reordered as in the plain version, and keeps its pronunciations" (
+  style: Style,
+  word: ShortWord,
+  variants: Variants,
+  show_stress: Bool,
+) {
+  set_time_limit(120s)
+  check_leading(style, [joined(word)] + variants.map(variant => variant.text(word)), show_stress)
+}
+
+test "it is so for every pair of some alternatives that overlap" {
+  set_time_limit(120s)
+  forms: List<Text> = [
+    "ˈta.ki.jan", "ˈta.ki.(ˌ)jan", "ta.ki.ˈja(n)", "ˈtsa.ki.jan", "ˈtsa.ki.(ˌ)jan", "ˈtsa-",
+    "ˈt(s)a-", "-kai-", "-ki.ˈ", "--ˈ-", "-ki-",
+  ]
+  check_leading(each(Style.all), [each(forms[..3]), each(forms), each(forms)], each(false, true))
 }

@@ -359,20 +359,26 @@ fn Alphabet.restressed(self, full: Str, marks: [Text]) -> List<List<Syllable>> {
   readings
 }
 
+fn is_fragment(form: Str) -> Bool {
+  form.starts_with("-") or form.ends_with("-") or final_marks(form).size > 0
+}
+
 // `form` may be a fragment or a complete form.
 pub fn Alphabet.expand(self, full: Str, form: Str) -> List<Text> {
   var words = @readings(form)
-  is_fragment = form.starts_with("-") or form.ends_with("-") or final_marks(form).size > 0
   if pattern_marks(form) is some(marks) {
     words = @restressed(full, marks)
-  } else if is_fragment {
+  } else if is_fragment(form) {
     words = @replaced(full, form)
       .flat_map(split => words.flat_map(reading => split.filled_before(reading, final_marks(form))))
   }
 
   if words.any(word => word.is_empty()) { fail Refusal.no_sounds }
   spellings = words.map(word => @join(word.map(part => part.mark + part.sounds.join(""))))
-  if is_fragment and Set.of(@expand(full, full)).has_all(Set.of(spellings)) { fail Refusal.repeats }
+  if is_fragment(form) and Set.of(@expand(full, full)).has_all(Set.of(spellings)) {
+    fail Refusal.repeats
+  }
+
   Set.of(spellings).keys().sorted().sorted_by(spelling => -spelling.char_count())
 }
 
@@ -443,4 +449,44 @@ pub fn Alphabet.clip(self, full: Str, form: Str, show_stress: Bool) -> Text {
   }
 
   panic("the complete form expands to itself")
+}
+
+// Returns what's printed after `full` for a form that was written after `former`.
+fn Alphabet.printed(self, former: Str, full: Str, form: Str, show_stress: Bool) -> Text {
+  words = @expand(former, form) catch _ { return "[? {form}]" }
+  if words == @expand(full, full) { return "[? {form}]" }
+  if not is_fragment(form) { return @clip(full, form, show_stress) }
+  if former == full { return form }
+
+  words_now = @expand(full, form) catch _ { List<Text>() }
+  if words.size > 1 and words_now == words and not (show_stress and @hides_demotion(full, form)) {
+    return form
+  }
+
+  words
+    .filter(word => @expand(full, full) != [word])
+    .map(word => @clip(full, word, show_stress))
+    .join(", ")
+}
+
+// Returns the line that `clip --lead` prints. The first form has to be one that isn't flagged.
+pub fn Alphabet.lead(self, entry: [Text], number: Int, show_stress: Bool) -> Text {
+  var usual = entry.map(form => @printed(entry[0], entry[0], form, show_stress))
+  usual[0] = entry[0]
+  at = number - 1
+  if at == 0 or at >= entry.size or usual[at].starts_with("[?") { return usual.join(", ") }
+
+  var others = copy entry
+  var first = others.remove(at)
+  if is_fragment(first) {
+    words = @expand(entry[0], first)
+    if words.size > 1 {
+      usual[at] = "[? {first}]"
+      return usual.join(", ")
+    }
+
+    first = words[0]
+  }
+
+  first + ", " + others.map(form => @printed(entry[0], first, form, show_stress)).join(", ")
 }
