@@ -161,6 +161,7 @@ pub fn will_do(
   symbols: Symbols,
   show_stress: Bool,
 ) -> Bool {
+  claim if result { expand(full, text, symbols) == intended }
   claim if result and show_stress and shows_stress(full, text, symbols) returns is_shown {
     is_shown
   }

@@ -83,8 +83,28 @@ fn expand_forms(forms: [Str], symbols: Symbols) -> Draft {
 
 // Moves `forms[lead_at]` to the front, if there is such a form and it can lead.
 fn clip_with_lead(forms: [Str], lead_at: Int, symbols: Symbols, show_stress: Bool) -> Draft {
+  // With no other form to lead, or a first form that's flagged, the entry is clipped as usual.
+  claim if lead_at <= 0 or lead_at >= forms.size or FullForm.read(forms[0], symbols) fails _ {
+    result == clip_forms(forms, symbols, show_stress)
+  }
+
+  // Otherwise it keeps its order if the lead is refused, or else begins with a complete form.
+  claim if 0 < lead_at < forms.size and FullForm.read(forms[0], symbols) returns former {
+    (if leading.as_first(former, forms[lead_at], symbols) fails flag {
+      result == clip_forms(forms, symbols, show_stress, RefusedLead { at: lead_at, flag })
+    })
+      and if leading.as_first(former, forms[lead_at], symbols) returns first {
+        others = forms[..lead_at] + forms[lead_at + 1..]
+        result == reclip_forms(former, first, others, symbols, show_stress)
+          and FullForm.read(result.forms[0], symbols) returns _
+      }
+  }
+
   if not (0 < lead_at < forms.size) { return clip_forms(forms, symbols, show_stress) }
-  former = FullForm.read(forms[0], symbols) catch flag { return query_all(forms, flag) }
+  former = FullForm.read(forms[0], symbols) catch _ {
+    return clip_forms(forms, symbols, show_stress)
+  }
+
   first = leading.as_first(former, forms[lead_at], symbols) catch flag {
     return clip_forms(forms, symbols, show_stress, RefusedLead { at: lead_at, flag })
   }
@@ -100,6 +120,28 @@ fn reclip_forms(
   symbols: Symbols,
   show_stress: Bool,
 ) -> Draft {
+  claim result.forms.size > 0 and result.forms[0] == first
+
+  // Each of the others is either clipped, or queried and reported.
+  claim FullForm.read(first, symbols) returns full and every form in others {
+    (if leading.reclip(former, full, form, symbols, show_stress) returns pieces {
+      result.prints_all(pieces)
+    })
+      and if leading.reclip(former, full, form, symbols, show_stress) fails flag {
+        result.forms.has(queried(form)) and result.reports(form, flag)
+      }
+  }
+
+  // Nothing is printed that none of the forms gave.
+  claim FullForm.read(first, symbols) returns full and every printed in result.forms {
+    printed == first or any form in others {
+      (leading.reclip(former, full, form, symbols, show_stress) returns pieces
+          and pieces.has(printed))
+        or (leading.reclip(former, full, form, symbols, show_stress) fails _
+          and printed == queried(form))
+    }
+  }
+
   full = FullForm.read(first, symbols) catch _ { panic("only a complete form leads") }
   var draft = Draft {}
   draft.forms.push(first)

@@ -8,6 +8,24 @@ import ./symbols { Symbols }
 
 // Returns `text` as it has to be written to take the place of `former`.
 pub fn as_first(former: FullForm, text: Str, symbols: Symbols) -> Text {
+  // It's refused for `clip`'s own reasons first, and then only as a fragment that gives several.
+  claim if expand(former, text, symbols) fails reason { fails flag and flag == reason }
+  claim if expand(former, text, symbols) returns spellings {
+    if spellings == former.spellings(symbols) {
+      fails :repeats_full_form
+    } else if not is_fragment(text, symbols) {
+      succeeds and result == text
+    } else if spellings.size == 1 {
+      succeeds and result == spellings[0]
+    } else {
+      fails :cannot_lead
+    }
+  }
+
+  claim if succeeds {
+    expand(former, result, symbols) == expand(former, text, symbols)
+  }
+
   intended = expand(former, text, symbols)
   if intended == former.spellings(symbols) { fail Flag.repeats_full_form }
   if not is_fragment(text, symbols) { return text }
@@ -24,22 +42,62 @@ pub fn reclip(
   symbols: Symbols,
   show_stress: Bool,
 ) -> List<Text> {
-  if not is_fragment(text, symbols) { return [clip(full, text, symbols, show_stress)] }
+  // No pronunciation is made up, and none is lost.
+  claim if succeeds {
+    give_just(full, result, expand(former, text, symbols), symbols)
+  }
+
+  // It refuses just what `expand` did, for the same reason, and a copy of the new first form.
+  claim if expand(former, text, symbols) fails reason { fails flag and flag == reason }
+  claim if expand(former, text, symbols) returns spellings {
+    if spellings == full.spellings(symbols) { fails :repeats_full_form } else { succeeds }
+  }
+
+  if not is_fragment(text, symbols) {
+    clipped = clip(full, text, symbols, show_stress)
+    prove expand(full, clipped, symbols) == expand(former, text, symbols)
+    return [clipped]
+  }
+
   intended = expand(former, text, symbols)
-  own = full.spellings(symbols)
-  if intended == own { fail Flag.repeats_full_form }
+  if intended == full.spellings(symbols) { fail Flag.repeats_full_form }
 
   // Parentheses are never added, so this is the only way for several to stay one alternative.
   if intended.size > 1 and will_do(full, text, intended, symbols, show_stress) { return [text] }
 
+  clip_each(full, intended, symbols, show_stress)
+}
+
+// Makes an alternative of each pronunciation, unless it's the same as `full`.
+fn clip_each(full: FullForm, spellings: [Text], symbols: Symbols, show_stress: Bool) -> List<Text> {
+  claim succeeds and give_just(full, result, spellings, symbols)
+
+  own = full.spellings(symbols)
   var pieces = List<Text>()
-  for spelling in intended {
+  for at, spelling in spellings {
+    invariant give_just(full, pieces, spellings[..at], symbols)
+
     if own == [spelling] { continue }
     check_reads_back(full, spelling, symbols)
-    pieces.push(clip(full, spelling, symbols, show_stress))
+    piece = clip(full, spelling, symbols, show_stress)
+    prove expand(full, piece, symbols) == [spelling]
+    pieces.push(piece)
   }
 
   pieces
+}
+
+// Together the pieces give the intended pronunciations, apart from one that's the same as `full`.
+spec fn give_just(full: FullForm, pieces: [Text], intended: [Text], symbols: Symbols) -> Bool {
+  (every piece in pieces {
+    expand(full, piece, symbols) returns given
+      and every spelling in given { intended.has(spelling) }
+  })
+    and every spelling in intended {
+      full.spellings(symbols) == [spelling] or any piece in pieces {
+        expand(full, piece, symbols) returns given and given.has(spelling)
+      }
+    }
 }
 
 fn is_fragment(text: Str, symbols: Symbols) -> Bool {
@@ -48,6 +106,8 @@ fn is_fragment(text: Str, symbols: Symbols) -> Bool {
 
 // Spelling and reading aren't proved, and a slip in either would change a pronunciation unseen.
 fn check_reads_back(full: FullForm, spelling: Str, symbols: Symbols) {
+  claim expand(full, spelling, symbols) == [spelling]
+
   reread = expand(full, spelling, symbols) catch _ { panic("what expand writes can be read") }
   if reread != [spelling] { panic("what expand writes reads as itself") }
 }
