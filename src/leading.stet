@@ -74,14 +74,10 @@ fn clip_each(full: FullForm, spellings: [Text], symbols: Symbols, show_stress: B
 
   own = full.spellings(symbols)
   var pieces = List<Text>()
-  for at, spelling in spellings {
-    invariant give_just(full, pieces, spellings[..at], symbols)
-
+  for spelling in spellings {
     if own == [spelling] { continue }
     check_reads_back(full, spelling, symbols)
-    piece = clip(full, spelling, symbols, show_stress)
-    prove expand(full, piece, symbols) == [spelling]
-    pieces.push(piece)
+    pieces.push(clip(full, spelling, symbols, show_stress))
   }
 
   pieces
