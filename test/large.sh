@@ -1,6 +1,6 @@
 #!/bin/sh
 # Clips a made-up dictionary of 100,000 entries in each table, and checks that it expands back byte
-# for byte. Then does the same with --show-stress, on variants that move the stress.
+# for byte. Then does the same with --lead, and with --show-stress on variants that move the stress.
 set -eu
 tables=$(dirname "$0")/../tables
 
@@ -39,6 +39,7 @@ check() {
         for (at = 0; at < size; at++) picks[at] = int(rand() * count)
         print "word" entry "\t" form("(ˌ)", 0) ", " form("(ˌ)", 1) > "complete"
         print "word" entry "\t" readings(0) ", " readings(1) > "intended"
+        print "word" entry "\t" readings(1) ", " readings(0) > "intended_led"
         if (size == 1) continue
 
         # This variant moves the stress on, and every other one changes a syllable too.
@@ -56,6 +57,14 @@ check() {
 
   # Writing every form in full would pass that check too.
   [ "$(grep -c -e ', -' -e '-$' clipped)" -gt 75000 ]
+
+  "$PROGRAM" clip --lead 2 -s "$tables/$1" complete > led
+  "$PROGRAM" expand -s "$tables/$1" led > expanded
+  cmp intended_led expanded
+
+  # Without parentheses, each of those fragments can lead in turn, which undoes the change.
+  grep -v '(' led | "$PROGRAM" clip --lead 2 -s "$tables/$1" > restored
+  grep -v '(' clipped | cmp - restored
 
   "$PROGRAM" clip --show-stress -s "$tables/$1" moved > clipped
   "$PROGRAM" expand -s "$tables/$1" clipped > expanded

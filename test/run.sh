@@ -38,3 +38,8 @@ check clip "taʊ.$hill.hu, təʊ.$hill.huː" "taʊ.$hill.hu, təʊ.$hill.huː" 0
 
 # Trying every cut of a form this long would take minutes, and get it flagged.
 check clip "$hill.$hill.t(ə.)ri, $hill.$hill.tri" "$hill.$hill.t(ə.)ri, $hill.$hill.tri" 0
+
+# --lead holds both first forms at once, and there's room for each to have 16 pairs.
+long=$(echo "$eight$eight" | sed 's/(t)/t(r)ə./g')
+led=$(echo "${long}li, ${long}lu, -la" | "$PROGRAM" clip --lead 2 -s "$project/tables/ipa.txt")
+[ "$led" = "${long}lu, -li, -la" ]
