@@ -5,7 +5,7 @@ Expands a dictionary's hyphen-clipped pronunciations into complete ones, and cli
 Build it with `stet build`, which writes tmp/main.
 
     tmp/main expand --symbols TABLE [FILE]
-    tmp/main clip --symbols TABLE [--show-stress] [FILE]
+    tmp/main clip --symbols TABLE [--show-stress] [--lead N] [FILE]
 
 Both read standard input if there's no FILE, and print one line for each line that they read.
 
@@ -109,7 +109,23 @@ With this option, it chooses the shortest of these that expands back exactly:
 3. such a run with the stress mark that follows it, along with any break before the mark and any parentheses around it alone. It ends in a hyphen if the table's break is a dot (`-ɪˈ-`), and not if it's a hyphen (`ˈa-ˌ`);
 4. the form's stress pattern.
 
-A tie goes to the earlier kind, and then to the earlier piece. It never chooses one that relies, in any reading, on a displaced primary stress becoming secondary with no mark printed for it. Fragments in the input are left as they are. `expand` refuses the option.
+A tie goes to the earlier kind, and then to the earlier piece. It never chooses one that relies, in any reading, on a displaced primary stress becoming secondary with no mark printed for it. Fragments in the input are left as they are, except by `--lead`. `expand` refuses the option.
+
+## Letting an alternative lead
+`clip --lead N` moves form N of each entry, counted from 1 as written, to the front. The others follow in their old order, clipped against the new first form.
+
+    $ echo 'ˈʃed.juːl, ˈsked.juːl' | tmp/main clip --lead 2 -s tables/ipa.txt
+    ˈsked.juːl, ˈʃed-
+    $ echo 'ˈen-və-ˌlōp, ˈän-, -vi-' | tmp/main clip --lead 2 -s tables/respelling.txt
+    ˈän-və-ˌlōp, ˈen-, ˈen-vi-
+
+- A complete form that leads keeps its spelling and parentheses. A fragment that gives one pronunciation is written out as `expand` writes it.
+- If form N is a fragment that gives several, it's flagged. If `clip` would flag it anyway, it's flagged for that reason. Either way the entry keeps its order, and the rest is clipped as usual.
+- An entry with fewer than N forms, or whose first form is flagged, comes out as it does without the option. So does every entry with `--lead 1`.
+- The other fragments keep their meaning, as `-vi-` does above: each is expanded against the old first form, and clipped against the new one. One that gives several pronunciations stays if it still gives just those, and otherwise becomes an alternative for each.
+- A fragment that can't be expanded against the old first form stays flagged, and doesn't stop the move. It and its message still refer to that form, which is now the second.
+
+The option works together with `--show-stress`. The exit code is 2 if N isn't a whole number of at least 1, or the command is `expand`.
 
 ## What's proved
 The proofs start from a form whose stretches have been read, and end before its text is printed. A *reading* is one choice of a form's optional parts.
@@ -137,7 +153,7 @@ The proofs start from a form whose stretches have been read, and end before its 
 - Every reading keeps its sounds and syllables, and has a primary stress. Each of the pattern's stresses is on the syllable where its vowel was found, and there are no others. Finding the vowels is only tested.
 - A pattern is flagged exactly when its count is wrong, it has no primary stress, a vowel that it stresses wasn't found in some reading, two were found in one syllable, or it gives only the full form's pronunciations.
 
-**Clipping**
+**Clipping**, apart from what `--lead` does to fragments
 - `clip` either leaves a form as it is, or cuts out a run of whole syllables. The cut splits no syllable in any reading, joined ones included, and is beside a syllable break or before a stress mark. Only with `--show-stress` may it add the next mark to such a run, or write the form's pattern.
 - It flags just the forms that `expand` does, for the same reason, and complete ones that have exactly the full form's pronunciations.
 - It considers every such run of a complete form, and none that's shorter than its choice also expands back. With `--show-stress` it also considers each run with its next mark, and the pattern, and none that's shorter passes both of the checks below.
@@ -146,10 +162,18 @@ The proofs start from a form whose stretches have been read, and end before its 
 **Entries**
 - Each form of an entry is either converted and kept for printing, or kept as `[? form]` and reported. A form that's expanded gives at least one pronunciation, and nothing is kept that no form gave. If the first form is flagged, all of them are kept as `[? form]`, and the first is reported.
 
+**Letting an alternative lead**
+- An entry is clipped as usual if N is 1, it has fewer than N forms, or its first form is flagged.
+- Form N is flagged just when `clip` would flag it, for the same reason, or else when it's a fragment that gives several pronunciations. The other forms then keep their places, and are clipped as usual.
+- Otherwise it comes first: as it was written if it's complete, and as its one pronunciation if it's a fragment.
+- Each of the others is then flagged just when `expand` would have flagged it, for the same reason, or it has exactly the new first form's pronunciations.
+
 ## What's checked on every call
 Every clipped form expands back to exactly the pronunciations that were clipped. `clip` expands each piece from its printed text before it chooses it, and it's proved never to return one that fails this check.
 
 With `--show-stress`, every syllable that's printed with neither its sounds nor its stress keeps the stress that it has in the first form. `clip` compares them in every reading of each piece, and is proved never to return one that fails this check either.
+
+A reordered entry begins with a complete form, and its unflagged forms neither lose a pronunciation nor gain one. `clip --lead` reads back the new first form and each pronunciation that it writes out, and would stop the run if one didn't read as intended. The rest follows from those checks, by a proof.
 
 ## What's only tested
 - Reading a table, which includes which of its sounds are similar, and that no symbol contains a space.
@@ -157,13 +181,14 @@ With `--show-stress`, every syllable that's printed with neither its sounds nor 
 - Recognizing a final mark or a pattern, and finding each vowel of the first form in its other readings.
 - Spelling a pronunciation, printing a cut or a pattern and measuring its width, and the order in which pronunciations are listed.
 - Which of two equally short pieces `clip` chooses.
+- Reading `--lead`'s number, the order of the forms after the one that leads, and how the other fragments are rewritten: which stay as they are, and that the rest are as short as they can be.
 - That a form that's converted isn't also reported, and that `expand` lists a pronunciation only once.
 - That an entry which takes too much memory or time is flagged. The test for time is slow/endless.sh, which has to be run by hand.
 - Splitting a line into forms and joining them again, that each line gives one line of output, the messages and the exit codes.
 
-src/reference.tests is a slow, plain version of both commands that shares no code with the program. The tests compare the two on generated forms, with either kind of break, with optional sounds, syllables and stress marks, consonants that lose their vowel, and both kinds of shorthand. test/large.sh clips and expands 100,000 entries in each of the tables, and most of them again with `--show-stress`.
+src/reference.tests is a slow, plain version of both commands that shares no code with the program. The tests compare the two on generated forms, with either kind of break, with optional sounds, syllables and stress marks, consonants that lose their vowel, both kinds of shorthand, and each form as the lead. test/large.sh clips and expands 100,000 entries in each of the tables, with and without `--lead`, and most of them again with `--show-stress`.
 
 ## Speed
-200,000 ordinary entries take about 1 second to expand and 6 to clip, or 9 with `--show-stress`. Each pair of parentheses in a form doubles the time and memory for its entry, and 16 pairs in 17 syllables take about 400 MB. Clipping two unrelated forms takes a second if they have 30 syllables, and seven at 45.
+200,000 ordinary entries take about 1 second to expand and 6 to clip, 7 with `--lead`, or 9 with `--show-stress`. Each pair of parentheses in a form doubles the time and memory for its entry, and 16 pairs in 17 syllables take about 400 MB. Letting one such form lead another takes about 750 MB. Clipping two unrelated forms takes a second if they have 30 syllables, and seven at 45.
 
 An entry that takes more than about 1 GB, or a minute of processor time, is flagged, and the run goes on. Stet's runtime also says on standard error where it was stopped.
