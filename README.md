@@ -128,35 +128,41 @@ A tie goes to the earlier kind, and then to the earlier piece. It never chooses 
 The option works together with `--show-stress`. The exit code is 2 if N isn't a whole number of at least 1, or the command is `expand`.
 
 ## What's proved
-The proofs start from a form whose stretches have been read, and end before its text is printed. A *reading* is one choice of a form's optional parts.
+The proofs start from a form whose stretches have been read, and end before its text is printed. They don't cover an entry that's flagged for taking too much time or memory. A *reading* is one choice of a form's optional parts.
 
 **Joining a reading's stretches**
 - No sound is added, lost, changed or reordered. Each syllable keeps its stress and its sounds, and gains only consonants, in front of them.
-- A stretch that's no syllable is refused if it has a stress mark or comes last. The other two reasons for a flag are only tested.
+- A stretch that's no syllable is flagged if it has a stress mark or comes last. The other flags under "Consonants that lose their vowel" are only tested.
 
 **Placing a fragment**
 - A place's cost is that of the cheapest edit, by the table above, and 5 more if a final mark would change the next syllable's stress.
-- Of all the places that a fragment's hyphens allow, in all the readings of the full form, it goes into just the cheapest. It also goes into the same place, at the same cost, in a reading that leaves out what a hyphen stands for, but a final mark always has a syllable after it. It never goes into two places in one reading.
-- It's flagged as a tie exactly when two such places are in one reading, or have different numbers of letters outside parentheses before or after them, or one reaches a printed letter that the other leaves to a hyphen. It's flagged as having no place exactly when its hyphens allow none.
+- It goes into just the cheapest of the places that its hyphens allow, across all readings of the full form. So it skips a reading where it fits less well, and never goes into two places in one.
+- If a reading leaves out all that a hyphen stands for, the fragment goes into the same place there too, so long as that costs the same. A final mark always has a syllable after it.
+- It's flagged as a tie exactly when two of those places are in one reading, or in different parts of the printed form. Parts differ if they have different numbers of letters outside parentheses before or after them, or if one reaches a letter that the other leaves to a hyphen.
+- It's flagged as having no place exactly when its hyphens allow none.
 - Its place takes in the syllable before it exactly when the rule for dropped syllables says so, even if that's the word's first. A hyphen in front always stands for a syllable in at least one reading.
 
 **Expanding it**
 - Every reading of the fragment, with every reading of its final mark, is put in every place that was found, and nothing else is listed. A complete form gives all of its readings.
+- No sound changes, in the fragment or around it.
 - A fragment that can't be placed is flagged for that reason. One that can is only flagged for its stress, for giving over 65,536 pronunciations, for giving one with no sounds, or for giving only the full form's.
 - A fragment that isn't flagged gives at least one pronunciation that the full form lacks.
-- That changes none of its sounds, and none of those around it.
-- Every stress mark stays with its syllable, except as Stress above says, or where a final mark changes it. A primary stress that's taken over goes to the fragment's only syllable, or to the one in the same position if it has as many as it replaces. It's flagged exactly when there's no such syllable, or that one has a mark.
-- A final mark gives the next syllable its stress. With a primary mark, the fragment's syllables keep their own stresses, and a primary stress elsewhere becomes secondary exactly when neither the marked syllable nor those replaced had one. Any other mark changes nothing else in what a hyphen would give, and is flagged exactly when it takes away the only primary stress of that.
-- A word that had one primary stress is left with exactly one, unless the fragment has several, counting its final mark.
+- Every stress mark stays with its syllable, except as Stress above says, or where a final mark changes it.
+- A primary stress that's taken over goes to the fragment's only syllable, or to the one in the same position if it has as many as it replaces. The fragment is flagged exactly when there's no such syllable, or that one has a mark. This flag isn't proved for a fragment with a final mark.
+- A final mark gives the next syllable its stress.
+  - If it's primary, the fragment's syllables keep their own stresses. A primary stress elsewhere becomes secondary exactly when neither the marked syllable nor those replaced had one.
+  - Otherwise the rest is as if the fragment ended in a hyphen, and it's flagged if the mark takes away the only primary stress.
+- A reading that had one primary stress is left with exactly one, unless the fragment has several, counting its final mark.
 
 **Stress patterns**
 - Every reading keeps its sounds and syllables, and has a primary stress. Each of the pattern's stresses is on the syllable where its vowel was found, and there are no others. Finding the vowels is only tested.
 - A pattern is flagged exactly when its count is wrong, it has no primary stress, a vowel that it stresses wasn't found in some reading, two were found in one syllable, or it gives only the full form's pronunciations.
 
-**Clipping**, apart from what `--lead` does to fragments
+**Clipping**, in an entry that `--lead` doesn't reorder
 - `clip` either leaves a form as it is, or cuts out a run of whole syllables. The cut splits no syllable in any reading, joined ones included, and is beside a syllable break or before a stress mark. Only with `--show-stress` may it add the next mark to such a run, or write the form's pattern.
 - It flags just the forms that `expand` does, for the same reason, and complete ones that have exactly the full form's pronunciations.
-- It considers every such run of a complete form, and none that's shorter than its choice also expands back. With `--show-stress` it also considers each run with its next mark, and the pattern, and none that's shorter passes both of the checks below.
+- No shorter run of a complete form would also expand back. A run never starts or ends inside parentheses, so a fragment written by hand can be shorter.
+- With `--show-stress`, no shorter run, run with its next mark, or pattern would both expand back and print every change of stress.
 - No symbol in a table contains a break, a stress mark, a hyphen, a comma or a parenthesis, so a cut can't split one. Where several symbols match, the longest is taken.
 
 **Entries**
@@ -166,22 +172,23 @@ The proofs start from a form whose stretches have been read, and end before its 
 - An entry is clipped as usual if N is 1, it has fewer than N forms, or its first form is flagged.
 - Form N is flagged just when `clip` would flag it, for the same reason, or else when it's a fragment that gives several pronunciations. The other forms then keep their places, and are clipped as usual.
 - Otherwise it comes first: as it was written if it's complete, and as its one pronunciation if it's a fragment.
-- Each of the others is then flagged just when `expand` would have flagged it, for the same reason, or it has exactly the new first form's pronunciations.
+- Each of the others is then flagged just when `expand` would have flagged it, for the same reason, or it has exactly the new first form's pronunciations. The rest keep their pronunciations, by the checks below, but how they're clipped is only tested.
 
 ## What's checked on every call
 Every clipped form expands back to exactly the pronunciations that were clipped. `clip` expands each piece from its printed text before it chooses it, and it's proved never to return one that fails this check.
 
-With `--show-stress`, every syllable that's printed with neither its sounds nor its stress keeps the stress that it has in the first form. `clip` compares them in every reading of each piece, and is proved never to return one that fails this check either.
+In what `--show-stress` shortens, every syllable that's printed with neither its sounds nor its stress keeps the stress that it has in the first form. `clip` compares them in every reading of each piece. Unless the entry is reordered, it's proved never to return one that fails this check. A fragment that's just copied from the input isn't checked for this, so `ə-ˈdəlt, ˈa-` stays as it is.
 
 A reordered entry begins with a complete form, and its unflagged forms neither lose a pronunciation nor gain one. `clip --lead` reads back the new first form and each pronunciation that it writes out, and would stop the run if one didn't read as intended. The rest follows from those checks, by a proof.
 
 ## What's only tested
 - Reading a table, which includes which of its sounds are similar, and that no symbol contains a space.
 - Reading a form: expanding its parentheses, flagging consonants that run together, finding its stretches and handing them over to be joined, and noting where their letters were printed, which the proofs about placing and about cutting joined syllables rely on.
-- Recognizing a final mark or a pattern, and finding each vowel of the first form in its other readings.
+- Telling a fragment from a complete form, recognizing a final mark or a pattern, and finding each vowel of the first form in its other readings.
 - Spelling a pronunciation, printing a cut or a pattern and measuring its width, and the order in which pronunciations are listed.
 - Which of two equally short pieces `clip` chooses.
-- Reading `--lead`'s number, the order of the forms after the one that leads, and how the other fragments are rewritten: which stay as they are, and that the rest are as short as they can be.
+- Reading the options and passing them on, which includes counting `--lead`'s N from 1.
+- In a reordered entry, the order of the other forms, which fragments stay as they are, and how the rest are clipped, complete ones included: that they split no syllable, are as short as they can be, and follow `--show-stress`.
 - That a form that's converted isn't also reported, and that `expand` lists a pronunciation only once.
 - That an entry which takes too much memory or time is flagged. The test for time is slow/endless.sh, which has to be run by hand.
 - Splitting a line into forms and joining them again, that each line gives one line of output, the messages and the exit codes.
