@@ -146,6 +146,29 @@ test "one new pronunciation is enough, even if another alternative gives it too"
   })
 }
 
+test "a lone consonant doesn't replace a whole syllable, in either command" with scenarios {
+  with_tool(() => {
+    input = "ˌɪn.kəmˈpliːt, -ŋ-\nˌʌn.bɪˈliːf, -m-\nˈəʊ.pən, -m, -pm\n"
+      + "ˈsev.ən, -n\nˈteɪ.bəl, -bl̩\nˈɪm.pɔːt, -ˈ-\n"
+    reason = "has no vowel, and is too little to replace a whole syllable where it fits best"
+    expect run_command("expand -s ipa", input: input) == CommandResult {
+      exit_code: 1,
+      stdout: "ˌɪn.kəmˈpliːt, [? -ŋ-]\nˌʌn.bɪˈliːf, [? -m-]\nˈəʊ.pən, [? -m], ˈəʊ.pm\n"
+        + "ˈsev.ən, ˈsev.n\nˈteɪ.bəl, ˈteɪ.bl̩\nˈɪm.pɔːt, ɪmˈpɔːt\n",
+      stderr: "variants: line 1: \"-ŋ-\" {reason}\n"
+        + "variants: line 2: \"-m-\" {reason}\n"
+        + "variants: line 3: \"-m\" {reason}\n",
+    }
+
+    complete = "ˌɪn.kəmˈpliːt, -ŋ-, ˌɪŋ.kəmˈpliːt\nˈsev.ən, ˈsev.n\nˈsʌm.θɪŋ, ˈsʌm.m\n"
+    expect run_command("clip -s ipa", input: complete) == CommandResult {
+      exit_code: 1,
+      stdout: "ˌɪn.kəmˈpliːt, [? -ŋ-], ˌɪŋ-\nˈsev.ən, -n\nˈsʌm.θɪŋ, ˈsʌm.m\n",
+      stderr: "variants: line 1: \"-ŋ-\" {reason}\n",
+    }
+  })
+}
+
 table Sample | input: Str            | expanded: Str          | clipped: Str         | flags: Int {
   empty      | ""                    | ""                     | ""                   | 0
   blank      | " \t"                 | " \t"                  | " \t"                | 0
