@@ -245,6 +245,16 @@ test "it does so wherever parentheses let the sounds of two syllables meet" {
   }
 }
 
+test "it does so for fragments that have no vowel, or only an optional one" {
+  syllables = ["an", "ta", "n", "kan", "(k)an", "ka(n)", "t(a)n", "(an)", "skin"]
+  word = "ˈki.{each(syllables)}.{each(syllables)}"
+  for fragment in ["n", "ˈn", "tn", "(t)n", "(a)n", "(n)", "kjn", "n.n"] {
+    for hyphens in Hyphens.all {
+      check_expansion(:dots, word, "{hyphens.before}{fragment}{hyphens.after}")
+    }
+  }
+}
+
 fn patterns(size: Int) -> List<Text> {
   if size == 0 { return [""] }
   patterns(size - 1).flat_map(rest => ["-{rest}", "ˈ-{rest}", "ˌ-{rest}"])

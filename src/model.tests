@@ -153,6 +153,21 @@ test "an ending keeps the start of the word, its own sounds and a primary stress
   }
 }
 
+fn consonant_count(text: Str) -> Int {
+  text.replace("ts", "t").bytes.count(letter => letter is 't' | 's' | 'n')
+}
+
+test "a fragment of one consonant never leaves a word with fewer consonants" (word: Word) {
+  full = FullForm.read(written(word).replace("(", "").replace(")", ""), sounds)
+  spellings = expansion.expand(full, each("n-", "-n-", "-n", "-ˈn", "-nˌ"), sounds) catch _ {
+    return
+  }
+
+  for spelling in spellings {
+    expect consonant_count(spelling) >= consonant_count(full.spellings(sounds)[0])
+  }
+}
+
 const scraps: List<Text> = [
   "ta",
   "ta",

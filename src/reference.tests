@@ -31,6 +31,7 @@ pub type Refusal =
   | cannot_join
   | wrong_count
   | misfit
+  | part_of_syllable
 
 // A character, and where it was printed.
 data Letter { text: Text, at: Int, is_optional: Bool }
@@ -275,6 +276,15 @@ fn Alphabet.replaced(self, full: Str, fragment: Str) -> List<Split> {
   })
 }
 
+// The fragment has no vowel, and some place has no syllabic consonant, or has more consonants.
+fn Alphabet.is_part_of_syllable(self, full: Str, fragment: Str) -> Bool {
+  own = sounds_of(@readings(fragment)[0])
+  not own.any(sound => @vowels.has(sound)) and not @cheapest(full, fragment).all(split => {
+    consonants = sounds_of(split.inside).filter(sound => not @vowels.has(sound))
+    consonants.any(sound => @syllabic.has(sound)) and consonants.size <= own.size
+  })
+}
+
 fn find_primary(syllables: [Syllable]) -> Size? {
   syllables.find_where(syllable => syllable.mark == "ˈ")
 }
@@ -377,6 +387,10 @@ pub fn Alphabet.expand(self, full: Str, form: Str) -> List<Text> {
   spellings = words.map(word => @join(word.map(part => part.mark + part.sounds.join(""))))
   if is_fragment(form) and Set.of(@expand(full, full)).has_all(Set.of(spellings)) {
     fail Refusal.repeats
+  }
+
+  if is_fragment(form) and pattern_marks(form) is none {
+    if @is_part_of_syllable(full, form) { fail Refusal.part_of_syllable }
   }
 
   Set.of(spellings).keys().sorted().sorted_by(spelling => -spelling.char_count())
