@@ -66,6 +66,9 @@ It's compared with every run of syllables that its hyphens allow, and replaces t
 
 The most similar place isn't always the one that a person meant, above all where sounds change their order. `ˈkəm-fər-tə-bəl, ˈkəmf-tər-` expands to `ˈkəmf-tər-tə-bəl`. `clip` never writes such a fragment.
 
+### A fragment with no vowel
+A fragment that has no vowel, even with its optional parts in, is flagged unless its cheapest place has a syllabic consonant, and no more consonants than the fragment. That has to be so in every reading that it goes into, and syllabic consonants count. So `ˈsev.ən, -n` gives `ˈsev.n`, but `ˌɪn.kəmˈpliːt, -ŋ-` is flagged. This doesn't apply to a stress pattern.
+
 ### Dropped syllables
 A fragment with a hyphen in front also replaces the syllable just before its cheapest place, if both of these are true:
 

@@ -86,6 +86,7 @@ fn refusal_for(flag: Flag) -> Refusal {
     :stress_without_vowel | :stresses_merge => :misfit
     :no_sounds => :no_sounds
     :repeats_full_form => :repeats
+    :part_of_syllable => :part_of_syllable
     :no_vowel(_) | :misread_when_joined(_) => :cannot_join
     else => panic("every form can be read, but one {flag.message()}")
   }

@@ -3,7 +3,7 @@ import ./flag { Flag }
 import ./form { FinalMark, Form }
 import ./pattern { Pattern }
 import ./pronunciation { Pronunciation, Stress, max_readings, spell }
-import ./search { has_site }
+import ./search { Search, has_site }
 import ./sites { Site }
 import ./splice { Filling }
 import ./symbols { Symbols }
@@ -79,20 +79,29 @@ pub fn expand(full: FullForm, text: Str, symbols: Symbols) -> List<Text> {
     fails flag and flag == reason
   }
 
-  // One whose places can be filled is only refused for too many pronunciations, an empty one, or
-  // no new one.
+  // One whose places can be filled is only refused for too many pronunciations, an empty one, no
+  // new one, or else for being only part of a syllable.
   claim if not is_pattern
       and Form.read(text, symbols.marks) returns printed
       and printed.is_fragment()
       and pronunciation.of_form(printed, symbols) returns fragments
       and sites.find(full.readings, fragments[0], printed.hyphens, symbols) returns found
       and fill(full.readings, found, fillings(fragments, printed.hyphens.mark)) returns filled {
+    search = Search {
+      readings: full.readings,
+      fragment: fragments[0],
+      hyphens: printed.hyphens,
+      symbols,
+    }
+
     if filled.size > 65_536 or any syllables in filled { syllables.is_empty() } {
       fails
     } else if every spelling in spell_all(filled, symbols) {
       full.spellings(symbols).has(spelling)
     } {
       fails :repeats_full_form
+    } else if search.is_part_of_syllable() {
+      fails :part_of_syllable
     } else {
       succeeds
     }
@@ -113,7 +122,12 @@ pub fn expand(full: FullForm, text: Str, symbols: Symbols) -> List<Text> {
   if places.size * ways.size > max_readings { fail Flag.too_many_readings }
   expanded = fill(full.readings, places, ways)
   if expanded.any(syllables => syllables.is_empty()) { fail Flag.no_sounds }
-  full.spell_variant(expanded, symbols)
+  spellings = full.spell_variant(expanded, symbols)
+  if sites.is_part_of_syllable(full.readings, readings[0], form.hyphens, symbols) {
+    fail Flag.part_of_syllable
+  }
+
+  spellings
 }
 
 // Whether `text` is a fragment that prints every stress that it changes, in every reading.

@@ -19,6 +19,7 @@ pub type Flag =
   | stress_without_vowel
   | stresses_merge
   | repeats_full_form
+  | part_of_syllable
   | cannot_lead
   | too_slow
   | too_large
@@ -44,6 +45,8 @@ pub fn Flag.message(self) -> Text {
     :stress_without_vowel => "stresses a syllable that can be left out, or said with no vowel"
     :stresses_merge => "stresses two syllables that can be said as one"
     :repeats_full_form => "only repeats the full form"
+    :part_of_syllable =>
+      "has no vowel, and is too little to replace a whole syllable where it fits best"
     :cannot_lead => "gives several pronunciations, so it has to be written in full to lead"
     :too_slow => "starts an entry that takes too much time"
     :too_large => "starts an entry that takes too much memory"

@@ -132,6 +132,8 @@ test "an ending keeps the start of the word, its own sounds and a primary stress
       for added in plain_readings([ending]) {
         expect plain_readings(word).any(reading => reading.last_items(added.size) == added)
       }
+    } else if flag is :part_of_syllable {
+      expect ending.shape is :syllabic
     } else {
       expect flag is :ambiguous(_, _) | :no_room | :unclear_stress
     }

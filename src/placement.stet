@@ -45,6 +45,26 @@ pub fn Place.cost(
   if restresses { edits + restress_cost } else { edits }
 }
 
+// The place has a syllabic consonant, and no more consonants than the fragment has sounds.
+pub spec fn needs_no_vowel(full: [Syllable], place: Place, fragment: [Syllable]) -> Bool {
+  opaque
+  if not (place.start <= place.end <= full.size) { return false }
+  sounds = full[place.start..place.end].flat_map(syllable => syllable.sounds)
+  (any sound in sounds { sound.role is :syllabic })
+    and sounds.count(sound => sound.role is :consonant | :syllabic)
+      <= fragment.sum(syllable => syllable.sounds.size)
+}
+
+// Whether a fragment that has no vowel can stand for all of the place, as n can for ən.
+pub fn Place.is_covered_by_consonants(self, full: [Syllable], fragment: [Syllable]) -> Bool {
+  claim result == needs_no_vowel(full, self, fragment)
+
+  sounds = full[@start..@end].flat_map(syllable => syllable.sounds)
+  consonants = sounds.count(sound => sound.role is not :vowel)
+  sounds.any(sound => sound.role is :syllabic)
+    and consonants <= fragment.sum(syllable => syllable.sounds.size)
+}
+
 // A fragment replaces at least one syllable, and leaves some on just the sides that have hyphens.
 pub spec fn can_replace(start: Int, end: Int, size: Int, hyphens: Hyphens) -> Bool {
   0 <= start < end <= size and hyphens.before == (start > 0) and hyphens.after == (end < size)

@@ -20,6 +20,8 @@ pub data Syllable {
 
 pub type Pronunciation = List<Syllable>
 
+pub fn Syllable.has_vowel(self) -> Bool { @sounds.any(sound => sound.role is :vowel) }
+
 // Each optional part doubles a form's readings, so without a limit one garbled line could use up
 // the memory, and end the run. This is far more than a dictionary needs.
 const max_optional_parts = 16

@@ -2,7 +2,7 @@
 // sites.stet has the code.
 import ./flag { Flag }
 import ./form { Hyphens }
-import ./placement { can_replace, cost_of }
+import ./placement { can_replace, cost_of, needs_no_vowel }
 import ./pronunciation { Pronunciation, Syllable }
 import ./shortening { would_double }
 import ./sites { Site }
@@ -134,6 +134,16 @@ pub spec fn Search.leaves_only_optional(self, site: Site) -> Bool {
     and site.place.start > 1
     and every syllable in @readings[site.reading][..site.place.start - 1] {
       syllable.fixed_letters == 0
+    }
+}
+
+// The fragment has no vowel, and can't stand for all of its cheapest place in some reading.
+pub spec fn Search.is_part_of_syllable(self) -> Bool {
+  (every syllable in @fragment {
+    every sound in syllable.sounds { sound.role is not :vowel }
+  })
+    and any site: Site {
+      @goes_into(site) and not needs_no_vowel(@readings[site.reading], site.place, @fragment)
     }
 }
 

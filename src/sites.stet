@@ -102,6 +102,22 @@ fn Site.lengthened(self) -> Site {
   Site { ..self, place: Place { ..@place, start: @place.start - 1 } }
 }
 
+// Whether the fragment is only some consonants of a syllable, as -ŋ- is in ˌɪn.kəmˈpliːt.
+pub fn is_part_of_syllable(
+  readings: [Pronunciation],
+  fragment: [Syllable],
+  hyphens: Hyphens,
+  symbols: Symbols,
+) -> Bool {
+  spec search = Search { readings, fragment, hyphens, symbols }
+  claim if succeeds { result == search.is_part_of_syllable() }
+  claim if find(readings, fragment, hyphens, symbols) returns _ { succeeds }
+
+  if fragment.any(syllable => syllable.has_vowel()) { return false }
+  cheapest = cheapest_sites(readings, fragment, hyphens, symbols)
+  cheapest.any(site => not site.place.is_covered_by_consonants(readings[site.reading], fragment))
+}
+
 // Finds the one stretch of the printed form that the fragment fits best, and returns its place in
 // each reading where it fits that well.
 fn cheapest_sites(
