@@ -74,6 +74,26 @@ test "a fragment that can't lead is flagged" with scenarios {
   })
 }
 
+test "an entry with a flagged fragment keeps its order, and the editor is told" with scenarios {
+  with_tool(() => {
+    input = "ˈdā-tə, ˈda-, -dQ\nˈdāt, ˈda-tə, -də\nˈdā-tə, ˈda-tə, -tə\nˈdā-tə, ˈda-, ˈdQ-tə\n"
+    usual = run_command("clip -s respelling", input: input).stderr
+    kept = "the entry kept its order, as a flagged fragment refers to its first form"
+    var messages = ""
+    for index, message in usual.lines() {
+      messages.add("{message}\n")
+      if index < 3 { messages.add("variants: line {index + 1}: {kept}\n") }
+    }
+
+    expect run_command("clip --lead 2 -s respelling", input: input) == CommandResult {
+      exit_code: 1,
+      stdout: "ˈdā-tə, ˈda-, [? -dQ]\nˈdāt, ˈda-tə, [? -də]\nˈdā-tə, ˈda-, [? -tə]\n"
+        + "ˈda-tə, ˈdā-, [? ˈdQ-tə]\n",
+      stderr: messages,
+    }
+  })
+}
+
 test "--lead is only for clip, and takes a whole number of at least 1" with scenarios {
   command = each(
     "clip --lead 0",
