@@ -206,3 +206,17 @@ test "however garbled an entry is, clipping accounts for every form in it" (pick
     check_garbled(line.replace(".", "-"), hyphenated_sounds, show_stress)
   }
 }
+
+test "however garbled a flagged fragment is, it stays after the first form that it was written for" (
+  picks: [u8; 3],
+  is_last: Bool,
+) {
+  middle = picks.map(pick => scraps[Int(pick) % scraps.size].replace(", ", "Q")).join("")
+  fragment = each("-{middle}", "{middle}-", "{middle}ˈ", "{middle}(ˌ)")
+  dotted = if is_last { "ta.tsi.na, sa-, {fragment}" } else { "ta.tsi.na, {fragment}, sa-" }
+  for (line, symbols) in [(dotted, sounds), (dotted.replace(".", "-"), hyphenated_sounds)] {
+    if entry.expand(line, symbols).flagged.is_empty() { continue }
+    (usual, led) = (entry.clip(line, symbols), entry.clip(line, symbols, lead: each(2, 3)))
+    expect (led.line, led.flagged) == (usual.line, usual.flagged)
+  }
+}

@@ -502,5 +502,9 @@ pub fn Alphabet.lead(self, entry: [Text], number: Int, show_stress: Bool) -> Tex
     first = words[0]
   }
 
+  for form in others.filter(other => is_fragment(other)) {
+    _ = @expand(entry[0], form) catch _ { return usual.join(", ") }
+  }
+
   first + ", " + others.map(form => @printed(entry[0], first, form, show_stress)).join(", ")
 }
