@@ -2,7 +2,6 @@
 
 ## Open questions about the spec
 - **With `--lead`, what becomes of another fragment that gives several pronunciations?** Left as it is, it could say something else after the new first form, against rule 1. So it stays only if it still gives the same ones, and otherwise becomes one alternative for each. With `--lead 3`, `tə-ˈmā-(ˌ)tō, -ˈmä-, tə-ˈma-tō` becomes `tə-ˈma-tō, -ˈmā-(ˌ)tō, -ˈmä-ˌtō, -ˈmä-`. Should it be flagged instead?
-- **Should another flagged fragment stop an entry from being reordered?** The ticket names only the first form and form N, so it doesn't. The editor then has to read that fragment, and its message, against the old first form, which is now the second.
 
 ## Rules that must always hold
 1. Every clipped form that's written expands back to exactly the pronunciations that were clipped. A fragment in the input means what it gives against the input's first form, even if another form then leads.
@@ -20,6 +19,7 @@
 13. Consonants of different syllables never run together as another symbol. Such a form is flagged.
 14. `clip --lead 1` gives the same answers as `clip`.
 15. An entry that was reordered begins with a complete form.
+16. A fragment that can't be expanded is printed after the first form that it was written for.
 
 ## Other rules
 - A blank line is copied unchanged.
@@ -48,6 +48,7 @@
 - In a piece, `clip` keeps parentheses and stress marks, and never adds any. It leaves a fragment as it is, unless `expand` would flag it, or `--lead` names it or reorders its entry.
 - `clip` never moves a break out of parentheses. Against `ˈfæm.ɪ.li`, `ˈfæm.(ə).li` clips to `-(ə)-`, but `ˈfæm.(ə.)li` only to `-(ə.)li`.
 - `clip` flags a complete alternative that has just the first form's pronunciations, and leaves one that has only some of them as it is. `expand` flags neither.
+- A flagged form counts as a fragment, and so stops `--lead`, if it has a hyphen at either end or ends in a stress mark, parentheses aside. So `ˈda-)` does.
 - In a reordered entry, a fragment that gives one pronunciation is clipped afresh, even if it would still do. With `--show-stress`, one that gives several stays only if it also keeps rule 12.
 - In a reordered entry, a form that has just the new first form's pronunciations is flagged, as it was written. A complete form that repeated the old first form no longer is. Where a fragment becomes several alternatives, one that's the same as the new first form is left out.
 - A fragment that gives several pronunciations can't lead even if only one of them is new, as in `ˈhis-tə-rē, -t(ə-)rē`.

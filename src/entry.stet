@@ -3,12 +3,17 @@ import unicode
 import ./clipping
 import ./expansion { FullForm }
 import ./flag { Flag }
+import ./form { looks_clipped }
 import ./leading
 import ./symbols { Symbols }
 
 pub data Flagged { form: Text, flag: Flag }
 
-pub data Outcome { line: Text, flagged: List<Flagged> }
+pub data Outcome {
+  line: Text,
+  flagged: List<Flagged>,
+  kept_order: Bool = false,  // Another form would have led, but for a flagged fragment.
+}
 
 // A form's place in its entry, counted from 1 as written.
 pub type FormNumber = Int where it >= 1
@@ -88,15 +93,22 @@ fn clip_with_lead(forms: [Str], lead_at: Int, symbols: Symbols, show_stress: Boo
     result == clip_forms(forms, symbols, show_stress)
   }
 
-  // Otherwise it keeps its order if the lead is refused, or else begins with a complete form.
+  // Otherwise it keeps its order if the lead is refused or another fragment can't be expanded, or
+  // else begins with a complete form.
   claim if 0 < lead_at < forms.size and FullForm.read(forms[0], symbols) returns former {
     (if leading.as_first(former, forms[lead_at], symbols) fails flag {
       result == clip_forms(forms, symbols, show_stress, RefusedLead { at: lead_at, flag })
     })
       and if leading.as_first(former, forms[lead_at], symbols) returns first {
         others = forms[..lead_at] + forms[lead_at + 1..]
-        result == reclip_forms(former, first, others, symbols, show_stress)
-          and FullForm.read(result.forms[0], symbols) returns _
+        if any form in others {
+          looks_clipped(form, symbols.marks) and expansion.expand(former, form, symbols) fails _
+        } {
+          result == Draft { ..clip_forms(forms, symbols, show_stress), kept_order: true }
+        } else {
+          result == reclip_forms(former, first, others, symbols, show_stress)
+            and FullForm.read(result.forms[0], symbols) returns _
+        }
       }
   }
 
@@ -109,7 +121,12 @@ fn clip_with_lead(forms: [Str], lead_at: Int, symbols: Symbols, show_stress: Boo
     return clip_forms(forms, symbols, show_stress, RefusedLead { at: lead_at, flag })
   }
 
-  reclip_forms(former, first, forms[..lead_at] + forms[lead_at + 1..], symbols, show_stress)
+  others = forms[..lead_at] + forms[lead_at + 1..]
+  if others.any(form => leading.is_flagged_fragment(former, form, symbols)) {
+    return Draft { ..clip_forms(forms, symbols, show_stress), kept_order: true }
+  }
+
+  reclip_forms(former, first, others, symbols, show_stress)
 }
 
 // Puts `first` in the place of `former`, which any fragments among `others` refer to.
@@ -211,7 +228,12 @@ fn split(line: Str) -> (Str, List<Str>) {
   (line[..start], line[start..].split(',').map(form => unicode.trim(form)))
 }
 
-type Draft { forms: List<Text> = [], listed: Set<Text> = Set(), flagged: List<Flagged> = [] }
+type Draft {
+  forms: List<Text> = [],
+  listed: Set<Text> = Set(),
+  flagged: List<Flagged> = [],
+  kept_order: Bool = false,
+}
   claim every spelling in @listed { @forms.has(spelling) }
 
 spec fn Draft.prints_all(self, spellings: [Text]) -> Bool {
@@ -252,7 +274,7 @@ fn query_all(forms: [Str], take flag: Flag) -> Draft {
 }
 
 fn Draft.finish(take self, headword: Str) -> Outcome {
-  Outcome { line: headword + @forms.join(", "), flagged: @flagged }
+  Outcome { line: headword + @forms.join(", "), flagged: @flagged, kept_order: @kept_order }
 }
 
 // No symbol contains a space, so this can't be taken for a pronunciation, whatever the table is.

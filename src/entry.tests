@@ -157,11 +157,21 @@ test "an entry is clipped as usual if it's too short, or its first form or its l
   expect led(3, "ˈle-vər, ˈlē-vər") == unflagged("ˈle-vər, ˈlē-")
 }
 
+test "a fragment that expand flags stops the move" {
+  line = "ˈdāt, {each("-də", "ˈ--", "ˈd(a-ˌ", "ˈda-)", "(-də")}, ˈda-tə, ˈdāt, ˈda-tə, Q"
+  expect led(3, line) == Outcome { ..clip(line, respelling()), kept_order: true }
+}
+
+test "that's only reported if the entry would have been reordered" {
+  expect not led(each(1, 2, 3, 4), "tə-ˈmā-(ˌ)tō, -ˈmä-, -tQ").kept_order
+}
+
 test "any other flagged form follows the lead, as it was written" {
-  outcome = led(3, "ˈdāt, -də, ˈda-tə, ˈdāt, ˈda-tə, Q")
-  expect outcome.line == "ˈda-tə, ˈdāt, [? -də], ˈdāt, [? ˈda-tə], [? Q]"
+  outcome = led(2, "ˈdāt, ˈda-tə, ˈdāt, ˈda-tə, Q, ˈd(a-tə,")
+  expect outcome.line == "ˈda-tə, ˈdāt, ˈdāt, [? ˈda-tə], [? Q], [? ˈd(a-tə], [? ]"
   expect outcome.flagged.map(one => one.flag)
-    == [:no_room, :repeats_full_form, :unknown_symbol("Q")]
+    == [:repeats_full_form, :unknown_symbol("Q"), :bad_parentheses, :no_sounds]
+  expect led(2, "ˈdā-tə, ˈda-, ˈda-").line == "ˈda-tə, ˈdā-, [? ˈda-]"
 }
 
 test "stress is shown against the form that leads" {

@@ -2,7 +2,7 @@
 import ./clipping { clip, will_do }
 import ./expansion { FullForm, expand }
 import ./flag { Flag }
-import ./form { Form }
+import ./form { Form, looks_clipped }
 import ./pattern { Pattern }
 import ./symbols { Symbols }
 
@@ -32,6 +32,15 @@ pub fn as_first(former: FullForm, text: Str, symbols: Symbols) -> Text {
   if intended.size > 1 { fail Flag.cannot_lead }
   check_reads_back(former, intended[0], symbols)
   intended[0]
+}
+
+// An editor mends such a fragment against the form that it follows, so `former` has to stay first.
+pub fn is_flagged_fragment(former: FullForm, text: Str, symbols: Symbols) -> Bool {
+  claim result == (looks_clipped(text, symbols.marks) and expand(former, text, symbols) fails _)
+
+  if not looks_clipped(text, symbols.marks) { return false }
+  _ = expand(former, text, symbols) catch _ { return true }
+  false
 }
 
 // Returns the alternatives that say after `full` what `text` said after `former`.

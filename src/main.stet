@@ -87,6 +87,12 @@ fn convert_lines(file: cli.FileOrDash?, convert: concurrent fn(Str) -> entry.Out
       report("line {line_number}: \"{flagged.form}\" {flagged.flag.message()}")
       has_flags = true
     }
+
+    if outcome.kept_order {
+      report(
+        "line {line_number}: the entry kept its order, as a flagged fragment refers to its first form"
+      )
+    }
   })
 
   has_flags
