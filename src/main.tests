@@ -120,6 +120,15 @@ test "a table can be all in ASCII" with scenarios {
   })
 }
 
+test "a comment may follow a table's symbols" with scenarios {
+  with_tool(() => {
+    commented = respelling_file.utf8_lossy().replace("\nconsonants", " # as in it\nconsonants")
+    write_file("commented", "{commented}vowels a# #ours\n")
+    expect run_command("expand -s commented", input: "ˈdis-ə-plin-ər-ē, -plən-\nˈdā-tə, -ta#\n")
+      == CommandResult { stdout: "ˈdis-ə-plin-ər-ē, ˈdis-ə-plən-ər-ē\nˈdā-tə, ˈdā-ta#\n" }
+  })
+}
+
 test "a tie is flagged for an editor, and the run goes on" with scenarios {
   with_tool(() => {
     expect run_command("expand -s ipa", input: "ˈdef.ɪ.nɪ.tɪ.vi, -sə-\n(h)wen\n") == CommandResult {
