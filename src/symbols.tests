@@ -61,3 +61,13 @@ test "any kind of space separates symbols, so none can contain one" {
   symbols = Symbols.read("vowels a{each(" ", "\t", "\u{a0}", "\u{2009}")}i")
   expect symbols.spellings == ["a", "i"]
 }
+
+test "no comment changes a table, whatever it says and whichever line it ends" (remark: Text) {
+  var lines: List<Text> = [
+    "vowels a a#", "consonants t d", "syllabic n", "", "similar t d", "break -", "stress ' %",
+  ]
+  plain = Symbols.read(lines.join("\n"))
+  start = each(" #", "\t# a ", "\u{a0}## vowels ")
+  lines[each(0..lines.size)].add(start + remark.replace("\n", " "))
+  expect Symbols.read(lines.join("\n")) == plain
+}
