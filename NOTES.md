@@ -20,6 +20,7 @@
 14. `clip --lead 1` gives the same answers as `clip`.
 15. An entry that was reordered begins with a complete form.
 16. A fragment that can't be expanded is printed after the first form that it was written for.
+17. A table's comments change no answer.
 
 ## Other rules
 - A blank line is copied unchanged.
@@ -53,5 +54,4 @@
 - In a reordered entry, a form that has just the new first form's pronunciations is flagged, as it was written. A complete form that repeated the old first form no longer is. Where a fragment becomes several alternatives, one that's the same as the new first form is left out.
 - A fragment that gives several pronunciations can't lead even if only one of them is new, as in `ˈhis-tə-rē, -t(ə-)rē`.
 - A table's symbols and marks are taken in NFC. So an entry is flagged if it has a stress mark that NFC changes, such as U+1FFD, or two symbols that NFC joins into an unlisted one, such as Hangul jamo.
-- In a table, a `#` after a keyword is a symbol, and doesn't start a comment.
 - A line that isn't UTF-8 stops the run.

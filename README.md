@@ -44,7 +44,7 @@ The form is flagged if:
 It's also flagged if consonants of different syllables would run together as another symbol where a break is left out, as in `ˈa-t(ə-)hē`. Those of one syllable may, as in `ˈlʌn(t)ʃ`, and so may vowels, as in `ˈfaɪ(.)ə`.
 
 ## The table of symbols
-Start from one in tables/. Each line is a keyword and its values, and keywords can repeat. A line that starts with `#` is a comment.
+Start from one in tables/. Each line is a keyword and its values, and keywords can repeat. On any line, a word that begins with `#` starts a comment, which runs to the line's end. `a#` is a symbol.
 
 | Line | Meaning |
 |-|-|

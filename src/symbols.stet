@@ -68,8 +68,9 @@ pub fn Symbols.read(text: Str) -> Symbols {
   var symbols = Symbols {}
   normalized = unicode.nfc(text.trim_prefix("\u{feff}"))
   for index, line in normalized.lines() {
-    words = unicode.words(line)
-    if words.is_empty() or words[0].starts_with("#") { continue }
+    var words = unicode.words(line)
+    if words.find_where(word => word.starts_with("#")) is some(comment) { words.truncate(comment) }
+    if words.is_empty() { continue }
     symbols.apply(words[0], words[1..]) catch problem {
       fail TableError { line_number: index + 1, problem }
     }
