@@ -198,6 +198,23 @@ test "a lone consonant doesn't replace a whole syllable, in either command" with
   })
 }
 
+test "a word's first consonant doesn't come out twice, in either command" with scenarios {
+  with_tool(() => {
+    input = "p(ə-)ˈlēs, -ˈplēz, -ˈlēz\n(ə-)ˈbau̇t, -ˈbüt\nˈin-t(ə-)rəst, -ˌtrest\n"
+    stderr = "variants: line 1: \"-ˈplēz\" fits better with no hyphen in front, "
+      + "where the word's first vowel is left out\n"
+    expect run_command("expand -s respelling", input: input) == CommandResult {
+      exit_code: 1,
+      stdout: "pə-ˈlēs, ˈplēs, [? -ˈplēz], pə-ˈlēz\nə-ˈbau̇t, ˈbau̇t, ə-ˈbüt, ˈbüt\n"
+        + "ˈin-tə-rəst, ˈin-trəst, ˈin-ˌtrest\n",
+      stderr,
+    }
+
+    expect run_command("clip -s respelling", input: "p(ə-)ˈlēs, -ˈplēz, pə-ˈplēz")
+      == CommandResult { exit_code: 1, stdout: "p(ə-)ˈlēs, [? -ˈplēz], pə-ˈplēz\n", stderr }
+  })
+}
+
 table Sample | input: Str            | expanded: Str          | clipped: Str         | flags: Int {
   empty      | ""                    | ""                     | ""                   | 0
   blank      | " \t"                 | " \t"                  | " \t"                | 0
