@@ -256,6 +256,28 @@ test "it does so for fragments that have no vowel, or only an optional one" {
   }
 }
 
+test "it does so for every way to print a first vowel that may be left out" {
+  start = each(
+    "k(a.)",
+    "k(a).",
+    "(a.)",
+    "(ka.)",
+    "(k)a.",
+    "k(a)i.",
+    "k(a)(i).",
+    "n(a).",
+    "n.k(a.)",
+    "k(a).t(a).",
+    "ka.t(a).",
+  )
+  word = start + each("ˈji", "ˈji.ta", "ji(.ta)", "ji.ˈta")
+  for fragment in ["ˈkja", "kjai", "ˈja", "ktja", "n.kja", "n.ˈja", "(k)ja", "ki.ˈja", "kjn"] {
+    for hyphens in Hyphens.all {
+      check_expansion(:dots, word, "{hyphens.before}{fragment}{hyphens.after}")
+    }
+  }
+}
+
 fn patterns(size: Int) -> List<Text> {
   if size == 0 { return [""] }
   patterns(size - 1).flat_map(rest => ["-{rest}", "ˈ-{rest}", "ˌ-{rest}"])

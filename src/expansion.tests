@@ -63,6 +63,19 @@ test "a fragment that only resembles the syllable before its place leaves it alo
   expect expanded("ˌdef.ɪ.nɪ.tɪˈzeɪ.ʃən", "-sə-", ipa()) fails :ambiguous(_, _)
 }
 
+test "a fragment cut from the start of a short reading never doubles the first consonant" {
+  first = each("p", "k", "sh", "sf")
+  mark = each("ˈ", "ˌ", "")
+  longest = [each("lēs", "ren", "wā"), "tə", "nē"]
+  syllables = longest[..each(1..=3)]
+  full = "{first}{each("(ə-)", "(ə)-", "(i)-(ə-)")}{mark}{syllables.join("-")}"
+  count = each(1..=syllables.size)
+  changed = syllables[..count].join("-") + each("d", "(z)")
+  after = if count < syllables.size { "-" } else { "" }
+  words = expanded(full, "-{mark}{first}{changed}{after}", respelling()) catch _ { return }
+  for word in words.split(',') { expect (word, word.count(first)) == (word, 1) }
+}
+
 test "the primary stress is carried over all the syllables that are replaced" {
   expect expanded("ˌin-də-vi-jə-ˈwal", "-jal", respelling()) == "ˌin-də-vi-ˈjal"
   expect expanded("ˌin-də-vi-jə-ˈwa-lē", "-ja-lē", respelling()) fails :unclear_stress

@@ -32,6 +32,7 @@ pub type Refusal =
   | wrong_count
   | misfit
   | part_of_syllable
+  | stray_hyphen
 
 // A character, and where it was printed.
 data Letter { text: Text, at: Int, is_optional: Bool }
@@ -285,6 +286,25 @@ fn Alphabet.is_part_of_syllable(self, full: Str, fragment: Str) -> Bool {
   })
 }
 
+// In a reading without the word's first vowel, the fragment would be cheaper at the very start.
+fn Alphabet.is_cheaper_at_start(self, full: Str, fragment: Str) -> Bool {
+  readings = @readings(full)
+  vowels = letters_by_sound(readings[0], @vowels)
+  first_vowel = vowels.first() else return false
+  (fullest, marks) = (@readings(fragment)[0], final_marks(fragment))
+  readings
+    .filter(reading => {
+      said = reading.flat_map(syllable => @vowel_letters(syllable))
+      not first_vowel.any(letter => said.has(letter))
+    })
+    .flat_map(reading => splits_of(reading))
+    .any(
+      split => split.before.is_empty()
+        and (fragment.ends_with("-") or marks.size > 0) == (split.after.size > 0)
+        and @price(split, fullest, marks) < @price(@cheapest(full, fragment)[0], fullest, marks)
+    )
+}
+
 fn find_primary(syllables: [Syllable]) -> Size? {
   syllables.find_where(syllable => syllable.mark == "ˈ")
 }
@@ -391,6 +411,7 @@ pub fn Alphabet.expand(self, full: Str, form: Str) -> List<Text> {
 
   if is_fragment(form) and pattern_marks(form) is none {
     if @is_part_of_syllable(full, form) { fail Refusal.part_of_syllable }
+    if @is_cheaper_at_start(full, form) { fail Refusal.stray_hyphen }
   }
 
   Set.of(spellings).keys().sorted().sorted_by(spelling => -spelling.char_count())
