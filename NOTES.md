@@ -28,6 +28,7 @@
 - A fragment always refers to an entry's first form, even if the entry has other complete ones.
 - A fragment is made of whole syllables, so `-z-` is flagged. So is a form with a space in it.
 - A fragment with no vowel has its consonants counted with its optional parts in. It's only flagged as too little for its place if it has no other fault.
+- A stray hyphen is only reported if the fragment has no other fault, not even that one.
 - If an entry's first form is flagged, or the entry takes too much time or memory, all of its forms are printed as `[? form]`, with one message.
 - A tie is flagged even if both places would give the same pronunciation. The message names two of the places.
 - A fragment is placed with its optional parts in, and all of its readings go to that place.
@@ -41,7 +42,7 @@
 - A final primary mark displaces other primary stresses only if neither its syllable nor those replaced had one, so `ˈæb.səˈluːt, -sɪˈ-` keeps both. Any other mark acts after the fragment has been expanded as if it ended in a hyphen, so `ˈfɪfˈtiːn, fɪfˌ` is flagged for leaving no primary stress.
 - A pattern can't stress a syllabic consonant, so `-ˈ-` is flagged after both `ˈbʌt.n` and `ˈbʌt.(ə)n`.
 - Hyphens alone, as in `--`, are a pattern with no primary stress. A wrong count is reported before any other fault of a pattern.
-- For a pattern, a vowel is still there if any of its letters is part of a vowel, as in `i(ː)` and `ˈfaɪ(.)ə`.
+- For a pattern or a stray hyphen, a vowel is still there if any of its letters is part of a vowel, as in `i(ː)` and `ˈfaɪ(.)ə`.
 - Consonants are of different syllables if they are with every optional part in, and syllabic ones count. Where a break is left out, a vowel may still run together with any sound.
 - `expand` lists each pronunciation once in an entry, in the order of the forms, and each form's longest first.
 - `expand` writes Unicode's composed form (NFC). Before a stress mark it writes no dot, but does write a hyphen if that's the break. `clip` keeps the spelling that it was given.

@@ -69,6 +69,9 @@ The most similar place isn't always the one that a person meant, above all where
 ### A fragment with no vowel
 A fragment that has no vowel, even with its optional parts in, is flagged unless its cheapest place has a syllabic consonant, and no more consonants than the fragment. That has to be so in every reading that it goes into, and syllabic consonants count. So `ˈsev.ən, -n` gives `ˈsev.n`, but `ˌɪn.kəmˈpliːt, -ŋ-` is flagged. This doesn't apply to a stress pattern.
 
+### A stray hyphen
+A fragment is flagged if, in a reading that leaves out the full form's first vowel, it would cost less with no hyphen in front than it does at its cheapest place. So `p(ə-)ˈlēs, -ˈplēz` is flagged, and doesn't give `pə-ˈplēz`. An equal cost isn't flagged, so `(ə)ˈbaʊt, -ˈbuːt` gives `əˈbuːt` and `ˈbuːt`.
+
 ### Dropped syllables
 A fragment with a hyphen in front also replaces the syllable just before its cheapest place, if both of these are true:
 

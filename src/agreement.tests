@@ -87,6 +87,7 @@ fn refusal_for(flag: Flag) -> Refusal {
     :no_sounds => :no_sounds
     :repeats_full_form => :repeats
     :part_of_syllable => :part_of_syllable
+    :stray_hyphen => :stray_hyphen
     :no_vowel(_) | :misread_when_joined(_) => :cannot_join
     else => panic("every form can be read, but one {flag.message()}")
   }

@@ -10,13 +10,19 @@ import ./symbols { Symbols }
 import ./vowels
 
 // An entry's first form, which its fragments refer to.
-pub type FullForm { form: Form, readings: List<Pronunciation> }
+pub type FullForm {
+  form: Form,
+  readings: List<Pronunciation>,
+  without_first_vowel: List<Size>,  // These are positions in `readings`.
+}
 
 pub fn FullForm.read(text: Str, symbols: Symbols) -> FullForm {
   if Pattern.read(text, symbols.marks) is not none { fail Flag.first_is_fragment }
   form = Form.read(text, symbols.marks)
   if form.is_fragment() { fail Flag.first_is_fragment }
-  FullForm { form, readings: pronunciation.of_form(form, symbols) }
+  readings = pronunciation.of_form(form, symbols)
+  without_first_vowel = vowels.readings_without_first(form, readings, symbols)
+  FullForm { form, readings, without_first_vowel }
 }
 
 pub fn FullForm.spellings(self, symbols: Symbols) -> List<Text> { spell_all(@readings, symbols) }
@@ -80,7 +86,7 @@ pub fn expand(full: FullForm, text: Str, symbols: Symbols) -> List<Text> {
   }
 
   // One whose places can be filled is only refused for too many pronunciations, an empty one, no
-  // new one, or else for being only part of a syllable.
+  // new one, or else for being only part of a syllable, or for a stray hyphen.
   claim if not is_pattern
       and Form.read(text, symbols.marks) returns printed
       and printed.is_fragment()
@@ -102,6 +108,8 @@ pub fn expand(full: FullForm, text: Str, symbols: Symbols) -> List<Text> {
       fails :repeats_full_form
     } else if search.is_part_of_syllable() {
       fails :part_of_syllable
+    } else if search.is_cheaper_at_start(full.without_first_vowel) {
+      fails :stray_hyphen
     } else {
       succeeds
     }
@@ -125,6 +133,16 @@ pub fn expand(full: FullForm, text: Str, symbols: Symbols) -> List<Text> {
   spellings = full.spell_variant(expanded, symbols)
   if sites.is_part_of_syllable(full.readings, readings[0], form.hyphens, symbols) {
     fail Flag.part_of_syllable
+  }
+
+  if sites.has_stray_hyphen(
+    full.readings,
+    full.without_first_vowel,
+    readings[0],
+    form.hyphens,
+    symbols,
+  ) {
+    fail Flag.stray_hyphen
   }
 
   spellings

@@ -72,7 +72,8 @@ test "a fragment cut from the start of a short reading never doubles the first c
   count = each(1..=syllables.size)
   changed = syllables[..count].join("-") + each("d", "(z)")
   after = if count < syllables.size { "-" } else { "" }
-  words = expanded(full, "-{mark}{first}{changed}{after}", respelling()) catch _ { return }
+  onset = each(first, "")
+  words = expanded(full, "-{mark}{onset}{changed}{after}", respelling()) catch _ { return }
   for word in words.split(',') { expect (word, word.count(first)) == (word, 1) }
 }
 

@@ -20,6 +20,7 @@ pub type Flag =
   | stresses_merge
   | repeats_full_form
   | part_of_syllable
+  | stray_hyphen
   | cannot_lead
   | too_slow
   | too_large
@@ -47,6 +48,7 @@ pub fn Flag.message(self) -> Text {
     :repeats_full_form => "only repeats the full form"
     :part_of_syllable =>
       "has no vowel, and is too little to replace a whole syllable where it fits best"
+    :stray_hyphen => "fits better with no hyphen in front, where the word's first vowel is left out"
     :cannot_lead => "gives several pronunciations, so it has to be written in full to lead"
     :too_slow => "starts an entry that takes too much time"
     :too_large => "starts an entry that takes too much memory"

@@ -134,6 +134,8 @@ test "an ending keeps the start of the word, its own sounds and a primary stress
       }
     } else if flag is :part_of_syllable {
       expect ending.shape is :syllabic
+    } else if flag is :stray_hyphen {
+      expect word.first_where(part => part.shape is not :syllabic)?.shape == :optional_syllable
     } else {
       expect flag is :ambiguous(_, _) | :no_room | :unclear_stress
     }

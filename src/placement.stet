@@ -9,6 +9,12 @@ pub data Place { start: Size, end: Size }
 
 pub type Best = only(Place) | tied(Place, Place)
 
+pub spec fn Best.first(self) -> Place {
+  match self {
+    :only(place) | :tied(place, _) => place
+  }
+}
+
 pub data Fit { cost: Int, best: Best }
 
 const restress_cost = 5

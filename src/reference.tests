@@ -292,6 +292,7 @@ fn Alphabet.is_cheaper_at_start(self, full: Str, fragment: Str) -> Bool {
   vowels = letters_by_sound(readings[0], @vowels)
   first_vowel = vowels.first() else return false
   (fullest, marks) = (@readings(fragment)[0], final_marks(fragment))
+  least = @price(@cheapest(full, fragment)[0], fullest, marks)
   readings
     .filter(reading => {
       said = reading.flat_map(syllable => @vowel_letters(syllable))
@@ -301,7 +302,7 @@ fn Alphabet.is_cheaper_at_start(self, full: Str, fragment: Str) -> Bool {
     .any(
       split => split.before.is_empty()
         and (fragment.ends_with("-") or marks.size > 0) == (split.after.size > 0)
-        and @price(split, fullest, marks) < @price(@cheapest(full, fragment)[0], fullest, marks)
+        and @price(split, fullest, marks) < least
     )
 }
 

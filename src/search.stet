@@ -147,6 +147,16 @@ pub spec fn Search.is_part_of_syllable(self) -> Bool {
     }
 }
 
+// With no hyphen in front, it would cost less in one of these readings than it now does anywhere.
+pub spec fn Search.is_cheaper_at_start(self, among: [Size]) -> Bool {
+  at_start = Search { ..self, hyphens: Hyphens { ..@hyphens, before: false } }
+  any start: Site {
+    among.has(start.reading) and at_start.is_allowed(start) and every site: Site {
+      if @is_allowed(site) { at_start.cost(start) < @cost(site) }
+    }
+  }
+}
+
 // `sites` has one site for a reading at most, and all of them that come before this place.
 pub spec fn Search.lists(self, sites: [Site], reading: Int, start: Int, end: Int) -> Bool {
   (every site in sites { @goes_into(site) and is_before(site, reading, start, end) })

@@ -118,6 +118,38 @@ pub fn is_part_of_syllable(
   cheapest.any(site => not site.place.is_covered_by_consonants(readings[site.reading], fragment))
 }
 
+// Whether the fragment is the start of a reading with no first vowel, as -ˈplēz is in p(ə-)ˈlēs.
+pub fn has_stray_hyphen(
+  readings: [Pronunciation],
+  without_first_vowel: [Size],
+  fragment: [Syllable],
+  hyphens: Hyphens,
+  symbols: Symbols,
+) -> Bool {
+  spec search = Search { readings, fragment, hyphens, symbols }
+  claim if succeeds { result == search.is_cheaper_at_start(without_first_vowel) }
+  claim if find(readings, fragment, hyphens, symbols) returns _ { succeeds }
+
+  if not hyphens.before or without_first_vowel.is_empty() { return false }
+  (_, cost) = best_sites(readings, fragment, hyphens, symbols)
+  at_start = Hyphens { ..hyphens, before: false }
+  spec bare = Search { ..search, hyphens: at_start }
+  for done, reading in without_first_vowel {
+    invariant every site: Site {
+      if without_first_vowel[..done].has(site.reading) and bare.is_allowed(site) {
+        bare.cost(site) >= cost
+      }
+    }
+
+    fit = best_fit(readings[reading], fragment, at_start, symbols) else continue
+    spec start = Site { reading, place: fit.best.first() }
+    prove bare.is_allowed(start) and bare.cost(start) == fit.cost
+    if fit.cost < cost { return true }
+  }
+
+  false
+}
+
 // Finds the one stretch of the printed form that the fragment fits best, and returns its place in
 // each reading where it fits that well.
 fn cheapest_sites(
@@ -286,10 +318,7 @@ fn best_sites(
 
   prove any site: Site { search.is_allowed(site) and search.cost(site) == least } by {
     if fits.find_where(fit => fit?.cost == least) is some(reading) and fits[reading] is some(fit) {
-      place = match fit.best {
-        :only(one) | :tied(one, _) => one
-      }
-
+      place = fit.best.first()
       prove search.is_allowed(Site { reading, place })
         and search.cost(Site { reading, place }) == least
     }

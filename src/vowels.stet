@@ -23,6 +23,28 @@ pub fn follow(form: Form, readings: [Pronunciation], symbols: Symbols) -> List<H
   all
 }
 
+// Returns the positions of the readings that leave out the form's first vowel.
+pub fn readings_without_first(
+  form: Form,
+  readings: [Pronunciation],
+  symbols: Symbols,
+) -> List<Size> {
+  if readings.size == 1 { return [] }
+  first = readings[0].find_where(syllable => syllable.has_vowel()) else return []
+
+  // Following every reading is slow, and few words have that vowel in parentheses.
+  signs = form.fullest_reading()
+  origins = vowel_letters(signs, readings[0], symbols)
+  if not signs.any(sign => sign is :letter(_, at, true) and origins.get(at) == first) { return [] }
+
+  var found = List<Size>()
+  for which, homes in follow(form, readings, symbols) {
+    if homes[first] is none { found.push(which) }
+  }
+
+  found
+}
+
 // Maps where each letter of a vowel was printed to the syllable that it's in.
 fn vowel_letters(signs: [Sign], reading: [Syllable], symbols: Symbols) -> Map<Size, Size> {
   var owners = List<Size?>()  // This has an item for each character, once they're decomposed.
