@@ -119,6 +119,16 @@ test "a form goes to the front, and the others follow in their old order" {
     == unflagged("tə-ˈma-tō, -ˈmā-(ˌ)tō, -ˈmä-ˌtō, -ˈmä-")
 }
 
+test "a reordered entry prints no alternative twice" {
+  expect led(3, "ˈgrō-sə-rē, -s(ə-)rē, ˈgrōsh-rē") == unflagged("ˈgrōsh-rē, ˈgrō-sə-, ˈgrō-srē")
+  expect led(3, "ˈfe-byə-ˌwer-ē, ˈfe-bə-, -ˌre-rē, ˈfe-b(r)ə-")
+    == unflagged("ˈfe-byə-ˌre-rē, -ˌwer-ē, -bə-ˌwer-ē, -brə-ˌwer-ē")
+  expect led(3, "ˈfe-byə-ˌwer-ē, ˈfe-b(r)ə-, -ˌre-rē, ˈfe-bə-")
+    == unflagged("ˈfe-byə-ˌre-rē, -ˌwer-ē, -brə-ˌwer-ē, -bə-ˌwer-ē")
+  expect led(2, "ˈdā-tə, ˈda-tə, ˈda\u{304}-tə") == unflagged("ˈda-tə, ˈdā-")
+  expect led(2, "ˈdā-tə, ˈda-tə, Q, Q").line == "ˈda-tə, ˈdā-, [? Q], [? Q]"
+}
+
 test "a complete form that leads keeps its spelling and parentheses" {
   expect led(2, "tə-ˈmā-(ˌ)tō, tə-ˈmä-(ˌ)tō") == unflagged("tə-ˈmä-(ˌ)tō, -ˈmā-")
   expect led(2, "tə-ˈmā-tō, təˈma\u{308}-tō") == unflagged("təˈma\u{308}-tō, -ˈmā-")
