@@ -430,6 +430,14 @@ fn check_leading(style: Style, dotted_forms: [Text], show_stress: Bool) {
     if not outcome.flagged.any(one => one.flag is :cannot_lead) {
       expect pronunciations(style, outcome.line) == pronunciations(style, line)
     }
+
+    printed = outcome.line.split_text(", ").filter(form => not form.starts_with("[?"))
+    if printed[0] != forms[0] {
+      given = printed.map(form => actual(style, printed[0], form))
+      for at, words in given {
+        expect (outcome.line, given.find(words)) == (outcome.line, some(at))
+      }
+    }
   }
 }
 

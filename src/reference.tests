@@ -528,5 +528,17 @@ pub fn Alphabet.lead(self, entry: [Text], number: Int, show_stress: Bool) -> Tex
     _ = @expand(entry[0], form) catch _ { return usual.join(", ") }
   }
 
-  first + ", " + others.map(form => @printed(entry[0], first, form, show_stress)).join(", ")
+  rest = others.map(form => @printed(entry[0], first, form, show_stress)).join(", ")
+  var line = copy first, given = List<List<Text>>()
+  for form in rest.split_text(", ") {
+    if not form.starts_with("[?") {
+      words = @expand(first, form)
+      if given.has(words) { continue }
+      given.push(words)
+    }
+
+    line.add(", {form}")
+  }
+
+  line
 }
