@@ -1,7 +1,7 @@
 # Notes
 
 ## Open questions about the spec
-- **With `--lead`, what becomes of another fragment that gives several pronunciations?** Left as it is, it could say something else after the new first form, against rule 1. So it stays only if it still gives the same ones, and otherwise becomes one alternative for each. With `--lead 3`, `tə-ˈmā-(ˌ)tō, -ˈmä-, tə-ˈma-tō` becomes `tə-ˈma-tō, -ˈmā-(ˌ)tō, -ˈmä-ˌtō, -ˈmä-`. Should it be flagged instead?
+None.
 
 ## Rules that must always hold
 1. Every clipped form that's written expands back to exactly the pronunciations that were clipped. A fragment in the input means what it gives against the input's first form, even if another form then leads.
@@ -21,6 +21,7 @@
 15. An entry that was reordered begins with a complete form.
 16. A fragment that can't be expanded is printed after the first form that it was written for.
 17. A table's comments change no answer.
+18. A reordered entry prints no unflagged alternative twice, and loses no pronunciation.
 
 ## Other rules
 - A blank line is copied unchanged.
@@ -53,6 +54,7 @@
 - A flagged form counts as a fragment, and so stops `--lead`, if it has a hyphen at either end or ends in a stress mark, parentheses aside. So `ˈda-)` does.
 - In a reordered entry, a fragment that gives one pronunciation is clipped afresh, even if it would still do. With `--show-stress`, one that gives several stays only if it also keeps rule 12.
 - In a reordered entry, a form that has just the new first form's pronunciations is flagged, as it was written. A complete form that repeated the old first form no longer is. Where a fragment becomes several alternatives, one that's the same as the new first form is left out.
+- In a reordered entry, repeats are found among the alternatives as they're printed, after any fragment has become several. One that only overlaps earlier ones stays.
 - A fragment that gives several pronunciations can't lead even if only one of them is new, as in `ˈhis-tə-rē, -t(ə-)rē`.
 - A table's symbols and marks are taken in NFC. So an entry is flagged if it has a stress mark that NFC changes, such as U+1FFD, or two symbols that NFC joins into an unlisted one, such as Hangul jamo.
 - A line that isn't UTF-8 stops the run.

@@ -129,6 +129,7 @@ A tie goes to the earlier kind, and then to the earlier piece. It never chooses 
 - If form N is a fragment that gives several, it's flagged. If `clip` would flag it anyway, it's flagged for that reason. Either way the entry keeps its order, and the rest is clipped as usual.
 - An entry with fewer than N forms, or whose first form is flagged, comes out as it does without the option. So does every entry with `--lead 1`.
 - The other fragments keep their meaning, as `-vi-` does above: each is expanded against the old first form, and clipped against the new one. One that gives several pronunciations stays if it still gives just those, and otherwise becomes an alternative for each.
+- An unflagged alternative that gives exactly the same pronunciations as an earlier one is then left out, with no message.
 - If `expand` flags another fragment, the entry comes out as it does without the option, so that an editor mends the fragment against the right form. Standard error also says that the entry kept its order. A complete form that's flagged doesn't stop the move.
 
 The option works together with `--show-stress`. The exit code is 2 if N isn't a whole number of at least 1, or the command is `expand`.

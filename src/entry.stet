@@ -4,7 +4,7 @@ import ./clipping
 import ./expansion { FullForm }
 import ./flag { Flag }
 import ./form { looks_clipped }
-import ./leading
+import ./leading { Alternative, gives }
 import ./symbols { Symbols }
 
 pub data Flagged { form: Text, flag: Flag }
@@ -139,10 +139,10 @@ fn reclip_forms(
 ) -> Draft {
   claim result.forms.size > 0 and result.forms[0] == first
 
-  // Each of the others is either clipped, or queried and reported.
+  // Each of the others either has its pronunciations printed, or is queried and reported.
   claim FullForm.read(first, symbols) returns full and every form in others {
     (if leading.reclip(former, full, form, symbols, show_stress) returns pieces {
-      result.prints_all(pieces)
+      every piece in pieces { result.gives(piece.spellings, full, symbols) }
     })
       and if leading.reclip(former, full, form, symbols, show_stress) fails flag {
         result.forms.has(queried(form)) and result.reports(form, flag)
@@ -153,19 +153,34 @@ fn reclip_forms(
   claim FullForm.read(first, symbols) returns full and every printed in result.forms {
     printed == first or any form in others {
       (leading.reclip(former, full, form, symbols, show_stress) returns pieces
-          and pieces.has(printed))
+          and any piece in pieces { piece.text == printed })
         or (leading.reclip(former, full, form, symbols, show_stress) fails _
           and printed == queried(form))
     }
   }
 
+  claim FullForm.read(first, symbols) returns full and result.has_no_repeat(full, symbols)
+
   full = FullForm.read(first, symbols) catch _ { panic("only a complete form leads") }
-  var draft = Draft {}
+  var draft = Draft {}, given = Set<List<Text>>()
   draft.forms.push(first)
-  for form in others {
-    draft.forms.append(leading.reclip(former, full, form, symbols, show_stress)) catch flag {
-      draft.add_flagged(form, flag)
+  for at, form in others {
+    invariant draft.has_no_repeat(full, symbols) and draft.gives_just(given, full, symbols)
+    invariant every done in others[..at] {
+      (if leading.reclip(former, full, done, symbols, show_stress) returns pieces {
+        every piece in pieces { given.has(piece.spellings) }
+      })
+        and if leading.reclip(former, full, done, symbols, show_stress) fails flag {
+          draft.forms.has(queried(done)) and draft.reports(done, flag)
+        }
     }
+
+    pieces = leading.reclip(former, full, form, symbols, show_stress) catch flag {
+      draft.add_flagged(form, flag)
+      continue
+    }
+
+    draft.add_distinct(pieces, edit given)
   }
 
   draft
@@ -240,6 +255,31 @@ spec fn Draft.prints_all(self, spellings: [Text]) -> Bool {
   every spelling in spellings { @forms.has(spelling) }
 }
 
+spec fn Draft.gives(self, spellings: [Text], full: FullForm, symbols: Symbols) -> Bool {
+  any form in @forms { gives(full, form, spellings, symbols) }
+}
+
+// What the form at this position gives, if it's an alternative that isn't queried.
+spec fn Draft.meaning(self, at: Int, full: FullForm, symbols: Symbols) -> List<Text>? {
+  if not (0 < at < @forms.size) or @forms[at].starts_with("[? ") { return none }
+  if expansion.expand(full, @forms[at], symbols) returns spellings { spellings } else { none }
+}
+
+// No two unflagged alternatives give the same pronunciations.
+spec fn Draft.has_no_repeat(self, full: FullForm, symbols: Symbols) -> Bool {
+  every at in 1..@forms.size {
+    if @meaning(at, full, symbols) is some(spellings) {
+      every earlier in 1..at { @meaning(earlier, full, symbols) != spellings }
+    }
+  }
+}
+
+spec fn Draft.gives_just(self, given: Set<List<Text>>, full: FullForm, symbols: Symbols) -> Bool {
+  (every spellings in given { @gives(spellings, full, symbols) }) and every at in 1..@forms.size {
+    if @meaning(at, full, symbols) is some(spellings) { given.has(spellings) }
+  }
+}
+
 spec fn Draft.reports(self, form: Str, flag: Flag) -> Bool {
   any flagged in @flagged { flagged.form == form and flagged.flag == flag }
 }
@@ -260,6 +300,31 @@ fn Draft.add_new(edit self, spellings: [Text]) {
     if @listed.has(spelling) { continue }
     @listed.add(spelling)
     @forms.push(spelling)
+  }
+}
+
+// Adds each piece unless its pronunciations are among those `given`, which then has them.
+fn Draft.add_distinct(edit self, pieces: [Alternative], edit given: Set<List<Text>>) {
+  claim @forms.starts_with(old @forms) and @flagged == old @flagged
+  claim given.has_all(old given) and every piece in pieces { given.has(piece.spellings) }
+  claim every form in @forms {
+    (old @forms).has(form) or any piece in pieces { piece.text == form }
+  }
+
+  claim every full: FullForm {
+    every symbols: Symbols {
+      if (old self).has_no_repeat(full, symbols)
+          and (old self).gives_just(old given, full, symbols)
+          and every piece in pieces { gives(full, piece.text, piece.spellings, symbols) } {
+        @has_no_repeat(full, symbols) and @gives_just(given, full, symbols)
+      }
+    }
+  }
+
+  for piece in pieces {
+    if given.has(piece.spellings) { continue }
+    given.add(piece.spellings)
+    @forms.push(piece.text)
   }
 }
 

@@ -178,7 +178,7 @@ test "that's only reported if the entry would have been reordered" {
 
 test "any other flagged form follows the lead, as it was written" {
   outcome = led(2, "ˈdāt, ˈda-tə, ˈdāt, ˈda-tə, Q, ˈd(a-tə,")
-  expect outcome.line == "ˈda-tə, ˈdāt, ˈdāt, [? ˈda-tə], [? Q], [? ˈd(a-tə], [? ]"
+  expect outcome.line == "ˈda-tə, ˈdāt, [? ˈda-tə], [? Q], [? ˈd(a-tə], [? ]"
   expect outcome.flagged.map(one => one.flag)
     == [:repeats_full_form, :unknown_symbol("Q"), :bad_parentheses, :no_sounds]
   expect led(2, "ˈdā-tə, ˈda-, ˈda-").line == "ˈda-tə, ˈdā-, [? ˈda-]"

@@ -43,6 +43,9 @@ pub fn is_flagged_fragment(former: FullForm, text: Str, symbols: Symbols) -> Boo
   false
 }
 
+// A form as it's printed, and the pronunciations that it gives after the new first form.
+pub data Alternative { text: Text, spellings: List<Text> }
+
 // Returns the alternatives that say after `full` what `text` said after `former`.
 pub fn reclip(
   former: FullForm,
@@ -50,7 +53,7 @@ pub fn reclip(
   text: Str,
   symbols: Symbols,
   show_stress: Bool,
-) -> List<Text> {
+) -> List<Alternative> {
   // No pronunciation is made up, and none is lost.
   claim if succeeds {
     give_just(full, result, expand(former, text, symbols), symbols)
@@ -62,47 +65,62 @@ pub fn reclip(
     if spellings == full.spellings(symbols) { fails :repeats_full_form } else { succeeds }
   }
 
+  intended = expand(former, text, symbols)
   if not is_fragment(text, symbols) {
     clipped = clip(full, text, symbols, show_stress)
-    prove expand(full, clipped, symbols) == expand(former, text, symbols)
-    return [clipped]
+    prove expand(full, clipped, symbols) == intended
+    return [Alternative { text: clipped, spellings: intended }]
   }
 
-  intended = expand(former, text, symbols)
   if intended == full.spellings(symbols) { fail Flag.repeats_full_form }
 
   // Parentheses are never added, so this is the only way for several to stay one alternative.
-  if intended.size > 1 and will_do(full, text, intended, symbols, show_stress) { return [text] }
+  if intended.size > 1 and will_do(full, text, intended, symbols, show_stress) {
+    return [Alternative { text, spellings: intended }]
+  }
 
   clip_each(full, intended, symbols, show_stress)
 }
 
 // Makes an alternative of each pronunciation, unless it's the same as `full`.
-fn clip_each(full: FullForm, spellings: [Text], symbols: Symbols, show_stress: Bool) -> List<Text> {
+fn clip_each(
+  full: FullForm,
+  spellings: [Text],
+  symbols: Symbols,
+  show_stress: Bool,
+) -> List<Alternative> {
   claim succeeds and give_just(full, result, spellings, symbols)
 
   own = full.spellings(symbols)
-  var pieces = List<Text>()
+  var pieces = List<Alternative>()
   for spelling in spellings {
     if own == [spelling] { continue }
     check_reads_back(full, spelling, symbols)
-    pieces.push(clip(full, spelling, symbols, show_stress))
+    text = clip(full, spelling, symbols, show_stress)
+    pieces.push(Alternative { text, spellings: [spelling] })
   }
 
   pieces
 }
 
 // Together the pieces give the intended pronunciations, apart from one that's the same as `full`.
-spec fn give_just(full: FullForm, pieces: [Text], intended: [Text], symbols: Symbols) -> Bool {
+spec fn give_just(
+  full: FullForm,
+  pieces: [Alternative],
+  intended: [Text],
+  symbols: Symbols,
+) -> Bool {
   (every piece in pieces {
-    expand(full, piece, symbols) returns given
-      and every spelling in given { intended.has(spelling) }
+    gives(full, piece.text, piece.spellings, symbols)
+      and every spelling in piece.spellings { intended.has(spelling) }
   })
     and every spelling in intended {
-      full.spellings(symbols) == [spelling] or any piece in pieces {
-        expand(full, piece, symbols) returns given and given.has(spelling)
-      }
+      full.spellings(symbols) == [spelling] or any piece in pieces { piece.spellings.has(spelling) }
     }
+}
+
+pub spec fn gives(full: FullForm, text: Str, spellings: [Text], symbols: Symbols) -> Bool {
+  expand(full, text, symbols) returns given and given == spellings
 }
 
 fn is_fragment(text: Str, symbols: Symbols) -> Bool {

@@ -3,6 +3,7 @@ import ./fixtures { respelling }
 fn reclipped(former: Str, full: Str, text: Str, show_stress: Bool = false) -> Text {
   symbols = respelling()
   reclip(FullForm.read(former, symbols), FullForm.read(full, symbols), text, symbols, show_stress)
+    .map(piece => piece.text)
     .join(", ")
 }
 
