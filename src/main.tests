@@ -255,6 +255,17 @@ test "an unknown symbol is named by its code point" with scenarios {
   })
 }
 
+test "a longer symbol doesn't part a letter from its diacritic" with scenarios {
+  with_tool(() => {
+    write_file("dental", "vowels a\nconsonants t ts s̪ ṣ\n")
+    expect run_command("expand -s dental", input: "ats̪\natṣ\nats\nats̬\n") == CommandResult {
+      exit_code: 1,
+      stdout: "ats̪\natṣ\nats\n[? ats̬]\n",
+      stderr: "variants: line 4: \"ats̬\" has \"s̬\" (U+0073 U+032C), which isn't in the table\n",
+    }
+  })
+}
+
 fn failure(message: Str) -> CommandResult {
   CommandResult { exit_code: 2, stderr: "variants: {message}\n" }
 }
