@@ -279,6 +279,16 @@ test "it does so for every way to print a first vowel that may be left out" {
   }
 }
 
+const dental = Alphabet { ..dotted, consonants: ["t", "s", "ts", "t̪", "s̪", "st̪", "t̪s", "j"] }
+const dental_symbols = dental.symbols()
+
+test "it does so for every short row of symbols that may have diacritics" {
+  row = each(dental.consonants) + each(dental.consonants) + each(dental.consonants)
+  (full, form) = ("ˈa.{row}a.i", "-{row}i-")
+  expect expansion.expand(FullForm.read(full, dental_symbols), form, dental_symbols)
+    == dental.expand(full, form)
+}
+
 fn patterns(size: Int) -> List<Text> {
   if size == 0 { return [""] }
   patterns(size - 1).flat_map(rest => ["-{rest}", "ˈ-{rest}", "ˌ-{rest}"])

@@ -33,6 +33,24 @@ test "what isn't a row of syllables is flagged" {
   expect spellings("(ə)", ipa()) fails :no_sounds
 }
 
+test "what's said not to be in the table never is, whichever symbols it has" {
+  mark = each("\u{32a}", "\u{323}", "\u{32a}\u{303}", "\u{93e}", "ʰ")
+  all: List<Text> = ["t", "s", "ts", "st", "s{mark}", "ts{mark}"]
+  var listed = List<Text>()
+  for symbol in all {
+    if each(false, true) { listed.push(unicode.nfc(symbol)) }
+  }
+
+  symbols = Symbols.read("vowels a\nconsonants {listed.join(" ")}")
+  for form in all.flat_map(first => all.map(second => "a{first}{second}")) {
+    _ = spellings(form, symbols) catch flag {
+      expect flag is :unknown_symbol(blamed)
+        and not listed.has(blamed)
+        and unicode.nfc(form).contains(blamed)
+    }
+  }
+}
+
 test "consonants that lose their vowel open the next syllable, after its stress mark" {
   expect spellings("ˈse-p(ə-)ˌrāt", respelling()) == ["ˈse-pə-ˌrāt", "ˈse-ˌprāt"]
   expect spellings("p(ə)ˈliːs", ipa()) == ["pəˈliːs", "ˈpliːs"]

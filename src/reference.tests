@@ -60,7 +60,11 @@ fn ways_to_say(letters: [Letter]) -> List<List<Letter>> {
 fn Alphabet.sounds(self, text: Str) -> List<Text> {
   if text.is_empty() { return [] }
   matches = (@vowels + @consonants + @syllabic).filter(symbol => text.starts_with(symbol))
-  longest = matches.max_by(symbol => symbol.size) else panic("every sound is in the table")
+  whole = matches.filter(
+    symbol => text[symbol.size..].char_list().first() is not some('\u{300}'..='\u{36f}')
+  )
+  choices = if whole.is_empty() { matches } else { whole }
+  longest = choices.max_by(symbol => symbol.size) else panic("every sound is in the table")
   [copy longest] + @sounds(text[longest.size..])
 }
 
