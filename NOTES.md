@@ -57,4 +57,5 @@ None.
 - In a reordered entry, repeats are found among the alternatives as they're printed, after any fragment has become several. One that only overlaps earlier ones stays.
 - A fragment that gives several pronunciations can't lead even if only one of them is new, as in `ˈhis-tə-rē, -t(ə-)rē`.
 - A table's symbols and marks are taken in NFC. So an entry is flagged if it has a stress mark that NFC changes, such as U+1FFD, or two symbols that NFC joins into an unlisted one, such as Hangul jamo.
+- A diacritic is a nonspacing mark, so `ʰ` and `ː` are letters. If a symbol can't help parting one from a letter that's listed with it, the message names that symbol with the diacritic: `ts̪`, in a table with `ts` and `s̪` but no `t`.
 - A line that isn't UTF-8 stops the run.

@@ -49,7 +49,7 @@ Start from one in tables/. Each line is a keyword and its values, and keywords c
 | Line | Meaning |
 |-|-|
 | `vowels iː ɪ aɪ` | A syllable has at most one of these. |
-| `consonants t d tʃ` | Where several symbols match, the longest is taken. |
+| `consonants t d tʃ` | Where several symbols match, the longest that parts no letter from its diacritic is taken, if there is one. |
 | `syllabic l n` | Consonants that can also make a syllable with no vowel. |
 | `similar t d` | Sounds that often alternate. They have to be listed above this line. |
 | `break -` | The syllable break, which is `.` unless you choose `-`. |

@@ -136,10 +136,8 @@ fn Syllable.letters(self, symbols: Symbols) -> Text {
 fn read_sounds(letters: Str, symbols: Symbols) -> List<Sound> {
   var sounds = List<Sound>(), at = 0
   while at < letters.size {
-    sound = symbols.first_sound(letters[at..]) else {
-      start = unicode.grapheme_start(letters, at)  // This keeps a diacritic with its letter.
-      fail Flag.unknown_symbol(unicode.first_graphemes(letters[start..], 1))
-    }
+    sound = symbols.first_sound(letters[at..])
+      else fail Flag.unknown_symbol(unlisted(letters, at, sounds.last(), symbols))
 
     sounds.push(sound)
     at += symbols.spelling(sound).size
@@ -147,6 +145,18 @@ fn read_sounds(letters: Str, symbols: Symbols) -> List<Sound> {
 
   if sounds.count(sound => sound.role is :vowel) > 1 { fail Flag.several_vowels(letters) }
   sounds
+}
+
+// Names what the table lacks, when no symbol starts at `at`, just after the sound `previous`.
+fn unlisted(letters: Str, at: Int, previous: Sound?, symbols: Symbols) -> Text {
+  start = unicode.grapheme_start(letters, at)  // This keeps a diacritic with its letter.
+  letter = unicode.first_graphemes(letters[start..], 1)
+  if symbols.has(letter) and previous is some(sound) {
+    // That sound took part of a listed symbol, as ts does from s̪ in a table with no t.
+    return symbols.spelling(sound) + letter[at - start..]
+  }
+
+  letter
 }
 
 // A stress mark takes the place of a dot, but follows a hyphen, as is usual in dictionaries.

@@ -148,18 +148,48 @@ fn is_punctuation(c: Char) -> Bool { c is '.' | '-' | ',' | '(' | ')' }
 
 fn is_diacritic(c: Char) -> Bool { unicode.category(c) is :nonspacing_mark }
 
-// Returns the sound with the longest symbol that `letters` starts with. They have to be in NFC.
+fn has_diacritic_at(letters: Str, at: Int) -> Bool {
+  letters.decode_char(at) is some((c, _)) and is_diacritic(c)
+}
+
+// Returns the sound that `letters` starts with, which have to be in NFC. Its symbol is the longest
+// that parts no letter from its diacritic, or just the longest if they all do.
 pub fn Symbols.first_sound(self, letters: Str) -> Sound? {
   claim if result is some(sound) { letters.starts_with(@spelling(sound)) }
   claim every symbol, _ in @sounds {
     if symbol.size > 0 and letters.starts_with(symbol) {
+      result is some(sound) and is_as_good(letters, @spelling(sound).size, symbol.size)
+    }
+  }
+
+  @longest_match(letters, may_part: false) else @longest_match(letters, may_part: true)
+}
+
+// Compares two symbols that `letters` starts with, by their sizes.
+spec fn is_as_good(letters: Str, chosen: Size, other: Size) -> Bool {
+  parts = has_diacritic_at(letters, chosen)
+  if parts == has_diacritic_at(letters, other) { chosen >= other } else { not parts }
+}
+
+fn Symbols.longest_match(self, letters: Str, may_part: Bool) -> Sound? {
+  claim if result is some(sound) {
+    letters.starts_with(@spelling(sound))
+      and (may_part or not has_diacritic_at(letters, @spelling(sound).size))
+  }
+
+  claim every symbol, _ in @sounds {
+    if symbol.size > 0
+        and letters.starts_with(symbol)
+        and (may_part or not has_diacritic_at(letters, symbol.size)) {
       result is some(sound) and @spelling(sound).size >= symbol.size
     }
   }
 
   for size in reverse 1..min(@longest_spelling, letters.size) + 1 {
     invariant every symbol, _ in @sounds {
-      if letters.starts_with(symbol) { symbol.size < size }
+      if letters.starts_with(symbol) and (may_part or not has_diacritic_at(letters, symbol.size)) {
+        symbol.size < size
+      }
     }
 
     prove every symbol, _ in @sounds {
@@ -168,11 +198,15 @@ pub fn Symbols.first_sound(self, letters: Str) -> Sound? {
       }
     }
 
-    if letters.slice(0, size) is some(start) and @sounds.get(start) is some(sound) { return sound }
+    start = letters.slice(0, size) else continue
+    sound = @sounds.get(start) else continue
+    if may_part or not has_diacritic_at(letters, size) { return sound }
   }
 
   none
 }
+
+pub fn Symbols.has(self, spelling: Str) -> Bool { @sounds.has(spelling) }
 
 pub fn Symbols.spelling(self, sound: Sound) -> Str { @spellings[sound.id] }
 
