@@ -266,6 +266,17 @@ test "a longer symbol doesn't part a letter from its diacritic" with scenarios {
   })
 }
 
+test "a garbled pattern isn't blamed on the table" with scenarios {
+  with_tool(() => {
+    expect run_command("expand -s ipa", input: "ˌmæɡ.əˈziːn, ˈ--(ˌ)-, ˈ---\n") == CommandResult {
+      exit_code: 1,
+      stdout: "ˌmæɡ.əˈziːn, [? ˈ--(ˌ)-], ˈmæɡ.ə.ziːn\n",
+      stderr: "variants: line 1: \"ˈ--(ˌ)-\" isn't a stress pattern, "
+        + "which has only hyphens, each with one stress mark before it at most\n",
+    }
+  })
+}
+
 fn failure(message: Str) -> CommandResult {
   CommandResult { exit_code: 2, stderr: "variants: {message}\n" }
 }
