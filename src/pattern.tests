@@ -16,6 +16,23 @@ test "a pattern is hyphens, each with one mark at most" {
   expect expanded("ˌsi-gə-ˈret", other, respelling()) fails _
 }
 
+test "the message for any other row of marks speaks of a pattern, if it has two hyphens" {
+  var rows: List<Text> = [""]
+  for _ in 0..5 {
+    rows = rows.flat_map(row => ["", "-", "ˈ", "ˌ", "(", ")", "a"].map(c => row + c))
+  }
+
+  symbols = each(ipa(), respelling())
+  full = FullForm.read("ˌaˈa", symbols)
+  for row in Set.of(rows) {
+    is_garbled =
+      row.count("-") >= 2 and not row.contains("a") and Pattern.read(row, Marks {}) is none
+    var message = ""
+    _ = expand(full, row, symbols) catch flag { message = flag.message() }
+    expect (row, message.contains("pattern")) == (row, is_garbled)
+  }
+}
+
 test "it replaces all of the word's stresses" {
   expect expanded("ˈɪm.pɔːt", "-ˈ-") == "ɪmˈpɔːt"
   expect expanded("ˌmæɡ.əˈziːn", "ˈ---") == "ˈmæɡ.ə.ziːn"
