@@ -95,7 +95,7 @@ A fragment may end in a stress mark. That stands for the rest of the full form, 
 - Consonants don't join across the mark, so `ˈse-p(ə-)ˌ` is flagged.
 
 ### A stress pattern
-A pattern is a fragment with one hyphen for each syllable of the first form, counted with every optional part in. Each hyphen may have one stress mark before it, and nothing else is allowed.
+A pattern is a fragment with one hyphen for each syllable of the first form, counted with every optional part in. Each hyphen may have one stress mark before it, and nothing else is allowed. Any other alternative of just hyphens, stress marks and parentheses, such as `ˈ--(ˌ)-`, is flagged as a garbled pattern if it has two hyphens or more.
 
 It replaces all of the word's stresses, so `ˈɪm.pɔːt, -ˈ-` gives `ɪmˈpɔːt`. It applies to every reading, and each stress stays with its vowel, so `ˈse-p(ə-)ˌrāt, ˌ--ˈ-` gives `ˌse-pə-ˈrāt` and `ˌse-ˈprāt`. It's flagged if:
 

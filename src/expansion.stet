@@ -1,7 +1,7 @@
 // Turns a printed form into the complete pronunciations that it stands for.
 import ./flag { Flag }
 import ./form { FinalMark, Form }
-import ./pattern { Pattern }
+import ./pattern { Pattern, looks_like_pattern }
 import ./pronunciation { Pronunciation, Stress, max_readings, spell }
 import ./search { Search, has_site }
 import ./sites { Site }
@@ -36,7 +36,8 @@ pub fn FullForm.has_all(self, spellings: [Text], symbols: Symbols) -> Bool {
 
 // `text` may be a fragment, which includes a stress pattern, or a complete form.
 pub fn expand(full: FullForm, text: Str, symbols: Symbols) -> List<Text> {
-  spec is_pattern = Pattern.read(text, symbols.marks) is not none
+  spec is_pattern =
+    Pattern.read(text, symbols.marks) is not none or looks_like_pattern(text, symbols.marks)
   claim if succeeds { result.size > 0 }
 
   // No variant vanishes: a fragment that isn't flagged gives something that the first form lacks.
@@ -58,6 +59,8 @@ pub fn expand(full: FullForm, text: Str, symbols: Symbols) -> List<Text> {
         }
       }
   }
+
+  claim if is_pattern and Pattern.read(text, symbols.marks) is none { fails :bad_pattern }
 
   // What's listed for any other fragment is what its places give when they're filled.
   claim if succeeds and not is_pattern and Form.read(text, symbols.marks).is_fragment() {
@@ -120,6 +123,7 @@ pub fn expand(full: FullForm, text: Str, symbols: Symbols) -> List<Text> {
     return full.spell_variant(pattern.apply(full.readings, homes), symbols)
   }
 
+  if looks_like_pattern(text, symbols.marks) { fail Flag.bad_pattern }
   form = Form.read(text, symbols.marks)
   readings = pronunciation.of_form(form, symbols)
   if not form.is_fragment() { return spell_all(readings, symbols) }

@@ -15,6 +15,7 @@ pub type Flag =
   | ambiguous(first_place: Text, second_place: Text)
   | unclear_stress
   | no_primary
+  | bad_pattern
   | wrong_count(syllables: Size)
   | stress_without_vowel
   | stresses_merge
@@ -42,6 +43,8 @@ pub fn Flag.message(self) -> Text {
     :ambiguous(first, second) => "fits two places equally well: {first} and {second}"
     :unclear_stress => "replaces the primary stress, and doesn't show where it goes"
     :no_primary => "leaves the word with no primary stress"
+    :bad_pattern =>
+      "isn't a stress pattern, which has only hyphens, each with one stress mark before it at most"
     :wrong_count(count) => "needs as many hyphens as syllables, and the first form has {count.with_noun("syllable", "syllables")}"
     :stress_without_vowel => "stresses a syllable that can be left out, or said with no vowel"
     :stresses_merge => "stresses two syllables that can be said as one"
