@@ -43,3 +43,9 @@ check clip "$hill.$hill.t(ə.)ri, $hill.$hill.tri" "$hill.$hill.t(ə.)ri, $hill.
 long=$(echo "$eight$eight" | sed 's/(t)/t(r)ə./g')
 led=$(echo "${long}li, ${long}lu, -la" | "$PROGRAM" clip --lead 2 -s "$project/tables/ipa.txt")
 [ "$led" = "${long}lu, -li, -la" ]
+
+# There's still room if half of their readings leave out the first vowel, and a repeat is left out.
+long="p(ə.)${long#t(r)ə.}"
+led=$(echo "${long}li, ${long}lu, -la, ${long}la" |
+  "$PROGRAM" clip --lead 2 -s "$project/tables/ipa.txt")
+[ "$led" = "${long}lu, -li, -la" ]
