@@ -28,8 +28,8 @@ None.
 - Syllables are marked in the input. A stretch with two vowels and no break is flagged.
 - A fragment always refers to an entry's first form, even if the entry has other complete ones.
 - A fragment is made of whole syllables, so `-z-` is flagged. So is a form with a space in it.
-- A fragment with no vowel has its consonants counted with its optional parts in. It's only flagged as too little for its place if it has no other fault.
-- A stray hyphen is only reported if the fragment has no other fault, not even that one.
+- A fragment with no vowel has its consonants counted with its optional parts in. Faults such as a tie or a repeat are reported before its being too little for its place.
+- A stray hyphen is only reported if the fragment has no other fault.
 - If an entry's first form is flagged, or the entry takes too much time or memory, all of its forms are printed as `[? form]`, with one message.
 - A tie is flagged even if both places would give the same pronunciation. The message names two of the places.
 - A fragment is placed with its optional parts in, and all of its readings go to that place.

@@ -134,6 +134,16 @@ A tie goes to the earlier kind, and then to the earlier piece. It never chooses 
 
 The option works together with `--show-stress`. The exit code is 2 if N isn't a whole number of at least 1, or the command is `expand`.
 
+## Limits
+These get no flag, so an editor has to watch for them.
+
+- A fragment with a vowel is taken as whole syllables. `ˈbɑːθ.ruːm, -ʊm` gives `ˈbɑːθ.ʊm`, so write `-rʊm`.
+- A fragment moves no consonant across a break. `ˈprɪv.ə.si, ˈpraɪ-` gives `ˈpraɪ.ə.si`, so write `ˈpraɪ.və-`.
+- A fragment skips readings where it fits less well. `ˈhis-t(ə-)rē, -ri` gives `ˈhis-tə-ri`, but not `ˈhis-tri`.
+- Some dropped syllables aren't covered. `ˈtem.pə.rə.ri, -pri` gives `ˈtem.pə.rə.pri`.
+- Consonants only join forward. `ˈfī-(ə)r-ˌwərk` gives `ˈfī-ˌrwərk`, and not `ˈfīr-ˌwərk`.
+- A lost hyphen goes unnoticed. `ˈdā-tə, ˈda` lists `ˈda` as a pronunciation.
+
 ## What's proved
 The proofs start from a form whose stretches have been read, and end before its text is printed. They don't cover an entry that's flagged for taking too much time or memory. A *reading* is one choice of a form's optional parts.
 
@@ -152,7 +162,8 @@ The proofs start from a form whose stretches have been read, and end before its 
 **Expanding it**
 - Every reading of the fragment, with every reading of its final mark, is put in every place that was found, and nothing else is listed. A complete form gives all of its readings.
 - No sound changes, in the fragment or around it.
-- A fragment that can't be placed is flagged for that reason. One that can is only flagged for its stress, for giving over 65,536 pronunciations, for giving one with no sounds, or for giving only the full form's.
+- A fragment that can't be placed is flagged for that reason. One that can is only flagged for its stress, for giving over 65,536 pronunciations, for giving one with no sounds, for giving only the full form's, or by the next rule.
+- One with none of those faults is flagged exactly when "A fragment with no vowel" or "A stray hyphen" says so. Finding the readings that leave out the first vowel is only tested.
 - A fragment that isn't flagged gives at least one pronunciation that the full form lacks.
 - Every stress mark stays with its syllable, except as Stress above says, or where a final mark changes it.
 - A primary stress that's taken over goes to the fragment's only syllable, or to the one in the same position if it has as many as it replaces. The fragment is flagged exactly when there's no such syllable, or that one has a mark. This flag isn't proved for a fragment with a final mark.
@@ -170,7 +181,8 @@ The proofs start from a form whose stretches have been read, and end before its 
 - It flags just the forms that `expand` does, for the same reason, and complete ones that have exactly the full form's pronunciations.
 - No shorter run of a complete form would also expand back. A run never starts or ends inside parentheses, so a fragment written by hand can be shorter.
 - With `--show-stress`, no shorter run, run with its next mark, or pattern would both expand back and print every change of stress.
-- No symbol in a table contains a break, a stress mark, a hyphen, a comma or a parenthesis, so a cut can't split one. Where several symbols match, the longest is taken.
+- No symbol in a table contains a break, a stress mark, a hyphen, a comma or a parenthesis, so a cut can't split one.
+- Where several symbols match, the longest that parts no letter from its diacritic is taken, or else the longest. Recognizing a diacritic is only tested.
 
 **Entries**
 - Each form of an entry is either converted and kept for printing, or kept as `[? form]` and reported. A form that's expanded gives at least one pronunciation, and nothing is kept that no form gave. If the first form is flagged, all of them are kept as `[? form]`, and the first is reported.
@@ -178,8 +190,10 @@ The proofs start from a form whose stretches have been read, and end before its 
 **Letting an alternative lead**
 - An entry is clipped as usual if N is 1, it has fewer than N forms, or its first form is flagged.
 - Form N is flagged just when `clip` would flag it, for the same reason, or else when it's a fragment that gives several pronunciations. The other forms then keep their places, and are clipped as usual.
-- Otherwise it comes first: as it was written if it's complete, and as its one pronunciation if it's a fragment.
+- If form N could lead, but `expand` flags another fragment, the entry is clipped as usual and noted as having kept its order. Telling that such a form is a fragment is only tested.
+- Otherwise form N comes first: as it was written if it's complete, and as its one pronunciation if it's a fragment.
 - Each of the others is then flagged just when `expand` would have flagged it, for the same reason, or it has exactly the new first form's pronunciations. The rest keep their pronunciations, by the checks below, but how they're clipped is only tested.
+- No two unflagged alternatives of a reordered entry give the same pronunciations.
 
 ## What's checked on every call
 Every clipped form expands back to exactly the pronunciations that were clipped. `clip` expands each piece from its printed text before it chooses it, and it's proved never to return one that fails this check.
@@ -189,13 +203,13 @@ In what `--show-stress` shortens, every syllable that's printed with neither its
 A reordered entry begins with a complete form, and its unflagged forms neither lose a pronunciation nor gain one. `clip --lead` reads back the new first form and each pronunciation that it writes out, and would stop the run if one didn't read as intended. The rest follows from those checks, by a proof.
 
 ## What's only tested
-- Reading a table, which includes which of its sounds are similar, and that no symbol contains a space.
+- Reading a table, which includes its comments, which of its sounds are similar, and that no symbol contains a space.
 - Reading a form: expanding its parentheses, flagging consonants that run together, finding its stretches and handing them over to be joined, and noting where their letters were printed, which the proofs about placing and about cutting joined syllables rely on.
-- Telling a fragment from a complete form, recognizing a final mark or a pattern, and finding each vowel of the first form in its other readings.
+- Telling a fragment from a complete form, recognizing a final mark, a pattern or a garbled one, and finding each vowel of the first form in its other readings.
 - Spelling a pronunciation, printing a cut or a pattern and measuring its width, and the order in which pronunciations are listed.
 - Which of two equally short pieces `clip` chooses.
 - Reading the options and passing them on, which includes counting `--lead`'s N from 1.
-- In a reordered entry, the order of the other forms, which fragments stay as they are, and how the rest are clipped, complete ones included: that they split no syllable, are as short as they can be, and follow `--show-stress`.
+- In a reordered entry, the order of the other forms, that it's the later of two repeats that's left out, which fragments stay as they are, and how the rest are clipped, complete ones included: that they split no syllable, are as short as they can be, and follow `--show-stress`.
 - That a form that's converted isn't also reported, and that `expand` lists a pronunciation only once.
 - That an entry which takes too much memory or time is flagged. The test for time is slow/endless.sh, which has to be run by hand.
 - Splitting a line into forms and joining them again, that each line gives one line of output, the messages and the exit codes.
@@ -203,6 +217,6 @@ A reordered entry begins with a complete form, and its unflagged forms neither l
 src/reference.tests is a slow, plain version of both commands that shares no code with the program. The tests compare the two on generated forms, with either kind of break, with optional sounds, syllables and stress marks, consonants that lose their vowel, both kinds of shorthand, and each form as the lead. test/large.sh clips and expands 100,000 entries in each of the tables, with and without `--lead`, and most of them again with `--show-stress`.
 
 ## Speed
-200,000 ordinary entries take about 1 second to expand and 6 to clip, 7 with `--lead`, or 9 with `--show-stress`. Each pair of parentheses in a form doubles the time and memory for its entry, and 16 pairs in 17 syllables take about 400 MB. Letting one such form lead another takes about 750 MB. Clipping two unrelated forms takes a second if they have 30 syllables, and seven at 45.
+200,000 ordinary entries take about 1 second to expand and 6 to clip, 7 with `--lead`, or 9 with `--show-stress`. Each pair of parentheses in a form doubles the time and memory for its entry, and 16 pairs in 17 syllables take about 400 MB. Letting one such form lead another takes about 800 MB. Clipping two unrelated forms takes a second if they have 30 syllables, and seven at 45.
 
 An entry that takes more than about 1 GB, or a minute of processor time, is flagged, and the run goes on. Stet's runtime also says on standard error where it was stopped.

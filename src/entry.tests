@@ -106,6 +106,24 @@ test "a fragment that only gives a joined reading again is flagged" {
     == [Flagged { form: "-ˌprāt", flag: :repeats_full_form }]
 }
 
+test "the limits that README.md lists stay as it says" {
+  for (line, expanded) in [
+    ("ˈbɑːθ.ruːm, -ʊm, -rʊm", "ˈbɑːθ.ruːm, ˈbɑːθ.ʊm, ˈbɑːθ.rʊm"),
+    ("ˈprɪv.ə.si, ˈpraɪ-, ˈpraɪ.və-", "ˈprɪv.ə.si, ˈpraɪ.ə.si, ˈpraɪ.və.si"),
+    ("ˈtem.pə.rə.ri, -pri", "ˈtem.pə.rə.ri, ˈtem.pə.rə.pri"),
+  ] {
+    expect expand(line, ipa()) == unflagged(expanded)
+  }
+
+  for (line, expanded) in [
+    ("ˈhis-t(ə-)rē, -ri", "ˈhis-tə-rē, ˈhis-trē, ˈhis-tə-ri"),
+    ("ˈfī-(ə)r-ˌwərk", "ˈfī-ər-ˌwərk, ˈfī-ˌrwərk"),
+    ("ˈdā-tə, ˈda", "ˈdā-tə, ˈda"),
+  ] {
+    expect expand(line, respelling()) == unflagged(expanded)
+  }
+}
+
 fn led(lead: FormNumber, line: Str) -> Outcome { clip(line, respelling(), lead: lead) }
 
 test "a form goes to the front, and the others follow in their old order" {
