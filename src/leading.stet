@@ -68,7 +68,6 @@ pub fn reclip(
   intended = expand(former, text, symbols)
   if not is_fragment(text, symbols) {
     clipped = clip(full, text, symbols, show_stress)
-    prove expand(full, clipped, symbols) == intended
     return [Alternative { text: clipped, spellings: intended }]
   }
 

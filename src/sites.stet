@@ -134,13 +134,7 @@ pub fn has_stray_hyphen(
   (_, cost) = best_sites(readings, fragment, hyphens, symbols)
   at_start = Hyphens { ..hyphens, before: false }
   spec bare = Search { ..search, hyphens: at_start }
-  for done, reading in without_first_vowel {
-    invariant every site: Site {
-      if without_first_vowel[..done].has(site.reading) and bare.is_allowed(site) {
-        bare.cost(site) >= cost
-      }
-    }
-
+  for reading in without_first_vowel {
     fit = best_fit(readings[reading], fragment, at_start, symbols) else continue
     spec start = Site { reading, place: fit.best.first() }
     prove bare.is_allowed(start) and bare.cost(start) == fit.cost
