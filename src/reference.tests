@@ -295,13 +295,15 @@ fn Alphabet.is_cheaper_at_start(self, full: Str, fragment: Str) -> Bool {
   readings = @readings(full)
   vowels = letters_by_sound(readings[0], @vowels)
   first_vowel = vowels.first() else return false
+  short = readings.filter(reading => {
+    said = reading.flat_map(syllable => @vowel_letters(syllable))
+    not first_vowel.any(letter => said.has(letter))
+  })
+
+  if short.is_empty() { return false }
   (fullest, marks) = (@readings(fragment)[0], final_marks(fragment))
   least = @price(@cheapest(full, fragment)[0], fullest, marks)
-  readings
-    .filter(reading => {
-      said = reading.flat_map(syllable => @vowel_letters(syllable))
-      not first_vowel.any(letter => said.has(letter))
-    })
+  short
     .flat_map(reading => splits_of(reading))
     .any(
       split => split.before.is_empty()
