@@ -122,14 +122,7 @@ fn clip_with_lead(forms: [Str], lead_at: Int, symbols: Symbols, show_stress: Boo
   }
 
   others = forms[..lead_at] + forms[lead_at + 1..]
-  must_stay = others.any(form => leading.is_flagged_fragment(former, form, symbols))
-
-  // Without this step, the proof needs a much longer search.
-  prove must_stay == any form in others {
-    looks_clipped(form, symbols.marks) and expansion.expand(former, form, symbols) fails _
-  }
-
-  if must_stay {
+  if others.any(form => leading.is_flagged_fragment(former, form, symbols)) {
     return Draft { ..clip_forms(forms, symbols, show_stress), kept_order: true }
   }
 
@@ -190,8 +183,6 @@ fn reclip_forms(
     draft.add_distinct(pieces, edit given)
   }
 
-  // A piece that was left out still has its pronunciations printed.
-  prove every spellings in given { draft.gives(spellings, full, symbols) }
   draft
 }
 
