@@ -4,24 +4,16 @@
 None.
 
 ## Rules that must always hold
-1. Every clipped form that's written expands back to exactly the pronunciations that were clipped. A fragment in the input means what it gives against the input's first form, even if another form then leads.
-2. A fragment goes where it fits best, and takes in the syllable before that only by rule 8. If it fits two places equally well, it's flagged, and never guessed.
-3. Clipping never splits a sound symbol or a syllable, in any reading. That includes a syllable that consonants have joined.
-4. Nothing shorter that `clip` is allowed to write would have expanded back correctly. That's a run of whole syllables, and with `--show-stress` also a run with its next mark, or a pattern, so long as it keeps rule 12.
-5. Expanding changes no sound that a hyphen stands for, and no sound of the fragment.
-6. A word with one primary stress still has exactly one after expanding, unless the fragment itself has several. Its final mark counts, and so do a pattern's marks.
-7. Nothing is lost silently: each line of input gives one line of output, and what can't be done is flagged.
-8. A fragment that drops a syllable, by the rule in README.md, replaces all the syllables that it was shortened from.
-9. A fragment that isn't flagged gives at least one pronunciation that the first form lacks.
-10. When consonants that lose their vowel join the next syllable, no sound is added, lost, changed or reordered, and each stress stays with its vowel.
-11. A pattern changes only stress: every reading keeps its sounds and syllables.
-12. In what `clip --show-stress` shortens, every syllable that's printed with neither its sounds nor its stress keeps the stress that it has in the first form. A pattern prints every stress.
-13. Consonants of different syllables never run together as another symbol. Such a form is flagged.
-14. `clip --lead 1` gives the same answers as `clip`.
-15. An entry that was reordered begins with a complete form.
-16. A fragment that can't be expanded is printed after the first form that it was written for.
-17. A table's comments change no answer.
-18. A reordered entry prints no unflagged alternative twice, and loses no pronunciation.
+- Clipping neither loses a pronunciation nor gains one: every form that `clip` writes expands back to exactly the pronunciations that were clipped. A fragment in the input means what it gives against the input's first form, even if another form then leads. A reordered entry begins with a complete form, and prints no unflagged alternative twice.
+- Clipping never splits a sound symbol or a syllable, in any reading. That includes a syllable that consonants have joined.
+- In what `clip --show-stress` shortens, every syllable that's printed with neither its sounds nor its stress keeps the stress that it has in the first form. A pattern prints every stress.
+- Nothing shorter that `clip` is allowed to write would have expanded back correctly. That's a run of whole syllables, and with `--show-stress` also a run with its next mark, or a pattern, so long as it keeps the rule above.
+- A fragment goes where it fits best. It takes in the syllable before that just when it was shortened from both, as "Dropped syllables" in README.md says. If it fits two places equally well, it's flagged, and never guessed.
+- A fragment that isn't flagged gives at least one pronunciation that the first form lacks.
+- Expanding adds, loses, changes and reorders no sound, in a fragment or in what its hyphens stand for. So a pattern leaves every reading its sounds and syllables, and a form is flagged if consonants of different syllables would run together as another symbol. The same holds when consonants that lose their vowel join the next syllable, and each stress then stays with its vowel.
+- A word with one primary stress still has exactly one after expanding, unless the fragment itself has several. Its final mark counts, and so do a pattern's marks.
+- Nothing is lost silently: each line of input gives one line of output, and what can't be done is flagged. A fragment that can't be expanded is printed after the first form that it was written for.
+- A table's comments change no answer.
 
 ## Other rules
 - A blank line is copied unchanged.

@@ -35,7 +35,8 @@ pub fn find(
     }
   }
 
-  // Each place is the cheapest in its reading, and starts earlier just where rule 8 says.
+  // Each place is the cheapest in its reading, and starts earlier just where "Dropped syllables" in
+  // README.md says.
   claim if succeeds {
     result.size == cheapest_sites(readings, fragment, hyphens, symbols).size
       and every at, site in cheapest_sites(readings, fragment, hyphens, symbols) {
