@@ -106,6 +106,19 @@ test "a fragment that only gives a joined reading again is flagged" {
     == [Flagged { form: "-ˌprāt", flag: :repeats_full_form }]
 }
 
+test "a fragment with no vowel that only repeats the first form is flagged as a repeat" {
+  expect expand("ˈbʌt.(ə)n, -n, -m", ipa()) == Outcome {
+    line: "ˈbʌt.ən, ˈbʌt.n, [? -n], ˈbʌt.m",
+    flagged: [Flagged { form: "-n", flag: :repeats_full_form }],
+  }
+}
+
+test "either syllable of a short word can be clipped off" {
+  expect clip("ˈdā-tə, ˈdä-tə", respelling()) == unflagged("ˈdā-tə, ˈdä-")
+  expect clip("ˈdā-tə, ˈdā-də", respelling()) == unflagged("ˈdā-tə, -də")
+  expect expand("ˈdā-tə, ˈdä-", respelling()) == unflagged("ˈdā-tə, ˈdä-tə")
+}
+
 test "the limits that README.md lists stay as it says" {
   for (line, expanded) in [
     ("ˈbɑːθ.ruːm, -ʊm, -rʊm", "ˈbɑːθ.ruːm, ˈbɑːθ.ʊm, ˈbɑːθ.rʊm"),
@@ -119,6 +132,9 @@ test "the limits that README.md lists stay as it says" {
     ("ˈhis-t(ə-)rē, -ri", "ˈhis-tə-rē, ˈhis-trē, ˈhis-tə-ri"),
     ("ˈfī-(ə)r-ˌwərk", "ˈfī-ər-ˌwərk, ˈfī-ˌrwərk"),
     ("ˈdā-tə, ˈda", "ˈdā-tə, ˈda"),
+    ("pə-ˈlēs, -ˈplēz", "pə-ˈlēs, pə-ˈplēz"),
+    ("ˈkəm-fər-tə-bəl, ˈkəmf-tər-", "ˈkəm-fər-tə-bəl, ˈkəmf-tər-tə-bəl"),
+    ("ˈak-chə-wə-lē, -shə-lē", "ˈak-chə-wə-lē, ˈak-chə-shə-lē"),
   ] {
     expect expand(line, respelling()) == unflagged(expanded)
   }
@@ -132,6 +148,7 @@ test "a form goes to the front, and the others follow in their old order" {
   expect clip("tomato\ttəˈmɑː.təʊ, təˈmeɪ.təʊ", ipa(), lead: 2)
     == unflagged("tomato\ttəˈmeɪ.təʊ, -ˈmɑː-")
   expect led(3, "ˈdā-tə, ˈda-tə, ˈdä-tə, ˈdä-də") == unflagged("ˈdä-tə, ˈdā-, ˈda-, -də")
+  expect led(2, "ˈen-və-ˌlōp, ˈän-, -vi-") == unflagged("ˈän-və-ˌlōp, ˈen-, ˈen-vi-")
   expect led(3, "ˈdā-tə, -də, ˈdä-") == unflagged("ˈdä-tə, ˈdā-, ˈdā-də")
   expect led(3, "tə-ˈmā-(ˌ)tō, -ˈmä-, tə-ˈma-tō")
     == unflagged("tə-ˈma-tō, -ˈmā-(ˌ)tō, -ˈmä-ˌtō, -ˈmä-")
@@ -188,6 +205,11 @@ test "an entry is clipped as usual if it's too short, or its first form or its l
 test "a fragment that expand flags stops the move" {
   line = "ˈdāt, {each("-də", "ˈ--", "ˈd(a-ˌ", "ˈda-)", "(-də")}, ˈda-tə, ˈdāt, ˈda-tə, Q"
   expect led(3, line) == Outcome { ..clip(line, respelling()), kept_order: true }
+  expect led(2, "ˈdā-tə, ˈda-, ˈda-)") == Outcome {
+    line: "ˈdā-tə, ˈda-, [? ˈda-)]",
+    flagged: [Flagged { form: "ˈda-)", flag: :bad_parentheses }],
+    kept_order: true,
+  }
 }
 
 test "that's only reported if the entry would have been reordered" {

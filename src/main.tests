@@ -19,6 +19,14 @@ test "expands a file, or standard input" with scenarios {
   })
 }
 
+test "only the last column is read, whatever ends the line" with scenarios {
+  with_tool(() => {
+    write_file("words", "either\tadj., pron.\t ˈaɪ.ðə ,ˈiː-, ˈiː.ðə(r)\r\n\r\n-ly\tˈiː-\tli")
+    expect run_command("expand --symbols ipa words")
+      == CommandResult { stdout: "either\tadj., pron.\tˈaɪ.ðə, ˈiː.ðə, ˈiː.ðər\n\n-ly\tˈiː-\tli\n" }
+  })
+}
+
 test "clips what expand wrote" with scenarios {
   with_tool(() => {
     expect run_command("clip -s ipa", input: run_command("expand -s ipa in").stdout)
@@ -273,6 +281,28 @@ test "a garbled pattern isn't blamed on the table" with scenarios {
       stdout: "ˌmæɡ.əˈziːn, [? ˈ--(ˌ)-], ˈmæɡ.ə.ziːn\n",
       stderr: "variants: line 1: \"ˈ--(ˌ)-\" isn't a stress pattern, "
         + "which has only hyphens, each with one stress mark before it at most\n",
+    }
+  })
+}
+
+test "each fault is reported, and a garbled pattern that comes first is a fragment" with scenarios {
+  with_tool(() => {
+    many = "ə" + "(t)".repeat(17)
+    input = "ˈruːt, -ˈraʊt\nˈpliːs.mən, pə.liːs-\n(pə.)(kə.)li, sə-\n"
+      + "wen, {many}, w(ɪn\nˈ--(ˌ)-, ˌmæɡ.əˈziːn\n"
+    messages: List<Text> = [
+      `1: "-ˈraʊt" has no place, as the full form has too few syllables for its hyphens`,
+      `2: "pə.liːs-" replaces the primary stress, and doesn't show where it goes`,
+      `3: "sə-" fits two places equally well: [pə]kə.li and [kə]li`,
+      "4: \"{many}\" has too many optional parts to list every way of saying it",
+      `4: "w(ɪn" has parentheses that are empty, nested or unmatched`,
+      `5: "ˈ--(ˌ)-" comes first, so it has to be a full form`,
+    ]
+    expect run_command("expand -s ipa", input: input) == CommandResult {
+      exit_code: 1,
+      stdout: "ˈruːt, [? -ˈraʊt]\nˈpliːs.mən, [? pə.liːs-]\npə.kə.li, kə.li, pə.li, li, [? sə-]\n"
+        + "wen, [? {many}], [? w(ɪn]\n[? ˈ--(ˌ)-], [? ˌmæɡ.əˈziːn]\n",
+      stderr: messages.map(message => "variants: line {message}\n").join(""),
     }
   })
 }
