@@ -3,7 +3,8 @@ import unicode
 import ./cut { Cut, is_run_of_syllables }
 import ./expansion { FullForm, expand, shows_stress }
 import ./flag { Flag }
-import ./form { Form, Piece }
+import ./form { Piece }
+import ./kind { Kind }
 import ./pattern { Pattern }
 import ./pronunciation { Pronunciation }
 import ./symbols { Symbols }
@@ -27,22 +28,20 @@ pub fn clip(full: FullForm, text: Str, symbols: Symbols, show_stress: Bool = fal
     if spellings == full.spellings(symbols) { fails :repeats_full_form } else { succeeds }
   }
 
-  // What's printed splits no syllable, unless the text is left as it was.
+  // Only a complete form is changed, and what's printed for it splits no syllable.
   claim if succeeds and result != text {
-    pieces = Form.read(text, symbols.marks).pieces
-    readings = pronunciation.of_form(Form.read(text, symbols.marks), symbols)
-    any chosen in candidates_for(pieces, readings, show_stress) {
-      is_candidate(chosen, pieces, readings, show_stress)
-        and result == printed(chosen, pieces, symbols)
-    }
+    Kind.of_alternative(text, symbols.marks) is :complete(complete)
+      and pronunciation.of_form(complete, symbols) returns readings
+      and any chosen in candidates_for(complete.pieces, readings, show_stress) {
+        is_candidate(chosen, complete.pieces, readings, show_stress)
+          and result == printed(chosen, complete.pieces, symbols)
+      }
   }
 
   // No candidate that's shorter than what's printed would have done.
-  claim if succeeds
-      and Pattern.read(text, symbols.marks) is none
-      and not Form.read(text, symbols.marks).is_fragment() {
-    pieces = Form.read(text, symbols.marks).pieces
-    readings = pronunciation.of_form(Form.read(text, symbols.marks), symbols)
+  claim if succeeds and Kind.of_alternative(text, symbols.marks) is :complete(complete) {
+    pieces = complete.pieces
+    readings = pronunciation.of_form(complete, symbols)
     every other: Candidate {
       if is_candidate(other, pieces, readings, show_stress)
           and printed(other, pieces, symbols) returns piece
@@ -57,9 +56,7 @@ pub fn clip(full: FullForm, text: Str, symbols: Symbols, show_stress: Bool = fal
   intended = expand(full, text, symbols)
   if intended == full.spellings(symbols) { fail Flag.repeats_full_form }
 
-  if Pattern.read(text, symbols.marks) is not none { return text }
-  form = Form.read(text, symbols.marks)
-  if form.is_fragment() { return text }
+  :complete(form) = Kind.of_alternative(text, symbols.marks) else return text
   candidates = candidates_for(form.pieces, pronunciation.of_form(form, symbols), show_stress)
   shortest =
     shortest_of(full, form.pieces, candidates, intended, symbols, show_stress) else return text

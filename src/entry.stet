@@ -3,7 +3,7 @@ import unicode
 import ./clipping
 import ./expansion { FullForm }
 import ./flag { Flag }
-import ./form { looks_clipped }
+import ./kind { is_meant_as_fragment }
 import ./leading { Alternative, gives }
 import ./symbols { Symbols }
 
@@ -102,7 +102,8 @@ fn clip_with_lead(forms: [Str], lead_at: Int, symbols: Symbols, show_stress: Boo
       and if leading.as_first(former, forms[lead_at], symbols) returns first {
         others = forms[..lead_at] + forms[lead_at + 1..]
         if any form in others {
-          looks_clipped(form, symbols.marks) and expansion.expand(former, form, symbols) fails _
+          is_meant_as_fragment(form, symbols.marks)
+            and expansion.expand(former, form, symbols) fails _
         } {
           result == Draft { ..clip_forms(forms, symbols, show_stress), kept_order: true }
         } else {

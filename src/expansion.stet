@@ -1,7 +1,8 @@
 // Turns a printed form into the complete pronunciations that it stands for.
 import ./flag { Flag }
 import ./form { FinalMark, Form }
-import ./pattern { Pattern, looks_like_pattern }
+import ./kind { Kind, read_first_form }
+import ./pattern { Pattern }
 import ./pronunciation { Pronunciation, Stress, max_readings, spell }
 import ./search { Search, has_site }
 import ./sites { Site }
@@ -17,9 +18,7 @@ pub type FullForm {
 }
 
 pub fn FullForm.read(text: Str, symbols: Symbols) -> FullForm {
-  if Pattern.read(text, symbols.marks) is not none { fail Flag.first_is_fragment }
-  form = Form.read(text, symbols.marks)
-  if form.is_fragment() { fail Flag.first_is_fragment }
+  form = read_first_form(text, symbols.marks)
   readings = pronunciation.of_form(form, symbols)
   without_first_vowel = vowels.readings_without_first(form, readings, symbols)
   FullForm { form, readings, without_first_vowel }
@@ -34,72 +33,81 @@ pub fn FullForm.has_all(self, spellings: [Text], symbols: Symbols) -> Bool {
   spellings.all(spelling => own.has(spelling))
 }
 
-// `text` may be a fragment, which includes a stress pattern, or a complete form.
+// Returns the pronunciations that an alternative gives after `full`.
 pub fn expand(full: FullForm, text: Str, symbols: Symbols) -> List<Text> {
-  spec is_pattern =
-    Pattern.read(text, symbols.marks) is not none or looks_like_pattern(text, symbols.marks)
+  spec kind = Kind.of_alternative(text, symbols.marks)
   claim if succeeds { result.size > 0 }
+  claim if kind fails reason { fails flag and flag == reason }
 
   // No variant vanishes: a fragment that isn't flagged gives something that the first form lacks.
-  claim if succeeds and (is_pattern or Form.read(text, symbols.marks).is_fragment()) {
+  claim if succeeds and kind is not :complete(_) {
     any spelling in result {
       every reading in full.readings { spelling != spell(reading, symbols) }
     }
   }
 
-  // A pattern gives every reading with its new stresses, unless they're all the full form's own.
-  claim if Pattern.read(text, symbols.marks) is some(given) {
-    homes = vowels.follow(full.form, full.readings, symbols)
-    (if given.apply(full.readings, homes) fails reason { fails flag and flag == reason })
-      and if given.apply(full.readings, homes) returns restressed {
-        if full.has_all(spell_all(restressed, symbols), symbols) {
-          fails :repeats_full_form
-        } else {
-          succeeds and result == spell_all(restressed, symbols)
-        }
-      }
-  }
-
-  claim if is_pattern and Pattern.read(text, symbols.marks) is none { fails :bad_pattern }
-
-  // What's listed for any other fragment is what its places give when they're filled.
-  claim if succeeds and not is_pattern and Form.read(text, symbols.marks).is_fragment() {
-    printed = Form.read(text, symbols.marks)
-    fragments = pronunciation.of_form(printed, symbols)
-    found = sites.find(full.readings, fragments[0], printed.hyphens, symbols)
-    result
-      == spell_all(fill(full.readings, found, fillings(fragments, printed.hyphens.mark)), symbols)
-  }
-
   // A complete form that can be read gives all of its readings. These are what `clip` has to keep.
-  claim if not is_pattern
-      and Form.read(text, symbols.marks) returns printed
-      and not printed.is_fragment()
-      and pronunciation.of_form(printed, symbols) returns all {
+  claim if kind returns :complete(form) and pronunciation.of_form(form, symbols) returns all {
     succeeds and result == spell_all(all, symbols)
   }
 
+  // A fragment gets just the pronunciations or the flag that the function for its kind gives.
+  claim if kind returns :run(form) {
+    (if expand_run(full, form, symbols) returns spellings { succeeds and result == spellings })
+      and if expand_run(full, form, symbols) fails reason { fails flag and flag == reason }
+  }
+
+  claim if kind returns :pattern(given) {
+    (if expand_pattern(full, given, symbols) returns spellings { succeeds and result == spellings })
+      and if expand_pattern(full, given, symbols) fails reason { fails flag and flag == reason }
+  }
+
+  match Kind.of_alternative(text, symbols.marks) {
+    :complete(form) => spell_all(pronunciation.of_form(form, symbols), symbols)
+    :run(form) => expand_run(full, form, symbols)
+    :pattern(pattern) => expand_pattern(full, pattern, symbols)
+  }
+}
+
+fn expand_pattern(full: FullForm, pattern: Pattern, symbols: Symbols) -> List<Text> {
+  // It gives every reading with its new stresses, unless they're all the full form's own.
+  spec applied = pattern.apply(full.readings, vowels.follow(full.form, full.readings, symbols))
+  claim if applied fails reason { fails flag and flag == reason }
+  claim if applied returns restressed {
+    if full.has_all(spell_all(restressed, symbols), symbols) {
+      fails :repeats_full_form
+    } else {
+      succeeds and result == spell_all(restressed, symbols)
+    }
+  }
+
+  homes = vowels.follow(full.form, full.readings, symbols)
+  full.spell_variant(pattern.apply(full.readings, homes), symbols)
+}
+
+fn expand_run(full: FullForm, form: Form, symbols: Symbols) -> List<Text> {
+  // What's listed is what its places give when they're filled.
+  claim if succeeds {
+    fragments = pronunciation.of_form(form, symbols)
+    found = sites.find(full.readings, fragments[0], form.hyphens, symbols)
+    result == spell_all(fill(full.readings, found, fillings(fragments, form.hyphens.mark)), symbols)
+  }
+
   // A fragment that can't be placed is flagged for that reason.
-  claim if not is_pattern
-      and Form.read(text, symbols.marks) returns printed
-      and printed.is_fragment()
-      and pronunciation.of_form(printed, symbols) returns fragments
-      and sites.find(full.readings, fragments[0], printed.hyphens, symbols) fails reason {
+  claim if pronunciation.of_form(form, symbols) returns fragments
+      and sites.find(full.readings, fragments[0], form.hyphens, symbols) fails reason {
     fails flag and flag == reason
   }
 
   // One whose places can be filled is only refused for too many pronunciations, an empty one, no
   // new one, or else for being only part of a syllable, or for a stray hyphen.
-  claim if not is_pattern
-      and Form.read(text, symbols.marks) returns printed
-      and printed.is_fragment()
-      and pronunciation.of_form(printed, symbols) returns fragments
-      and sites.find(full.readings, fragments[0], printed.hyphens, symbols) returns found
-      and fill(full.readings, found, fillings(fragments, printed.hyphens.mark)) returns filled {
+  claim if pronunciation.of_form(form, symbols) returns fragments
+      and sites.find(full.readings, fragments[0], form.hyphens, symbols) returns found
+      and fill(full.readings, found, fillings(fragments, form.hyphens.mark)) returns filled {
     search = Search {
       readings: full.readings,
       fragment: fragments[0],
-      hyphens: printed.hyphens,
+      hyphens: form.hyphens,
       symbols,
     }
 
@@ -118,15 +126,7 @@ pub fn expand(full: FullForm, text: Str, symbols: Symbols) -> List<Text> {
     }
   }
 
-  if Pattern.read(text, symbols.marks) is some(pattern) {
-    homes = vowels.follow(full.form, full.readings, symbols)
-    return full.spell_variant(pattern.apply(full.readings, homes), symbols)
-  }
-
-  if looks_like_pattern(text, symbols.marks) { fail Flag.bad_pattern }
-  form = Form.read(text, symbols.marks)
   readings = pronunciation.of_form(form, symbols)
-  if not form.is_fragment() { return spell_all(readings, symbols) }
 
   // A fragment is placed as it's printed, with its optional parts in, so they all share one place.
   places = sites.find(full.readings, readings[0], form.hyphens, symbols)
@@ -154,14 +154,13 @@ pub fn expand(full: FullForm, text: Str, symbols: Symbols) -> List<Text> {
 
 // Whether `text` is a fragment that prints every stress that it changes, in every reading.
 pub fn shows_stress(full: FullForm, text: Str, symbols: Symbols) -> Bool {
+  spec kind = Kind.of_alternative(text, symbols.marks)
   claim if succeeds and result and expand(full, text, symbols) returns spellings {
     not full.has_all(spellings, symbols)
   }
 
-  claim if Pattern.read(text, symbols.marks) is not none {
-    succeeds and result
-  } else if Form.read(text, symbols.marks) returns printed
-      and printed.is_fragment()
+  claim if kind returns :pattern(_) { succeeds and result }
+  claim if kind returns :run(printed)
       and pronunciation.of_form(printed, symbols) returns fragments
       and sites.find(full.readings, fragments[0], printed.hyphens, symbols) returns found
       and succeeds {
@@ -172,9 +171,12 @@ pub fn shows_stress(full: FullForm, text: Str, symbols: Symbols) -> Bool {
     }
   }
 
-  if Pattern.read(text, symbols.marks) is not none { return true }
-  form = Form.read(text, symbols.marks)
-  if not form.is_fragment() { return false }
+  form = match Kind.of_alternative(text, symbols.marks) {
+    :complete(_) => return false
+    :run(run) => run
+    :pattern(_) => return true
+  }
+
   readings = pronunciation.of_form(form, symbols)
   ways = fillings(readings, form.hyphens.mark)
   places = sites.find(full.readings, readings[0], form.hyphens, symbols)

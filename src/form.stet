@@ -105,14 +105,7 @@ fn has_stray_break(signs: [Sign]) -> Bool {
   false
 }
 
-pub fn Form.is_fragment(self) -> Bool { @hyphens.before or @hyphens.after }
-
-// This is true of every fragment, even one that's too garbled to be read as a form.
-pub fn looks_clipped(text: Str, marks: Marks) -> Bool {
-  bare = text.char_list().filter(c => c is not '(' | ')')
-  last = bare.last() else return false
-  bare[0] == '-' or ['-', marks.primary, marks.secondary].has(last)
-}
+pub fn Form.has_hyphen(self) -> Bool { @hyphens.before or @hyphens.after }
 
 // Returns the signs with every optional part included.
 pub fn Form.fullest_reading(self) -> List<Sign> {

@@ -10,7 +10,7 @@ expect readings_of("ˈmeɪ(ˌ)təʊ") == ["ˈmeɪˌtəʊ", "ˈmeɪ.təʊ"]
 
 test "a hyphen makes a fragment only at either end" {
   marks = Marks { syllable_break: '-' }
-  expect not Form.read("ˈfa-mə", marks).is_fragment()
+  expect not Form.read("ˈfa-mə", marks).has_hyphen()
   expect Form.read("ˈfa-mə-", marks).hyphens == Hyphens { before: false, after: true }
   expect Form.read("-mə-lē", marks).hyphens == Hyphens { before: true, after: false }
   expect Form.read("-mə-", marks).hyphens == Hyphens { before: true, after: true }
@@ -40,7 +40,7 @@ test "a form prints as it was written" {
 
 test "a final mark makes a fragment, and takes a hyphen only where the break is a dot" {
   (mark, hyphen) = (each("ˈ", "ˌ", "(ˈ)", "(ˌ)"), each("", "-"))
-  expect Form.read("a{mark}{hyphen}", Marks {}).is_fragment()
+  expect Form.read("a{mark}{hyphen}", Marks {}).has_hyphen()
   expect Form.read("-a.{mark}{hyphen}", Marks {}).text(Marks {}) == "-a.{mark}-"
 
   marks = Marks { syllable_break: '-' }

@@ -2,8 +2,7 @@
 import ./clipping { clip, will_do }
 import ./expansion { FullForm, expand }
 import ./flag { Flag }
-import ./form { Form, looks_clipped }
-import ./pattern { Pattern }
+import ./kind { Kind, is_meant_as_fragment }
 import ./symbols { Symbols }
 
 // Returns `text` as it has to be written to take the place of `former`.
@@ -13,7 +12,7 @@ pub fn as_first(former: FullForm, text: Str, symbols: Symbols) -> Text {
   claim if expand(former, text, symbols) returns spellings {
     if spellings == former.spellings(symbols) {
       fails :repeats_full_form
-    } else if not is_fragment(text, symbols) {
+    } else if Kind.of_alternative(text, symbols.marks) is :complete(_) {
       succeeds and result == text
     } else if spellings.size == 1 {
       succeeds and result == spellings[0]
@@ -28,7 +27,7 @@ pub fn as_first(former: FullForm, text: Str, symbols: Symbols) -> Text {
 
   intended = expand(former, text, symbols)
   if intended == former.spellings(symbols) { fail Flag.repeats_full_form }
-  if not is_fragment(text, symbols) { return text }
+  if Kind.of_alternative(text, symbols.marks) is :complete(_) { return text }
   if intended.size > 1 { fail Flag.cannot_lead }
   check_reads_back(former, intended[0], symbols)
   intended[0]
@@ -36,9 +35,10 @@ pub fn as_first(former: FullForm, text: Str, symbols: Symbols) -> Text {
 
 // An editor mends such a fragment against the form that it follows, so `former` has to stay first.
 pub fn is_flagged_fragment(former: FullForm, text: Str, symbols: Symbols) -> Bool {
-  claim result == (looks_clipped(text, symbols.marks) and expand(former, text, symbols) fails _)
+  claim result
+    == (is_meant_as_fragment(text, symbols.marks) and expand(former, text, symbols) fails _)
 
-  if not looks_clipped(text, symbols.marks) { return false }
+  if not is_meant_as_fragment(text, symbols.marks) { return false }
   _ = expand(former, text, symbols) catch _ { return true }
   false
 }
@@ -66,7 +66,7 @@ pub fn reclip(
   }
 
   intended = expand(former, text, symbols)
-  if not is_fragment(text, symbols) {
+  if Kind.of_alternative(text, symbols.marks) is :complete(_) {
     clipped = clip(full, text, symbols, show_stress)
     return [Alternative { text: clipped, spellings: intended }]
   }
@@ -120,10 +120,6 @@ spec fn give_just(
 
 pub spec fn gives(full: FullForm, text: Str, spellings: [Text], symbols: Symbols) -> Bool {
   expand(full, text, symbols) returns given and given == spellings
-}
-
-fn is_fragment(text: Str, symbols: Symbols) -> Bool {
-  Pattern.read(text, symbols.marks) is not none or Form.read(text, symbols.marks).is_fragment()
 }
 
 // Spelling and reading aren't proved, and a slip in either would change a pronunciation unseen.

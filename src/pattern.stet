@@ -27,15 +27,6 @@ pub fn Pattern.read(text: Str, marks: Marks) -> Pattern? {
   Pattern { stresses }
 }
 
-// Whether `text` can only be meant as a pattern, whether or not it is one.
-pub fn looks_like_pattern(text: Str, marks: Marks) -> Bool {
-  for c in text.chars {
-    if not ['-', marks.primary, marks.secondary, '(', ')'].has(c) { return false }
-  }
-
-  text.count("-") >= 2
-}
-
 pub fn Pattern.of(syllables: [Syllable]) -> Pattern {
   Pattern { stresses: syllables.map(syllable => syllable.stress) }
 }

@@ -42,7 +42,7 @@ pub fn of_form(form: Form, symbols: Symbols) -> List<Pronunciation> {
   }
 
   // All of a fragment may be optional, as in -(ə)-, but not all of a word.
-  if not form.is_fragment() and readings.any(reading => reading.is_empty()) { fail Flag.no_sounds }
+  if not form.has_hyphen() and readings.any(reading => reading.is_empty()) { fail Flag.no_sounds }
   readings
 }
 
