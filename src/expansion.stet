@@ -205,8 +205,8 @@ fn fillings(readings: [Pronunciation], final_mark: FinalMark?) -> List<Filling> 
 spec fn can_give(mark: FinalMark?, stress: Stress?) -> Bool {
   match stress {
     none => mark is none
-    some(:primary) => mark?.is_primary == true
-    some(:secondary) => mark?.is_primary == false
+    some(:primary) => mark?.stress == :primary
+    some(:secondary) => mark?.stress == :secondary
     some(:unstressed) => mark?.is_optional == true
   }
 }

@@ -13,7 +13,7 @@ pub type Sign =
 pub type Piece = fixed(Sign) | optional(List<Sign>)
 
 // A stress mark that ends a fragment. It's for the next syllable of the full form.
-pub data FinalMark { is_primary: Bool, is_optional: Bool }
+pub data FinalMark { stress: Stress, is_optional: Bool } where stress is not :unstressed
 
 // Each hyphen stands for one or more syllables of the full form. A final mark counts as a hyphen
 // after the fragment, whether or not one is printed.
@@ -43,29 +43,25 @@ pub fn Piece.as_mark(self) -> FinalMark? {
   is_optional = self is :optional(_)
   match self {
     :fixed(:primary_mark) | :optional([:primary_mark]) => FinalMark {
-      is_primary: true,
+      stress: :primary,
       is_optional,
     }
     :fixed(:secondary_mark) | :optional([:secondary_mark]) => FinalMark {
-      is_primary: false,
+      stress: :secondary,
       is_optional,
     }
     else => none
   }
 }
 
-pub fn FinalMark.stress(self) -> Stress {
-  if @is_primary { :primary } else { :secondary }
-}
-
 // Returns the stress that each reading of the mark gives its syllable.
 pub fn FinalMark.readings(self) -> List<Stress> {
-  if @is_optional { [@stress(), :unstressed] } else { [@stress()] }
+  if @is_optional { [@stress, :unstressed] } else { [@stress] }
 }
 
 fn FinalMark.text(self, marks: Marks) -> Text {
-  c = if @is_primary { marks.primary } else { marks.secondary }
-  if @is_optional { "({c})" } else { "{c}" }
+  mark = @stress.mark(marks) else panic("a final mark is stressed")
+  if @is_optional { "({mark})" } else { "{mark}" }
 }
 
 fn read_pieces(text: Str, marks: Marks) -> List<Piece> {

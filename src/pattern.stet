@@ -34,12 +34,7 @@ pub fn Pattern.of(syllables: [Syllable]) -> Pattern {
 pub fn Pattern.text(self, marks: Marks) -> Text {
   var text = ""
   for stress in @stresses {
-    match stress {
-      :unstressed => {}
-      :secondary => text.push_char(marks.secondary)
-      :primary => text.push_char(marks.primary)
-    }
-
+    if stress.mark(marks) is some(mark) { text.push_char(mark) }
     text.push('-')
   }
 

@@ -31,8 +31,8 @@ pub spec fn cost_of(
   if not (0 <= start <= end <= full.size) { return 0 }
   edits = least_cost(full[start..end], fragment, symbols)
   mark = hyphens.mark else return edits
-  match (mark.is_primary, full.get(end)?.stress) {
-    (true, some(:primary)) | (false, some(:secondary)) => edits
+  match (mark.stress, full.get(end)?.stress) {
+    (:primary, some(:primary)) | (:secondary, some(:secondary)) => edits
     else => edits + 5
   }
 }
@@ -47,7 +47,7 @@ pub fn Place.cost(
   claim result == cost_of(full, @start, @end, fragment, hyphens, symbols)
 
   edits = distance(full[@start..@end], fragment, symbols)
-  restresses = hyphens.mark is some(mark) and full.get(@end)?.stress != mark.stress()
+  restresses = hyphens.mark is some(mark) and full.get(@end)?.stress != mark.stress
   if restresses { edits + restress_cost } else { edits }
 }
 

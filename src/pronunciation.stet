@@ -3,9 +3,17 @@ import unicode
 import ./flag { Flag }
 import ./form { Form, Sign }
 import ./joining { is_syllable, join }
-import ./symbols { Sound, Symbols }
+import ./symbols { Marks, Sound, Symbols }
 
 pub type Stress = unstressed | secondary | primary
+
+pub fn Stress.mark(self, marks: Marks) -> Char? {
+  match self {
+    :unstressed => none
+    :secondary => marks.secondary
+    :primary => marks.primary
+  }
+}
 
 pub data Syllable {
   stress: Stress,
@@ -168,12 +176,7 @@ pub fn spell(syllables: [Syllable], symbols: Symbols) -> Text {
       text.push_char(marks.syllable_break)
     }
 
-    match syllable.stress {
-      :unstressed => {}
-      :secondary => text.push_char(marks.secondary)
-      :primary => text.push_char(marks.primary)
-    }
-
+    if syllable.stress.mark(marks) is some(mark) { text.push_char(mark) }
     for sound in syllable.sounds { text.add(symbols.spelling(sound)) }
   }
 
