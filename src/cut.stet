@@ -1,5 +1,5 @@
 // The ways to cut a run of whole syllables out of a complete form.
-import ./form { Form, Hyphens, Piece, Sign }
+import ./form { Form, Edges, Piece, Sign }
 import ./pronunciation { Pronunciation }
 
 // The pieces `start..end` of a form.
@@ -179,8 +179,8 @@ fn always_starts_syllable(pieces: [Piece]) -> Bool {
 }
 
 pub fn Cut.apply(self, pieces: [Piece]) -> Form {
-  hyphens = Hyphens { before: @start > 0, after: @end < pieces.size }
-  Form { hyphens, pieces: pieces[@start..@end] }
+  edges = Edges { hyphen_before: @start > 0, hyphen_after: @end < pieces.size }
+  Form { edges, pieces: pieces[@start..@end] }
 }
 
 // Returns the cut with the stress mark that follows it, and any break between them.

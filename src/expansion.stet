@@ -89,27 +89,23 @@ fn expand_run(full: FullForm, form: Form, symbols: Symbols) -> List<Text> {
   // What's listed is what its places give when they're filled.
   claim if succeeds {
     fragments = pronunciation.of_form(form, symbols)
-    found = sites.find(full.readings, fragments[0], form.hyphens, symbols)
-    result == spell_all(fill(full.readings, found, fillings(fragments, form.hyphens.mark)), symbols)
+    found = sites.find(full.readings, fragments[0], form.edges, symbols)
+    result
+      == spell_all(fill(full.readings, found, fillings(fragments, form.edges.final_mark)), symbols)
   }
 
   // A fragment that can't be placed is flagged for that reason.
   claim if pronunciation.of_form(form, symbols) returns fragments
-      and sites.find(full.readings, fragments[0], form.hyphens, symbols) fails reason {
+      and sites.find(full.readings, fragments[0], form.edges, symbols) fails reason {
     fails flag and flag == reason
   }
 
   // One whose places can be filled is only refused for too many pronunciations, an empty one, no
   // new one, or else for being only part of a syllable, or for a stray hyphen.
   claim if pronunciation.of_form(form, symbols) returns fragments
-      and sites.find(full.readings, fragments[0], form.hyphens, symbols) returns found
-      and fill(full.readings, found, fillings(fragments, form.hyphens.mark)) returns filled {
-    search = Search {
-      readings: full.readings,
-      fragment: fragments[0],
-      hyphens: form.hyphens,
-      symbols,
-    }
+      and sites.find(full.readings, fragments[0], form.edges, symbols) returns found
+      and fill(full.readings, found, fillings(fragments, form.edges.final_mark)) returns filled {
+    search = Search { readings: full.readings, fragment: fragments[0], edges: form.edges, symbols }
 
     if filled.size > 65_536 or any syllables in filled { syllables.is_empty() } {
       fails
@@ -129,13 +125,13 @@ fn expand_run(full: FullForm, form: Form, symbols: Symbols) -> List<Text> {
   readings = pronunciation.of_form(form, symbols)
 
   // A fragment is placed as it's printed, with its optional parts in, so they all share one place.
-  places = sites.find(full.readings, readings[0], form.hyphens, symbols)
-  ways = fillings(readings, form.hyphens.mark)
+  places = sites.find(full.readings, readings[0], form.edges, symbols)
+  ways = fillings(readings, form.edges.final_mark)
   if places.size * ways.size > max_readings { fail Flag.too_many_readings }
   expanded = fill(full.readings, places, ways)
   if expanded.any(syllables => syllables.is_empty()) { fail Flag.no_sounds }
   spellings = full.spell_variant(expanded, symbols)
-  if sites.is_part_of_syllable(full.readings, readings[0], form.hyphens, symbols) {
+  if sites.is_part_of_syllable(full.readings, readings[0], form.edges, symbols) {
     fail Flag.part_of_syllable
   }
 
@@ -143,7 +139,7 @@ fn expand_run(full: FullForm, form: Form, symbols: Symbols) -> List<Text> {
     full.readings,
     full.without_first_vowel,
     readings[0],
-    form.hyphens,
+    form.edges,
     symbols,
   ) {
     fail Flag.stray_hyphen
@@ -162,10 +158,10 @@ pub fn shows_stress(full: FullForm, text: Str, symbols: Symbols) -> Bool {
   claim if kind returns :pattern(_) { succeeds and result }
   claim if kind returns :run(printed)
       and pronunciation.of_form(printed, symbols) returns fragments
-      and sites.find(full.readings, fragments[0], printed.hyphens, symbols) returns found
+      and sites.find(full.readings, fragments[0], printed.edges, symbols) returns found
       and succeeds {
     result == every site in found {
-      every filling in fillings(fragments, printed.hyphens.mark) {
+      every filling in fillings(fragments, printed.edges.final_mark) {
         filling.keeps_unprinted(full.readings[site.reading], site.place) returns true
       }
     }
@@ -178,8 +174,8 @@ pub fn shows_stress(full: FullForm, text: Str, symbols: Symbols) -> Bool {
   }
 
   readings = pronunciation.of_form(form, symbols)
-  ways = fillings(readings, form.hyphens.mark)
-  places = sites.find(full.readings, readings[0], form.hyphens, symbols)
+  ways = fillings(readings, form.edges.final_mark)
+  places = sites.find(full.readings, readings[0], form.edges, symbols)
   places.all(site => ways.all(way => way.keeps_unprinted(full.readings[site.reading], site.place)))
 }
 

@@ -15,17 +15,18 @@ pub type Piece = fixed(Sign) | optional(List<Sign>)
 // A stress mark that ends a fragment. It's for the next syllable of the full form.
 pub data FinalMark { stress: Stress, is_optional: Bool } where stress is not :unstressed
 
-// Each hyphen stands for one or more syllables of the full form. A final mark counts as a hyphen
-// after the fragment, whether or not one is printed.
-pub data Hyphens { before: Bool, after: Bool, mark: FinalMark? = none } where after or mark is none
+// What a fragment has at its ends. Each hyphen stands for one or more syllables of the full form. A
+// final mark counts as a hyphen after the fragment, whether or not one is printed.
+pub data Edges { hyphen_before: Bool, hyphen_after: Bool, final_mark: FinalMark? = none }
+  where hyphen_after or final_mark is none
 
-pub data Form { hyphens: Hyphens, pieces: List<Piece> }
+pub data Form { edges: Edges, pieces: List<Piece> }
 
 pub fn Form.read(text: Str, marks: Marks) -> Form {
-  hyphens = Hyphens { before: text.starts_with("-"), after: text.ends_with("-") }
+  edges = Edges { hyphen_before: text.starts_with("-"), hyphen_after: text.ends_with("-") }
   pieces = read_pieces(text.trim_prefix("-").trim_suffix("-"), marks)
   if pieces.is_empty() { fail Flag.no_sounds }
-  form = Form { hyphens, pieces }
+  form = Form { edges, pieces }
   if has_stray_break(form.fullest_reading()) { fail Flag.stray_break }
   form.with_mark_apart()
 }
@@ -35,7 +36,7 @@ pub fn Form.with_mark_apart(take self) -> Form {
   if @pieces.size < 2 { return self }
   last = @pieces.size - 1
   mark = @pieces[last].as_mark() else return self
-  Form { hyphens: Hyphens { ..@hyphens, after: true, mark }, pieces: @pieces[..last] }
+  Form { edges: Edges { ..@edges, hyphen_after: true, final_mark: mark }, pieces: @pieces[..last] }
 }
 
 // Returns none unless the piece is a stress mark, or one that's alone in parentheses.
@@ -101,7 +102,7 @@ fn has_stray_break(signs: [Sign]) -> Bool {
   false
 }
 
-pub fn Form.has_hyphen(self) -> Bool { @hyphens.before or @hyphens.after }
+pub fn Form.has_hyphen(self) -> Bool { @edges.hyphen_before or @edges.hyphen_after }
 
 // Returns the signs with every optional part included.
 pub fn Form.fullest_reading(self) -> List<Sign> {
@@ -140,11 +141,11 @@ fn when_left_out(signs: [Sign]) -> List<Sign> {
 
 // A hyphen follows a final mark only where the break is a dot, as is usual in dictionaries.
 pub fn Form.text(self, marks: Marks) -> Text {
-  claim if @hyphens.before { result.starts_with("-") }
-  claim if @hyphens.after and @hyphens.mark is none { result.ends_with("-") }
+  claim if @edges.hyphen_before { result.starts_with("-") }
+  claim if @edges.hyphen_after and @edges.final_mark is none { result.ends_with("-") }
 
   var text = ""
-  if @hyphens.before { text.push('-') }
+  if @edges.hyphen_before { text.push('-') }
   for piece in @pieces {
     match piece {
       :fixed(sign) => text.push_char(sign.char(marks))
@@ -156,8 +157,11 @@ pub fn Form.text(self, marks: Marks) -> Text {
     }
   }
 
-  if @hyphens.mark is some(mark) { text.add(mark.text(marks)) }
-  if @hyphens.after and (@hyphens.mark is none or marks.syllable_break == '.') { text.push('-') }
+  if @edges.final_mark is some(mark) { text.add(mark.text(marks)) }
+  if @edges.hyphen_after and (@edges.final_mark is none or marks.syllable_break == '.') {
+    text.push('-')
+  }
+
   text
 }
 

@@ -11,9 +11,9 @@ expect readings_of("ˈmeɪ(ˌ)təʊ") == ["ˈmeɪˌtəʊ", "ˈmeɪ.təʊ"]
 test "a hyphen makes a fragment only at either end" {
   marks = Marks { syllable_break: '-' }
   expect not Form.read("ˈfa-mə", marks).has_hyphen()
-  expect Form.read("ˈfa-mə-", marks).hyphens == Hyphens { before: false, after: true }
-  expect Form.read("-mə-lē", marks).hyphens == Hyphens { before: true, after: false }
-  expect Form.read("-mə-", marks).hyphens == Hyphens { before: true, after: true }
+  expect Form.read("ˈfa-mə-", marks).edges == Edges { hyphen_before: false, hyphen_after: true }
+  expect Form.read("-mə-lē", marks).edges == Edges { hyphen_before: true, hyphen_after: false }
+  expect Form.read("-mə-", marks).edges == Edges { hyphen_before: true, hyphen_after: true }
   expect Form.read("--lē", marks) fails :stray_break
 }
 

@@ -1,5 +1,5 @@
 // Finds the syllables of a full pronunciation that a fragment replaces.
-import ./form { Hyphens }
+import ./form { Edges }
 import ./pronunciation { Syllable }
 import ./similarity { distance, least_cost }
 import ./symbols { Symbols }
@@ -25,12 +25,12 @@ pub spec fn cost_of(
   start: Int,
   end: Int,
   fragment: [Syllable],
-  hyphens: Hyphens,
+  edges: Edges,
   symbols: Symbols,
 ) -> Int {
   if not (0 <= start <= end <= full.size) { return 0 }
   edits = least_cost(full[start..end], fragment, symbols)
-  mark = hyphens.mark else return edits
+  mark = edges.final_mark else return edits
   match (mark.stress, full.get(end)?.stress) {
     (:primary, some(:primary)) | (:secondary, some(:secondary)) => edits
     else => edits + 5
@@ -41,13 +41,13 @@ pub fn Place.cost(
   self,
   full: [Syllable],
   fragment: [Syllable],
-  hyphens: Hyphens,
+  edges: Edges,
   symbols: Symbols,
 ) -> Int {
-  claim result == cost_of(full, @start, @end, fragment, hyphens, symbols)
+  claim result == cost_of(full, @start, @end, fragment, edges, symbols)
 
   edits = distance(full[@start..@end], fragment, symbols)
-  restresses = hyphens.mark is some(mark) and full.get(@end)?.stress != mark.stress
+  restresses = edges.final_mark is some(mark) and full.get(@end)?.stress != mark.stress
   if restresses { edits + restress_cost } else { edits }
 }
 
@@ -72,38 +72,35 @@ pub fn Place.is_covered_by_consonants(self, full: [Syllable], fragment: [Syllabl
 }
 
 // A fragment replaces at least one syllable, and leaves some on just the sides that have hyphens.
-pub spec fn can_replace(start: Int, end: Int, size: Int, hyphens: Hyphens) -> Bool {
-  0 <= start < end <= size and hyphens.before == (start > 0) and hyphens.after == (end < size)
+pub spec fn can_replace(start: Int, end: Int, size: Int, edges: Edges) -> Bool {
+  0 <= start < end <= size
+    and edges.hyphen_before == (start > 0)
+    and edges.hyphen_after == (end < size)
 }
 
 // Returns none if `full` has too few syllables for the fragment's hyphens.
-pub fn best_fit(
-  full: [Syllable],
-  fragment: [Syllable],
-  hyphens: Hyphens,
-  symbols: Symbols,
-) -> Fit? {
+pub fn best_fit(full: [Syllable], fragment: [Syllable], edges: Edges, symbols: Symbols) -> Fit? {
   // No place is better than the fit, and if it names only one place, all the others are worse.
   claim every start in 0..full.size {
     every end in start + 1..full.size + 1 {
-      if can_replace(start, end, full.size, hyphens) {
-        beats(result, start, end, cost_of(full, start, end, fragment, hyphens, symbols))
+      if can_replace(start, end, full.size, edges) {
+        beats(result, start, end, cost_of(full, start, end, fragment, edges, symbols))
       }
     }
   }
 
   claim if result is some(Fit { cost, best: :only(place) }) {
-    can_replace(place.start, place.end, full.size, hyphens)
-      and cost_of(full, place.start, place.end, fragment, hyphens, symbols) == cost
+    can_replace(place.start, place.end, full.size, edges)
+      and cost_of(full, place.start, place.end, fragment, edges, symbols) == cost
   }
 
   // A tie is a real one.
   claim if result is some(Fit { cost, best: :tied(first, second) }) {
     first != second
-      and can_replace(first.start, first.end, full.size, hyphens)
-      and can_replace(second.start, second.end, full.size, hyphens)
-      and cost_of(full, first.start, first.end, fragment, hyphens, symbols) == cost
-      and cost_of(full, second.start, second.end, fragment, hyphens, symbols) == cost
+      and can_replace(first.start, first.end, full.size, edges)
+      and can_replace(second.start, second.end, full.size, edges)
+      and cost_of(full, first.start, first.end, fragment, edges, symbols) == cost
+      and cost_of(full, second.start, second.end, fragment, edges, symbols) == cost
   }
 
   var fit: Fit? = none
@@ -113,9 +110,10 @@ pub fn best_fit(
         place.start < start or (place.start == start and place.end < end)
       }
 
-      if hyphens.before != (start > 0) or hyphens.after != (end < full.size) { continue }
+      if edges.hyphen_before != (start > 0) or edges.hyphen_after != (end < full.size) { continue }
+
       place = Place { start, end }
-      fit = consider(fit, place, place.cost(full, fragment, hyphens, symbols))
+      fit = consider(fit, place, place.cost(full, fragment, edges, symbols))
     }
   }
 

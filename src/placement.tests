@@ -6,8 +6,8 @@ import ./pronunciation { spell }
 fn replaced(full_text: Str, fragment: Str) -> List<Text> {
   symbols = ipa()
   full = syllables_of(full_text, symbols)
-  hyphens = Form.read(fragment, symbols.marks).hyphens
-  fit = best_fit(full, syllables_of(fragment, symbols), hyphens, symbols) else return []
+  edges = Form.read(fragment, symbols.marks).edges
+  fit = best_fit(full, syllables_of(fragment, symbols), edges, symbols) else return []
   places: List<Place> = match fit.best {
     :only(place) => [place]
     :tied(first, second) => [first, second]

@@ -1,7 +1,7 @@
 // Says where a fragment belongs among the readings of a full form. This is only for claims, and
 // sites.stet has the code.
 import ./flag { Flag }
-import ./form { Hyphens }
+import ./form { Edges }
 import ./placement { can_replace, cost_of, needs_no_vowel }
 import ./pronunciation { Pronunciation, Syllable }
 import ./shortening { would_double }
@@ -11,7 +11,7 @@ import ./symbols { Symbols }
 pub spec data Search {
   readings: [Pronunciation],
   fragment: [Syllable],
-  hyphens: Hyphens,
+  edges: Edges,
   symbols: Symbols,
 }
 
@@ -22,13 +22,12 @@ pub spec fn has_site(readings: [Pronunciation], site: Site) -> Bool {
 pub spec fn Search.has(self, site: Site) -> Bool { has_site(@readings, site) }
 
 pub spec fn Search.is_allowed(self, site: Site) -> Bool {
-  @has(site)
-    and can_replace(site.place.start, site.place.end, @readings[site.reading].size, @hyphens)
+  @has(site) and can_replace(site.place.start, site.place.end, @readings[site.reading].size, @edges)
 }
 
 pub spec fn Search.cost(self, site: Site) -> Int {
   if not @has(site) { return 0 }
-  cost_of(@readings[site.reading], site.place.start, site.place.end, @fragment, @hyphens, @symbols)
+  cost_of(@readings[site.reading], site.place.start, site.place.end, @fragment, @edges, @symbols)
 }
 
 pub spec fn Search.is_best(self, site: Site) -> Bool {
@@ -75,9 +74,9 @@ pub spec fn reaches_into_kept(readings: [Pronunciation], site: Site, other: Site
 // stands for nothing. A final mark always needs a syllable.
 pub spec fn Search.goes_into(self, site: Site) -> Bool {
   @has(site)
-    and (@hyphens.before or site.place.start == 0)
-    and (@hyphens.after or site.place.end == @readings[site.reading].size)
-    and (@hyphens.mark is none or site.place.end < @readings[site.reading].size)
+    and (@edges.hyphen_before or site.place.start == 0)
+    and (@edges.hyphen_after or site.place.end == @readings[site.reading].size)
+    and (@edges.final_mark is none or site.place.end < @readings[site.reading].size)
     and (any best: Site {
       @is_best(best) and @same_stretch(site, best) and @cost(site) == @cost(best)
     })
@@ -149,7 +148,7 @@ pub spec fn Search.is_part_of_syllable(self) -> Bool {
 
 // With no hyphen in front, it would cost less in one of these readings than it now does anywhere.
 pub spec fn Search.is_cheaper_at_start(self, among: [Size]) -> Bool {
-  at_start = Search { ..self, hyphens: Hyphens { ..@hyphens, before: false } }
+  at_start = Search { ..self, edges: Edges { ..@edges, hyphen_before: false } }
   any start: Site {
     among.has(start.reading) and at_start.is_allowed(start) and every site: Site {
       if @is_allowed(site) { at_start.cost(start) < @cost(site) }

@@ -1,6 +1,6 @@
 // Checks where fragments go against a plain model, on words whose sounds are single letters.
 import ./expansion { FullForm, expand }
-import ./form { Hyphens }
+import ./form { Edges }
 import ./reference { Alphabet }
 
 const alphabet = Alphabet {
@@ -57,10 +57,10 @@ fn first_replaced(word: [Text], cheapest: Place, fragment: [Text]) -> Size {
   if is_dropped { earlier } else { cheapest.start }
 }
 
-fn check_expansion(word: [Text], fragment: [Text], hyphens: Hyphens) {
+fn check_expansion(word: [Text], fragment: [Text], edges: Edges) {
   full = FullForm.read(written(word), letters)
-  before = if hyphens.before { "-" } else { "" }
-  after = if hyphens.after { "-" } else { "" }
+  before = if edges.hyphen_before { "-" } else { "" }
+  after = if edges.hyphen_after { "-" } else { "" }
   text = "{before}{written(fragment)}{after}"
   splits = alphabet.cheapest(written(word), text) catch refusal {
     if refusal is :no_room {
@@ -97,7 +97,7 @@ fn check_shortenings(word: [Text], start: Size, end: Size, is_stressed: Bool) {
       var fragment = syllabified(sounds[..from] + sounds[to..])
       if fragment.is_empty() { continue }
       if is_stressed { fragment[0].insert(0, "ˌ") }
-      check_expansion(word, fragment, Hyphens { before: true, after: end < word.size })
+      check_expansion(word, fragment, Edges { hyphen_before: true, hyphen_after: end < word.size })
     }
   }
 }
@@ -122,5 +122,8 @@ test "it does so for every pair of syllables, at the end of a word or inside it"
 test "it does so for any other fragment" (word: Word, fragment: Word, count: u8) {
   syllables = fragment.first_items(1 + Int(count) % 2).map(part => part.text())
   (before, after) = each((true, false), (true, true), (false, true))
-  check_expansion(word.map(part => part.text()), syllables, Hyphens { before, after })
+  check_expansion(word.map(part => part.text()), syllables, Edges {
+    hyphen_before: before,
+    hyphen_after: after,
+  })
 }

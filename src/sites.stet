@@ -1,6 +1,6 @@
 // Places a fragment in a full form that may have optional parts, and so several readings.
 import ./flag { Flag }
-import ./form { Hyphens }
+import ./form { Edges }
 import ./placement { Place, beats, best_fit }
 import ./pronunciation { Pronunciation, Syllable, spell }
 import ./search { Search, fixed_letters, has_site, reaches_into_kept }
@@ -18,11 +18,11 @@ data Stretch { letters_before: Int, letters_after: Int }
 pub fn find(
   readings: [Pronunciation],
   fragment: [Syllable],
-  hyphens: Hyphens,
+  edges: Edges,
   symbols: Symbols,
 ) -> List<Site> {
   // A tie is flagged, and so is a fragment with no place. Nothing else is.
-  spec search = Search { readings, fragment, hyphens, symbols }
+  spec search = Search { readings, fragment, edges, symbols }
   claim if succeeds { not search.has_tie() }
   claim if fails flag { search.deserves(flag) }
 
@@ -38,8 +38,8 @@ pub fn find(
   // Each place is the cheapest in its reading, and starts earlier just where "Dropped syllables" in
   // README.md says.
   claim if succeeds {
-    result.size == cheapest_sites(readings, fragment, hyphens, symbols).size
-      and every at, site in cheapest_sites(readings, fragment, hyphens, symbols) {
+    result.size == cheapest_sites(readings, fragment, edges, symbols).size
+      and every at, site in cheapest_sites(readings, fragment, edges, symbols) {
         result[at].reading == site.reading
           and result[at].place.start == search.first_replaced(site)
           and result[at].place.end == site.place.end
@@ -51,16 +51,16 @@ pub fn find(
   }
 
   // The hyphen in front always stands for something, in at least one reading.
-  claim if succeeds and hyphens.before {
+  claim if succeeds and edges.hyphen_before {
     any site in result { site.place.start > 0 }
   }
 
   // A final mark has a syllable to go to in every reading.
-  claim if succeeds and hyphens.mark is not none {
+  claim if succeeds and edges.final_mark is not none {
     every site in result { site.place.end < readings[site.reading].size }
   }
 
-  cheapest = cheapest_sites(readings, fragment, hyphens, symbols)
+  cheapest = cheapest_sites(readings, fragment, edges, symbols)
 
   // The hyphen in front may stand for nothing only if it stands for optional syllables in another
   // reading, as in (ri-)ˈnü-wəl, -ˈnül.
@@ -107,15 +107,15 @@ fn Site.lengthened(self) -> Site {
 pub fn is_part_of_syllable(
   readings: [Pronunciation],
   fragment: [Syllable],
-  hyphens: Hyphens,
+  edges: Edges,
   symbols: Symbols,
 ) -> Bool {
-  spec search = Search { readings, fragment, hyphens, symbols }
+  spec search = Search { readings, fragment, edges, symbols }
   claim if succeeds { result == search.is_part_of_syllable() }
-  claim if find(readings, fragment, hyphens, symbols) returns _ { succeeds }
+  claim if find(readings, fragment, edges, symbols) returns _ { succeeds }
 
   if fragment.any(syllable => syllable.has_vowel()) { return false }
-  cheapest = cheapest_sites(readings, fragment, hyphens, symbols)
+  cheapest = cheapest_sites(readings, fragment, edges, symbols)
   cheapest.any(site => not site.place.is_covered_by_consonants(readings[site.reading], fragment))
 }
 
@@ -124,17 +124,17 @@ pub fn has_stray_hyphen(
   readings: [Pronunciation],
   without_first_vowel: [Size],
   fragment: [Syllable],
-  hyphens: Hyphens,
+  edges: Edges,
   symbols: Symbols,
 ) -> Bool {
-  spec search = Search { readings, fragment, hyphens, symbols }
+  spec search = Search { readings, fragment, edges, symbols }
   claim if succeeds { result == search.is_cheaper_at_start(without_first_vowel) }
-  claim if find(readings, fragment, hyphens, symbols) returns _ { succeeds }
+  claim if find(readings, fragment, edges, symbols) returns _ { succeeds }
 
-  if not hyphens.before or without_first_vowel.is_empty() { return false }
-  (_, cost) = best_sites(readings, fragment, hyphens, symbols)
-  at_start = Hyphens { ..hyphens, before: false }
-  spec bare = Search { ..search, hyphens: at_start }
+  if not edges.hyphen_before or without_first_vowel.is_empty() { return false }
+  (_, cost) = best_sites(readings, fragment, edges, symbols)
+  at_start = Edges { ..edges, hyphen_before: false }
+  spec bare = Search { ..search, edges: at_start }
   for reading in without_first_vowel {
     fit = best_fit(readings[reading], fragment, at_start, symbols) else continue
     spec start = Site { reading, place: fit.best.first() }
@@ -150,10 +150,10 @@ pub fn has_stray_hyphen(
 fn cheapest_sites(
   readings: [Pronunciation],
   fragment: [Syllable],
-  hyphens: Hyphens,
+  edges: Edges,
   symbols: Symbols,
 ) -> List<Site> {
-  spec search = Search { readings, fragment, hyphens, symbols }
+  spec search = Search { readings, fragment, edges, symbols }
   claim if succeeds {
     every site: Site { result.has(site) == search.goes_into(site) }
   }
@@ -172,7 +172,7 @@ fn cheapest_sites(
 
   claim if fails flag { search.deserves(flag) }
 
-  (winners, cost) = best_sites(readings, fragment, hyphens, symbols)
+  (winners, cost) = best_sites(readings, fragment, edges, symbols)
   chosen = winners[0].stretch(readings)
   prove search.goes_into(winners[0])
   prove every site: Site {
@@ -189,16 +189,16 @@ fn cheapest_sites(
     for start in 0..full.size {
       invariant search.lists(sites, reading, start, 0)
 
-      if start > 0 and not hyphens.before { continue }
-      first_end = if hyphens.after { start + 1 } else { full.size }
+      if start > 0 and not edges.hyphen_before { continue }
+      first_end = if edges.hyphen_after { start + 1 } else { full.size }
       for end in first_end..full.size + 1 {
         invariant search.lists(sites, reading, start, end)
 
         site = Site { reading, place: Place { start, end } }
         if site.stretch(readings) != chosen { continue }
-        if end == full.size and hyphens.mark is not none { continue }
-        if site.place.cost(full, fragment, hyphens, symbols) != cost { continue }
-        if site.takes_from_hyphen(winners, readings, hyphens) { continue }
+        if end == full.size and edges.final_mark is not none { continue }
+        if site.place.cost(full, fragment, edges, symbols) != cost { continue }
+        if site.takes_from_hyphen(winners, readings, edges) { continue }
         prove search.goes_into(site)
         if sites.last() is some(rival) and rival.reading == reading {
           prove search.is_tie(rival, site)
@@ -256,19 +256,14 @@ fn Site.last_at(self, readings: [Pronunciation]) -> Size {
 
 // Whether the site leaves a hyphen nothing, in a reading that has something for it to stand for.
 // That's so of [pə]kə.li in (pə.)(kə.)li, -sə-, since the hyphen stands for pə in pə[kə]li.
-fn Site.takes_from_hyphen(
-  self,
-  winners: [Site],
-  readings: [Pronunciation],
-  hyphens: Hyphens,
-) -> Bool {
+fn Site.takes_from_hyphen(self, winners: [Site], readings: [Pronunciation], edges: Edges) -> Bool {
   full = readings[@reading]
-  takes_before = hyphens.before
+  takes_before = edges.hyphen_before
     and @place.start == 0
     and winners.any(
       winner => full[0].first_at <= readings[winner.reading][winner.place.start - 1].last_at
     )
-  takes_after = hyphens.after
+  takes_after = edges.hyphen_after
     and @place.end == full.size
     and winners.any(
       winner => full[full.size - 1].last_at >= readings[winner.reading][winner.place.end].first_at
@@ -280,10 +275,10 @@ fn Site.takes_from_hyphen(
 fn best_sites(
   readings: [Pronunciation],
   fragment: [Syllable],
-  hyphens: Hyphens,
+  edges: Edges,
   symbols: Symbols,
 ) -> (List<Site>, Int) {
-  spec search = Search { readings, fragment, hyphens, symbols }
+  spec search = Search { readings, fragment, edges, symbols }
   claim if succeeds {
     result.0.size > 0
       and (every site in result.0 { search.is_best(site) and search.cost(site) == result.1 })
@@ -302,7 +297,7 @@ fn best_sites(
 
   claim if fails flag { search.deserves(flag) }
 
-  fits = readings.map(full => best_fit(full, fragment, hyphens, symbols))
+  fits = readings.map(full => best_fit(full, fragment, edges, symbols))
   least = fits.filter_map(fit => fit?.cost).min() else fail Flag.no_room
   prove every site: Site {
     if search.is_allowed(site) {

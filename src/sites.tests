@@ -4,8 +4,8 @@ import ./form { Form }
 fn pictures(full: Str, fragment: Str) -> List<Text> {
   symbols = ipa()
   readings = pronunciation.of_form(Form.read(full, symbols.marks), symbols)
-  hyphens = Form.read(fragment, symbols.marks).hyphens
-  sites = find(readings, syllables_of(fragment, symbols), hyphens, symbols)
+  edges = Form.read(fragment, symbols.marks).edges
+  sites = find(readings, syllables_of(fragment, symbols), edges, symbols)
   sites.map(site => site.picture(readings, symbols))
 }
 
