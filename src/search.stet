@@ -4,7 +4,7 @@ import ./flag { Flag }
 import ./form { Edges }
 import ./placement { can_replace, cost_of, needs_no_vowel }
 import ./pronunciation { Pronunciation, Syllable }
-import ./shortening { would_double }
+import ./dropped_syllable { would_double }
 import ./sites { Site }
 import ./symbols { Symbols }
 

@@ -4,7 +4,7 @@ import ./form { Edges }
 import ./placement { Place, beats, best_fit }
 import ./pronunciation { Pronunciation, Syllable, spell }
 import ./search { Search, fixed_letters, has_site, reaches_into_kept }
-import ./shortening { drops_syllable, would_double }
+import ./dropped_syllable { drops_syllable, would_double }
 import ./symbols { Symbols }
 
 // A place in one of the full form's readings.
