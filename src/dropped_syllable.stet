@@ -6,7 +6,7 @@ import ./symbols { Sound, Symbols }
 
 // The fragment was shortened from `place` together with the syllable before it, so putting it in
 // `place` alone would double that syllable.
-pub spec fn would_double(
+pub spec fn drops_syllable_spec(
   full: [Syllable],
   place: Place,
   fragment: [Syllable],
@@ -16,14 +16,14 @@ pub spec fn would_double(
   shortened = sounds_of(fragment)
   first = shortened.first() else return false
   first_replaced = sounds_of(full[place.start..place.end]).first() else return false
-  lacks_middle_of(shortened, sounds_of(full[place.start - 1..place.end]))
+  lacks_middle_spec(shortened, sounds_of(full[place.start - 1..place.end]))
     and fragment.first()?.stress == full[place.start - 1].stress
     and first != first_replaced
     and not symbols.are_similar(first, first_replaced)
 }
 
 // `part` is `whole` with one unbroken stretch left out, and its first and last sounds kept.
-spec fn lacks_middle_of(part: [Sound], whole: [Sound]) -> Bool {
+spec fn lacks_middle_spec(part: [Sound], whole: [Sound]) -> Bool {
   part.size < whole.size and any gap in 1..part.size {
     part[..gap] == whole[..gap] and part[gap..] == whole[gap + whole.size - part.size..]
   }
@@ -41,12 +41,12 @@ pub fn drops_syllable(
   symbols: Symbols,
 ) -> Bool {
   require place.start < place.end <= full.size
-  claim result == would_double(full, place, fragment, symbols)
+  claim result == drops_syllable_spec(full, place, fragment, symbols)
 
   if place.start == 0 or fragment.first()?.stress != full[place.start - 1].stress { return false }
   shortened = fragment.flat_map(syllable => syllable.sounds)
   whole = full[place.start - 1..place.end].flat_map(syllable => syllable.sounds)
-  if not is_abridged(shortened, whole) { return false }
+  if not lacks_middle(shortened, whole) { return false }
 
   // A place that starts like the fragment is the one that was meant, as in ˈkan-də-ˌdāt, -dət.
   replaced = full[place.start..place.end].flat_map(syllable => syllable.sounds)
@@ -56,8 +56,8 @@ pub fn drops_syllable(
 }
 
 // The two ends can overlap where a sound repeats, and then the gap could be in several places.
-fn is_abridged(part: [Sound], whole: [Sound]) -> Bool {
-  claim result == lacks_middle_of(part, whole)
+fn lacks_middle(part: [Sound], whole: [Sound]) -> Bool {
+  claim result == lacks_middle_spec(part, whole)
 
   head = part.common_prefix(whole).size
   tail = part.common_suffix(whole).size

@@ -115,7 +115,7 @@ fn expand_run(full: FullForm, form: Form, symbols: Symbols) -> List<Text> {
       fails :repeats_full_form
     } else if search.is_part_of_syllable() {
       fails :part_of_syllable
-    } else if search.is_cheaper_at_start(full.without_first_vowel) {
+    } else if search.has_stray_hyphen(full.without_first_vowel) {
       fails :stray_hyphen
     } else {
       succeeds

@@ -52,7 +52,7 @@ pub fn Place.cost(
 }
 
 // The place has a syllabic consonant, and no more consonants than the fragment has sounds.
-pub spec fn needs_no_vowel(full: [Syllable], place: Place, fragment: [Syllable]) -> Bool {
+pub spec fn needs_no_vowel_spec(full: [Syllable], place: Place, fragment: [Syllable]) -> Bool {
   opaque
   if not (place.start <= place.end <= full.size) { return false }
   sounds = full[place.start..place.end].flat_map(syllable => syllable.sounds)
@@ -62,8 +62,8 @@ pub spec fn needs_no_vowel(full: [Syllable], place: Place, fragment: [Syllable])
 }
 
 // Whether a fragment that has no vowel can stand for all of the place, as n can for ən.
-pub fn Place.is_covered_by_consonants(self, full: [Syllable], fragment: [Syllable]) -> Bool {
-  claim result == needs_no_vowel(full, self, fragment)
+pub fn Place.needs_no_vowel(self, full: [Syllable], fragment: [Syllable]) -> Bool {
+  claim result == needs_no_vowel_spec(full, self, fragment)
 
   sounds = full[@start..@end].flat_map(syllable => syllable.sounds)
   consonants = sounds.count(sound => sound.role is not :vowel)

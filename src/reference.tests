@@ -291,7 +291,7 @@ fn Alphabet.is_part_of_syllable(self, full: Str, fragment: Str) -> Bool {
 }
 
 // In a reading without the word's first vowel, the fragment would be cheaper at the very start.
-fn Alphabet.is_cheaper_at_start(self, full: Str, fragment: Str) -> Bool {
+fn Alphabet.has_stray_hyphen(self, full: Str, fragment: Str) -> Bool {
   readings = @readings(full)
   vowels = letters_by_sound(readings[0], @vowels)
   first_vowel = vowels.first() else return false
@@ -418,7 +418,7 @@ pub fn Alphabet.expand(self, full: Str, form: Str) -> List<Text> {
 
   if is_fragment(form) and pattern_marks(form) is none {
     if @is_part_of_syllable(full, form) { fail Refusal.part_of_syllable }
-    if @is_cheaper_at_start(full, form) { fail Refusal.stray_hyphen }
+    if @has_stray_hyphen(full, form) { fail Refusal.stray_hyphen }
   }
 
   Set.of(spellings).keys().sorted().sorted_by(spelling => -spelling.char_count())

@@ -2,9 +2,9 @@
 // sites.stet has the code.
 import ./flag { Flag }
 import ./form { Edges }
-import ./placement { can_replace, cost_of, needs_no_vowel }
+import ./placement { can_replace, cost_of, needs_no_vowel_spec }
 import ./pronunciation { Pronunciation, Syllable }
-import ./dropped_syllable { would_double }
+import ./dropped_syllable { drops_syllable_spec }
 import ./sites { Site }
 import ./symbols { Symbols }
 
@@ -123,7 +123,7 @@ pub spec fn Search.first_replaced(self, site: Site) -> Int {
 }
 
 pub spec fn Search.drops_syllable(self, site: Site) -> Bool {
-  @has(site) and would_double(@readings[site.reading], site.place, @fragment, @symbols)
+  @has(site) and drops_syllable_spec(@readings[site.reading], site.place, @fragment, @symbols)
 }
 
 // The fragment drops a syllable here, and its hyphen still stands for some, all of them optional.
@@ -142,12 +142,12 @@ pub spec fn Search.is_part_of_syllable(self) -> Bool {
     every sound in syllable.sounds { sound.role is not :vowel }
   })
     and any site: Site {
-      @goes_into(site) and not needs_no_vowel(@readings[site.reading], site.place, @fragment)
+      @goes_into(site) and not needs_no_vowel_spec(@readings[site.reading], site.place, @fragment)
     }
 }
 
 // With no hyphen in front, it would cost less in one of these readings than it now does anywhere.
-pub spec fn Search.is_cheaper_at_start(self, among: [Size]) -> Bool {
+pub spec fn Search.has_stray_hyphen(self, among: [Size]) -> Bool {
   at_start = Search { ..self, edges: Edges { ..@edges, hyphen_before: false } }
   any start: Site {
     among.has(start.reading) and at_start.is_allowed(start) and every site: Site {

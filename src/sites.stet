@@ -4,7 +4,7 @@ import ./form { Edges }
 import ./placement { Place, beats, best_fit }
 import ./pronunciation { Pronunciation, Syllable, spell }
 import ./search { Search, fixed_letters, has_site, reaches_into_kept }
-import ./dropped_syllable { drops_syllable, would_double }
+import ./dropped_syllable { drops_syllable, drops_syllable_spec }
 import ./symbols { Symbols }
 
 // A place in one of the full form's readings.
@@ -31,7 +31,7 @@ pub fn find(
   claim if succeeds {
     every site in result {
       site.place.start <= 1
-        or not would_double(readings[site.reading], site.place, fragment, symbols)
+        or not drops_syllable_spec(readings[site.reading], site.place, fragment, symbols)
     }
   }
 
@@ -116,7 +116,7 @@ pub fn is_part_of_syllable(
 
   if fragment.any(syllable => syllable.has_vowel()) { return false }
   cheapest = cheapest_sites(readings, fragment, edges, symbols)
-  cheapest.any(site => not site.place.is_covered_by_consonants(readings[site.reading], fragment))
+  cheapest.any(site => not site.place.needs_no_vowel(readings[site.reading], fragment))
 }
 
 // Whether the fragment is the start of a reading with no first vowel, as -ˈplēz is in p(ə-)ˈlēs.
@@ -128,7 +128,7 @@ pub fn has_stray_hyphen(
   symbols: Symbols,
 ) -> Bool {
   spec search = Search { readings, fragment, edges, symbols }
-  claim if succeeds { result == search.is_cheaper_at_start(without_first_vowel) }
+  claim if succeeds { result == search.has_stray_hyphen(without_first_vowel) }
   claim if find(readings, fragment, edges, symbols) returns _ { succeeds }
 
   if not edges.hyphen_before or without_first_vowel.is_empty() { return false }
