@@ -22,7 +22,7 @@ pub spec fn drops_syllable_spec(
     and not symbols.are_similar(first, first_replaced)
 }
 
-// `part` is `whole` with one unbroken stretch left out, and its first and last sounds kept.
+// `part` is `whole` with some consecutive sounds left out, and its first and last sounds kept.
 spec fn lacks_middle_spec(part: [Sound], whole: [Sound]) -> Bool {
   part.size < whole.size and any gap in 1..part.size {
     part[..gap] == whole[..gap] and part[gap..] == whole[gap + whole.size - part.size..]

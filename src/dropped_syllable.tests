@@ -35,7 +35,7 @@ fn written(syllables: [Text]) -> Text { syllables.join(".").replace(".ˌ", "ˌ")
 
 fn plain(syllables: [Text]) -> Text { syllables.join("").replace("ˌ", "") }
 
-// Returns every way to leave one stretch out of the middle.
+// Returns every way to leave some consecutive sounds out of the middle.
 fn shortenings(sounds: Str) -> List<Text> {
   var all = List<Text>()
   for start in 1..sounds.size {
@@ -89,7 +89,7 @@ fn syllabified(sounds: Str) -> List<Text> {
   syllables
 }
 
-// Leaves each stretch out of `word[start..end]`, even one that's empty or at an end.
+// Leaves each range of sounds out of `word[start..end]`, even one that's empty or at an end.
 fn check_shortenings(word: [Text], start: Size, end: Size, is_stressed: Bool) {
   sounds = plain(word[start..end])
   for from in 0..=sounds.size {

@@ -1,4 +1,5 @@
-// variants expand|clip --symbols TABLE [FILE]
+// variants expand --symbols TABLE [FILE]
+// variants clip --symbols TABLE [--show-stress] [--lead N] [FILE]
 import cli
 import io
 import tasks

@@ -48,7 +48,7 @@ pub spec fn Search.letters_after(self, site: Site) -> Int {
   if @has(site) { fixed_letters(@readings[site.reading][site.place.end..]) } else { 0 }
 }
 
-pub spec fn Search.same_stretch(self, first: Site, second: Site) -> Bool {
+pub spec fn Search.same_margins(self, first: Site, second: Site) -> Bool {
   @letters_before(first) == @letters_before(second)
     and @letters_after(first) == @letters_after(second)
 }
@@ -56,7 +56,7 @@ pub spec fn Search.same_stretch(self, first: Site, second: Site) -> Bool {
 // They're two places in one reading, or in different parts of the printed form.
 pub spec fn Search.are_rivals(self, first: Site, second: Site) -> Bool {
   (first != second and first.reading == second.reading)
-    or not @same_stretch(first, second)
+    or not @same_margins(first, second)
     or reaches_into_kept(@readings, first, second)
 }
 
@@ -78,7 +78,7 @@ pub spec fn Search.goes_into(self, site: Site) -> Bool {
     and (@edges.hyphen_after or site.place.end == @readings[site.reading].size)
     and (@edges.final_mark is none or site.place.end < @readings[site.reading].size)
     and (any best: Site {
-      @is_best(best) and @same_stretch(site, best) and @cost(site) == @cost(best)
+      @is_best(best) and @same_margins(site, best) and @cost(site) == @cost(best)
     })
     and every best: Site {
       if @is_best(best) { @spares_hyphens(site, best) }

@@ -10,8 +10,9 @@ import ./symbols { Symbols }
 // A place in one of the full form's readings.
 pub data Site { reading: Size, place: Place }
 
-// A place in the printed form, as the number of fixed letters on each side of it.
-data Stretch { letters_before: Int, letters_after: Int }
+// How many fixed letters are on each side of a site. Sites with the same margins are in the same
+// part of the printed form.
+data Margins { letters_before: Int, letters_after: Int }
 
 // Returns what the fragment replaces in each reading that it goes into. That's its cheapest place,
 // along with the syllable before it if the fragment was shortened from both.
@@ -67,7 +68,7 @@ pub fn find(
   hyphen_is_optional = cheapest.any(
     site => site.place.start > 1
       and site.drops_syllable(readings, fragment, symbols)
-      and site.lengthened().stretch(readings).letters_before == 0
+      and site.lengthened().margins(readings).letters_before == 0
   )
 
   prove every site in cheapest {
@@ -145,7 +146,7 @@ pub fn has_stray_hyphen(
   false
 }
 
-// Finds the one stretch of the printed form that the fragment fits best, and returns its place in
+// Finds the one part of the printed form that the fragment fits best, and returns its place in
 // each reading where it fits that well.
 fn cheapest_sites(
   readings: [Pronunciation],
@@ -173,11 +174,11 @@ fn cheapest_sites(
   claim if fails flag { search.deserves(flag) }
 
   (winners, cost) = best_sites(readings, fragment, edges, symbols)
-  chosen = winners[0].stretch(readings)
+  chosen = winners[0].margins(readings)
   prove search.goes_into(winners[0])
   prove every site: Site {
     if search.goes_into(site) {
-      search.same_stretch(site, winners[0]) and search.cost(site) == cost
+      search.same_margins(site, winners[0]) and search.cost(site) == cost
     }
   }
 
@@ -195,7 +196,7 @@ fn cheapest_sites(
         invariant search.lists(sites, reading, start, end)
 
         site = Site { reading, place: Place { start, end } }
-        if site.stretch(readings) != chosen { continue }
+        if site.margins(readings) != chosen { continue }
         if end == full.size and edges.final_mark is not none { continue }
         if site.place.cost(full, fragment, edges, symbols) != cost { continue }
         if site.takes_from_hyphen(winners, readings, edges) { continue }
@@ -217,7 +218,7 @@ fn cheapest_sites(
   sites
 }
 
-// Sites in one stretch can still differ in its optional parts, as ˈmɪl.ɪ[jən] and ˈmɪl[ɪ.ən] do in
+// Sites with equal margins can still differ in optional parts, as ˈmɪl.ɪ[jən] and ˈmɪl[ɪ.ən] do in
 // ˈmɪl.(ɪ.)(j)ən. Returns one that keeps a letter, and one that reaches as far as that letter.
 fn find_overlap(sites: [Site], readings: [Pronunciation]) -> (Site, Site)? {
   proved require every site in sites { has_site(readings, site) }
@@ -290,7 +291,7 @@ fn best_sites(
   claim if succeeds {
     every first in result.0 {
       every second in result.0 {
-        search.same_stretch(first, second) and (first == second or first.reading != second.reading)
+        search.same_margins(first, second) and (first == second or first.reading != second.reading)
       }
     }
   }
@@ -345,8 +346,8 @@ fn best_sites(
     }
   }
 
-  stretch = winners[0].stretch(readings)
-  if winners.first_where(site => site.stretch(readings) != stretch) is some(rival) {
+  margins = winners[0].margins(readings)
+  if winners.first_where(site => site.margins(readings) != margins) is some(rival) {
     prove search.is_best(winners[0]) and search.is_best(rival) and search.is_tie(winners[0], rival)
     fail ambiguity(winners[0], rival, readings, symbols)
   }
@@ -354,9 +355,9 @@ fn best_sites(
   (winners, least)
 }
 
-fn Site.stretch(self, readings: [Pronunciation]) -> Stretch {
+fn Site.margins(self, readings: [Pronunciation]) -> Margins {
   full = readings[@reading]
-  Stretch {
+  Margins {
     letters_before: full[..@place.start].sum(syllable => syllable.fixed_letters),
     letters_after: full[@place.end..].sum(syllable => syllable.fixed_letters),
   }
