@@ -1,11 +1,11 @@
 // Turns a printed form into the complete pronunciations that it stands for.
 import ./flag { Flag }
-import ./form { FinalMark, Form }
+import ./form { Edges, FinalMark, Form }
 import ./kind { Kind, read_first_form }
 import ./pattern { Pattern }
 import ./pronunciation { Pronunciation, Stress, max_readings, spell }
-import ./search { Search, has_site }
-import ./sites { Site }
+import ./search { has_site }
+import ./sites { Query, Site }
 import ./splice { Filling }
 import ./symbols { Symbols }
 import ./vowels
@@ -89,24 +89,27 @@ fn expand_run(full: FullForm, form: Form, symbols: Symbols) -> List<Text> {
   // What's listed is what its places give when they're filled.
   claim if succeeds {
     fragments = pronunciation.of_form(form, symbols)
-    found = sites.find(full.readings, fragments[0], form.edges, symbols)
+    places = full.query(fragments, form.edges, symbols).find().replaced
     result
-      == spell_all(fill(full.readings, found, fillings(fragments, form.edges.final_mark)), symbols)
+      == spell_all(fill(full.readings, places, fillings(fragments, form.edges.final_mark)), symbols)
   }
 
   // A fragment that can't be placed is flagged for that reason.
   claim if pronunciation.of_form(form, symbols) returns fragments
-      and sites.find(full.readings, fragments[0], form.edges, symbols) fails reason {
+      and full.query(fragments, form.edges, symbols).find() fails reason {
     fails flag and flag == reason
   }
 
   // One whose places can be filled is only refused for too many pronunciations, an empty one, no
   // new one, or else for being only part of a syllable, or for a stray hyphen.
   claim if pronunciation.of_form(form, symbols) returns fragments
-      and sites.find(full.readings, fragments[0], form.edges, symbols) returns found
-      and fill(full.readings, found, fillings(fragments, form.edges.final_mark)) returns filled {
-    search = Search { readings: full.readings, fragment: fragments[0], edges: form.edges, symbols }
-
+      and full.query(fragments, form.edges, symbols).find() returns places
+      and fill(
+        full.readings,
+        places.replaced,
+        fillings(fragments, form.edges.final_mark),
+      ) returns filled {
+    search = full.query(fragments, form.edges, symbols).search()
     if filled.size > 65_536 or any syllables in filled { syllables.is_empty() } {
       fails
     } else if every spelling in spell_all(filled, symbols) {
@@ -123,29 +126,27 @@ fn expand_run(full: FullForm, form: Form, symbols: Symbols) -> List<Text> {
   }
 
   readings = pronunciation.of_form(form, symbols)
-
-  // A fragment is placed as it's printed, with its optional parts in, so they all share one place.
-  places = sites.find(full.readings, readings[0], form.edges, symbols)
+  query = full.query(readings, form.edges, symbols)
+  found = query.find()
   ways = fillings(readings, form.edges.final_mark)
-  if places.size * ways.size > max_readings { fail Flag.too_many_readings }
-  expanded = fill(full.readings, places, ways)
+  if found.replaced.size * ways.size > max_readings { fail Flag.too_many_readings }
+  expanded = fill(full.readings, found.replaced, ways)
   if expanded.any(syllables => syllables.is_empty()) { fail Flag.no_sounds }
   spellings = full.spell_variant(expanded, symbols)
-  if sites.is_part_of_syllable(full.readings, readings[0], form.edges, symbols) {
-    fail Flag.part_of_syllable
-  }
 
-  if sites.has_stray_hyphen(
-    full.readings,
-    full.without_first_vowel,
-    readings[0],
-    form.edges,
-    symbols,
-  ) {
-    fail Flag.stray_hyphen
-  }
-
+  // A form gets one flag. Those above are sure faults, while these two only suspect that the word
+  // isn't the one that was meant, so they come last.
+  if query.is_part_of_syllable(found.cheapest) { fail Flag.part_of_syllable }
+  if query.has_stray_hyphen(found.cost, full.without_first_vowel) { fail Flag.stray_hyphen }
   spellings
+}
+
+// A run is placed as it's printed, with its optional parts in, so its readings share one place.
+fn FullForm.query(self, run: [Pronunciation], edges: Edges, symbols: Symbols) -> Query {
+  claim result.readings == @readings and result.fragment == run[0] and result.edges == edges
+  claim identical(result.symbols, symbols)
+
+  Query { readings: @readings, fragment: run[0], edges, symbols }
 }
 
 // Whether `text` is a fragment that prints every stress that it changes, in every reading.
@@ -158,9 +159,9 @@ pub fn shows_stress(full: FullForm, text: Str, symbols: Symbols) -> Bool {
   claim if kind returns :pattern(_) { succeeds and result }
   claim if kind returns :run(printed)
       and pronunciation.of_form(printed, symbols) returns fragments
-      and sites.find(full.readings, fragments[0], printed.edges, symbols) returns found
+      and full.query(fragments, printed.edges, symbols).find() returns found
       and succeeds {
-    result == every site in found {
+    result == every site in found.replaced {
       every filling in fillings(fragments, printed.edges.final_mark) {
         filling.keeps_unprinted(full.readings[site.reading], site.place) returns true
       }
@@ -175,7 +176,7 @@ pub fn shows_stress(full: FullForm, text: Str, symbols: Symbols) -> Bool {
 
   readings = pronunciation.of_form(form, symbols)
   ways = fillings(readings, form.edges.final_mark)
-  places = sites.find(full.readings, readings[0], form.edges, symbols)
+  places = full.query(readings, form.edges, symbols).find().replaced
   places.all(site => ways.all(way => way.keeps_unprinted(full.readings[site.reading], site.place)))
 }
 

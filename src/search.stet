@@ -36,6 +36,10 @@ pub spec fn Search.is_best(self, site: Site) -> Bool {
   }
 }
 
+pub spec fn Search.is_least_cost(self, cost: Int) -> Bool {
+  any site: Site { @is_best(site) and @cost(site) == cost }
+}
+
 pub spec fn fixed_letters(syllables: [Syllable]) -> Int {
   syllables.sum(syllable => syllable.fixed_letters)
 }

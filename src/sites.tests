@@ -5,8 +5,9 @@ fn pictures(full: Str, fragment: Str) -> List<Text> {
   symbols = ipa()
   readings = pronunciation.of_form(Form.read(full, symbols.marks), symbols)
   edges = Form.read(fragment, symbols.marks).edges
-  sites = find(readings, syllables_of(fragment, symbols), edges, symbols)
-  sites.map(site => site.picture(readings, symbols))
+  syllables = syllables_of(fragment, symbols)
+  found = Query { readings, fragment: syllables, edges, symbols }.find()
+  found.replaced.map(site => site.picture(readings, symbols))
 }
 
 test "an optional part that a hyphen stands for stays optional" {
