@@ -3,9 +3,9 @@ import ./flag { Flag }
 import ./form { Edges, FinalMark, Form }
 import ./kind { Kind, read_first_form }
 import ./pattern { Pattern }
-import ./pronunciation { Pronunciation, Stress, max_readings, spell }
+import ./pronunciation { Pronunciation, Stress, Syllable, max_readings, spell }
 import ./search { has_site }
-import ./sites { Query, Site }
+import ./sites { Found, Query, Site }
 import ./splice { Filling }
 import ./symbols { Symbols }
 import ./vowels
@@ -86,35 +86,23 @@ fn expand_pattern(full: FullForm, pattern: Pattern, symbols: Symbols) -> List<Te
 }
 
 fn expand_run(full: FullForm, form: Form, symbols: Symbols) -> List<Text> {
+  // A run that can't be placed is flagged for that reason.
+  spec placing = full.place(form, symbols)
+  claim if placing fails reason { fails flag and flag == reason }
+
   // What's listed is what its places give when they're filled.
   claim if succeeds {
-    fragments = pronunciation.of_form(form, symbols)
-    places = full.query(fragments, form.edges, symbols).find().replaced
-    result
-      == spell_all(fill(full.readings, places, fillings(fragments, form.edges.final_mark)), symbols)
-  }
-
-  // A fragment that can't be placed is flagged for that reason.
-  claim if pronunciation.of_form(form, symbols) returns fragments
-      and full.query(fragments, form.edges, symbols).find() fails reason {
-    fails flag and flag == reason
+    result == spell_all(fill(full.readings, placing.found.replaced, placing.fillings), symbols)
   }
 
   // One whose places can be filled is only refused for too many pronunciations, an empty one, no
   // new one, or else for being only part of a syllable, or for a stray hyphen.
-  claim if pronunciation.of_form(form, symbols) returns fragments
-      and full.query(fragments, form.edges, symbols).find() returns places
-      and fill(
-        full.readings,
-        places.replaced,
-        fillings(fragments, form.edges.final_mark),
-      ) returns filled {
-    search = full.query(fragments, form.edges, symbols).search()
+  claim if placing returns placed
+      and fill(full.readings, placed.found.replaced, placed.fillings) returns filled {
+    search = full.query(placed.fullest, form.edges, symbols).search()
     if filled.size > 65_536 or any syllables in filled { syllables.is_empty() } {
       fails
-    } else if every spelling in spell_all(filled, symbols) {
-      full.spellings(symbols).has(spelling)
-    } {
+    } else if full.has_all(spell_all(filled, symbols), symbols) {
       fails :repeats_full_form
     } else if search.is_part_of_syllable() {
       fails :part_of_syllable
@@ -125,28 +113,18 @@ fn expand_run(full: FullForm, form: Form, symbols: Symbols) -> List<Text> {
     }
   }
 
-  readings = pronunciation.of_form(form, symbols)
-  query = full.query(readings, form.edges, symbols)
-  found = query.find()
-  ways = fillings(readings, form.edges.final_mark)
-  if found.replaced.size * ways.size > max_readings { fail Flag.too_many_readings }
-  expanded = fill(full.readings, found.replaced, ways)
+  run = full.place(form, symbols)
+  if run.found.replaced.size * run.fillings.size > max_readings { fail Flag.too_many_readings }
+  expanded = fill(full.readings, run.found.replaced, run.fillings)
   if expanded.any(syllables => syllables.is_empty()) { fail Flag.no_sounds }
   spellings = full.spell_variant(expanded, symbols)
 
   // A form gets one flag. Those above are sure faults, while these two only suspect that the word
   // isn't the one that was meant, so they come last.
-  if query.is_part_of_syllable(found.cheapest) { fail Flag.part_of_syllable }
-  if query.has_stray_hyphen(found.cost, full.without_first_vowel) { fail Flag.stray_hyphen }
+  query = full.query(run.fullest, form.edges, symbols)
+  if query.is_part_of_syllable(run.found.cheapest) { fail Flag.part_of_syllable }
+  if query.has_stray_hyphen(run.found.cost, full.without_first_vowel) { fail Flag.stray_hyphen }
   spellings
-}
-
-// A run is placed as it's printed, with its optional parts in, so its readings share one place.
-fn FullForm.query(self, run: [Pronunciation], edges: Edges, symbols: Symbols) -> Query {
-  claim result.readings == @readings and result.fragment == run[0] and result.edges == edges
-  claim identical(result.symbols, symbols)
-
-  Query { readings: @readings, fragment: run[0], edges, symbols }
 }
 
 // Whether `text` is a fragment that prints every stress that it changes, in every reading.
@@ -157,27 +135,53 @@ pub fn shows_stress(full: FullForm, text: Str, symbols: Symbols) -> Bool {
   }
 
   claim if kind returns :pattern(_) { succeeds and result }
-  claim if kind returns :run(printed)
-      and pronunciation.of_form(printed, symbols) returns fragments
-      and full.query(fragments, printed.edges, symbols).find() returns found
-      and succeeds {
-    result == every site in found.replaced {
-      every filling in fillings(fragments, printed.edges.final_mark) {
+  claim if kind returns :run(form) and full.place(form, symbols) returns run and succeeds {
+    result == every site in run.found.replaced {
+      every filling in run.fillings {
         filling.keeps_unprinted(full.readings[site.reading], site.place) returns true
       }
     }
   }
 
-  form = match Kind.of_alternative(text, symbols.marks) {
-    :complete(_) => return false
-    :run(run) => run
-    :pattern(_) => return true
+  match Kind.of_alternative(text, symbols.marks) {
+    :complete(_) => false
+    :run(form) => full.place(form, symbols).keeps_unprinted(full.readings)
+    :pattern(_) => true
+  }
+}
+
+// A run, with its places in the full form and all that goes into each.
+data PlacedRun { fullest: Pronunciation, found: Found, fillings: List<Filling> }
+
+// A run is placed as it's printed, with its optional parts in, so its readings share one place.
+fn FullForm.place(self, run: Form, symbols: Symbols) -> PlacedRun {
+  claim if pronunciation.of_form(run, symbols) fails reason { fails flag and flag == reason }
+  claim if pronunciation.of_form(run, symbols) returns all {
+    (if @query(all[0], run.edges, symbols).find() fails reason { fails flag and flag == reason })
+      and if @query(all[0], run.edges, symbols).find() returns places {
+        succeeds
+          and result.fullest == all[0]
+          and result.found == places
+          and result.fillings == fillings(all, run.edges.final_mark)
+      }
   }
 
-  readings = pronunciation.of_form(form, symbols)
-  ways = fillings(readings, form.edges.final_mark)
-  places = full.query(readings, form.edges, symbols).find().replaced
-  places.all(site => ways.all(way => way.keeps_unprinted(full.readings[site.reading], site.place)))
+  var readings = pronunciation.of_form(run, symbols)
+  found = @query(readings[0], run.edges, symbols).find()
+  ways = fillings(readings, run.edges.final_mark)
+  PlacedRun { fullest: readings.swap_remove(0), found, fillings: ways }
+}
+
+fn FullForm.query(self, fragment: [Syllable], edges: Edges, symbols: Symbols) -> Query {
+  claim result.readings == @readings and result.fragment == fragment and result.edges == edges
+
+  Query { readings: @readings, fragment, edges, symbols }
+}
+
+fn PlacedRun.keeps_unprinted(self, full: [Pronunciation]) -> Bool {
+  @found.replaced.all(
+    site => @fillings.all(filling => filling.keeps_unprinted(full[site.reading], site.place))
+  )
 }
 
 // Spells what a fragment gave, which has to include something new.
