@@ -1,13 +1,12 @@
 // An entry is one line: an optional headword and a tab, and then forms with commas between them.
 import unicode
 import ./clipping
+import ./draft { Draft, Flagged, queried }
 import ./expansion { FullForm }
 import ./flag { Flag }
 import ./kind { is_meant_as_fragment }
-import ./leading { Alternative, gives }
+import ./leading { Alternative, expands_to }
 import ./symbols { Symbols }
-
-pub data Flagged { form: Text, flag: Flag }
 
 pub data Outcome {
   line: Text,
@@ -20,7 +19,7 @@ pub type FormNumber = Int where it >= 1
 
 pub fn expand(line: Str, symbols: Symbols) -> Outcome {
   (headword, forms) = split(line)
-  expand_forms(forms, symbols).finish(headword)
+  finish(headword, expand_forms(forms, symbols))
 }
 
 pub fn clip(
@@ -30,14 +29,15 @@ pub fn clip(
   lead: FormNumber = 1,
 ) -> Outcome {
   (headword, forms) = split(line)
-  clip_with_lead(forms, lead - 1, symbols, show_stress).finish(headword)
+  (draft, kept_order) = clip_with_lead(forms, lead - 1, symbols, show_stress)
+  Outcome { ..finish(headword, draft), kept_order }
 }
 
 // Hands the whole entry to an editor.
 pub fn give_up(line: Str, take flag: Flag) -> Outcome {
   (headword, forms) = split(line)
-  draft = if forms.is_empty() { Draft {} } else { query_all(forms, flag) }
-  draft.finish(headword)
+  draft = if forms.is_empty() { Draft {} } else { Draft.all_queried(forms, flag) }
+  finish(headword, draft)
 }
 
 fn expand_forms(forms: [Str], symbols: Symbols) -> Draft {
@@ -67,9 +67,10 @@ fn expand_forms(forms: [Str], symbols: Symbols) -> Draft {
 
   var draft = Draft {}
   first = forms.first() else return draft
-  full = FullForm.read(first, symbols) catch flag { return query_all(forms, flag) }
+  full = FullForm.read(first, symbols) catch flag { return Draft.all_queried(forms, flag) }
 
-  draft.add_new(full.spellings(symbols))
+  var listed = Set<Text>()
+  add_spellings(edit draft, full.spellings(symbols), edit listed)
   for at, form in forms[1..] {
     invariant every done in forms[1..at + 1] {
       (if expansion.expand(full, done, symbols) returns spellings { draft.prints_all(spellings) })
@@ -78,7 +79,7 @@ fn expand_forms(forms: [Str], symbols: Symbols) -> Draft {
         }
     }
 
-    draft.add_new(expansion.expand(full, form, symbols)) catch flag {
+    add_spellings(edit draft, expansion.expand(full, form, symbols), edit listed) catch flag {
       draft.add_flagged(form, flag)
     }
   }
@@ -86,18 +87,24 @@ fn expand_forms(forms: [Str], symbols: Symbols) -> Draft {
   draft
 }
 
-// Moves `forms[lead_at]` to the front, if there is such a form and it can lead.
-fn clip_with_lead(forms: [Str], lead_at: Int, symbols: Symbols, show_stress: Bool) -> Draft {
+// Moves `forms[lead_at]` to the front, if there is such a form and it can lead. Also returns
+// whether a flagged fragment made the entry keep its order.
+fn clip_with_lead(
+  forms: [Str],
+  lead_at: Int,
+  symbols: Symbols,
+  show_stress: Bool,
+) -> (Draft, Bool) {
   // With no other form to lead, or a first form that's flagged, the entry is clipped as usual.
   claim if lead_at <= 0 or lead_at >= forms.size or FullForm.read(forms[0], symbols) fails _ {
-    result == clip_forms(forms, symbols, show_stress)
+    result == (clip_forms(forms, symbols, show_stress), false)
   }
 
   // Otherwise it keeps its order if the lead is refused or another fragment can't be expanded, or
   // else begins with a complete form.
   claim if 0 < lead_at < forms.size and FullForm.read(forms[0], symbols) returns former {
     (if leading.as_first(former, forms[lead_at], symbols) fails flag {
-      result == clip_forms(forms, symbols, show_stress, RefusedLead { at: lead_at, flag })
+      result == (clip_forms(forms, symbols, show_stress, RefusedLead { at: lead_at, flag }), false)
     })
       and if leading.as_first(former, forms[lead_at], symbols) returns first {
         others = forms[..lead_at] + forms[lead_at + 1..]
@@ -105,29 +112,29 @@ fn clip_with_lead(forms: [Str], lead_at: Int, symbols: Symbols, show_stress: Boo
           is_meant_as_fragment(form, symbols.marks)
             and expansion.expand(former, form, symbols) fails _
         } {
-          result == Draft { ..clip_forms(forms, symbols, show_stress), kept_order: true }
+          result == (clip_forms(forms, symbols, show_stress), true)
         } else {
-          result == reclip_forms(former, first, others, symbols, show_stress)
-            and FullForm.read(result.forms[0], symbols) returns _
+          result == (reclip_forms(former, first, others, symbols, show_stress), false)
+            and FullForm.read(result.0.forms[0], symbols) returns _
         }
       }
   }
 
-  if not (0 < lead_at < forms.size) { return clip_forms(forms, symbols, show_stress) }
+  if not (0 < lead_at < forms.size) { return (clip_forms(forms, symbols, show_stress), false) }
   former = FullForm.read(forms[0], symbols) catch _ {
-    return clip_forms(forms, symbols, show_stress)
+    return (clip_forms(forms, symbols, show_stress), false)
   }
 
   first = leading.as_first(former, forms[lead_at], symbols) catch flag {
-    return clip_forms(forms, symbols, show_stress, RefusedLead { at: lead_at, flag })
+    return (clip_forms(forms, symbols, show_stress, RefusedLead { at: lead_at, flag }), false)
   }
 
   others = forms[..lead_at] + forms[lead_at + 1..]
   if others.any(form => leading.is_flagged_fragment(former, form, symbols)) {
-    return Draft { ..clip_forms(forms, symbols, show_stress), kept_order: true }
+    return (clip_forms(forms, symbols, show_stress), true)
   }
 
-  reclip_forms(former, first, others, symbols, show_stress)
+  (reclip_forms(former, first, others, symbols, show_stress), false)
 }
 
 // Puts `first` in the place of `former`, which any fragments among `others` refer to.
@@ -143,7 +150,7 @@ fn reclip_forms(
   // Each of the others either has its pronunciations printed, or is queried and reported.
   claim FullForm.read(first, symbols) returns full and every form in others {
     (if leading.reclip(former, full, form, symbols, show_stress) returns pieces {
-      every piece in pieces { result.gives(piece.spellings, full, symbols) }
+      every piece in pieces { any_expands_to(full, result.forms, piece.spellings, symbols) }
     })
       and if leading.reclip(former, full, form, symbols, show_stress) fails flag {
         result.forms.has(queried(form)) and result.reports(form, flag)
@@ -160,13 +167,14 @@ fn reclip_forms(
     }
   }
 
-  claim FullForm.read(first, symbols) returns full and result.has_no_repeat(full, symbols)
+  claim FullForm.read(first, symbols) returns full and has_no_repeat(full, result.forms, symbols)
 
   full = FullForm.read(first, symbols) catch _ { panic("only a complete form leads") }
   var draft = Draft {}, given = Set<List<Text>>()
   draft.forms.push(first)
   for at, form in others {
-    invariant draft.has_no_repeat(full, symbols) and draft.gives_just(given, full, symbols)
+    invariant has_no_repeat(full, draft.forms, symbols)
+    invariant is_up_to_date(given, full, draft.forms, symbols)
     invariant every done in others[..at] {
       (if leading.reclip(former, full, done, symbols, show_stress) returns pieces {
         every piece in pieces { given.has(piece.spellings) }
@@ -181,7 +189,7 @@ fn reclip_forms(
       continue
     }
 
-    draft.add_distinct(pieces, edit given)
+    add_alternatives(edit draft, pieces, edit given)
   }
 
   draft
@@ -219,7 +227,7 @@ fn clip_forms(
 
   var draft = Draft {}
   first = forms.first() else return draft
-  full = FullForm.read(first, symbols) catch flag { return query_all(forms, flag) }
+  full = FullForm.read(first, symbols) catch flag { return Draft.all_queried(forms, flag) }
 
   draft.forms.push(first)
   for at in 1..forms.size {
@@ -244,104 +252,71 @@ fn split(line: Str) -> (Str, List<Str>) {
   (line[..start], line[start..].split(',').map(form => unicode.trim(form)))
 }
 
-type Draft {
-  forms: List<Text> = [],
-  listed: Set<Text> = Set(),
-  flagged: List<Flagged> = [],
-  kept_order: Bool = false,
-}
-  claim every spelling in @listed { @forms.has(spelling) }
-
-spec fn Draft.prints_all(self, spellings: [Text]) -> Bool {
-  every spelling in spellings { @forms.has(spelling) }
-}
-
-spec fn Draft.gives(self, spellings: [Text], full: FullForm, symbols: Symbols) -> Bool {
-  any form in @forms { gives(full, form, spellings, symbols) }
+spec fn any_expands_to(full: FullForm, forms: [Text], spellings: [Text], symbols: Symbols) -> Bool {
+  any form in forms { expands_to(full, form, spellings, symbols) }
 }
 
 // What the form at this position gives, if it's an alternative that isn't queried.
-spec fn Draft.meaning(self, at: Int, full: FullForm, symbols: Symbols) -> List<Text>? {
-  if not (0 < at < @forms.size) or @forms[at].starts_with("[? ") { return none }
-  if expansion.expand(full, @forms[at], symbols) returns spellings { spellings } else { none }
+spec fn meaning_at(full: FullForm, forms: [Text], at: Int, symbols: Symbols) -> List<Text>? {
+  if not (0 < at < forms.size) or forms[at].starts_with("[? ") { return none }
+  if expansion.expand(full, forms[at], symbols) returns spellings { spellings } else { none }
 }
 
 // No two unflagged alternatives give the same pronunciations.
-spec fn Draft.has_no_repeat(self, full: FullForm, symbols: Symbols) -> Bool {
-  every at in 1..@forms.size {
-    if @meaning(at, full, symbols) is some(spellings) {
-      every earlier in 1..at { @meaning(earlier, full, symbols) != spellings }
+spec fn has_no_repeat(full: FullForm, forms: [Text], symbols: Symbols) -> Bool {
+  every at in 1..forms.size {
+    if meaning_at(full, forms, at, symbols) is some(spellings) {
+      every earlier in 1..at { meaning_at(full, forms, earlier, symbols) != spellings }
     }
   }
 }
 
-spec fn Draft.gives_just(self, given: Set<List<Text>>, full: FullForm, symbols: Symbols) -> Bool {
-  (every spellings in given { @gives(spellings, full, symbols) }) and every at in 1..@forms.size {
-    if @meaning(at, full, symbols) is some(spellings) { given.has(spellings) }
-  }
+// `given` has what each unflagged alternative gives, and nothing that no form does.
+spec fn is_up_to_date(
+  given: Set<List<Text>>,
+  full: FullForm,
+  forms: [Text],
+  symbols: Symbols,
+) -> Bool {
+  (every spellings in given { any_expands_to(full, forms, spellings, symbols) })
+    and every at in 1..forms.size {
+      if meaning_at(full, forms, at, symbols) is some(spellings) { given.has(spellings) }
+    }
 }
 
-spec fn Draft.reports(self, form: Str, flag: Flag) -> Bool {
-  any flagged in @flagged { flagged.form == form and flagged.flag == flag }
-}
+// Adds the pronunciations that aren't yet `listed`.
+fn add_spellings(edit draft: Draft, spellings: [Text], edit listed: Set<Text>) {
+  proved require every spelling in listed { draft.forms.has(spelling) }
+  claim every spelling in listed { draft.forms.has(spelling) }
+  claim draft.prints_all(spellings) and draft.prints_all(old draft.forms)
+  claim draft.flagged == old draft.flagged
+  claim every form in draft.forms { spellings.has(form) or (old draft.forms).has(form) }
 
-spec fn Draft.queries_all(self, forms: [Str], flag: Flag) -> Bool {
-  forms.size > 0
-    and @reports(forms[0], flag)
-    and @forms.size == forms.size
-    and every at, form in forms { @forms[at] == "[? {form}]" }
-}
-
-// Adds the pronunciations that an earlier form hasn't already given.
-fn Draft.add_new(edit self, spellings: [Text]) {
-  claim @prints_all(spellings) and @prints_all(old @forms) and @flagged == old @flagged
-  claim every form in @forms { spellings.has(form) or (old @forms).has(form) }
-
-  for spelling in spellings {
-    if @listed.has(spelling) { continue }
-    @listed.add(spelling)
-    @forms.push(spelling)
-  }
+  for spelling in spellings { draft.add_once(spelling, spelling, edit listed) }
 }
 
 // Adds each piece unless its pronunciations are among those `given`, which then has them.
-fn Draft.add_distinct(edit self, pieces: [Alternative], edit given: Set<List<Text>>) {
-  claim @forms.starts_with(old @forms) and @flagged == old @flagged
+fn add_alternatives(edit draft: Draft, pieces: [Alternative], edit given: Set<List<Text>>) {
+  claim draft.forms.starts_with(old draft.forms) and draft.flagged == old draft.flagged
   claim given.has_all(old given) and every piece in pieces { given.has(piece.spellings) }
-  claim every form in @forms {
-    (old @forms).has(form) or any piece in pieces { piece.text == form }
+  claim every form in draft.forms {
+    (old draft.forms).has(form) or any piece in pieces { piece.text == form }
   }
 
   claim every full: FullForm {
     every symbols: Symbols {
-      if (old self).has_no_repeat(full, symbols)
-          and (old self).gives_just(old given, full, symbols)
-          and every piece in pieces { gives(full, piece.text, piece.spellings, symbols) } {
-        @has_no_repeat(full, symbols) and @gives_just(given, full, symbols)
+      if has_no_repeat(full, old draft.forms, symbols)
+          and is_up_to_date(old given, full, old draft.forms, symbols)
+          and every piece in pieces { expands_to(full, piece.text, piece.spellings, symbols) } {
+        has_no_repeat(full, draft.forms, symbols)
+          and is_up_to_date(given, full, draft.forms, symbols)
       }
     }
   }
 
-  for piece in pieces {
-    if given.has(piece.spellings) { continue }
-    given.add(piece.spellings)
-    @forms.push(piece.text)
-  }
+  for piece in pieces { draft.add_once(piece.text, piece.spellings, edit given) }
 }
 
-fn Draft.add_flagged(edit self, form: Str, take flag: Flag) {
-  @forms.push(queried(form))
-  @flagged.push(Flagged { form, flag })
+fn finish(headword: Str, take draft: Draft) -> Outcome {
+  Outcome { line: headword + draft.forms.join(", "), flagged: draft.flagged }
 }
-
-// Without its first form, none of an entry's other forms can be checked.
-fn query_all(forms: [Str], take flag: Flag) -> Draft {
-  Draft { forms: forms.map(form => queried(form)), flagged: [Flagged { form: forms[0], flag }] }
-}
-
-fn Draft.finish(take self, headword: Str) -> Outcome {
-  Outcome { line: headword + @forms.join(", "), flagged: @flagged, kept_order: @kept_order }
-}
-
-// No symbol contains a space, so this can't be taken for a pronunciation, whatever the table is.
-fn queried(form: Str) -> Text { "[? {form}]" }

@@ -56,7 +56,7 @@ pub fn reclip(
 ) -> List<Alternative> {
   // No pronunciation is made up, and none is lost.
   claim if succeeds {
-    give_just(full, result, expand(former, text, symbols), symbols)
+    keep_pronunciations(full, result, expand(former, text, symbols), symbols)
   }
 
   // It refuses just what `expand` did, for the same reason, and a copy of the new first form.
@@ -88,7 +88,7 @@ fn clip_each(
   symbols: Symbols,
   show_stress: Bool,
 ) -> List<Alternative> {
-  claim succeeds and give_just(full, result, spellings, symbols)
+  claim succeeds and keep_pronunciations(full, result, spellings, symbols)
 
   own = full.spellings(symbols)
   var pieces = List<Alternative>()
@@ -103,14 +103,14 @@ fn clip_each(
 }
 
 // Together the pieces give the intended pronunciations, apart from one that's the same as `full`.
-spec fn give_just(
+spec fn keep_pronunciations(
   full: FullForm,
   pieces: [Alternative],
   intended: [Text],
   symbols: Symbols,
 ) -> Bool {
   (every piece in pieces {
-    gives(full, piece.text, piece.spellings, symbols)
+    expands_to(full, piece.text, piece.spellings, symbols)
       and every spelling in piece.spellings { intended.has(spelling) }
   })
     and every spelling in intended {
@@ -118,7 +118,7 @@ spec fn give_just(
     }
 }
 
-pub spec fn gives(full: FullForm, text: Str, spellings: [Text], symbols: Symbols) -> Bool {
+pub spec fn expands_to(full: FullForm, text: Str, spellings: [Text], symbols: Symbols) -> Bool {
   expand(full, text, symbols) returns given and given == spellings
 }
 

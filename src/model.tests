@@ -1,5 +1,6 @@
 // Checks whole entries against the rules, on generated words. The words are built from lists of
 // syllables, so these tests know where the syllables are without asking the program.
+import ./draft { Flagged }
 import ./entry
 import ./expansion { FullForm }
 import ./symbols { Symbols }
@@ -103,7 +104,7 @@ test "a fragment like a syllable that occurs twice is flagged" (
   last: Part,
 ) {
   outcome = entry.expand("{written([first, twice, twice, last])}, -{written([twice])}-", sounds)
-  expect outcome.flagged is [entry.Flagged { flag: :ambiguous(_, _), .. }]
+  expect outcome.flagged is [Flagged { flag: :ambiguous(_, _), .. }]
 }
 
 // Returns each way of saying the word, as syllables with no stress marks.
