@@ -104,7 +104,7 @@ fn clip_with_lead(
   // else begins with a complete form.
   claim if 0 < lead_at < forms.size and FullForm.read(forms[0], symbols) returns former {
     (if leading.as_first(former, forms[lead_at], symbols) fails flag {
-      result == (clip_forms(forms, symbols, show_stress, RefusedLead { at: lead_at, flag }), false)
+      result == (refuse_lead(former, forms, lead_at, flag, symbols, show_stress), false)
     })
       and if leading.as_first(former, forms[lead_at], symbols) returns first {
         others = forms[..lead_at] + forms[lead_at + 1..]
@@ -126,7 +126,7 @@ fn clip_with_lead(
   }
 
   first = leading.as_first(former, forms[lead_at], symbols) catch flag {
-    return (clip_forms(forms, symbols, show_stress, RefusedLead { at: lead_at, flag }), false)
+    return (refuse_lead(former, forms, lead_at, flag, symbols, show_stress), false)
   }
 
   others = forms[..lead_at] + forms[lead_at + 1..]
@@ -195,15 +195,7 @@ fn reclip_forms(
   draft
 }
 
-// The form at this index was asked to lead, and can't.
-data RefusedLead { at: Size, flag: Flag }
-
-fn clip_forms(
-  forms: [Str],
-  symbols: Symbols,
-  show_stress: Bool,
-  refused: RefusedLead? = none,
-) -> Draft {
+fn clip_forms(forms: [Str], symbols: Symbols, show_stress: Bool) -> Draft {
   claim result.forms.size == forms.size
   claim if forms.size > 0 and FullForm.read(forms[0], symbols) fails flag {
     result.queries_all(forms, flag)
@@ -212,37 +204,63 @@ fn clip_forms(
   // Each form keeps its position, and is either clipped, or queried and reported.
   claim if forms.size > 0 and FullForm.read(forms[0], symbols) returns full {
     result.forms[0] == forms[0] and every at in 1..forms.size {
-      if refused is some(lead) and lead.at == at {
-        result.forms[at] == queried(forms[at]) and result.reports(forms[at], lead.flag)
-      } else {
-        (if clipping.clip(full, forms[at], symbols, show_stress) returns clipped {
-          result.forms[at] == clipped
-        })
-          and if clipping.clip(full, forms[at], symbols, show_stress) fails flag {
-            result.forms[at] == queried(forms[at]) and result.reports(forms[at], flag)
-          }
-      }
+      has_clipped(result, at, full, forms[at], symbols, show_stress)
     }
   }
 
-  var draft = Draft {}
-  first = forms.first() else return draft
+  first = forms.first() else return Draft {}
   full = FullForm.read(first, symbols) catch flag { return Draft.all_queried(forms, flag) }
 
-  draft.forms.push(first)
-  for at in 1..forms.size {
-    form = forms[at]
-    if refused is some(lead) and lead.at == at {
-      draft.add_flagged(form, lead.flag)
-      continue
-    }
+  var draft = Draft { forms: [first] }
+  for form in forms[1..] { add_clipped(edit draft, full, form, symbols, show_stress) }
+  draft
+}
 
-    draft.forms.push(clipping.clip(full, form, symbols, show_stress)) catch flag {
-      draft.add_flagged(form, flag)
-    }
+// Flags the form that was asked to lead, and clips the others in their places.
+fn refuse_lead(
+  full: FullForm,
+  forms: [Str],
+  lead_at: Int,
+  flag: Flag,
+  symbols: Symbols,
+  show_stress: Bool,
+) -> Draft {
+  require 0 < lead_at < forms.size
+  claim result.forms.size == forms.size and result.forms[0] == forms[0]
+  claim result.forms[lead_at] == queried(forms[lead_at]) and result.reports(forms[lead_at], flag)
+  claim every at in 1..forms.size {
+    at == lead_at or has_clipped(result, at, full, forms[at], symbols, show_stress)
   }
 
+  var draft = Draft { forms: [forms[0]] }
+  for form in forms[1..lead_at] { add_clipped(edit draft, full, form, symbols, show_stress) }
+  draft.add_flagged(forms[lead_at], flag)
+  for form in forms[lead_at + 1..] { add_clipped(edit draft, full, form, symbols, show_stress) }
   draft
+}
+
+fn add_clipped(edit draft: Draft, full: FullForm, form: Str, symbols: Symbols, show_stress: Bool) {
+  draft.forms.push(clipping.clip(full, form, symbols, show_stress)) catch flag {
+    draft.add_flagged(form, flag)
+  }
+}
+
+// At this position, the draft has `form` either clipped, or queried and reported.
+spec fn has_clipped(
+  draft: Draft,
+  at: Int,
+  full: FullForm,
+  form: Str,
+  symbols: Symbols,
+  show_stress: Bool,
+) -> Bool {
+  0 <= at < draft.forms.size
+    and (if clipping.clip(full, form, symbols, show_stress) returns clipped {
+      draft.forms[at] == clipped
+    })
+    and if clipping.clip(full, form, symbols, show_stress) fails flag {
+      draft.forms[at] == queried(form) and draft.reports(form, flag)
+    }
 }
 
 // The headword is everything up to the last tab, and includes that tab.
