@@ -3,6 +3,7 @@ import ./clipping { clip }
 import ./entry
 import ./expansion { FullForm }
 import ./flag { Flag }
+import ./leading
 import ./reference { Alphabet, Refusal }
 import ./symbols { Symbols }
 
@@ -433,7 +434,7 @@ fn check_leading(style: Style, dotted_forms: [Text], show_stress: Bool) {
   forms = dotted_forms.map(form => style.written(form))
   line = forms.join(", ")
   for lead in 1..=forms.size + 1 {
-    outcome = entry.clip(line, style.symbols(), show_stress, lead)
+    outcome = leading.clip_entry(line, lead, style.symbols(), show_stress)
     expect (line, lead, outcome.line)
       == (line, lead, style.alphabet().lead(forms, lead, show_stress))
     expect outcome.flagged.size == outcome.line.count("[?")

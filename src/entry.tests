@@ -1,4 +1,4 @@
-import ./fixtures { ipa, respelling }
+import ./fixtures { ipa, respelling, unflagged }
 
 test "a headword is kept, and each pronunciation is listed once" {
   expect expand("either\tadj., pron.\t ˈaɪ.ðə ,ˈiː-, ˈiː.ðə(r)", ipa())
@@ -75,8 +75,6 @@ test "and what's wrong with a stress pattern" {
     ]
 }
 
-fn unflagged(line: Str) -> Outcome { Outcome { line, flagged: [] } }
-
 test "consonants join the next syllable in first forms, complete alternatives and fragments" {
   cases = [
     ("separate\tˈse-p(ə-)ˌrāt", "separate\tˈse-pə-ˌrāt, ˈse-ˌprāt"),
@@ -137,98 +135,5 @@ test "the limits that README.md lists stay as it says" {
     ("ˈak-chə-wə-lē, -shə-lē", "ˈak-chə-wə-lē, ˈak-chə-shə-lē"),
   ] {
     expect expand(line, respelling()) == unflagged(expanded)
-  }
-}
-
-fn led(lead: FormNumber, line: Str) -> Outcome { clip(line, respelling(), lead: lead) }
-
-test "a form goes to the front, and the others follow in their old order" {
-  expect clip("schedule\tˈʃed.juːl, ˈsked.juːl", ipa(), lead: 2)
-    == unflagged("schedule\tˈsked.juːl, ˈʃed-")
-  expect clip("tomato\ttəˈmɑː.təʊ, təˈmeɪ.təʊ", ipa(), lead: 2)
-    == unflagged("tomato\ttəˈmeɪ.təʊ, -ˈmɑː-")
-  expect led(3, "ˈdā-tə, ˈda-tə, ˈdä-tə, ˈdä-də") == unflagged("ˈdä-tə, ˈdā-, ˈda-, -də")
-  expect led(2, "ˈen-və-ˌlōp, ˈän-, -vi-") == unflagged("ˈän-və-ˌlōp, ˈen-, ˈen-vi-")
-  expect led(3, "ˈdā-tə, -də, ˈdä-") == unflagged("ˈdä-tə, ˈdā-, ˈdā-də")
-  expect led(3, "tə-ˈmā-(ˌ)tō, -ˈmä-, tə-ˈma-tō")
-    == unflagged("tə-ˈma-tō, -ˈmā-(ˌ)tō, -ˈmä-ˌtō, -ˈmä-")
-}
-
-test "a reordered entry prints no alternative twice" {
-  expect led(3, "ˈgrō-sə-rē, -s(ə-)rē, ˈgrōsh-rē") == unflagged("ˈgrōsh-rē, ˈgrō-sə-, ˈgrō-srē")
-  expect led(3, "ˈfe-byə-ˌwer-ē, ˈfe-bə-, -ˌre-rē, ˈfe-b(r)ə-")
-    == unflagged("ˈfe-byə-ˌre-rē, -ˌwer-ē, -bə-ˌwer-ē, -brə-ˌwer-ē")
-  expect led(3, "ˈfe-byə-ˌwer-ē, ˈfe-b(r)ə-, -ˌre-rē, ˈfe-bə-")
-    == unflagged("ˈfe-byə-ˌre-rē, -ˌwer-ē, -brə-ˌwer-ē, -bə-ˌwer-ē")
-  expect led(2, "ˈdā-tə, ˈda-tə, ˈda\u{304}-tə") == unflagged("ˈda-tə, ˈdā-")
-  expect led(2, "ˈdā-tə, ˈda-tə, Q, Q").line == "ˈda-tə, ˈdā-, [? Q], [? Q]"
-}
-
-test "a complete form that leads keeps its spelling and parentheses" {
-  expect led(2, "tə-ˈmā-(ˌ)tō, tə-ˈmä-(ˌ)tō") == unflagged("tə-ˈmä-(ˌ)tō, -ˈmā-")
-  expect led(2, "tə-ˈmā-tō, təˈma\u{308}-tō") == unflagged("təˈma\u{308}-tō, -ˈmā-")
-}
-
-test "a fragment that leads is written as expand writes it" {
-  expect led(2, "ˈen-və-ˌlōp, {each("ˈän-", "ˈa\u{308}n-")}") == unflagged("ˈän-və-ˌlōp, ˈen-")
-  expect led(2, "pi-ˈkän, -ˈkan, pē-ˈkan") == unflagged("pi-ˈkan, -ˈkän, pē-")
-  expect led(2, "ˈin-t(ə-)rəst, -ˌtrest") == unflagged("ˈin-ˌtrest, -t(ə-)rəst")
-}
-
-test "a fragment that gives several pronunciations can't lead" {
-  expect led(2, "tə-ˈmā-(ˌ)tō, -ˈmä-, tə-ˈma-(ˌ)tō") == Outcome {
-    line: "tə-ˈmā-(ˌ)tō, [? -ˈmä-], -ˈma-",
-    flagged: [Flagged { form: "-ˈmä-", flag: :cannot_lead }],
-  }
-
-  outcome = led(3, "ˈhis-tə-rē, , -t(ə-)rē, -t(ə-)rē, -rē")
-  expect outcome.line == "ˈhis-tə-rē, [? ], [? -t(ə-)rē], -t(ə-)rē, [? -rē]"
-  expect outcome.flagged.map(one => one.flag) == [:no_sounds, :cannot_lead, :repeats_full_form]
-}
-
-test "an entry is clipped as usual if it's too short, or its first form or its lead is flagged" {
-  line = each(
-    "",
-    " \t",
-    "cat\tˈkat",
-    "ˈdā-tə, ˈdā-tə, ˈda-tə",
-    "ˈdā-tə, ˈdQ-tə, ˈda-tə",
-    "ˈdQ-tə, ˈda-tə",
-    "ˈdā-, ˈda-tə",
-    "ˈdā-tə, , ˈda-tə",
-    "tə-ˈmā-(ˌ)tō, -ˈmā-",
-  )
-  expect led(2, line) == clip(line, respelling())
-  expect led(3, "ˈle-vər, ˈlē-vər") == unflagged("ˈle-vər, ˈlē-")
-}
-
-test "a fragment that expand flags stops the move" {
-  line = "ˈdāt, {each("-də", "ˈ--", "ˈd(a-ˌ", "ˈda-)", "(-də")}, ˈda-tə, ˈdāt, ˈda-tə, Q"
-  expect led(3, line) == Outcome { ..clip(line, respelling()), kept_order: true }
-  expect led(2, "ˈdā-tə, ˈda-, ˈda-)") == Outcome {
-    line: "ˈdā-tə, ˈda-, [? ˈda-)]",
-    flagged: [Flagged { form: "ˈda-)", flag: :bad_parentheses }],
-    kept_order: true,
-  }
-}
-
-test "that's only reported if the entry would have been reordered" {
-  expect not led(each(1, 2, 3, 4), "tə-ˈmā-(ˌ)tō, -ˈmä-, -tQ").kept_order
-}
-
-test "any other flagged form follows the lead, as it was written" {
-  outcome = led(2, "ˈdāt, ˈda-tə, ˈdāt, ˈda-tə, Q, ˈd(a-tə,")
-  expect outcome.line == "ˈda-tə, ˈdāt, [? ˈda-tə], [? Q], [? ˈd(a-tə], [? ]"
-  expect outcome.flagged.map(one => one.flag)
-    == [:repeats_full_form, :unknown_symbol("Q"), :bad_parentheses, :no_sounds]
-  expect led(2, "ˈdā-tə, ˈda-, ˈda-").line == "ˈda-tə, ˈdā-, [? ˈda-]"
-}
-
-test "stress is shown against the form that leads" {
-  for (line, clipped) in [
-    ("ˈa-ˌdəlt, ə-ˈdəlt", "ə-ˈdəlt, ˈa-ˌ"),
-    ("ˌma-gə-ˈzēn, ˈ---", "ˈma-gə-zēn, ˌ--ˈ-"),
-  ] {
-    expect clip(line, respelling(), show_stress: true, lead: 2) == unflagged(clipped)
   }
 }

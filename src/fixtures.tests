@@ -1,4 +1,5 @@
 // Tables and helpers that the other tests share.
+import ./entry { Outcome }
 import ./form { Form }
 import ./pronunciation { Pronunciation }
 import ./symbols { Symbols }
@@ -13,3 +14,5 @@ pub fn respelling() -> Symbols { Symbols.read(respelling_file.utf8_lossy()) }
 pub fn syllables_of(text: Str, symbols: Symbols) -> Pronunciation {
   pronunciation.of_form(Form.read(text, symbols.marks), symbols)[0]
 }
+
+pub fn unflagged(line: Str) -> Outcome { Outcome { line, flagged: [] } }

@@ -5,6 +5,7 @@ import io
 import tasks
 import ./entry
 import ./flag { Flag }
+import ./leading
 import ./symbols { Symbols }
 
 // Expands a dictionary's clipped pronunciations, or clips complete ones for print.
@@ -25,7 +26,7 @@ Options is cli.Cli {
   symbols as "-s --symbols TABLE", lead as "--lead N", command as "COMMAND"
 }
 
-data Lead { number: entry.FormNumber }
+data Lead { number: leading.FormNumber }
 
 Lead is Shown {
   fn text(self) -> Text { "{@number}" }
@@ -39,7 +40,7 @@ Lead is FromText {
     if digits.is_empty() or not digits.bytes.all(byte => byte.is_digit()) { return none }
 
     // No entry has as many forms as an Int can count, so any larger number does the same.
-    Lead { number: try entry.FormNumber.of(digits.to_int() else Int.max_value()) }
+    Lead { number: try leading.FormNumber.of(digits.to_int() else Int.max_value()) }
   }
 }
 
@@ -89,11 +90,7 @@ fn convert_lines(file: cli.FileOrDash?, convert: concurrent fn(Str) -> entry.Out
       has_flags = true
     }
 
-    if outcome.kept_order {
-      report(
-        "line {line_number}: the entry kept its order, as a flagged fragment refers to its first form"
-      )
-    }
+    if outcome.remark is some(remark) { report("line {line_number}: {remark}") }
   })
 
   has_flags
@@ -101,10 +98,13 @@ fn convert_lines(file: cli.FileOrDash?, convert: concurrent fn(Str) -> entry.Out
 
 fn run(options: Options) -> u8 {
   symbols = read_symbols(options.symbols)
-  lead = options.lead?.number else 1
   has_flags = match options.command {
     :expand(file) => convert_lines(file, line => entry.expand(line, symbols))
-    :clip(file) => convert_lines(file, line => entry.clip(line, symbols, options.show_stress, lead))
+    :clip(file) if options.lead is some(lead) => convert_lines(
+      file,
+      line => leading.clip_entry(line, lead.number, symbols, options.show_stress),
+    )
+    :clip(file) => convert_lines(file, line => entry.clip(line, symbols, options.show_stress))
   }
 
   if has_flags { exit_flagged } else { 0 }

@@ -3,6 +3,7 @@
 import ./draft { Flagged }
 import ./entry
 import ./expansion { FullForm }
+import ./leading
 import ./symbols { Symbols }
 
 // There are few sounds, so that syllables often resemble each other. Some symbols start others.
@@ -219,7 +220,7 @@ test "however garbled a flagged fragment is, it stays after the first form that 
   dotted = if is_last { "ta.tsi.na, sa-, {fragment}" } else { "ta.tsi.na, {fragment}, sa-" }
   for (line, symbols) in [(dotted, sounds), (dotted.replace(".", "-"), hyphenated_sounds)] {
     if entry.expand(line, symbols).flagged.is_empty() { continue }
-    (usual, led) = (entry.clip(line, symbols), entry.clip(line, symbols, lead: each(2, 3)))
+    (usual, led) = (entry.clip(line, symbols), leading.clip_entry(line, each(2, 3), symbols))
     expect (led.line, led.flagged) == (usual.line, usual.flagged)
   }
 }
