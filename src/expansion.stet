@@ -135,12 +135,8 @@ pub fn shows_stress(full: FullForm, text: Str, symbols: Symbols) -> Bool {
   }
 
   claim if kind returns :pattern(_) { succeeds and result }
-  claim if kind returns :run(form) and full.place(form, symbols) returns run and succeeds {
-    result == every site in run.found.replaced {
-      every filling in run.fillings {
-        filling.keeps_unprinted(full.readings[site.reading], site.place) returns true
-      }
-    }
+  claim if succeeds and kind returns :run(form) {
+    result == full.place(form, symbols).keeps_unprinted(full.readings)
   }
 
   match Kind.of_alternative(text, symbols.marks) {
@@ -179,6 +175,15 @@ fn FullForm.query(self, fragment: [Syllable], edges: Edges, symbols: Symbols) ->
 }
 
 fn PlacedRun.keeps_unprinted(self, full: [Pronunciation]) -> Bool {
+  proved require every site in @found.replaced { has_site(full, site) }
+  claim if succeeds {
+    result == every site in @found.replaced {
+      every filling in @fillings {
+        filling.keeps_unprinted(full[site.reading], site.place) returns true
+      }
+    }
+  }
+
   @found.replaced.all(
     site => @fillings.all(filling => filling.keeps_unprinted(full[site.reading], site.place))
   )

@@ -47,14 +47,15 @@ fn clip_with_lead(
   claim if 0 < lead_at < forms.size
       and FullForm.read(forms[0], symbols) returns former
       and as_first(former, forms[lead_at], symbols) returns first {
-    others = forms[..lead_at] + forms[lead_at + 1..]
+    others = all_but(forms, lead_at)
     if any form in others {
       is_meant_as_fragment(form, symbols.marks) and expand(former, form, symbols) fails _
     } {
       result == Outcome { ..usual, remark: kept_order }
     } else {
-      reordered = reclip_forms(former, first, others, symbols, show_stress)
-      result == finish(headword, reordered) and FullForm.read(reordered.forms[0], symbols) returns _
+      FullForm.read(first, symbols) returns full
+        and result
+          == finish(headword, reclip_forms(former, full, first, others, symbols, show_stress))
     }
   }
 
@@ -70,13 +71,20 @@ fn clip_with_lead(
     return finish(headword, refuse_lead(former, forms, lead_at, flag, symbols, show_stress))
   }
 
-  others = forms[..lead_at] + forms[lead_at + 1..]
+  others = all_but(forms, lead_at)
   if others.any(form => is_flagged_fragment(former, form, symbols)) {
     unmoved = finish(headword, clip_forms(forms, symbols, show_stress))
     return Outcome { ..unmoved, remark: kept_order }
   }
 
-  finish(headword, reclip_forms(former, first, others, symbols, show_stress))
+  full = FullForm.read(first, symbols) catch _ { panic("only a complete form leads") }
+  finish(headword, reclip_forms(former, full, first, others, symbols, show_stress))
+}
+
+fn all_but(forms: [Str], at: Int) -> List<Str> {
+  claim result == forms[..at] + forms[at + 1..]
+
+  forms[..at] + forms[at + 1..]
 }
 
 // Returns `text` as it has to be written to take the place of `former`.
@@ -140,9 +148,10 @@ pub fn is_flagged_fragment(former: FullForm, text: Str, symbols: Symbols) -> Boo
   false
 }
 
-// Puts `first` in the place of `former`, which any fragments among `others` refer to.
+// Puts `first`, which reads as `full`, in the place of `former`, which `others` were written for.
 fn reclip_forms(
   former: FullForm,
+  full: FullForm,
   first: Str,
   others: [Str],
   symbols: Symbols,
@@ -151,7 +160,7 @@ fn reclip_forms(
   claim result.forms.size > 0 and result.forms[0] == first
 
   // Each of the others either has its pronunciations printed, or is queried and reported.
-  claim FullForm.read(first, symbols) returns full and every form in others {
+  claim every form in others {
     (if reclip(former, full, form, symbols, show_stress) returns pieces {
       every piece in pieces { any_expands_to(full, result.forms, piece.spellings, symbols) }
     })
@@ -161,7 +170,7 @@ fn reclip_forms(
   }
 
   // Nothing is printed that none of the forms gave.
-  claim FullForm.read(first, symbols) returns full and every printed in result.forms {
+  claim every printed in result.forms {
     printed == first or any form in others {
       (reclip(former, full, form, symbols, show_stress) returns pieces
           and any piece in pieces { piece.text == printed })
@@ -169,9 +178,8 @@ fn reclip_forms(
     }
   }
 
-  claim FullForm.read(first, symbols) returns full and has_no_repeat(full, result.forms, symbols)
+  claim has_no_repeat(full, result.forms, symbols)
 
-  full = FullForm.read(first, symbols) catch _ { panic("only a complete form leads") }
   var draft = Draft {}, given = Set<List<Text>>()
   draft.forms.push(first)
   for at, form in others {
@@ -192,6 +200,10 @@ fn reclip_forms(
     }
 
     add_alternatives(edit draft, pieces, edit given)
+  }
+
+  prove every spellings: List<Text> {
+    if given.has(spellings) { any_expands_to(full, draft.forms, spellings, symbols) }
   }
 
   draft

@@ -337,6 +337,9 @@ fn Query.best_sites(self) -> (List<Site>, Int) {
 }
 
 fn Site.margins(self, readings: [Pronunciation]) -> Margins {
+  claim result.letters_before == fixed_letters(readings[@reading][..@place.start])
+  claim result.letters_after == fixed_letters(readings[@reading][@place.end..])
+
   full = readings[@reading]
   Margins {
     letters_before: full[..@place.start].sum(syllable => syllable.fixed_letters),
