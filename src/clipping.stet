@@ -1,7 +1,7 @@
 // Clips a complete form to the shortest piece that expands back to it.
 import unicode
 import ./cut { Cut, is_run_of_syllables }
-import ./expansion { FullForm, expand, shows_stress }
+import ./expansion { FullForm, expand, expand_kind, shows_stress }
 import ./flag { Flag }
 import ./form { Piece }
 import ./kind { Kind }
@@ -53,10 +53,11 @@ pub fn clip(full: FullForm, text: Str, symbols: Symbols, show_stress: Bool = fal
     }
   }
 
-  intended = expand(full, text, symbols)
+  kind = Kind.of_alternative(text, symbols.marks)
+  intended = expand_kind(full, kind, symbols)
   if intended == full.spellings(symbols) { fail Flag.repeats_full_form }
 
-  :complete(form) = Kind.of_alternative(text, symbols.marks) else return text
+  :complete(form) = kind else return text
   candidates = candidates_for(form.pieces, pronunciation.of_form(form, symbols), show_stress)
   shortest =
     shortest_of(full, form.pieces, candidates, intended, symbols, show_stress) else return text

@@ -35,9 +35,18 @@ pub fn FullForm.has_all(self, spellings: [Text], symbols: Symbols) -> Bool {
 
 // Returns the pronunciations that an alternative gives after `full`.
 pub fn expand(full: FullForm, text: Str, symbols: Symbols) -> List<Text> {
-  spec kind = Kind.of_alternative(text, symbols.marks)
   claim if succeeds { result.size > 0 }
-  claim if kind fails reason { fails flag and flag == reason }
+  claim if Kind.of_alternative(text, symbols.marks) fails reason { fails flag and flag == reason }
+  claim if Kind.of_alternative(text, symbols.marks) returns kind {
+    (if expand_kind(full, kind, symbols) returns spellings { succeeds and result == spellings })
+      and if expand_kind(full, kind, symbols) fails reason { fails flag and flag == reason }
+  }
+
+  expand_kind(full, Kind.of_alternative(text, symbols.marks), symbols)
+}
+
+pub fn expand_kind(full: FullForm, kind: Kind, symbols: Symbols) -> List<Text> {
+  claim if succeeds { result.size > 0 }
 
   // No variant vanishes: a fragment that isn't flagged gives something that the first form lacks.
   claim if succeeds and kind is not :complete(_) {
@@ -47,22 +56,22 @@ pub fn expand(full: FullForm, text: Str, symbols: Symbols) -> List<Text> {
   }
 
   // A complete form that can be read gives all of its readings. These are what `clip` has to keep.
-  claim if kind returns :complete(form) and pronunciation.of_form(form, symbols) returns all {
+  claim if kind is :complete(form) and pronunciation.of_form(form, symbols) returns all {
     succeeds and result == spell_all(all, symbols)
   }
 
   // A fragment gets just the pronunciations or the flag that the function for its kind gives.
-  claim if kind returns :run(form) {
+  claim if kind is :run(form) {
     (if expand_run(full, form, symbols) returns spellings { succeeds and result == spellings })
       and if expand_run(full, form, symbols) fails reason { fails flag and flag == reason }
   }
 
-  claim if kind returns :pattern(given) {
+  claim if kind is :pattern(given) {
     (if expand_pattern(full, given, symbols) returns spellings { succeeds and result == spellings })
       and if expand_pattern(full, given, symbols) fails reason { fails flag and flag == reason }
   }
 
-  match Kind.of_alternative(text, symbols.marks) {
+  match kind {
     :complete(form) => spell_all(pronunciation.of_form(form, symbols), symbols)
     :run(form) => expand_run(full, form, symbols)
     :pattern(pattern) => expand_pattern(full, pattern, symbols)

@@ -2,7 +2,7 @@
 import ./clipping { clip, will_do }
 import ./draft { Draft, queried }
 import ./entry { Outcome, add_clipped, clip_forms, finish, has_clipped }
-import ./expansion { FullForm, expand }
+import ./expansion { FullForm, expand, expand_kind }
 import ./flag { Flag }
 import ./kind { Kind, is_meant_as_fragment }
 import ./symbols { Symbols }
@@ -107,9 +107,10 @@ pub fn as_first(former: FullForm, text: Str, symbols: Symbols) -> Text {
     expand(former, result, symbols) == expand(former, text, symbols)
   }
 
-  intended = expand(former, text, symbols)
+  kind = Kind.of_alternative(text, symbols.marks)
+  intended = expand_kind(former, kind, symbols)
   if intended == former.spellings(symbols) { fail Flag.repeats_full_form }
-  if Kind.of_alternative(text, symbols.marks) is :complete(_) { return text }
+  if kind is :complete(_) { return text }
   if intended.size > 1 { fail Flag.cannot_lead }
   check_reads_back(former, intended[0], symbols)
   intended[0]
@@ -253,8 +254,9 @@ pub fn reclip(
     if spellings == full.spellings(symbols) { fails :repeats_full_form } else { succeeds }
   }
 
-  intended = expand(former, text, symbols)
-  if Kind.of_alternative(text, symbols.marks) is :complete(_) {
+  kind = Kind.of_alternative(text, symbols.marks)
+  intended = expand_kind(former, kind, symbols)
+  if kind is :complete(_) {
     clipped = clip(full, text, symbols, show_stress)
     return [Alternative { text: clipped, spellings: intended }]
   }
