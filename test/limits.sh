@@ -1,5 +1,6 @@
 #!/bin/sh
-# Tests the output and exit codes of the built program, $PROGRAM. It runs in an empty folder.
+# Tries the built program, $PROGRAM, at its limits of size, after four ordinary entries. It runs in
+# an empty folder.
 set -eu
 project=$(dirname "$0")/..
 
