@@ -6,6 +6,7 @@ import ./flag { Flag }
 import ./leading
 import ./reference { Alphabet, Refusal }
 import ./symbols { Symbols }
+import ./words { RichMark, RichPart, RichShape, Word, joined, variant_of, without_spare_dots }
 
 // There are few sounds, so that places often cost the same. Some symbols start others.
 const dotted = Alphabet {
@@ -32,49 +33,16 @@ fn Style.symbols(self) -> read Symbols {
 // Takes a form that has a dot between all of its syllables.
 fn Style.written(self, form: Str) -> Text {
   if self is :hyphens { return form.replace(".", "-") }
-  form.replace(".ˈ", "ˈ").replace(".ˌ", "ˌ").replace(".(ˌ)", "(ˌ)").replace(".(ˈ)", "(ˈ)")
+  without_spare_dots(form)
 }
 
-table Shape      | text: Str {
-  bare           | "a"
-  short          | "ta"
-  long           | "tai"
-  affricate      | "tsa"
-  other          | "ki"
-  glide          | "jan"
-  syllabic       | "tn"
-  optional_sound | "t(s)i"
-  optional_coda  | "ka(n)"
-  optional_vowel | "t(a.)ni"
-  optional_break | "ki(.a)n"
-  joining        | "a.k(a).ji"
-  joining_stress | "i.t(a.)ˌja"
-}
-
-table Mark           | text: Str {
-  unstressed         | ""
-  secondary          | "ˌ"
-  primary            | "ˈ"
-  optional_secondary | "(ˌ)"
-  optional_primary   | "(ˈ)"
-}
-
-data Part { mark: Mark, shape: Shape }
-
-type Word = List<Part> where 1 <= it.size <= 4
-type Fragment = List<Part> where 1 <= it.size <= 2
-
-table Hyphens | before: Str | after: Str {
-  front       | "-"         | ""
-  back        | ""          | "-"
-  both        | "-"         | "-"
-  primary     | "-"         | "ˈ-"
-  secondary   | ""          | ".ˌ"
-  optional    | ""          | ".(ˈ)"
-}
-
-fn joined(parts: [Part]) -> Text {
-  parts.map(part => "{part.mark.text}{part.shape.text}").join(".")
+table Edges | before: Str | after: Str {
+  front     | "-"         | ""
+  back      | ""          | "-"
+  both      | "-"         | "-"
+  primary   | "-"         | "ˈ-"
+  secondary | ""          | ".ˌ"
+  optional  | ""          | ".(ˈ)"
 }
 
 fn refusal_for(flag: Flag) -> Refusal {
@@ -115,14 +83,18 @@ fn check_expansion(style: Style, word: Str, fragment: Str) {
   expect (full, form, actual(style, full, form)) == (full, form, expected(style, full, form))
 }
 
-test "a fragment expands as in the plain version" (style: Style, word: Word, fragment: Fragment) {
-  for hyphens in Hyphens.all {
-    check_expansion(style, joined(word), "{hyphens.before}{joined(fragment)}{hyphens.after}")
+test "a fragment expands as in the plain version" (
+  style: Style,
+  word: Word<RichPart, 1, 4>,
+  fragment: Word<RichPart, 1, 2>,
+) {
+  for edges in Edges.all {
+    check_expansion(style, joined(word), "{edges.before}{joined(fragment)}{edges.after}")
   }
 }
 
 test "it does so for every choice of stress marks, optional or not" {
-  marks = Mark.all.map(mark => mark.text)
+  marks = RichMark.all.map(mark => mark.spelling)
   word = "{each(marks)}ta.{each(marks)}ki.{each(marks)}ta"
   style = each(Style.all)
   for mark in marks {
@@ -133,7 +105,7 @@ test "it does so for every choice of stress marks, optional or not" {
 }
 
 test "it does so for every final mark among those" {
-  marks = Mark.all.map(mark => mark.text)
+  marks = RichMark.all.map(mark => mark.spelling)
   word = "{each(marks)}ta.{each(marks)}i.{each(marks)}ta"
   for mark in marks {
     for last in marks[1..] {
@@ -145,7 +117,7 @@ test "it does so for every final mark among those" {
 
 test "it does so if it's cut from one of the word's own readings" (
   style: Style,
-  word: Word,
+  word: Word<RichPart, 1, 4>,
   which: u8,
 ) {
   set_time_limit(120s)
@@ -160,8 +132,6 @@ test "it does so if it's cut from one of the word's own readings" (
   }
 }
 
-type Edge = List<Part> where it.size <= 2
-
 // Such syllables may be all that a hyphen stands for.
 fn with_optional_edges(front: [Text], middle: Str, back: [Text]) -> Text {
   front.map(syllable => "({syllable}.)").join("")
@@ -169,32 +139,32 @@ fn with_optional_edges(front: [Text], middle: Str, back: [Text]) -> Text {
     + back.map(syllable => "(.{syllable})").join("")
 }
 
-fn without_parentheses(parts: [Part]) -> List<Text> {
+fn without_parentheses(parts: [RichPart]) -> List<Text> {
   parts.map(part => joined([part]).replace("(", "").replace(")", ""))
 }
 
 test "it does so in a word that starts or ends with optional syllables" (
   style: Style,
-  front: Edge,
-  middle: Fragment,
-  back: Edge,
-  fragment: Part,
+  front: Word<RichPart, 0, 2>,
+  middle: Word<RichPart, 1, 2>,
+  back: Word<RichPart, 0, 2>,
+  fragment: RichPart,
 ) {
   set_time_limit(120s)
   word = with_optional_edges(without_parentheses(front), joined(middle), without_parentheses(back))
-  for hyphens in Hyphens.all {
-    check_expansion(style, word, "{hyphens.before}{joined([fragment])}{hyphens.after}")
+  for edges in Edges.all {
+    check_expansion(style, word, "{edges.before}{joined([fragment])}{edges.after}")
   }
 }
 
 test "it does so for every short word with up to three of them" {
   (before, after) = each((1, 0), (0, 1), (1, 1), (2, 0), (0, 2), (2, 1), (1, 2), (3, 0), (0, 3))
-  var edges = List<Text>()
-  for _ in 0..before + after { edges.push(each("ta", "ka", "i")) }
-  word = with_optional_edges(edges[..before], each("ja", "ˈjan"), edges[before..])
+  var optional = List<Text>()
+  for _ in 0..before + after { optional.push(each("ta", "ka", "i")) }
+  word = with_optional_edges(optional[..before], each("ja", "ˈjan"), optional[before..])
   for fragment in ["sa", "kan", "ka.i", "ta.ja", "sa.sa"] {
-    for hyphens in Hyphens.all {
-      check_expansion(:dots, word, "{hyphens.before}{fragment}{hyphens.after}")
+    for edges in Edges.all {
+      check_expansion(:dots, word, "{edges.before}{fragment}{edges.after}")
     }
   }
 }
@@ -220,8 +190,8 @@ test "it does so wherever two pairs of parentheses are put" {
   for full in with_parentheses(word, 2) {
     // The plain version is only for forms that can be read.
     _ = FullForm.read(full, dotted_symbols) catch _ { continue }
-    for hyphens in Hyphens.all {
-      check_expansion(:dots, full, "{hyphens.before}{fragment}{hyphens.after}")
+    for edges in Edges.all {
+      check_expansion(:dots, full, "{edges.before}{fragment}{edges.after}")
     }
   }
 }
@@ -252,8 +222,8 @@ test "it does so for fragments that have no vowel, or only an optional one" {
   syllables = ["an", "ta", "n", "kan", "(k)an", "ka(n)", "t(a)n", "(an)", "skin"]
   word = "ˈki.{each(syllables)}.{each(syllables)}"
   for fragment in ["n", "ˈn", "tn", "(t)n", "(a)n", "(n)", "kjn", "n.n"] {
-    for hyphens in Hyphens.all {
-      check_expansion(:dots, word, "{hyphens.before}{fragment}{hyphens.after}")
+    for edges in Edges.all {
+      check_expansion(:dots, word, "{edges.before}{fragment}{edges.after}")
     }
   }
 }
@@ -274,8 +244,8 @@ test "it does so for every way to print a first vowel that may be left out" {
   )
   word = start + each("ˈji", "ˈji.ta", "ji(.ta)", "ji.ˈta")
   for fragment in ["ˈkja", "kjai", "ˈja", "ktja", "n.kja", "n.ˈja", "(k)ja", "ki.ˈja", "kjn"] {
-    for hyphens in Hyphens.all {
-      check_expansion(:dots, word, "{hyphens.before}{fragment}{hyphens.after}")
+    for edges in Edges.all {
+      check_expansion(:dots, word, "{edges.before}{fragment}{edges.after}")
     }
   }
 }
@@ -297,7 +267,7 @@ fn patterns(size: Int) -> List<Text> {
 
 test "a stress pattern expands as in the plain version" (
   style: Style,
-  word: Word,
+  word: Word<RichPart, 1, 4>,
   first: u8,
   second: u8,
 ) {
@@ -339,19 +309,19 @@ fn check_clipping_with(style: Style, word: Str, variant: Str, show_stress: Bool)
 
 test "a variant is clipped as in the plain version" (
   style: Style,
-  word: Word,
+  word: Word<RichPart, 1, 4>,
   at: u8,
   count: u8,
-  change: Edge,
+  change: Word<RichPart, 0, 2>,
 ) {
   set_time_limit(120s)
-  start = Int(at) % word.size
-  variant = word[..start] + change + word[min(start + Int(count) % 3, word.size)..]
+  variant = variant_of(word, at, count, change)
   if not variant.is_empty() { check_clipping(style, joined(word), joined(variant)) }
 }
 
 test "it is so for every change to one stress mark, optional or not" {
-  (style, first, second) = (each(Style.all), each(Mark.all).text, each(Mark.all).text)
+  (style, first, second) =
+    (each(Style.all), each(RichMark.all).spelling, each(RichMark.all).spelling)
   check_clipping(style, "{first}ta.ˈki.tsa", "{second}ta.ˈki.tsa")
   check_clipping(style, "ˈta.{first}ki.tsa", "ˈta.{second}ki.tsa")
   check_clipping(style, "ˈta.ki.{first}tsa", "ˈta.ki.{second}tsa")
@@ -360,13 +330,13 @@ test "it is so for every change to one stress mark, optional or not" {
 
 test "it is so for a variant with new stresses, and perhaps a new syllable" (
   style: Style,
-  word: Word,
-  marks: [Mark; 4],
+  word: Word<RichPart, 1, 4>,
+  marks: [RichMark; 4],
   at: u8,
-  shape: Shape?,
+  shape: RichShape?,
 ) {
   set_time_limit(120s)
-  var variant: List<Part> = copy word
+  var variant: List<RichPart> = copy word
   for which in 0..word.size { variant[which].mark = marks[which] }
   if shape is some(changed) { variant[Int(at) % word.size].shape = changed }
   check_clipping(style, joined(word), joined(variant))
@@ -374,10 +344,14 @@ test "it is so for a variant with new stresses, and perhaps a new syllable" (
 
 test "it is so wherever the primary stress moves" {
   (style, from, to) = (each(Style.all), each(0..3), each(0..3))
-  var word = [Shape.long, Shape.bare, Shape.glide].map(shape => Part { mark: :unstressed, shape })
+  var word = [RichShape.long, RichShape.bare, RichShape.glide].map(shape => RichPart {
+    mark: :unstressed,
+    shape,
+  })
+
   var variant = copy word
-  word[from].mark = each(Mark.primary, Mark.optional_primary)
-  variant[from].mark = each(Mark.unstressed, Mark.secondary, Mark.optional_secondary)
+  word[from].mark = each(RichMark.primary, RichMark.optional_primary)
+  variant[from].mark = each(RichMark.unstressed, RichMark.secondary, RichMark.optional_secondary)
   variant[to].mark = :primary
   variant[each(0..3)].shape = :long
   check_clipping(style, joined(word), joined(variant))
@@ -412,13 +386,12 @@ test "it is so for every way to print a vowel that a consonant can lose" {
 }
 
 // An alternative that changes one part of a word, or just moves the stress to it.
-data Variant { at: u8, part: Part, printing: Printing }
+data Variant { at: u8, part: RichPart, printing: Printing }
 
 type Printing = complete | fragment | with_final_mark | pattern
 type Variants = List<Variant> where 1 <= it.size <= 3
-type ShortWord = List<Part> where 1 <= it.size <= 3
 
-fn Variant.text(self, word: [Part]) -> Text {
+fn Variant.text(self, word: [RichPart]) -> Text {
   at = Int(@at) % word.size
   start = (if at > 0 { "-" } else { "" }) + joined([@part])
   match @printing {
@@ -461,7 +434,7 @@ fn pronunciations(style: Style, line: Str) -> Set<Text> {
 
 test "an entry is reordered as in the plain version, and keeps its pronunciations" (
   style: Style,
-  word: ShortWord,
+  word: Word<RichPart, 1, 3>,
   variants: Variants,
   show_stress: Bool,
 ) {

@@ -2,6 +2,7 @@
 import ./expansion { FullForm, expand }
 import ./form { Edges }
 import ./reference { Alphabet }
+import ./words { LetterMark, LetterPart, LetterShape, Word, texts_of, written }
 
 const alphabet = Alphabet {
   vowels: ["a", "i"],
@@ -10,28 +11,6 @@ const alphabet = Alphabet {
 }
 
 const letters = alphabet.symbols()
-
-table Shape | text: Str {
-  a         | "a"
-  ta        | "ta"
-  da        | "da"
-  wa        | "wa"
-  ki        | "ki"
-  il        | "il"
-  wal       | "wal"
-  twak      | "twak"
-}
-
-data Part { is_stressed: Bool, shape: Shape }
-
-type Word = List<Part> where 2 <= it.size <= 6
-
-// The stresses are all secondary, so none is moved.
-fn Part.text(self) -> Text {
-  if @is_stressed { "ˌ{@shape.text}" } else { @shape.text }
-}
-
-fn written(syllables: [Text]) -> Text { syllables.join(".").replace(".ˌ", "ˌ") }
 
 fn plain(syllables: [Text]) -> Text { syllables.join("").replace("ˌ", "") }
 
@@ -58,11 +37,11 @@ fn first_replaced(word: [Text], cheapest: Place, fragment: [Text]) -> Size {
 }
 
 fn check_expansion(word: [Text], fragment: [Text], edges: Edges) {
-  full = FullForm.read(written(word), letters)
+  full = FullForm.read(alphabet.join(word), letters)
   before = if edges.hyphen_before { "-" } else { "" }
   after = if edges.hyphen_after { "-" } else { "" }
-  text = "{before}{written(fragment)}{after}"
-  splits = alphabet.cheapest(written(word), text) catch refusal {
+  text = "{before}{alphabet.join(fragment)}{after}"
+  splits = alphabet.cheapest(alphabet.join(word), text) catch refusal {
     if refusal is :no_room {
       expect expand(full, text, letters) fails :no_room
     } else {
@@ -77,7 +56,7 @@ fn check_expansion(word: [Text], fragment: [Text], edges: Edges) {
   if expanded == word {
     expect expand(full, text, letters) fails :repeats_full_form
   } else {
-    expect expand(full, text, letters) == [written(expanded)]
+    expect expand(full, text, letters) == [alphabet.join(expanded)]
   }
 }
 
@@ -103,27 +82,29 @@ fn check_shortenings(word: [Text], start: Size, end: Size, is_stressed: Bool) {
 }
 
 test "however a run of syllables is shortened, the fragment goes where the rule says" (
-  word: Word,
+  word: Word<LetterPart, 2, 6>,
   at: u8,
   count: u8,
   is_stressed: Bool,
 ) {
   start = Int(at) % (word.size - 1)
   end = min(start + 2 + Int(count) % 2, word.size)
-  check_shortenings(word.map(part => part.text()), start, end, is_stressed)
+  check_shortenings(texts_of(word), start, end, is_stressed)
 }
 
 test "it does so for every pair of syllables, at the end of a word or inside it" {
-  first = Part { is_stressed: each(false, true), shape: each(Shape.all) }
-  word: List<Text> = ["ki", first.text(), each(Shape.all).text]
-  check_shortenings(if each(false, true) { word + ["li"] } else { word }, 1, 3, first.is_stressed)
+  first = LetterPart { mark: each(LetterMark.all), shape: each(LetterShape.all) }
+  word: List<Text> = ["ki", written([first]), "{each(LetterShape.all)}"]
+  is_stressed = first.mark is :secondary
+  check_shortenings(if each(false, true) { word + ["li"] } else { word }, 1, 3, is_stressed)
 }
 
-test "it does so for any other fragment" (word: Word, fragment: Word, count: u8) {
-  syllables = fragment.first_items(1 + Int(count) % 2).map(part => part.text())
+test "it does so for any other fragment" (
+  word: Word<LetterPart, 2, 6>,
+  fragment: Word<LetterPart, 2, 6>,
+  count: u8,
+) {
+  syllables = texts_of(fragment.first_items(1 + Int(count) % 2))
   (before, after) = each((true, false), (true, true), (false, true))
-  check_expansion(word.map(part => part.text()), syllables, Edges {
-    hyphen_before: before,
-    hyphen_after: after,
-  })
+  check_expansion(texts_of(word), syllables, Edges { hyphen_before: before, hyphen_after: after })
 }

@@ -5,48 +5,15 @@ import ./entry
 import ./expansion { FullForm }
 import ./leading
 import ./symbols { Symbols }
+import ./words { SimplePart, SimpleShape, Word, variant_of, written }
 
 // There are few sounds, so that syllables often resemble each other. Some symbols start others.
 const sound_table = "vowels a ai i\nconsonants t ts s\nsyllabic n\nsimilar t ts"
 const sounds = Symbols.read(sound_table)
 const hyphenated_sounds = Symbols.read("break -\n{sound_table}")
 
-table Shape         | text: Str {
-  bare              | "a"
-  short             | "ta"
-  long              | "tai"
-  affricate         | "tsa"
-  closed            | "sin"
-  syllabic          | "tn"
-  optional_sound    | "t(s)i"
-  optional_syllable | "t(a.)ni"
-}
-
-table Mark   | text: Str {
-  unstressed | ""
-  secondary  | "ˌ"
-  primary    | "ˈ"
-}
-
-data Part { mark: Mark, shape: Shape }
-
-type Word = List<Part> where 1 <= it.size <= 6
-type Change = List<Part> where it.size <= 2
-
-fn written(parts: [Part]) -> Text {
-  dotted = parts.map(part => "{part.mark.text}{part.shape.text}").join(".")
-  dotted.replace(".ˈ", "ˈ").replace(".ˌ", "ˌ")
-}
-
-// Replaces up to two syllables of the word.
-fn variant_of(word: Word, at: u8, count: u8, change: Change) -> List<Part> {
-  start = Int(at) % word.size
-  end = min(start + Int(count) % 3, word.size)
-  word[..start] + change + word[end..]
-}
-
 // Returns every run of whole syllables, with its hyphens. The complete form comes first.
-fn pieces_of(parts: [Part]) -> List<Text> {
+fn pieces_of(parts: [SimplePart]) -> List<Text> {
   var pieces: List<Text> = [written(parts)]
   for start in 0..parts.size {
     for end in start + 1..=parts.size {
@@ -59,7 +26,7 @@ fn pieces_of(parts: [Part]) -> List<Text> {
   pieces
 }
 
-fn check_clipping(word: [Part], variant: [Part]) {
+fn check_clipping(word: [SimplePart], variant: [SimplePart]) {
   full = written(word)
   line = "{full}, {written(variant)}"
   clipped = entry.clip(line, sounds)
@@ -76,46 +43,49 @@ fn check_clipping(word: [Part], variant: [Part]) {
 }
 
 test "clipping gives the shortest run of whole syllables that expands back" (
-  word: Word,
+  word: Word<SimplePart, 1, 6>,
   at: u8,
   count: u8,
-  change: Change,
+  change: Word<SimplePart, 0, 2>,
 ) {
   check_clipping(word, variant_of(word, at, count, change))
 }
 
 test "it does so for every change to one syllable of a repetitive word" {
-  shapes = [Shape.short, Shape.long, Shape.affricate]
-  var word = List<Part>()
-  for _ in 0..5 { word.push(Part { mark: :unstressed, shape: each(shapes) }) }
+  shapes = [SimpleShape.short, SimpleShape.long, SimpleShape.affricate]
+  var word = List<SimplePart>()
+  for _ in 0..5 {
+    word.push(SimplePart { mark: :unstressed, shape: each(shapes) })
+  }
+
   var variant = copy word
   variant[each(0..5)].shape = each(shapes)
   check_clipping(word, variant)
 }
 
 test "it does so for every way to make one syllable of two" {
-  shapes = [Shape.bare, each(Shape.all), each(Shape.all)]
-  word = shapes.map(shape => Part { mark: :unstressed, shape })
-  check_clipping(word, [word[0], Part { mark: :unstressed, shape: each(Shape.all) }])
+  shapes = [SimpleShape.bare, each(SimpleShape.all), each(SimpleShape.all)]
+  word = shapes.map(shape => SimplePart { mark: :unstressed, shape })
+  check_clipping(word, [word[0], SimplePart { mark: :unstressed, shape: each(SimpleShape.all) }])
 }
 
 test "a fragment like a syllable that occurs twice is flagged" (
-  first: Part,
-  twice: Part,
-  last: Part,
+  first: SimplePart,
+  twice: SimplePart,
+  last: SimplePart,
 ) {
   outcome = entry.expand("{written([first, twice, twice, last])}, -{written([twice])}-", sounds)
   expect outcome.flagged is [Flagged { flag: :ambiguous(_, _), .. }]
 }
 
 // Returns each way of saying the word, as syllables with no stress marks.
-fn plain_readings(parts: [Part]) -> List<List<Text>> {
+fn plain_readings(parts: [SimplePart]) -> List<List<Text>> {
   var readings: List<List<Text>> = [List<Text>()]
   for part in parts {
     choices: List<List<Text>> = match part.shape {
       :optional_sound => [["tsi"], ["ti"]]
       :optional_syllable => [["ta", "ni"], ["tni"]]
-      else => [[part.shape.text]]
+      else => [[part.shape.text()]]
     }
 
     readings = readings.flat_map(reading => choices.map(choice => reading + choice))
@@ -125,8 +95,8 @@ fn plain_readings(parts: [Part]) -> List<List<Text>> {
 }
 
 test "an ending keeps the start of the word, its own sounds and a primary stress" (
-  word: Word,
-  ending: Part,
+  word: Word<SimplePart, 1, 6>,
+  ending: SimplePart,
 ) {
   full = FullForm.read(written(word), sounds)
   spellings = expansion.expand(full, "-{written([ending])}", sounds) catch flag {
@@ -163,7 +133,9 @@ fn consonant_count(text: Str) -> Int {
   text.replace("ts", "t").bytes.count(letter => letter is 't' | 's' | 'n')
 }
 
-test "a fragment of one consonant never leaves a word with fewer consonants" (word: Word) {
+test "a fragment of one consonant never leaves a word with fewer consonants" (
+  word: Word<SimplePart, 1, 6>,
+) {
   full = FullForm.read(written(word).replace("(", "").replace(")", ""), sounds)
   spellings = expansion.expand(full, each("n-", "-n-", "-n", "-ˈn", "-nˌ"), sounds) catch _ {
     return
