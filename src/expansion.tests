@@ -1,8 +1,4 @@
-import ./fixtures { ipa, respelling }
-
-fn expanded(full: Str, text: Str, symbols: Symbols) -> Text {
-  expand(FullForm.read(full, symbols), text, symbols).join(", ")
-}
+import ./fixtures { expanded, ipa, respelling }
 
 test "fragments in the IPA" {
   cases = [

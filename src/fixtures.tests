@@ -1,5 +1,6 @@
 // Tables and helpers that the other tests share.
 import ./entry { Outcome }
+import ./expansion { FullForm, expand }
 import ./form { Form }
 import ./pronunciation { Pronunciation }
 import ./symbols { Symbols }
@@ -13,6 +14,10 @@ pub fn respelling() -> Symbols { Symbols.read(respelling_file.utf8_lossy()) }
 
 pub fn syllables_of(text: Str, symbols: Symbols) -> Pronunciation {
   pronunciation.of_form(Form.read(text, symbols.marks), symbols)[0]
+}
+
+pub fn expanded(full: Str, text: Str, symbols: Symbols = ipa()) -> Text {
+  expand(FullForm.read(full, symbols), text, symbols).join(", ")
 }
 
 pub fn unflagged(line: Str) -> Outcome { Outcome { line, flagged: [] } }

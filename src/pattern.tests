@@ -1,10 +1,5 @@
 import ./expansion { FullForm, expand }
-import ./fixtures { ipa, respelling }
-import ./symbols { Symbols }
-
-fn expanded(full: Str, text: Str, symbols: Symbols = ipa()) -> Text {
-  expand(FullForm.read(full, symbols), text, symbols).join(", ")
-}
+import ./fixtures { expanded, ipa, respelling }
 
 test "a pattern is hyphens, each with one mark at most" {
   expect Pattern.read("ˌ--ˈ-", Marks {})?.stresses == [:secondary, :unstressed, :primary]
