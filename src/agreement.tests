@@ -93,7 +93,7 @@ test "a fragment expands as in the plain version" (
   }
 }
 
-test "it does so for every choice of stress marks, optional or not" {
+test "expand matches the plain version for every choice of stress marks, optional or not" {
   marks = RichMark.all.map(mark => mark.spelling)
   word = "{each(marks)}ta.{each(marks)}ki.{each(marks)}ta"
   style = each(Style.all)
@@ -104,7 +104,7 @@ test "it does so for every choice of stress marks, optional or not" {
   }
 }
 
-test "it does so for every final mark among those" {
+test "expand matches the plain version for every final mark after every choice of stress marks" {
   marks = RichMark.all.map(mark => mark.spelling)
   word = "{each(marks)}ta.{each(marks)}i.{each(marks)}ta"
   for mark in marks {
@@ -115,7 +115,7 @@ test "it does so for every final mark among those" {
   }
 }
 
-test "it does so if it's cut from one of the word's own readings" (
+test "expand matches the plain version for a fragment cut from one of the word's own readings" (
   style: Style,
   word: Word<RichPart, 1, 4>,
   which: u8,
@@ -143,7 +143,7 @@ fn without_parentheses(parts: [RichPart]) -> List<Text> {
   parts.map(part => joined([part]).replace("(", "").replace(")", ""))
 }
 
-test "it does so in a word that starts or ends with optional syllables" (
+test "expand matches the plain version in a word that starts or ends with optional syllables" (
   style: Style,
   front: Word<RichPart, 0, 2>,
   middle: Word<RichPart, 1, 2>,
@@ -157,7 +157,7 @@ test "it does so in a word that starts or ends with optional syllables" (
   }
 }
 
-test "it does so for every short word with up to three of them" {
+test "expand matches the plain version for every short word with up to three optional syllables" {
   (before, after) = each((1, 0), (0, 1), (1, 1), (2, 0), (0, 2), (2, 1), (1, 2), (3, 0), (0, 3))
   var optional = List<Text>()
   for _ in 0..before + after { optional.push(each("ta", "ka", "i")) }
@@ -184,7 +184,7 @@ fn with_parentheses(word: Str, count: Int) -> List<Text> {
   forms
 }
 
-test "it does so wherever two pairs of parentheses are put" {
+test "expand matches the plain version wherever two pairs of parentheses are put" {
   word = each("a.i.jan", "an.i.an", "ta.ka.i")
   fragment = each("sa", "i.an", "ki")
   for full in with_parentheses(word, 2) {
@@ -196,7 +196,7 @@ test "it does so wherever two pairs of parentheses are put" {
   }
 }
 
-test "it does so for every short row of stretches that may lose their vowels" {
+test "expand matches the plain version for short rows of stretches that may lose their vowels" {
   var stretches = List<Text>()
   for _ in 0..each(1..=4) {
     stretches.push(each("t(a)", "s(a)", "(ˈ)k(a)", "n(a)", "(a)", "k", "ˌsi", "ja"))
@@ -207,7 +207,7 @@ test "it does so for every short row of stretches that may lose their vowels" {
   }
 }
 
-test "it does so wherever parentheses let the sounds of two syllables meet" {
+test "expand matches the plain version wherever parentheses let the sounds of two syllables meet" {
   word = each("at.i.sa", "ta.is.ta", "ta.i.tsn")
   for form in with_parentheses(word, 1) + with_parentheses(word, 2) {
     _ = FullForm.read(form, dotted_symbols) catch flag {
@@ -218,7 +218,7 @@ test "it does so wherever parentheses let the sounds of two syllables meet" {
   }
 }
 
-test "it does so for fragments that have no vowel, or only an optional one" {
+test "expand matches the plain version for fragments that have no vowel, or only an optional one" {
   syllables = ["an", "ta", "n", "kan", "(k)an", "ka(n)", "t(a)n", "(an)", "skin"]
   word = "ˈki.{each(syllables)}.{each(syllables)}"
   for fragment in ["n", "ˈn", "tn", "(t)n", "(a)n", "(n)", "kjn", "n.n"] {
@@ -228,7 +228,7 @@ test "it does so for fragments that have no vowel, or only an optional one" {
   }
 }
 
-test "it does so for every way to print a first vowel that may be left out" {
+test "expand matches the plain version for every way to print a first vowel that may be left out" {
   start = each(
     "k(a.)",
     "k(a).",
@@ -253,7 +253,7 @@ test "it does so for every way to print a first vowel that may be left out" {
 const dental = Alphabet { ..dotted, consonants: ["t", "s", "ts", "t̪", "s̪", "st̪", "t̪s", "j"] }
 const dental_symbols = dental.symbols()
 
-test "it does so for every short row of symbols that may have diacritics" {
+test "expand matches the plain version for every short row of symbols that may have diacritics" {
   row = each(dental.consonants) + each(dental.consonants) + each(dental.consonants)
   (full, form) = ("ˈa.{row}a.i", "-{row}i-")
   expect expansion.expand(FullForm.read(full, dental_symbols), form, dental_symbols)
@@ -278,7 +278,7 @@ test "a stress pattern expands as in the plain version" (
   check_expansion(style, joined(word), hyphens.join(""))
 }
 
-test "every pattern does so, wherever two pairs of parentheses are put" {
+test "every pattern expands as in the plain version, wherever two pairs of parentheses are put" {
   for full in with_parentheses(each("a.i.jan", "ta.ka.i", "a.a.i"), 2) {
     _ = FullForm.read(full, dotted_symbols) catch _ { continue }
     for pattern in patterns(3) + ["ˈ--", "ˈ----"] { check_expansion(:dots, full, pattern) }
@@ -319,7 +319,7 @@ test "a variant is clipped as in the plain version" (
   if not variant.is_empty() { check_clipping(style, joined(word), joined(variant)) }
 }
 
-test "it is so for every change to one stress mark, optional or not" {
+test "clip matches the plain version for every change to one stress mark, optional or not" {
   (style, first, second) =
     (each(Style.all), each(RichMark.all).spelling, each(RichMark.all).spelling)
   check_clipping(style, "{first}ta.ˈki.tsa", "{second}ta.ˈki.tsa")
@@ -328,7 +328,7 @@ test "it is so for every change to one stress mark, optional or not" {
   check_clipping(style, "ˈta.ki.{first}tsa", "ˈta.kai.{second}tsa")
 }
 
-test "it is so for a variant with new stresses, and perhaps a new syllable" (
+test "clip matches the plain version for a variant with new stresses, and perhaps a new syllable" (
   style: Style,
   word: Word<RichPart, 1, 4>,
   marks: [RichMark; 4],
@@ -342,7 +342,7 @@ test "it is so for a variant with new stresses, and perhaps a new syllable" (
   check_clipping(style, joined(word), joined(variant))
 }
 
-test "it is so wherever the primary stress moves" {
+test "clip matches the plain version wherever the primary stress moves" {
   (style, from, to) = (each(Style.all), each(0..3), each(0..3))
   var word = [RichShape.long, RichShape.bare, RichShape.glide].map(shape => RichPart {
     mark: :unstressed,
@@ -357,7 +357,7 @@ test "it is so wherever the primary stress moves" {
   check_clipping(style, joined(word), joined(variant))
 }
 
-test "it is so for every way to print an optional syllable" {
+test "clip matches the plain version for every way to print an optional syllable" {
   style = each(Style.all)
   forms = [
     "ta.(ki.)jan", "ta(.ki).jan", "ta.(ki).jan", "(ta.)ki.jan", "ta.ki(.jan)", "(ta.)(ki.)jan",
@@ -371,7 +371,7 @@ test "it is so for every way to print an optional syllable" {
   }
 }
 
-test "it is so for every way to print a vowel that a consonant can lose" {
+test "clip matches the plain version for every way to print a vowel that a consonant can lose" {
   style = each(Style.all)
   forms = [
     "ta.k(a).ji", "ta.k(a.)ˌji", "ta.(k)(a).ji", "t(a).k(a).ˈji", "ta.k(a).(i).ji", "ta.ka.ji",
@@ -442,7 +442,7 @@ test "an entry is reordered as in the plain version, and keeps its pronunciation
   check_leading(style, [joined(word)] + variants.map(variant => variant.text(word)), show_stress)
 }
 
-test "it is so for every pair of some alternatives that overlap" {
+test "--lead matches the plain version for every pair of some alternatives that overlap" {
   set_time_limit(120s)
   forms: List<Text> = [
     "ˈta.ki.jan", "ˈta.ki.(ˌ)jan", "ta.ki.ˈja(n)", "ˈtsa.ki.jan", "ˈtsa.ki.(ˌ)jan", "ˈtsa-",

@@ -92,14 +92,14 @@ test "however a run of syllables is shortened, the fragment goes where the rule 
   check_shortenings(texts_of(word), start, end, is_stressed)
 }
 
-test "it does so for every pair of syllables, at the end of a word or inside it" {
+test "every shortened pair of syllables goes where the rule says, at a word's end or inside it" {
   first = LetterPart { mark: each(LetterMark.all), shape: each(LetterShape.all) }
   word: List<Text> = ["ki", written([first]), "{each(LetterShape.all)}"]
   is_stressed = first.mark is :secondary
   check_shortenings(if each(false, true) { word + ["li"] } else { word }, 1, 3, is_stressed)
 }
 
-test "it does so for any other fragment" (
+test "a fragment that wasn't shortened from the word goes where the rule says" (
   word: Word<LetterPart, 2, 6>,
   fragment: Word<LetterPart, 2, 6>,
   count: u8,

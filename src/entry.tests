@@ -29,7 +29,7 @@ test "if the first form is flagged, the whole entry is queried" {
   expect clip("ˈiː-, ˈaɪ.ðə", ipa()) == outcome
 }
 
-test "so is an entry that's given up on" {
+test "an entry that's given up on is queried as a whole" {
   expect give_up("either\tˈaɪ.ðə,ˈiː-", :too_slow) == Outcome {
     line: "either\t[? ˈaɪ.ðə], [? ˈiː-]",
     flagged: [Flagged { form: "ˈaɪ.ðə", flag: :too_slow }],
@@ -64,7 +64,7 @@ test "the editor is told what's wrong with a form" {
   }
 }
 
-test "and what's wrong with a stress pattern" {
+test "the editor is told what's wrong with a stress pattern" {
   expect expand("ˈfaɪ(.)ə.r(ə)n, ˈ--, ˌ---, --ˈ-, ˌ-ˈ--", ipa()).flagged
       .map(one => one.flag.message())
     == [
@@ -87,7 +87,7 @@ test "consonants join the next syllable in first forms, complete alternatives an
     == unflagged("kəˈrek.tɪd, ˈkrek.tɪd, kəˈrek.təd, ˈkrek.təd")
 }
 
-test "they do so in clip too" {
+test "clip keeps consonants with the syllable that they join" {
   expect clip("ˈse-pə-rət, ˈse-p(ə-)ˌrāt", respelling()) == unflagged("ˈse-pə-rət, -p(ə-)ˌrāt")
   expect clip("ˈä-p(ə-)ˌrāt, ˈȯ-p(ə-)ˌrāt", respelling()) == unflagged("ˈä-p(ə-)ˌrāt, ˈȯ-")
 }

@@ -90,7 +90,7 @@ test "a final mark stands for the rest of the word, and stresses the next syllab
   expect expanded("ˌɔː.ɡən.aɪˈzeɪ.ʃən", each("-ɪˈ", "-ɪ.ˈ-"), ipa()) == "ˌɔː.ɡən.ɪˈzeɪ.ʃən"
 }
 
-test "in parentheses, it also leaves that syllable unstressed" {
+test "a final mark in parentheses also leaves the next syllable unstressed" {
   expect expanded("ek-ˈskwi-zət", "ˈek-(ˌ)", respelling()) == "ˈek-ˌskwi-zət, ˈek-skwi-zət"
   expect expanded("ˈfī-ˌnans", "fə-(ˈ)", respelling()) == "fə-ˈnans, ˈfə-nans"
 }
@@ -118,7 +118,7 @@ test "a final mark can't take away the only primary stress" {
   expect expanded("ˈfɪfˈtiːn", "ˈfɪfˌ", ipa()) == "ˈfɪfˌtiːn"
 }
 
-test "it needs a syllable on each side, and has to give something new" {
+test "a final mark needs a syllable on each side, and has to give something new" {
   expect expanded("ˈfɔː(.teɪ)", "ˈfəʊˌ", ipa()) == "ˈfəʊˌteɪ"
   expect expanded("ˈrüt", "ˈrau̇t-ˌ", respelling()) fails :no_room
   expect expanded("ə-ˈdəlt", "-ˈ", respelling()) fails :stray_stress

@@ -73,11 +73,11 @@ test "a fragment that expand flags stops the move" {
   }
 }
 
-test "that's only reported if the entry would have been reordered" {
+test "an entry is only said to have kept its order if it would have been reordered" {
   expect led(each(1, 2, 3, 4), "tə-ˈmā-(ˌ)tō, -ˈmä-, -tQ").remark is none
 }
 
-test "any other flagged form follows the lead, as it was written" {
+test "a complete form or a repeat that's flagged follows the lead, as it was written" {
   outcome = led(2, "ˈdāt, ˈda-tə, ˈdāt, ˈda-tə, Q, ˈd(a-tə,")
   expect outcome.line == "ˈda-tə, ˈdāt, [? ˈda-tə], [? Q], [? ˈd(a-tə], [? ]"
   expect outcome.flagged.map(one => one.flag)
@@ -112,7 +112,7 @@ test "a fragment still says what it said after the old first form" {
   expect reclipped("ˈen-və-ˌlōp", "ˈän-və-ˌlōp", "-vi-") == "ˈen-vi-"
 }
 
-test "so does shorthand for stress" {
+test "shorthand for stress still says what it said after the old first form" {
   expect reclipped("ˌma-gə-ˈzēn", "ˌma-gə-ˈsēn", "ˈ---") == "ˈma-gə-zēn"
   expect reclipped("ə-ˈdəlt", "ə-ˈdält", "ˈa-ˌ") == "ˈa-ˌdəlt"
 }
@@ -123,12 +123,12 @@ test "a fragment that gives one pronunciation is clipped afresh" {
   expect reclipped("ˌma-gə-ˈzēn", "ma-ˈgə-zēn", "ˈ---", show_stress: true) == "ˈ---"
 }
 
-test "one that gives several stays if it still gives them, and otherwise each is clipped" {
+test "a fragment that gives several stays if it still gives them, and otherwise each is clipped" {
   expect reclipped("tə-ˈmā-(ˌ)tō", "tə-ˈma-(ˌ)tō", "-ˈmä-") == "-ˈmä-"
   expect reclipped("tə-ˈmā-(ˌ)tō", "tə-ˈma-tō", "-ˈmä-") == "-ˈmä-ˌtō, -ˈmä-"
 }
 
-test "with --show-stress, it doesn't stay if it would now hide a change of stress" {
+test "with --show-stress, a fragment doesn't stay if it would now hide a change of stress" {
   expect reclipped("ˈa-ˌdəlt(s)", "ə-ˈdəlt(s)", "ˈä-") == "ˈä-"
   expect reclipped("ˈa-ˌdəlt(s)", "ə-ˈdəlt(s)", "ˈä-", show_stress: true) == "ˈä-ˌdəlts, ˈä-ˌdəlt"
 }
@@ -142,7 +142,7 @@ test "a form that only repeats the new first form is flagged" {
   expect reclipped("tə-ˈmā-(ˌ)tō", "tə-ˈmä-(ˌ)tō", "-ˈmä-") fails :repeats_full_form
 }
 
-test "one that has more or fewer pronunciations isn't" {
+test "a form with more or fewer pronunciations than the new first form isn't flagged" {
   expect reclipped("tə-ˈmā-(ˌ)tō", "tə-ˈmä-tō", "-ˈmä-") == "-ˌtō"
   expect reclipped("ˈhis-tə-rē", "ˈhis-t(ə-)rē", each("-trē", "ˈhis-trē")) == "ˈhis-trē"
 }

@@ -163,7 +163,8 @@ test "expand flags a fragment that gives nothing new" with scenarios {
   })
 }
 
-test "so does clip, but it flags a complete form only for repeating every reading" with scenarios {
+test "clip flags a fragment with nothing new, and a complete form that repeats every reading"
+    with scenarios {
   with_tool(() => {
     input = "ˈhis-t(ə-)rē, -rē\nˈhis-t(ə-)rē, ˈhis-trē\nˈhis-tə-rē, ˈhis-tə-rē\n"
     expect run_command("clip -s respelling", input: input) == CommandResult {

@@ -11,7 +11,7 @@ test "a pattern is hyphens, each with one mark at most" {
   expect expanded("ˌsi-gə-ˈret", other, respelling()) fails _
 }
 
-test "the message for any other row of marks speaks of a pattern, if it has two hyphens" {
+test "the message for a garbled row of marks speaks of a pattern, if it has two hyphens" {
   var rows: List<Text> = [""]
   for _ in 0..5 {
     rows = rows.flat_map(row => ["", "-", "ˈ", "ˌ", "(", ")", "a"].map(c => row + c))
@@ -28,7 +28,7 @@ test "the message for any other row of marks speaks of a pattern, if it has two 
   }
 }
 
-test "it replaces all of the word's stresses" {
+test "a pattern replaces all of the word's stresses" {
   expect expanded("ˈɪm.pɔːt", "-ˈ-") == "ɪmˈpɔːt"
   expect expanded("ˌmæɡ.əˈziːn", "ˈ---") == "ˈmæɡ.ə.ziːn"
   expect expanded("ˌmæɡ.əˈziːn", "ˈ--ˌ-") == "ˈmæɡ.əˌziːn"
@@ -46,7 +46,7 @@ test "each stress stays with its vowel in every reading" {
   expect expanded("fī(-ə)r", "ˈ--", respelling()) == "ˈfī-ər, ˈfīr"
 }
 
-test "it does so however the letters are composed" {
+test "a pattern finds its vowels however the letters are composed" {
   (long, broad) = (each("\u{101}", "a\u{304}"), each("\u{e4}", "a\u{308}"))
   expect expanded("ˈt͟h{long}-(s{broad}-)t{long}", "--ˈ-", respelling()) == "t͟hā-sä-ˈtā, t͟hā-ˈtā"
 }
@@ -59,7 +59,7 @@ test "a pattern needs the right count, a primary stress and something new" {
   expect expanded("ˈ--", "ˈɪm.pɔːt") fails :first_is_fragment
 }
 
-test "it can't stress a syllable that may be gone, or have no vowel" {
+test "a pattern can't stress a syllable that may be gone, or have no vowel" {
   full = each("ˈfæm.(ə.)li", "ˈhɪs.t(ə).ri", "ˈhɪs.t(ə.)ri", "ˈfaɪ(.ə)r.i", "ˈe(.æ.)ɪ")
   expect expanded(full, "-ˈ--") fails :stress_without_vowel
   expect expanded(full, "ˈ-ˌ--") fails :stress_without_vowel

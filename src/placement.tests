@@ -23,7 +23,7 @@ test "a fragment replaces the syllables that are most like it" {
   expect replaced("ˈmem.ɔː.ri", "-ə.ri") == ["ɔː.ri"]
 }
 
-test "it may have more or fewer syllables than it replaces" {
+test "a fragment may have more or fewer syllables than it replaces" {
   expect replaced("ˈhɪs.tə.ri", "-tri") == ["tə.ri"]
   expect replaced("ˈmɪl.i.ən", "-jən") == ["i.ən"]
   expect replaced("ˈsek.rə.tri", "-te.ri") == ["tri"]

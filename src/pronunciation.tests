@@ -60,7 +60,7 @@ test "consonants that lose their vowel open the next syllable, after its stress 
   expect spellings("p(ə).(ɪ).li", ipa()) == ["pə.ɪ.li", "pə.li", "pɪ.li", "pli"]
 }
 
-test "several such stretches join it in order" {
+test "several stretches that lose their vowels join the next syllable in order" {
   expect spellings("s(ə).p(ə)ˈreɪ", ipa()) == ["sə.pəˈreɪ", "səˈpreɪ", "spəˈreɪ", "ˈspreɪ"]
 }
 
@@ -75,7 +75,7 @@ test "a stretch is flagged if it never had a vowel, has its own stress or has no
   expect spellings(each("ˈsō-f(ə)", "ˈsō-f(ə)(-rē)", "-f(ə)-"), respelling()) fails :no_vowel("f")
 }
 
-test "so is one whose letters would read as other symbols once they're joined" {
+test "a stretch is flagged if its letters would read as other symbols once they're joined" {
   expect spellings("t(ə-)ˈhē-tē", respelling()) fails :misread_when_joined("thē")
   expect spellings("s(ə)-h(ə)-ˈwē", respelling()) fails :misread_when_joined("shə")
 
@@ -100,7 +100,7 @@ test "consonants of different syllables don't run together where a break is left
   expect spellings("n(.)ga", symbols) fails :misread_when_joined("nga")
 }
 
-test "those of one syllable still do, and so do vowels" {
+test "consonants of one syllable may run together, and so may vowels" {
   expect spellings("ˈlʌn(t)ʃ", ipa()) == ["ˈlʌntʃ", "ˈlʌnʃ"]
   expect spellings("s(ə.)t(r)ʃi", ipa()) == ["sə.trʃi", "sə.tʃi", "strʃi", "stʃi"]
   expect spellings("ˈfaɪ(.)ə", ipa()) == ["ˈfaɪ.ə", "ˈfaɪə"]

@@ -51,7 +51,7 @@ test "clipping gives the shortest run of whole syllables that expands back" (
   check_clipping(word, variant_of(word, at, count, change))
 }
 
-test "it does so for every change to one syllable of a repetitive word" {
+test "clipping gives the shortest run for every change to one syllable of a repetitive word" {
   shapes = [SimpleShape.short, SimpleShape.long, SimpleShape.affricate]
   var word = List<SimplePart>()
   for _ in 0..5 {
@@ -63,7 +63,7 @@ test "it does so for every change to one syllable of a repetitive word" {
   check_clipping(word, variant)
 }
 
-test "it does so for every way to make one syllable of two" {
+test "clipping gives the shortest run for every way to make one syllable of two" {
   shapes = [SimpleShape.bare, each(SimpleShape.all), each(SimpleShape.all)]
   word = shapes.map(shape => SimplePart { mark: :unstressed, shape })
   check_clipping(word, [word[0], SimplePart { mark: :unstressed, shape: each(SimpleShape.all) }])

@@ -45,7 +45,7 @@ test "whether a syllable is dropped is judged in each reading" {
   expect pictures("ˈjuː.(ʒə.)wəl", "-ʒəl") == ["ˈjuː[ʒə.wəl]", "ˈjuː[wəl]"]
 }
 
-test "it's judged with the fragment's optional parts in" {
+test "whether a syllable is dropped is judged with the fragment's optional parts in" {
   expect pictures("ˈjuː.ʒə.wəl", "-(ʒ)əl") == ["ˈjuː[ʒə.wəl]"]
   expect pictures("ˈjuː.ʒə.wəl", "-ʒəl(z)") == ["ˈjuː.ʒə[wəl]"]
 }
@@ -57,7 +57,7 @@ test "a dropped syllable never takes all that the hyphen stands for" {
   expect pictures("tə(.tə).wəl", "-təl") == ["tə[tə.wəl]", "tə[wəl]"]
 }
 
-test "that hyphen may still stand for an optional syllable" {
+test "a dropped syllable may leave the hyphen just an optional one to stand for" {
   expect pictures("(rɪ)ˈnuː.wəl", "-ˈnuːl") == ["rɪ[ˈnuː.wəl]", "[ˈnuː.wəl]"]
 }
 
@@ -67,11 +67,11 @@ test "a tie is flagged, within a reading or between two" {
   expect pictures("ˈæ.ɡi(.kɪ)t.ə", "-kit-") fails :ambiguous("ˈæ.ɡi[kɪt]ə", "ˈæ[ɡit]ə")
 }
 
-test "so is a tie in a short reading, where a hyphen stands for nothing" {
+test "a tie is flagged in a short reading, where a hyphen stands for nothing" {
   expect pictures("(ə.k)i(.tæ).lɔː", "-æ.æk-") fails :ambiguous("[i]tæ.lɔː", "[i.tæ]lɔː")
 }
 
-test "so is a tie between places that differ only in optional parts" {
+test "a tie is flagged between places that differ only in optional parts" {
   expect pictures("ˈmɪl.(ɪ.)(j)ən", "-i.ən") fails :ambiguous("ˈmɪl.ɪ[jən]", "ˈmɪl[ɪ.ən]")
   expect pictures("(pə.)(kə.)li", "sə-") fails :ambiguous("[pə]kə.li", "[kə]li")
   expect pictures("ˈli(.pə)(.kə)", "-sə") fails :ambiguous("ˈli.pə[kə]", "ˈli[pə]")

@@ -26,7 +26,7 @@ test "an unmarked fragment takes the primary stress that it replaces" {
   expect spliced("pəˈliːs.mən", 0, 2, "pliːs") == "ˈpliːs.mən"
 }
 
-test "it's flagged if the stress has no clear syllable to go to" {
+test "a fragment is flagged if the stress has no clear syllable to go to" {
   expect spliced("ˈpliːs.mən", 0, 1, "pə.liːs") fails :unclear_stress
   expect spliced("ˌsɪɡ.əˈret", 2, 3, "ˌret") fails :unclear_stress
 }
