@@ -1,37 +1,62 @@
 # variants
 
-Expands a dictionary's hyphen-clipped pronunciations into complete ones, and clips complete ones to the shortest piece that a reader can place.
+To save space, a dictionary prints a word's first pronunciation in full, and then only the syllables that change in each alternative. Hyphens stand for the rest. So "tomato" is `təˈmɑː.təʊ, -ˈmeɪ-`, where `-ˈmeɪ-` is a *clipped* pronunciation, or *fragment*, that means `təˈmeɪ.təʊ`.
 
-Build it with `stet build`, which writes tmp/main.
+`variants` is a command for the people who edit such a dictionary. It expands fragments into complete pronunciations, and it clips complete ones to the shortest piece that a reader can place.
+
+## Getting started
+Run `stet build` in this folder, which writes the program to tmp/main.
+
+The program needs a table of your sound symbols. tables/ipa.txt is for English in the IPA, and tables/respelling.txt is for an American respelling. Write each entry on a line of its own, as a headword, a tab, and then its pronunciations with commas between them. The headword may be left out.
+
+`expand` writes every pronunciation in full. Where sounds are optional, it lists the word both with and without them.
+
+    $ printf 'tomato\ttəˈmɑː.təʊ, -ˈmeɪ-\nhistory\tˈhɪs.t(ə.)ri\n' > tmp/words.tsv
+    $ tmp/main expand --symbols tables/ipa.txt tmp/words.tsv > tmp/complete.tsv
+    $ cat tmp/complete.tsv
+    tomato	təˈmɑː.təʊ, təˈmeɪ.təʊ
+    history	ˈhɪs.tə.ri, ˈhɪs.tri
+
+`clip` shortens the alternatives for print.
+
+    $ tmp/main clip --symbols tables/ipa.txt tmp/complete.tsv
+    tomato	təˈmɑː.təʊ, -ˈmeɪ-
+    history	ˈhɪs.tə.ri, -tri
+
+A form that needs an editor, such as a fragment that fits two places equally well, is *flagged*. It's printed as `[? form]`, the reason goes to standard error, and the run goes on.
+
+    $ echo 'ˌdef.ɪ.nɪ.tɪˈzeɪ.ʃən, -sə-' | tmp/main expand --symbols tables/ipa.txt
+    ˌdef.ɪ.nɪ.tɪˈzeɪ.ʃən, [? -sə-]
+    variants: line 1: "-sə-" fits two places equally well: ˌdef.ɪ[nɪ]tɪˈzeɪ.ʃən and ˌdef.ɪ.nɪ[tɪ]ˈzeɪ.ʃən
+
+## What you can rely on
+It's proved that a fragment goes where the rules below say, that a tie is flagged, and that putting the fragment there changes no sound. It's also proved that `clip` splits no syllable, and that no shorter piece that it may write would do, except in an entry that `--lead` reorders. That a clipped form expands back to exactly what was clipped is checked on every call.
+
+Reading the table and the entries, printing the results, the options, the messages and the exit codes are only tested. [What's proved](#whats-proved) and the sections after it have the details.
+
+The rules can still give a word that nobody meant, so look through the [limits that get no flag](#limits-that-get-no-flag).
+
+## The exact rules
+### The commands
 
     tmp/main expand --symbols TABLE [FILE]
     tmp/main clip --symbols TABLE [--show-stress] [--lead N] [FILE]
 
-Both read standard input if there's no FILE, and print one line for each line that they read.
+Both read standard input if there's no FILE, and print one line for each line that they read. `-s` is short for `--symbols`. `--show-stress` prints every change of stress, and `--lead` moves an alternative to the front of each entry.
 
-    $ echo 'təˈmɑː.təʊ, -ˈmeɪ-' | tmp/main expand -s tables/ipa.txt
-    təˈmɑː.təʊ, təˈmeɪ.təʊ
-    $ echo 'ˈin-t(ə-)rəst, -ˌtrest' | tmp/main expand -s tables/respelling.txt
-    ˈin-tə-rəst, ˈin-trəst, ˈin-ˌtrest
-    $ echo 'ˈhɪs.tə.ri, ˈhɪs.tri' | tmp/main clip -s tables/ipa.txt
-    ˈhɪs.tə.ri, -tri
-    $ echo 'ˌdef.ɪ.nɪ.tɪˈzeɪ.ʃən, -sə-' | tmp/main expand -s tables/ipa.txt
-    ˌdef.ɪ.nɪ.tɪˈzeɪ.ʃən, [? -sə-]
-    variants: line 1: "-sə-" fits two places equally well: ˌdef.ɪ[nɪ]tɪˈzeɪ.ʃən and ˌdef.ɪ.nɪ[tɪ]ˈzeɪ.ʃən
+The exit code is 0 if nothing was flagged, 1 if something was, and 2 if the options, the table or the input couldn't be read. It's 101 if the output couldn't be written.
 
-A form that needs an editor is *flagged*: it's printed as `[? form]`, and the reason goes to standard error. The exit code is 0 if nothing was flagged, 1 if something was, and 2 if the options, the table or the input couldn't be read. It's 101 if the output couldn't be written.
+### Entries
+An entry is one line of UTF-8, with commas between its *forms*. The first is the *full form*, and the others are its alternatives.
 
-## Entries
-An entry is one line of UTF-8: the full pronunciation and then its alternatives, with commas between them.
-
-A line may have several columns, with tabs between them. **The pronunciations are its last column.** All earlier columns, such as a headword, are copied unread, so a fragment in one of them is neither expanded nor flagged.
+A line may have several columns, with tabs between them. **The pronunciations are its last column.** All earlier columns, such as a headword, are copied unread.
 
 - Syllables are separated by a break or a stress mark.
 - A hyphen at either end of an alternative stands for one or more syllables of the full form.
-- Such a *fragment* is flagged if the full form already has every pronunciation that it gives, as in `ˈprä-bə-blē, -blē`. It may repeat another alternative.
-- Parentheses hold something optional, as in `ˈlʌn(t)ʃ`, `ˈfæm.(ə.)li` or `(ˌ)təʊ`. They don't nest. A form with more than 16 pairs is flagged, and so is a fragment that would have over 65,536 readings in its full form.
+- Such a fragment is flagged if the full form already has every pronunciation that it gives, as in `ˈprä-bə-blē, -blē`. It may repeat another alternative.
+- Parentheses hold something optional, as in `ˈlʌn(t)ʃ`, `ˈfæm.(ə.)li` or `(ˌ)təʊ`. They don't nest. A *reading* is one choice of a form's optional parts. A form with more than 16 pairs is flagged, and so is a fragment that would have over 65,536 readings in its full form.
 
-### Consonants that lose their vowel
+#### Consonants that lose their vowel
 Leaving out optional parts can leave a *stretch* between two breaks or stress marks with no vowel and no syllabic consonant. Its sounds then open the next syllable of the same form, after any stress mark. So `ˈse-p(ə-)ˌrāt` also gives `ˈse-ˌprāt`, and `ˈhɪs.t(ə).ri` gives `ˈhɪs.tri`, but `ˈje-n(ə-)ˌrāt` gives `ˈje-n-ˌrāt`. Several such stretches in a row all join it, in order, and the joined syllable is then like any other.
 
 The form is flagged if:
@@ -43,7 +68,7 @@ The form is flagged if:
 
 It's also flagged if consonants of different syllables would run together as another symbol where a break is left out, as in `ˈa-t(ə-)hē`. Those of one syllable may, as in `ˈlʌn(t)ʃ`, and so may vowels, as in `ˈfaɪ(.)ə`.
 
-## The table of symbols
+### The table of symbols
 Start from one in tables/. Each line is a keyword and its values, and keywords can repeat. On any line, a word that begins with `#` starts a comment, which runs to the line's end. `a#` is a symbol.
 
 | Line | Meaning |
@@ -55,8 +80,8 @@ Start from one in tables/. Each line is a keyword and its values, and keywords c
 | `break -` | The syllable break, which is `.` unless you choose `-`. |
 | `stress " %` | The primary and secondary stress marks, if they aren't `ˈ` and `ˌ`. |
 
-## How a fragment is placed
-It's compared with every run of syllables that its hyphens allow, and replaces the one that's cheapest to turn into it.
+### How a fragment is placed
+A fragment is compared with every run of syllables that its hyphens allow, and replaces the one that's cheapest to turn into it.
 
 | | Change | Drop | Add |
 |-|-|-|-|
@@ -64,29 +89,25 @@ It's compared with every run of syllables that its hyphens allow, and replaces t
 | A vowel | 3, or 2 if similar | 4 | 5 |
 | A consonant | 4, or 2 if similar | 5 | 6 |
 
-The most similar place isn't always the one that a person meant, above all where sounds change their order. `ˈkəm-fər-tə-bəl, ˈkəmf-tər-` expands to `ˈkəmf-tər-tə-bəl`. `clip` never writes such a fragment.
-
-### A fragment with no vowel
+#### A fragment with no vowel
 A fragment that has no vowel, even with its optional parts in, is flagged unless its cheapest place has a syllabic consonant, and no more consonants than the fragment. That has to be so in every reading that it goes into, and syllabic consonants count. So `ˈsev.ən, -n` gives `ˈsev.n`, but `ˌɪn.kəmˈpliːt, -ŋ-` is flagged. This doesn't apply to a stress pattern.
 
-### A stray hyphen
+#### A stray hyphen
 A fragment is flagged if, in a reading that leaves out the full form's first vowel, it would cost less with no hyphen in front than it does at its cheapest place. So `p(ə-)ˈlēs, -ˈplēz` is flagged, and doesn't give `pə-ˈplēz`. An equal cost isn't flagged, so `(ə)ˈbaʊt, -ˈbuːt` gives `əˈbuːt` and `ˈbuːt`.
 
-### Dropped syllables
+#### Dropped syllables
 A fragment with a hyphen in front also replaces the syllable just before its cheapest place, if both of these are true:
 
-1. Its sounds are those of that syllable and that place together, with one unbroken stretch left out of the middle, so the first and last sounds stay. It starts with the same stress as that syllable, or both are unstressed. Other stress marks and breaks don't count.
+1. Its sounds are those of that syllable and that place together, with some consecutive sounds left out of the middle, so the first and last sounds stay. It starts with the same stress as that syllable, or both are unstressed. Other stress marks and breaks don't count.
 2. The cheapest place begins with neither the fragment's first sound nor a similar one.
 
 So `ˈyü-zhə-wəl, -zhəl` gives `ˈyü-zhəl`, but `ˈkan-də-ˌdāt, -dət` gives `ˈkan-də-dət`. The fragment is judged with its optional parts in, in each reading of the full form that it goes into. A tie for the cheapest place is still flagged. The cheapest place also stands if the longer one would leave the hyphen no syllable to stand for, not even an optional one.
 
-A fragment that both drops and changes sounds isn't covered, and isn't flagged: `ˈak-chə-wə-lē, -shə-lē` gives `ˈak-chə-shə-lē`. Write such a variant in full, and let `clip` shorten it.
-
-### Stress
+#### Stress
 Stress marks stay with their syllables. A fragment that replaces the only primary stress takes it over, even if it has no mark. If a fragment moves the primary stress, the old one becomes secondary.
 
-## Shorthand for stress
-### A final mark
+### Shorthand for stress
+#### A final mark
 A fragment may end in a stress mark. That stands for the rest of the full form, as a hyphen would, and gives the next syllable its stress, so `ə-ˈdəlt, ˈa-ˌ` gives `ˈa-ˌdəlt`. A break before the mark, or a hyphen after it, changes nothing. A mark alone in parentheses, as in `ˈek-(ˌ)`, gives that syllable both with the stress and unstressed.
 
 - The fragment only goes where a syllable follows, and a place costs 5 more unless that syllable already has the mark's stress. So `ˌpɒs.əˈbɪl.ɪ.ti, -ɪˈ-` replaces `ə`.
@@ -94,7 +115,7 @@ A fragment may end in a stress mark. That stands for the rest of the full form, 
 - It's flagged if the mark takes away the word's only primary stress, as in `ə-ˈdəlt, a-ˌ`.
 - Consonants don't join across the mark, so `ˈse-p(ə-)ˌ` is flagged.
 
-### A stress pattern
+#### A stress pattern
 A pattern is a fragment with one hyphen for each syllable of the first form, counted with every optional part in. Each hyphen may have one stress mark before it, and nothing else is allowed. Any other alternative of just hyphens, stress marks and parentheses, such as `ˈ--(ˌ)-`, is flagged as a garbled pattern if it has two hyphens or more.
 
 It replaces all of the word's stresses, so `ˈɪm.pɔːt, -ˈ-` gives `ɪmˈpɔːt`. It applies to every reading, and each stress stays with its vowel, so `ˈse-p(ə-)ˌrāt, ˌ--ˈ-` gives `ˌse-pə-ˈrāt` and `ˌse-ˈprāt`. It's flagged if:
@@ -102,7 +123,7 @@ It replaces all of the word's stresses, so `ˈɪm.pɔːt, -ˈ-` gives `ɪmˈpɔ�
 - its count is wrong, or it has no primary stress;
 - in some reading, a syllable that it stresses is gone or has no vowel, or two that it stresses are one.
 
-### clip --show-stress
+#### clip --show-stress
 By itself, `clip` writes neither kind of shorthand. It shortens `ə-ˈdəlt, ˈa-ˌdəlt` to `ˈa-`, which doesn't say what becomes of the old stress.
 
     $ echo 'ə-ˈdəlt, ˈa-ˌdəlt, ˈə-dəlt' | tmp/main clip --show-stress -s tables/respelling.txt
@@ -117,7 +138,7 @@ With this option, it chooses the shortest of these that expands back exactly:
 
 A tie goes to the earlier kind, and then to the earlier piece. It never chooses one that relies, in any reading, on a displaced primary stress becoming secondary with no mark printed for it. Fragments in the input are left as they are, except by `--lead`. `expand` refuses the option.
 
-## Letting an alternative lead
+### Letting an alternative lead
 `clip --lead N` moves form N of each entry, counted from 1 as written, to the front. The others follow in their old order, clipped against the new first form.
 
     $ echo 'ˈʃed.juːl, ˈsked.juːl' | tmp/main clip --lead 2 -s tables/ipa.txt
@@ -134,18 +155,22 @@ A tie goes to the earlier kind, and then to the earlier piece. It never chooses 
 
 The option works together with `--show-stress`. The exit code is 2 if N isn't a whole number of at least 1, or the command is `expand`.
 
-## Limits
-These get no flag, so an editor has to watch for them.
+## Limits that get no flag
+An editor has to watch for these. If a fragment gives the wrong word, write the variant in full, and let `clip` shorten it.
 
+- The most similar place isn't always the one that was meant, above all where sounds change their order. `ˈkəm-fər-tə-bəl, ˈkəmf-tər-` gives `ˈkəmf-tər-tə-bəl`.
+- A fragment that both drops and changes sounds isn't taken to drop a syllable. `ˈak-chə-wə-lē, -shə-lē` gives `ˈak-chə-shə-lē`.
+- Some other dropped syllables aren't covered either. `ˈtem.pə.rə.ri, -pri` gives `ˈtem.pə.rə.pri`.
 - A fragment with a vowel is taken as whole syllables. `ˈbɑːθ.ruːm, -ʊm` gives `ˈbɑːθ.ʊm`, so write `-rʊm`.
 - A fragment moves no consonant across a break. `ˈprɪv.ə.si, ˈpraɪ-` gives `ˈpraɪ.ə.si`, so write `ˈpraɪ.və-`.
 - A fragment skips readings where it fits less well. `ˈhis-t(ə-)rē, -ri` gives `ˈhis-tə-ri`, but not `ˈhis-tri`.
-- Some dropped syllables aren't covered. `ˈtem.pə.rə.ri, -pri` gives `ˈtem.pə.rə.pri`.
 - Consonants only join forward. `ˈfī-(ə)r-ˌwərk` gives `ˈfī-ˌrwərk`, and not `ˈfīr-ˌwərk`.
+- A stray hyphen goes unnoticed if the word has no optional first vowel. `pə-ˈlēs, -ˈplēz` gives `pə-ˈplēz`.
 - A lost hyphen goes unnoticed. `ˈdā-tə, ˈda` lists `ˈda` as a pronunciation.
+- A fragment in any column but the last is copied as it is.
 
 ## What's proved
-The proofs start from a form whose stretches have been read, and end before its text is printed. They don't cover an entry that's flagged for taking too much time or memory. A *reading* is one choice of a form's optional parts.
+The proofs start from a form whose stretches have been read, and end before its text is printed. They don't cover an entry that's flagged for taking too much time or memory.
 
 **Joining a reading's stretches**
 - No sound is added, lost, changed or reordered. Each syllable keeps its stress and its sounds, and gains only consonants, in front of them.
@@ -205,7 +230,7 @@ A reordered entry begins with a complete form, and its unflagged forms neither l
 ## What's only tested
 - Reading a table, which includes its comments, which of its sounds are similar, and that no symbol contains a space.
 - Reading a form: expanding its parentheses, flagging consonants that run together, finding its stretches and handing them over to be joined, and noting where their letters were printed, which the proofs about placing and about cutting joined syllables rely on.
-- Telling a fragment from a complete form, recognizing a final mark, a pattern or a garbled one, and finding each vowel of the first form in its other readings.
+- Telling what kind of form a text is, recognizing a final mark or a garbled pattern, and finding each vowel of the first form in its other readings.
 - Spelling a pronunciation, printing a cut or a pattern and measuring its width, and the order in which pronunciations are listed.
 - Which of two equally short pieces `clip` chooses.
 - Reading the options and passing them on, which includes counting `--lead`'s N from 1.
