@@ -17,37 +17,26 @@ None.
 
 ## Other rules
 - A blank line is copied unchanged.
-- Syllables are marked in the input. A stretch with two vowels and no break is flagged.
+- A stretch with two vowels is flagged, and so is a form with a space in it.
 - A fragment always refers to an entry's first form, even if the entry has other complete ones.
-- A fragment is made of whole syllables, so `-z-` is flagged. So is a form with a space in it.
-- A fragment with no vowel has its consonants counted with its optional parts in. Faults such as a tie or a repeat are reported before its being too little for its place.
-- A stray hyphen is only reported if the fragment has no other fault.
-- If an entry's first form is flagged, or the entry takes too much time or memory, all of its forms are printed as `[? form]`, with one message.
+- A fragment with no vowel has its consonants counted with its optional parts in.
+- A fragment's other faults, such as a tie or a repeat, are reported before its being too little for its place, and a stray hyphen comes last.
 - A tie is flagged even if both places would give the same pronunciation. The message names two of the places.
 - A fragment is placed with its optional parts in, and all of its readings go to that place.
-- If the full form has optional parts, a fragment goes into just those readings where it fits best. It goes into one place in each. If it would replace a letter in one of them and keep it in another, that's a tie, as in `(pə.)(kə.)li, sə-`.
-- A hyphen may stand for nothing, but only in a reading that leaves out all the syllables that it stands for in the others, as in `(ə)ˈbaʊt, -ˈbuːt`. The place has to cost the same there as in the others.
-- A fragment that drops a syllable may leave its hyphen only an optional one to stand for, so `(ri-)ˈnü-wəl, -ˈnül` gives `ri-ˈnül` and `ˈnül`.
-- If a fragment brings a primary stress to syllables that had none, the displaced primary stress becomes secondary.
-- A fragment can take over the primary stress only if it has one syllable, or as many as it replaces, and that syllable is unmarked. Otherwise it's flagged. A syllable that it drops counts as one that it replaces.
-- A final mark never stands for nothing, so its fragment skips a reading in which no syllable follows: `ˈfɔː(.teɪ), ˈfəʊˌ` adds only `ˈfəʊˌteɪ`.
+- When a fragment takes over the primary stress, a syllable that it drops counts as one that it replaces.
 - A final mark in parentheses is placed as if it had none. Where `(ˈ)` is left out, the fragment may take over the primary stress, so `ˈfī-ˌnans, fə-(ˈ)` gives `fə-ˈnans` and `ˈfə-nans`.
-- A final primary mark displaces other primary stresses only if neither its syllable nor those replaced had one, so `ˈæb.səˈluːt, -sɪˈ-` keeps both. Any other mark acts after the fragment has been expanded as if it ended in a hyphen, so `ˈfɪfˈtiːn, fɪfˌ` is flagged for leaving no primary stress.
-- A pattern can't stress a syllabic consonant, so `-ˈ-` is flagged after both `ˈbʌt.n` and `ˈbʌt.(ə)n`.
 - Hyphens alone, as in `--`, are a pattern with no primary stress. A wrong count is reported before any other fault of a pattern.
 - For a pattern or a stray hyphen, a vowel is still there if any of its letters is part of a vowel, as in `i(ː)` and `ˈfaɪ(.)ə`.
 - Consonants are of different syllables if they are with every optional part in, and syllabic ones count. Where a break is left out, a vowel may still run together with any sound.
 - `expand` lists each pronunciation once in an entry, in the order of the forms, and each form's longest first.
 - `expand` writes Unicode's composed form (NFC). Before a stress mark it writes no dot, but does write a hyphen if that's the break. `clip` keeps the spelling that it was given.
 - Shortest means the fewest printed characters, counting hyphens but not diacritics. The complete form wins a tie. Of two pieces of one kind, the earlier does.
-- In a piece, `clip` keeps parentheses and stress marks, and never adds any. It leaves a fragment as it is, unless `expand` would flag it, or `--lead` names it or reorders its entry.
-- `clip` never moves a break out of parentheses. Against `ˈfæm.ɪ.li`, `ˈfæm.(ə).li` clips to `-(ə)-`, but `ˈfæm.(ə.)li` only to `-(ə.)li`.
-- `clip` flags a complete alternative that has just the first form's pronunciations, and leaves one that has only some of them as it is. `expand` flags neither.
+- In a piece, `clip` keeps parentheses and stress marks, and never adds any. It never moves a break out of parentheses. Against `ˈfæm.ɪ.li`, `ˈfæm.(ə).li` clips to `-(ə)-`, but `ˈfæm.(ə.)li` only to `-(ə.)li`.
+- `clip` leaves a complete alternative as it is if it has only some of the first form's pronunciations.
 - A flagged form counts as a fragment, and so stops `--lead`, if it has a hyphen at either end or ends in a stress mark, parentheses aside. So `ˈda-)` does.
-- In a reordered entry, a fragment that gives one pronunciation is clipped afresh, even if it would still do. With `--show-stress`, one that gives several stays only if it also keeps rule 12.
-- In a reordered entry, a form that has just the new first form's pronunciations is flagged, as it was written. A complete form that repeated the old first form no longer is. Where a fragment becomes several alternatives, one that's the same as the new first form is left out.
+- In a reordered entry, a fragment that gives one pronunciation is clipped afresh, even if it would still do. With `--show-stress`, one that gives several stays only if it also prints every change of stress.
+- In a reordered entry, a flagged form is printed as it was written. Where a fragment becomes several alternatives, one that's the same as the new first form is left out.
 - In a reordered entry, repeats are found among the alternatives as they're printed, after any fragment has become several. One that only overlaps earlier ones stays.
-- A fragment that gives several pronunciations can't lead even if only one of them is new, as in `ˈhis-tə-rē, -t(ə-)rē`.
 - A table's symbols and marks are taken in NFC. So an entry is flagged if it has a stress mark that NFC changes, such as U+1FFD, or two symbols that NFC joins into an unlisted one, such as Hangul jamo.
 - A diacritic is a nonspacing mark, so `ʰ` and `ː` are letters. If a symbol can't help parting one from a letter that's listed with it, the message names that symbol with the diacritic: `ts̪`, in a table with `ts` and `s̪` but no `t`.
 - A line that isn't UTF-8 stops the run.

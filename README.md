@@ -30,7 +30,7 @@ A form that needs an editor, such as a fragment that fits two places equally wel
     variants: line 1: "-sə-" fits two places equally well: ˌdef.ɪ[nɪ]tɪˈzeɪ.ʃən and ˌdef.ɪ.nɪ[tɪ]ˈzeɪ.ʃən
 
 ## What you can rely on
-It's proved that a fragment goes where the rules below say, that a tie is flagged, and that putting the fragment there changes no sound. It's also proved that `clip` splits no syllable, and that no shorter piece that it may write would do, except in an entry that `--lead` reorders. That a clipped form expands back to exactly what was clipped is checked on every call.
+It's proved that a fragment goes where the rules below say, that a tie is flagged, and that putting the fragment there changes no sound. Unless `--lead` reorders the entry, it's also proved that `clip` splits no syllable, and that nothing shorter that it may write would do. That a clipped form expands back to exactly what was clipped is checked on every call.
 
 Reading the table and the entries, printing the results, the options, the messages and the exit codes are only tested. [What's proved](#whats-proved) and the sections after it have the details.
 
@@ -55,6 +55,7 @@ A line may have several columns, with tabs between them. **The pronunciations ar
 - A hyphen at either end of an alternative stands for one or more syllables of the full form.
 - Such a fragment is flagged if the full form already has every pronunciation that it gives, as in `ˈprä-bə-blē, -blē`. It may repeat another alternative.
 - Parentheses hold something optional, as in `ˈlʌn(t)ʃ`, `ˈfæm.(ə.)li` or `(ˌ)təʊ`. They don't nest. A *reading* is one choice of a form's optional parts. A form with more than 16 pairs is flagged, and so is a fragment that would have over 65,536 readings in its full form.
+- If the first form is flagged, or the entry takes too much time or memory, all of its forms are printed as `[? form]`, with one message.
 
 #### Consonants that lose their vowel
 Leaving out optional parts can leave a *stretch* between two breaks or stress marks with no vowel and no syllabic consonant. Its sounds then open the next syllable of the same form, after any stress mark. So `ˈse-p(ə-)ˌrāt` also gives `ˈse-ˌprāt`, and `ˈhɪs.t(ə).ri` gives `ˈhɪs.tri`, but `ˈje-n(ə-)ˌrāt` gives `ˈje-n-ˌrāt`. Several such stretches in a row all join it, in order, and the joined syllable is then like any other.
@@ -89,6 +90,8 @@ A fragment is compared with every run of syllables that its hyphens allow, and r
 | A vowel | 3, or 2 if similar | 4 | 5 |
 | A consonant | 4, or 2 if similar | 5 | 6 |
 
+If the full form has optional parts, the fragment goes into just those readings where it fits best. If it would replace a letter in one of them and keep it in another, that's a tie, as in `(pə.)(kə.)li, sə-`.
+
 #### A fragment with no vowel
 A fragment that has no vowel, even with its optional parts in, is flagged unless its cheapest place has a syllabic consonant, and no more consonants than the fragment. That has to be so in every reading that it goes into, and syllabic consonants count. So `ˈsev.ən, -n` gives `ˈsev.n`, but `ˌɪn.kəmˈpliːt, -ŋ-` is flagged. This doesn't apply to a stress pattern.
 
@@ -104,7 +107,7 @@ A fragment with a hyphen in front also replaces the syllable just before its che
 So `ˈyü-zhə-wəl, -zhəl` gives `ˈyü-zhəl`, but `ˈkan-də-ˌdāt, -dət` gives `ˈkan-də-dət`. The fragment is judged with its optional parts in, in each reading of the full form that it goes into. A tie for the cheapest place is still flagged. The cheapest place also stands if the longer one would leave the hyphen no syllable to stand for, not even an optional one.
 
 #### Stress
-Stress marks stay with their syllables. A fragment that replaces the only primary stress takes it over, even if it has no mark. If a fragment moves the primary stress, the old one becomes secondary.
+Stress marks stay with their syllables. A fragment that replaces the only primary stress takes it over, even if it has no mark. If a fragment brings a primary stress to syllables that had none, the old one becomes secondary.
 
 ### Shorthand for stress
 #### A final mark
@@ -156,7 +159,7 @@ A tie goes to the earlier kind, and then to the earlier piece. It never chooses 
 The option works together with `--show-stress`. The exit code is 2 if N isn't a whole number of at least 1, or the command is `expand`.
 
 ## Limits that get no flag
-An editor has to watch for these. If a fragment gives the wrong word, write the variant in full, and let `clip` shorten it.
+An editor has to watch for these. If a fragment gives the wrong word, write the variant in full, and let `clip` shorten it, as it never writes such a fragment.
 
 - The most similar place isn't always the one that was meant, above all where sounds change their order. `ˈkəm-fər-tə-bəl, ˈkəmf-tər-` gives `ˈkəmf-tər-tə-bəl`.
 - A fragment that both drops and changes sounds isn't taken to drop a syllable. `ˈak-chə-wə-lē, -shə-lē` gives `ˈak-chə-shə-lē`.
