@@ -179,6 +179,7 @@ fn FullForm.place(self, run: Form, symbols: Symbols) -> PlacedRun {
 
 fn FullForm.query(self, fragment: [Syllable], edges: Edges, symbols: Symbols) -> Query {
   claim result.readings == @readings and result.fragment == fragment and result.edges == edges
+  claim identical(result.symbols, symbols)
 
   Query { readings: @readings, fragment, edges, symbols }
 }

@@ -11,6 +11,17 @@ pub type Kind =
   | pattern(Pattern)  // its stresses alone, as in ˈ--
 
 pub fn Kind.of_alternative(text: Str, marks: Marks) -> Kind {
+  // A pattern is never taken for anything else, and a garbled one is flagged as that.
+  claim if Pattern.read(text, marks) is some(given) {
+    succeeds and result is :pattern(pattern) and pattern == given
+  } else if is_garbled_pattern(text, marks) {
+    fails :bad_pattern
+  } else if Form.read(text, marks) returns form {
+    succeeds and result == if form.has_hyphen() { :run(form) } else { :complete(form) }
+  } else {
+    fails
+  }
+
   if is_garbled_pattern(text, marks) { fail Flag.bad_pattern }
   Kind.read(text, marks)
 }
