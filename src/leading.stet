@@ -88,7 +88,7 @@ fn all_but(forms: [Str], at: Int) -> List<Str> {
 }
 
 // Returns `text` as it has to be written to take the place of `former`.
-pub fn as_first(former: FullForm, text: Str, symbols: Symbols) -> Text {
+fn as_first(former: FullForm, text: Str, symbols: Symbols) -> Text {
   // It's refused for `clip`'s own reasons first, and then only as a fragment that gives several.
   claim if expand(former, text, symbols) fails reason { fails flag and flag == reason }
   claim if expand(former, text, symbols) returns spellings {
@@ -140,7 +140,7 @@ fn refuse_lead(
 }
 
 // An editor mends such a fragment against the form that it follows, so `former` has to stay first.
-pub fn is_flagged_fragment(former: FullForm, text: Str, symbols: Symbols) -> Bool {
+fn is_flagged_fragment(former: FullForm, text: Str, symbols: Symbols) -> Bool {
   claim result
     == (is_meant_as_fragment(text, symbols.marks) and expand(former, text, symbols) fails _)
 
@@ -211,7 +211,7 @@ fn reclip_forms(
 }
 
 // A form as it's printed, and the pronunciations that it gives after the new first form.
-pub data Alternative { text: Text, spellings: List<Text> }
+data Alternative { text: Text, spellings: List<Text> }
 
 // Adds each piece unless its pronunciations are among those `given`, which then has them.
 fn add_alternatives(edit draft: Draft, pieces: [Alternative], edit given: Set<List<Text>>) {
@@ -236,7 +236,7 @@ fn add_alternatives(edit draft: Draft, pieces: [Alternative], edit given: Set<Li
 }
 
 // Returns the alternatives that say after `full` what `text` said after `former`.
-pub fn reclip(
+fn reclip(
   former: FullForm,
   full: FullForm,
   text: Str,
@@ -316,7 +316,7 @@ spec fn keep_pronunciations(
     }
 }
 
-pub spec fn expands_to(full: FullForm, text: Str, spellings: [Text], symbols: Symbols) -> Bool {
+spec fn expands_to(full: FullForm, text: Str, spellings: [Text], symbols: Symbols) -> Bool {
   expand(full, text, symbols) returns given and given == spellings
 }
 

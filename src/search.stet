@@ -1,10 +1,10 @@
 // Says where a fragment belongs among the readings of a full form. This is only for claims, and
 // sites.stet has the code.
+import ./dropped_syllable { drops_syllable_spec }
 import ./flag { Flag }
 import ./form { Edges }
 import ./placement { can_replace, cost_of, needs_no_vowel_spec }
 import ./pronunciation { Pronunciation, Syllable }
-import ./dropped_syllable { drops_syllable_spec }
 import ./sites { Site }
 import ./symbols { Symbols }
 

@@ -1,10 +1,10 @@
 // Places a fragment in a full form that may have optional parts, and so several readings.
+import ./dropped_syllable { drops_syllable, drops_syllable_spec }
 import ./flag { Flag }
 import ./form { Edges }
 import ./placement { Place, beats, best_fit }
 import ./pronunciation { Pronunciation, Syllable, spell }
 import ./search { Search, fixed_letters, has_site, reaches_into_kept }
-import ./dropped_syllable { drops_syllable, drops_syllable_spec }
 import ./symbols { Symbols }
 
 // A fragment to place, and the readings of the full form to place it in.
