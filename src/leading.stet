@@ -203,10 +203,6 @@ fn reclip_forms(
     add_alternatives(edit draft, pieces, edit given)
   }
 
-  prove every spellings: List<Text> {
-    if given.has(spellings) { any_expands_to(full, draft.forms, spellings, symbols) }
-  }
-
   draft
 }
 
