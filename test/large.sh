@@ -2,10 +2,12 @@
 # Clips a made-up dictionary of 100,000 entries in each table, and checks that it expands back byte
 # for byte. Then does the same with --lead, and with --show-stress on variants that move the stress.
 set -eu
-tables=$(dirname "$0")/../tables
+tables=$(cd "$(dirname "$0")/../tables" && pwd)
 
 # Takes a table, its syllable break and some syllables.
 check() {
+  mkdir "$1"
+  cd "$1"
   awk -v break_mark="$2" -v list="$3" '
     # A stress mark takes the place of a dot, but follows a hyphen.
     function start(at, mark) {
@@ -75,5 +77,12 @@ check() {
   [ "$(grep -v -E ', ((ˈ|ˌ)?-)+$' clipped | grep -c -E '(ˈ|ˌ)-?$')" -gt 1000 ]
 }
 
-check ipa.txt . "pə bə tɪ tʃɪ deɪ kɒn siː zəʊ mæn lɑː raɪ"
-check respelling.txt - "pə bə ti chi dā kän sē zhō man t͟hä rau̇"
+# These run side by side, each in its own folder, to stay well under a minute.
+check ipa.txt . "pə bə tɪ tʃɪ deɪ kɒn siː zəʊ mæn lɑː raɪ" &
+ipa=$!
+check respelling.txt - "pə bə ti chi dā kän sē zhō man t͟hä rau̇" &
+respelling=$!
+status=0
+wait "$ipa" || status=1
+wait "$respelling" || status=1
+exit "$status"
